@@ -29,6 +29,11 @@ pub fn Screen.carries(self, design: Str) -> Bool { @design is some(own) and own 
 // Whether a new design could be burned on it now.
 pub fn Screen.is_ready(self) -> Bool { @design is none and @is_sound() }
 
+// Whether it can print in place of another screen of the same design.
+pub fn Screen.replaces(self, other: Screen) -> Bool {
+  @is_sound() and @ink is not none and @ink == other.ink
+}
+
 pub fn Screen.washed(self) -> Screen {
   Screen { ..self, design: none, ink: none, is_marked: false }
 }

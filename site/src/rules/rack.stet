@@ -1,0 +1,145 @@
+// The whole rack, and the only code that can change it.
+import ./screen { Screen, in_rack_order, is_in_rack_order }
+
+pub type Refusal = held(design: Text) | torn | already_clean | no_such_screen
+
+// `holds` has a note of the promise for each design that's held. `sizes` remembers how large a set
+// was before it lost a screen, since the screens that are left can't tell.
+pub type Rack {
+  pub readonly screens: List<Screen> = [],
+  pub readonly holds: Map<Text, Text> = Map(),
+  sizes: Map<Text, Int> = Map(),
+}
+  // No two screens share an id or a slot.
+  claim every i, a in @screens {
+    every j, b in @screens { i == j or (a.id != b.id and a.slot != b.slot) }
+  }
+  // A mark is never on a screen that's held, torn or clean.
+  claim every screen in @screens {
+    if screen.is_marked { can_wash(screen, @holds) }
+  }
+
+pub fn Rack.new() -> Rack { Rack {} }
+
+fn can_wash(screen: Screen, holds: Map<Text, Text>) -> Bool {
+  screen.is_sound() and screen.design is some(design) and not holds.has(design)
+}
+
+pub fn Rack.is_held(self, screen: Screen) -> Bool {
+  screen.design is some(design) and @holds.has(design)
+}
+
+// Every screen that was held is still in the rack, with its design on it, and is still held.
+pub spec fn keeps_promises(before: Rack, after: Rack) -> Bool {
+  every screen in before.screens {
+    if screen.design is some(design) and before.holds.has(design) {
+      after.holds.has(design)
+        and any kept in after.screens { kept.id == screen.id and kept.design == screen.design }
+    }
+  }
+}
+
+fn Rack.position_of(self, id: Int) -> Int {
+  @screens.find_where(screen => screen.id == id) else fail Refusal.no_such_screen
+}
+
+// How many screens it takes to print a design. A torn screen counts as one of them, unless a sound
+// one with the same ink has taken its place.
+pub fn Rack.full_size(self, design: Str) -> Int {
+  members = @screens.filter(screen => screen.carries(design))
+  present = members.count(screen => {
+    screen.is_sound() or not members.any(other => other.replaces(screen))
+  })
+
+  max(present, @sizes.get(design) else 0)
+}
+
+pub fn Rack.set_mark(edit self, id: Int, is_marked: Bool) {
+  claim succeeds == any screen in old @screens {
+    screen.id == id and (not is_marked or can_wash(screen, @holds))
+  }
+
+  claim if fails { identical(self, old self) }
+  claim if succeeds {
+    every i, screen in old @screens {
+      @screens[i] == if screen.id == id { Screen { ..screen, is_marked } } else { screen }
+    }
+  }
+
+  claim keeps_promises(old self, self)
+
+  at = @position_of(id)
+  if is_marked {
+    design = @screens[at].design else fail Refusal.already_clean
+    if @holds.has(design) { fail Refusal.held(design) }
+    if not @screens[at].is_sound() { fail Refusal.torn }
+  }
+
+  @screens[at].is_marked = is_marked
+}
+
+pub fn Rack.clear_marks(edit self) {
+  claim every screen in @screens { not screen.is_marked }
+  claim keeps_promises(old self, self)
+
+  @screens = @screens.map(screen => Screen { ..screen, is_marked: false })
+}
+
+// Holding a set takes the marks off its screens.
+pub fn Rack.hold(edit self, design: Str, note: Str) {
+  claim @holds.get(design) == note
+  claim keeps_promises(old self, self)
+
+  @screens = @screens.map(screen => {
+    Screen { ..screen, is_marked: screen.is_marked and not screen.carries(design) }
+  })
+
+  @holds[design] = note
+}
+
+pub fn Rack.release(edit self, design: Str) {
+  claim @screens == old @screens and not @holds.has(design)
+  claim every other, _ in old @holds { other == design or @holds.has(other) }
+
+  @holds.swap_remove(design)
+}
+
+// The marked screens, in the order that they'll be pulled.
+pub fn Rack.marked(self) -> List<Screen> {
+  in_rack_order(@screens.filter(screen => screen.is_marked))
+}
+
+// Washes out the marked screens, and returns them as they were, for the pull sheet.
+pub fn Rack.reclaim(edit self) -> List<Screen> {
+  claim @screens == (old @screens).map(after_reclaim)
+  claim is_permutation(result, (old @screens).filter(screen => screen.is_marked))
+  claim is_in_rack_order(result)
+
+  // Nobody is sent to pull a promised screen, or one that washing won't make usable.
+  claim every screen in result { not @is_held(screen) and screen.condition != :torn }
+  claim keeps_promises(old self, self)
+
+  pulled = @marked()
+  @sizes = @sizes_before_losing(pulled)
+  @screens = @screens.map(after_reclaim)
+  @forget_empty_sets()
+  pulled
+}
+
+pub fn after_reclaim(screen: Screen) -> Screen {
+  if screen.is_marked { screen.washed() } else { screen }
+}
+
+fn Rack.sizes_before_losing(self, leaving: [Screen]) -> Map<Text, Int> {
+  var sizes = @sizes
+  for screen in leaving {
+    if screen.design is some(design) { sizes[design] = @full_size(design) }
+  }
+
+  sizes
+}
+
+// A design that comes back after its last screen has gone starts as a new set.
+fn Rack.forget_empty_sets(edit self) {
+  @sizes = @sizes.filter((design, _) => @screens.any(screen => screen.carries(design)))
+}
