@@ -1,7 +1,8 @@
 // The whole rack, and the only code that can change it.
 import ./screen { Screen, in_rack_order, is_in_rack_order }
+import ./slot { Slot }
 
-pub type Refusal = held(design: Text) | torn | already_clean | no_such_screen
+pub type Refusal = held(design: Text) | torn | already_clean | slot_taken(Slot) | no_such_screen
 
 // `holds` has a note of the promise for each design that's held. `sizes` remembers how large a set
 // was before it lost a screen, since the screens that are left can't tell.
@@ -52,6 +53,50 @@ pub fn Rack.full_size(self, design: Str) -> Int {
   })
 
   max(present, @sizes.get(design) else 0)
+}
+
+// Puts a new screen in the rack, under an id of its own.
+pub fn Rack.add(edit self, screen: Screen) {
+  claim fails == (old @screens).any(other => other.slot == screen.slot)
+  claim if fails { identical(self, old self) }
+  claim keeps_promises(old self, self)
+
+  if @screens.any(other => other.slot == screen.slot) { fail Refusal.slot_taken(screen.slot) }
+  id = (@screens.map(other => other.id).max() else 0) + 1
+  @screens.push(Screen { ..screen, id, is_marked: false })
+}
+
+// Corrects the screen with this id. It keeps its mark only if it can still be washed.
+pub fn Rack.update(edit self, screen: Screen) {
+  claim if fails { identical(self, old self) }
+  claim keeps_promises(old self, self)
+
+  at = @position_of(screen.id)
+  before = @screens[at]
+  if @screens.any(other => other.id != screen.id and other.slot == screen.slot) {
+    fail Refusal.slot_taken(screen.slot)
+  }
+
+  if screen.design != before.design { @let_go(before) }
+  @screens[at] = Screen { ..screen, is_marked: before.is_marked and can_wash(screen, @holds) }
+  @forget_empty_sets()
+}
+
+pub fn Rack.remove(edit self, id: Int) {
+  claim if fails { identical(self, old self) }
+  claim keeps_promises(old self, self)
+
+  at = @position_of(id)
+  @let_go(@screens[at])
+  _ = @screens.remove(at)
+  @forget_empty_sets()
+}
+
+// Gets a set ready to lose this screen, or refuses if it's held.
+fn Rack.let_go(edit self, screen: Screen) {
+  design = screen.design else return
+  if @holds.has(design) { fail Refusal.held(design) }
+  @sizes = @sizes_before_losing([screen])
 }
 
 pub fn Rack.set_mark(edit self, id: Int, is_marked: Bool) {

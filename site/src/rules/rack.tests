@@ -1,19 +1,13 @@
-import ./slot { Slot }
-
-fn screen_of(id: Int, slot: Str, design: Text?) -> Screen {
-  Screen { id, slot: Slot.read(slot) else panic("not a slot"), mesh: 156, design, ink: "Ink {id}" }
-}
+import ./helpers { rack_of, screen_at, slot_at }
 
 fn small_rack() -> Rack {
-  Rack {
-    screens: [
-      screen_of(1, "B2", "Fox"),
-      screen_of(2, "A10", "Fox"),
-      screen_of(3, "A9", "Owl"),
-      Screen { ..screen_of(4, "A1", "Owl"), condition: :torn },
-      screen_of(5, "A2", none),
-    ],
-  }
+  rack_of([
+    screen_at("B2", "Fox"),
+    screen_at("A10", "Fox"),
+    screen_at("A9", "Owl"),
+    screen_at("A1", "Owl", condition: :torn),
+    screen_at("A2", none),
+  ])
 }
 
 test "a reclaim pulls the marked screens in rack order, and leaves them clean" {
@@ -51,4 +45,50 @@ test "a set remembers its size until its last screen has gone" {
   rack.set_mark(2, true)
   _ = rack.reclaim()
   expect rack.full_size("Fox") == 0
+}
+
+test "a held set can't lose a screen by an edit or a removal" {
+  var rack = small_rack()
+  rack.hold("Fox", "")
+  fox = copy rack.screens[0]
+  expect rack.update(Screen { ..fox, design: none }) fails Refusal.held("Fox")
+  expect rack.update(Screen { ..fox, design: "Owl" }) fails Refusal.held("Fox")
+  expect rack.remove(1) fails Refusal.held("Fox")
+}
+
+test "a held screen can be moved, or recorded as torn" {
+  var rack = small_rack()
+  rack.hold("Fox", "")
+  changed = Screen { ..rack.screens[0], slot: slot_at("C1"), condition: :torn }
+  rack.update(changed)
+  expect rack.screens[0] == changed
+}
+
+test "a slot takes one screen" {
+  var rack = small_rack()
+  expect rack.add(screen_at("A9", none)) fails Refusal.slot_taken(_)
+  expect rack.update(Screen { ..rack.screens[0], slot: slot_at("A9") }) fails Refusal.slot_taken(_)
+}
+
+test "an edit keeps a mark, unless the screen tears or joins a held set" {
+  var rack = small_rack()
+  rack.hold("Owl", "")
+  for id in 1..=2 { rack.set_mark(id, true) }
+  rack.update(Screen { ..rack.screens[0], mesh: 200, is_marked: false })
+  expect rack.marked().size == 2
+  rack.update(Screen { ..rack.screens[0], condition: :torn })
+  rack.update(Screen { ..rack.screens[1], design: "Owl" })
+  expect rack.marked().is_empty()
+}
+
+test "a set remembers a screen that was removed, or given another design" {
+  var rack = small_rack()
+  if each(true, false) {
+    rack.remove(1)
+  } else {
+    rack.update(Screen { ..rack.screens[0], design: "Elk" })
+  }
+
+  expect rack.screens.count(screen => screen.carries("Fox")) == 1
+  expect rack.full_size("Fox") == 2
 }
