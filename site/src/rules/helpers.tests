@@ -24,3 +24,38 @@ pub fn rack_of(screens: [Screen]) -> Rack {
 
   rack
 }
+
+// A rack for generated tests. It has few designs and meshes, so that they often overlap.
+pub data Sketch { screens: List<SketchedScreen>, held: Design? }
+pub data SketchedScreen { design: Design?, mesh: Weave, condition: Condition, is_marked: Bool }
+pub type Design = ant | bee | cod | doe | elk | fox
+
+pub table Weave | mesh: Mesh {
+  coarse        | 110
+  medium        | 156
+  fine          | 230
+}
+
+pub fn rack_from(sketch: Sketch) -> Rack {
+  var rack = Rack()
+  if sketch.held is some(design) { rack.hold(design.name, "") }
+  for i, screen in sketch.screens {
+    slot = "{Char(u8(90 - i % 26))}{i / 26 + 1}"
+    rack.add(
+      screen_at(
+        slot,
+        screen.design.map(design => "{design.name}"),
+        mesh: screen.mesh.mesh,
+        condition: screen.condition,
+      )
+    )
+    if screen.is_marked
+        and screen.design is not none
+        and screen.design != sketch.held
+        and screen.condition != :torn {
+      rack.set_mark(i + 1, true)
+    }
+  }
+
+  rack
+}
