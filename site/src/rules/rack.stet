@@ -26,6 +26,10 @@ fn can_wash(screen: Screen, holds: Map<Text, Text>) -> Bool {
   screen.is_sound() and screen.design is some(design) and not holds.has(design)
 }
 
+pub fn Rack.can_mark(self, screen: Screen) -> Bool {
+  not screen.is_marked and can_wash(screen, @holds)
+}
+
 pub fn Rack.is_held(self, screen: Screen) -> Bool {
   screen.design is some(design) and @holds.has(design)
 }
