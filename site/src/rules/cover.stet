@@ -1,0 +1,83 @@
+// Finds the fewest sets that cover a shortfall between them. Taking the largest set first can
+// spoil more than are needed, so that's only the first guess, which a search then tries to beat.
+
+// A number of screens for each mesh.
+pub type Counts = List<Int>
+
+// `chosen` has positions among the offers. `is_fewest` is false if the search was cut short.
+pub data Cover { chosen: List<Int>, is_fewest: Bool }
+
+// The problem is NP-hard, and this keeps a huge rack from freezing the page.
+const usual_steps = 10_000
+
+// Where covers tie, it spares the offers that come first.
+pub fn fewest(short: Counts, offers: [Counts], steps: Int = usual_steps) -> Cover {
+  require every mesh, count in short { count <= offers.sum(offer => offer[mesh]) }
+
+  var steps_left = steps
+  var best = largest_first(short, offers)
+  while not best.is_empty() {
+    best = search(short, offers, 0, best.size - 1, edit steps_left) else break
+  }
+
+  is_fewest = steps_left > 0
+  Cover { chosen: search(short, offers, 0, best.size, edit steps_left) else best, is_fewest }
+}
+
+fn largest_first(short: Counts, offers: [Counts]) -> List<Int> {
+  var left = short, unused = List.filled_by(offers.size, at => at), chosen = List<Int>()
+  while left.sum() > 0 {
+    best = unused.max_by(at => gain(left, offers[at])) else panic("the offers can't cover it")
+    left = after_taking(left, offers[best])
+    chosen.push(best)
+    unused.retain(at => at != best)
+  }
+
+  chosen
+}
+
+// Looks for a cover that has at most `limit` of the offers from `from` on.
+fn search(
+  short: Counts,
+  offers: [Counts],
+  from: Int,
+  limit: Int,
+  edit steps_left: Int,
+) -> List<Int>? {
+  if short.sum() == 0 { return [] }
+  if steps_left == 0 { return none }
+  steps_left -= 1
+  if not might_cover(short, offers[from..], limit) { return none }
+
+  if search(short, offers, from + 1, limit, edit steps_left) is some(chosen) { return chosen }
+  if gain(short, offers[from]) == 0 { return none }
+  left = after_taking(short, offers[from])
+  [from] + try search(left, offers, from + 1, limit - 1, edit steps_left)
+}
+
+// False if even the best `limit` offers fall short, in all or for one mesh.
+fn might_cover(short: Counts, offers: [Counts], limit: Int) -> Bool {
+  if sum_of_largest(offers.map(offer => gain(short, offer)), limit) < short.sum() { return false }
+  for mesh, count in short {
+    if count > 0 and sum_of_largest(offers.map(offer => offer[mesh]), limit) < count {
+      return false
+    }
+  }
+
+  true
+}
+
+fn sum_of_largest(numbers: [Int], count: Int) -> Int {
+  numbers.sorted()[max(0, numbers.size - count)..].sum()
+}
+
+// How many of an offer's screens are wanted.
+fn gain(short: Counts, offer: Counts) -> Int {
+  var total = 0
+  for mesh, count in short { total += min(count, offer[mesh]) }
+  total
+}
+
+fn after_taking(short: Counts, offer: Counts) -> Counts {
+  List.filled_by(short.size, mesh => max(0, short[mesh] - offer[mesh]))
+}
