@@ -127,6 +127,15 @@ pub fn Rack.set_mark(edit self, id: Int, is_marked: Bool) {
   @screens[at].is_marked = is_marked
 }
 
+// Marks those of the screens that can be marked, and passes over the rest.
+pub fn Rack.mark_all(edit self, ids: [Int]) {
+  claim keeps_promises(old self, self)
+
+  @screens = @screens.map(screen => {
+    Screen { ..screen, is_marked: screen.is_marked or (ids.has(screen.id) and @can_mark(screen)) }
+  })
+}
+
 pub fn Rack.clear_marks(edit self) {
   claim every screen in @screens { not screen.is_marked }
   claim keeps_promises(old self, self)

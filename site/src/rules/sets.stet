@@ -1,4 +1,5 @@
 // A design's screens are only useful together. This judges each set, always on the whole rack.
+import time { Date }
 import ./rack { Rack }
 import ./screen { Screen, in_rack_order }
 
@@ -26,6 +27,12 @@ pub fn sets_of(rack: Rack) -> Map<Text, ScreenSet> {
   }
 
   sets
+}
+
+pub fn ScreenSet.last_used(self) -> Date? { @screens.filter_map(screen => screen.last_used).max() }
+
+pub fn ScreenSet.sound_screens(self) -> List<Screen> {
+  @screens.filter(screen => screen.is_sound())
 }
 
 pub fn ScreenSet.sound_count(self) -> Int { @screens.count(screen => screen.is_sound()) }
