@@ -49,7 +49,15 @@ pub fn ScreenSet.state(self) -> SetState {
 
 // What it would cost to wash a screen, with the cheapest choices first. A companion is in a set
 // that the marks have spoiled, and a stray is in one that was broken already.
-pub type Standing = marked | companion | stray | costly | held | torn | clean
+pub table Standing | label: Str {
+  marked           | "Marked"
+  companion        | "Companion"
+  stray            | "Stray"
+  costly           | "Complete set"
+  held             | "Held"
+  torn             | "Torn"
+  clean            | "Clean"
+}
 
 pub fn standing_of(screen: Screen, sets: Map<Text, ScreenSet>) -> Standing {
   if not screen.is_sound() { return :torn }

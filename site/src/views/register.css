@@ -1,0 +1,24 @@
+.register { display: flex; flex-direction: column; gap: 0.5rem; min-width: 0; min-height: 0 }
+.tools { display: flex; flex-wrap: wrap; align-items: center; gap: 0.4rem }
+.tools :global(input[type="search"]) { width: 10rem }
+.grouping { display: flex; align-items: center; gap: 0.5rem; margin-inline-start: auto; white-space: nowrap }
+.filtered { display: flex; flex-wrap: wrap; gap: 0 0.5rem; color: var(--muted-foreground) }
+
+.ledger {
+  --border: var(--rule);
+  --background: var(--paper);
+  min-height: 0;
+  margin: 0;
+  padding: 0;
+  border: 1px solid var(--rule);
+  border-radius: var(--radius);
+  background: var(--paper);
+}
+
+.ledger :global(:is(td, th)) { padding-inline: 0.7rem }
+.ledger :global(thead th) { border-bottom: 3px double var(--muted-foreground) }
+.ledger :global(tbody :is(td, th)) { border-inline-end: 1px solid var(--rule) }
+.ledger :global(tbody .slot) {
+  border-inline-end: 3px double var(--margin-rule);
+  font-family: var(--font-figures);
+}

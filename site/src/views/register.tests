@@ -1,0 +1,32 @@
+import test_tabs { css, open_tab }
+import ../steps { row_text, slots_shown }
+
+with test_tabs
+
+test "a click on a heading sorts by that column" {
+  tab = open_tab("/")
+  tab.click("Last use")
+  expect slots_shown(tab)[..3] == ["B10", "B11", "A12"]
+}
+
+test "a set is still broken when the search hides its torn screen" {
+  tab = open_tab("/")
+  tab.type("Search", "heron white")
+  expect slots_shown(tab) == ["A15"]
+  expect row_text(tab, "A15").ends_with("Stray set has 3 of 4")
+  expect tab.is_visible("Showing 1 of 70. Sets and shortfalls still count the whole rack.")
+  tab.click("Show all")
+  expect slots_shown(tab)[0] == "A01"
+}
+
+test "a filter's rows can be grouped by mesh or by design" {
+  tab = open_tab("/")
+  tab.click("Filter by Condition")
+  tab.click(css("[role=menuitemcheckbox], label", showing: "Torn"))
+  tab.press("escape")
+  expect slots_shown(tab) == ["B11", "C02", "C13", "D07"]
+  tab.type("Group by", "Mesh")
+  expect slots_shown(tab) == ["B11", "C13", "D07", "C02"]
+  tab.type("Group by", "Design")
+  expect slots_shown(tab) == ["C13", "C02", "D07", "B11"]
+}
