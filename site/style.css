@@ -18,6 +18,7 @@
 }
 
 body { background: var(--desk) }
+main h2 { font-size: 1.1rem }
 
 .swatch {
   display: inline-block;

@@ -1,4 +1,6 @@
+import widgets/toasts
 import ./shop
+import ./views/needs { Needs }
 import ./views/register { Register }
 
 view Page() {
@@ -9,6 +11,8 @@ view Page() {
         "{shop.rows.size.with_noun("screen", "screens")}, {shop.sets.size.with_noun("design", "designs")}"
       </p>
     </header>
+    <Needs/>
     <Register/>
+    <toasts.ToastList/>
   </main>
 }

@@ -6,3 +6,8 @@ pub fn slots_shown(tab: BrowserTab) -> List<Text> { tab.texts(css(".ledger tbody
 pub fn row_text(tab: BrowserTab, slot: Str) -> Text {
   tab.texts(css(".ledger tbody tr")).first_where(text => text.starts_with(slot)) else ""
 }
+
+// These are for 110, 156, 200, 230 and 305 mesh.
+pub fn shortfalls(tab: BrowserTab) -> List<Text> { tab.texts(css(".need output")) }
+
+pub const opening_shortfalls: List<Text> = ["4 short", "6 short", "2 short", "4 short", "1 short"]

@@ -8,3 +8,12 @@
 .is-stray b, .is-clean b { color: var(--success) }
 .is-costly b { font-weight: 400 }
 .is-torn b { color: var(--destructive) }
+
+.margin {
+  display: inline-flex;
+  width: 1.7rem;
+  color: var(--muted-foreground);
+  vertical-align: -0.2em;
+}
+
+.margin input { margin: 0; cursor: pointer }

@@ -1,13 +1,14 @@
 // What's drawn in the register's cells.
+import icons { Icon }
 import locale
 import ../rules/rows { Row }
 import ../shop
 import ./ink { Ink }
-import ./wording
+import ../wording
 
 pub view Cell(row: Row, field: Str) {
   match field {
-    "slot" => "{row.slot}"
+    "slot" => <SlotCell row={row}/>
     "design" => "{row.design else ""}"
     "mesh" => "{row.mesh}"
     "ink" => <Ink ink={row.ink}/>
@@ -15,6 +16,26 @@ pub view Cell(row: Row, field: Str) {
     "last_used" => if row.last_used is some(day) { "{locale.date(day)}" }
     else => <StandingCell row={row}/>
   }
+}
+
+// The box is in the margin beside the slot, and the grid's cursor gives it the Space key.
+view SlotCell(row: Row) {
+  <span class="margin">
+    match row.standing {
+      :held => <Icon name={icons.lock}/>
+      :torn => <Icon name={icons.ban}/>
+      :clean => <Icon name={icons.sparkles}/>
+      :marked | :companion | :stray | :costly => <input
+        type="checkbox"
+        tabindex="-1"
+        aria-label="Reclaim {row.slot}"
+        checked={row.standing == :marked}
+        on.change={shop.toggle_mark(row.id)}
+        on.dblclick={event.stop_propagation()}
+      />
+    }
+  </span>
+  "{row.slot}"
 }
 
 view StandingCell(row: Row) {

@@ -22,3 +22,6 @@
   border-inline-end: 3px double var(--margin-rule);
   font-family: var(--font-figures);
 }
+
+.ledger :global(tr:has(.is-marked)) { --row-background: var(--marked-wash) }
+.ledger :global(tr:has(.is-companion)) { --row-background: var(--companion-wash) }

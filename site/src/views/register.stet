@@ -16,7 +16,7 @@ fn columns() -> List<data_table.Column> {
   conditions = Condition.all.map(it => FilterOption { value: it.name, label: it.label })
   standings = Standing.all.map(it => FilterOption { value: it.name, label: it.label })
   [
-    column("slot", "Slot", width: 76, cell_class: "slot"),
+    column("slot", "Slot", width: 92, cell_class: "slot"),
     column("design", "Design", width: 200),
     column("mesh", "Mesh", filter: true, width: 84),
     column("ink", "Ink", filter: true, width: 140),
@@ -32,6 +32,14 @@ pub view Register() {
   live table =
     data_table.table(shop.rows, row => "{row.id}", columns(), default_sort: "slot", is_paged: false)
   live cursor = grid.cursor(@table, can_edit: (_, _) => false, group_by: @grouping.field)
+
+  fn mark_current_row(key: KeyEvent) {
+    if @cursor.editing is not none { return }
+    cell = @cursor.cell else return
+    position = @cursor.lines[cell.line].position() else return
+    key.prevent_default()
+    if not key.repeat { shop.toggle_mark(@table.records[position].id) }
+  }
 
   <section class="register" aria-label="Register">
     <div class="tools">
@@ -62,6 +70,7 @@ pub view Register() {
       label="Screens"
       empty="The rack is empty."
       class="ledger pin-first"
+      on.keydown.space={mark_current_row(event)}
     >
       view cell(row, field) { <Cell row={row} field={field}/> }
     </grid.Grid>

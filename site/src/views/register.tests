@@ -30,3 +30,31 @@ test "a filter's rows can be grouped by mesh or by design" {
   tab.type("Group by", "Design")
   expect slots_shown(tab) == ["C13", "C02", "D07", "B11"]
 }
+
+test "a mark says what it breaks, and the rest of the set become companions" {
+  tab = open_tab("/")
+  tab.click("Reclaim A03")
+  expect row_text(tab, "A03").ends_with("Marked breaks a set of 4")
+  expect row_text(tab, "A11").ends_with("Companion costs nothing more")
+  tab.click("Reclaim A10")
+  expect row_text(tab, "A10").ends_with("Marked breaks nothing")
+}
+
+test "Space marks the cursor's row, unless it's held" {
+  tab = open_tab("/")
+  tab.click("Reclaim A03")
+  tab.press("space")
+  expect not tab.is_checked("Reclaim A03")
+  tab.press("down")
+  tab.press("space")
+  expect tab.is_checked("Reclaim A04") and not tab.is_checked("Reclaim A03")
+  for key in ["up", "up", "space"] { tab.press(key) }
+  expect tab.is_visible("Harbor Half Marathon is held for a reorder, so it can't lose a screen.")
+}
+
+test "Space on a heading sorts, and marks nothing" {
+  tab = open_tab("/")
+  tab.click("Reclaim A03")
+  tab.press_in("Last use", "space")
+  expect slots_shown(tab)[0] == "B10" and tab.is_checked("Reclaim A03")
+}

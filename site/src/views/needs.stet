@@ -1,0 +1,55 @@
+// How many screens of each mesh tomorrow needs, and how far short the rack is.
+import ../rules/supply { Need, Tally }
+import ../shop
+import ../wording
+
+pub view Needs() {
+  <section class="needs" aria-label="Needed tomorrow">
+    <h2>"Needed tomorrow"</h2>
+    <div class="meshes">
+      for tally in shop.tallies { <MeshNeed tally={tally}/> }
+    </div>
+  </section>
+}
+
+view MeshNeed(tally: Tally) {
+  // A blank field is a need of 0.
+  live typed: Need? = if tally.need == 0 { none } else { tally.need }
+
+  <div class="need" class.short={tally.shortfall() > 0} class.unneeded={tally.need == 0}>
+    <label>
+      <span><b>"{tally.mesh}"</b> " mesh"</span>
+      <input
+        type="number"
+        min="0"
+        max="999"
+        placeholder="0"
+        value={@typed}
+        on.input={shop.set_need(tally.mesh, value else 0)}
+      />
+    </label>
+    <Gauge tally={tally}/>
+    <p>
+      <output aria-label="Shortfall of {tally.mesh} mesh">
+        if tally.shortfall() > 0 {
+          "{tally.shortfall()} short"
+        } else if tally.need > 0 {
+          "Covered"
+        } else {
+          "Not needed"
+        }
+      </output>
+      <small>{wording.sources(tally)}</small>
+    </p>
+  </div>
+}
+
+// A notch for each screen that's needed, filled once there's a screen for it.
+view Gauge(tally: Tally) {
+  notches = max(1, tally.need)
+  filled = 100.0 * F64(tally.need - tally.shortfall()) / F64(notches)
+
+  <div class="gauge" class.notched={notches <= 24} style.--notches="{notches}">
+    <div style.width="{filled}%"></div>
+  </div>
+}

@@ -1,0 +1,37 @@
+// Sentences that are built from the rack's figures.
+import ./rules/rack { Refusal }
+import ./rules/sets { ScreenSet, Standing }
+import ./rules/supply { Tally }
+
+pub fn reason(refusal: Refusal) -> Text {
+  match refusal {
+    :held(design) => "{design} is held for a reorder, so it can't lose a screen."
+    :torn => "That screen is torn, so washing it won't help."
+    :already_clean => "That screen is clean already."
+    :slot_taken(slot) => "There's already a screen in {slot}."
+    :no_such_screen => "That screen is no longer in the rack."
+  }
+}
+
+// Where a mesh's screens are coming from, and what's wrong with that, if anything.
+pub fn sources(tally: Tally) -> Text {
+  var parts = List<Text>()
+  if tally.clean > 0 { parts.push("{tally.clean} clean") }
+  parts.push("{tally.marked} marked")
+  if tally.spare_marks() > 0 { parts.push("{tally.spare_marks()} spare") }
+  if tally.out_of_reach() > 0 { parts.push("{tally.out_of_reach()} can't be had") }
+  parts.join(", ")
+}
+
+// What follows a screen's standing in the register.
+pub fn remark(standing: Standing, set: ScreenSet) -> Text {
+  match standing {
+    :marked => if set.is_complete() { "breaks a set of {set.size}" } else { "breaks nothing" }
+    :companion => "costs nothing more"
+    :stray => "set has {set.sound_count()} of {set.size}"
+    :costly => "of {set.size}"
+    :held => set.hold else ""
+    :torn => if set.hold is none { "never counts" } else { "in a held set" }
+    :clean => ""
+  }
+}
