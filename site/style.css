@@ -14,11 +14,13 @@
   --margin-rule: light-dark(#e2a09a, #7a4641);
   --marked-wash: light-dark(#dfeafb, #22334e);
   --companion-wash: light-dark(#fff1b8, #433914);
+  --companion-edge: light-dark(#d6a316, #c39a2b);
   --companion-ink: light-dark(#6b5000, #f2d470);
 }
 
 body { background: var(--desk) }
-main h2 { font-size: 1.1rem }
+h2, h3 { margin: 0 }
+h2 { font: 700 1.2rem var(--font-heading) }
 
 .swatch {
   display: inline-block;

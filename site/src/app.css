@@ -1,13 +1,15 @@
 .desk {
-  display: flex;
-  flex-direction: column;
-  gap: 0.75rem;
+  display: grid;
+  grid-template: auto minmax(0, 1fr) / minmax(0, 1fr) 22rem;
+  gap: 0.6rem 1rem;
   max-width: 100rem;
   height: 100dvh;
   margin-inline: auto;
   padding: 0.75rem 1.25rem;
 }
 
-.masthead { display: flex; flex-wrap: wrap; align-items: baseline; gap: 0.25rem 1rem }
+.work { display: grid; grid-template: auto minmax(0, 1fr) / minmax(0, 1fr); gap: 0.75rem }
+
+.masthead { grid-column: 1 / -1; display: flex; flex-wrap: wrap; align-items: baseline; gap: 0.25rem 1rem }
 .masthead h1 { font-size: 1.65rem }
 .masthead p { flex: 1; color: var(--muted-foreground) }

@@ -1,7 +1,9 @@
 import widgets/toasts
+import widgets/tooltips
 import ./shop
 import ./views/needs { Needs }
 import ./views/register { Register }
+import ./views/washout { Washout }
 
 view Page() {
   <main class="desk">
@@ -11,8 +13,12 @@ view Page() {
         "{shop.rows.size.with_noun("screen", "screens")}, {shop.sets.size.with_noun("design", "designs")}"
       </p>
     </header>
-    <Needs/>
-    <Register/>
+    <div class="work">
+      <Needs/>
+      <Register/>
+    </div>
+    <Washout/>
+    <tooltips.Tooltips/>
     <toasts.ToastList/>
   </main>
 }

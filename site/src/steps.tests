@@ -11,3 +11,6 @@ pub fn row_text(tab: BrowserTab, slot: Str) -> Text {
 pub fn shortfalls(tab: BrowserTab) -> List<Text> { tab.texts(css(".need output")) }
 
 pub const opening_shortfalls: List<Text> = ["4 short", "6 short", "2 short", "4 short", "1 short"]
+
+// How many screens are marked, how many are still short, and how many sets are broken.
+pub fn totals(tab: BrowserTab) -> List<Text> { tab.texts(css(".totals dd")) }

@@ -1,4 +1,5 @@
 // Sentences that are built from the rack's figures.
+import locale
 import ./rules/rack { Refusal }
 import ./rules/sets { ScreenSet, Standing }
 import ./rules/supply { Tally }
@@ -34,4 +35,9 @@ pub fn remark(standing: Standing, set: ScreenSet) -> Text {
     :torn => if set.hold is none { "never counts" } else { "in a held set" }
     :clean => ""
   }
+}
+
+pub fn last_printed(set: ScreenSet) -> Text {
+  day = set.last_used() else return "No record of its last use."
+  "Last printed {locale.date(day)}."
 }

@@ -74,3 +74,8 @@ pub fn standing_of(screen: Screen, sets: Map<Text, ScreenSet>) -> Standing {
 pub fn spoiled_sets(rack: Rack) -> List<ScreenSet> {
   sets_of(rack).values().filter(set => set.state() == :spoiled)
 }
+
+// The sound screens of the sets that were broken before any mark was made.
+pub fn strays_of(rack: Rack) -> List<Screen> {
+  sets_of(rack).values().filter(set => set.state() == :broken).flat_map(set => set.sound_screens())
+}

@@ -13,7 +13,9 @@
   display: inline-flex;
   width: 1.7rem;
   color: var(--muted-foreground);
-  vertical-align: -0.2em;
+  align-items: center;
+  height: 1lh;
+  vertical-align: top;
 }
 
 .margin input { margin: 0; cursor: pointer }

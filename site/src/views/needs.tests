@@ -37,8 +37,9 @@ test "a need that the rack can't meet says by how much" {
 // The shortfall follows each key, so what counts is the last whole number that the field held.
 test "a need that isn't a count goes back to the one that the shortfall is for" {
   tab = open_tab("/")
-  (typed, kept) = each(("-1", "4"), ("2.5", "2"), ("1000", "100"))
-  tab.type("110 mesh", typed)
-  tab.press("tab")
-  expect tab.value("110 mesh") == kept and shortfalls(tab)[0] == "{kept} short"
+  for (typed, kept) in [("-1", "4"), ("2.5", "2"), ("1000", "100")] {
+    tab.type("110 mesh", typed)
+    tab.press("tab")
+    expect tab.value("110 mesh") == kept and shortfalls(tab)[0] == "{kept} short"
+  }
 }
