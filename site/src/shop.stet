@@ -2,6 +2,7 @@
 import locale
 import time { Date }
 import widgets/toasts
+import ./rules/book { Book }
 import ./rules/rack { Rack, Refusal }
 import ./rules/rows { rows_of }
 import ./rules/sample
@@ -10,10 +11,11 @@ import ./rules/sets { sets_of, spoiled_sets, standing_of, strays_of }
 import ./rules/supply { Need, tallies_of }
 import ./wording
 
-pub var rack = sample.crowded_rack(today())
+pub var book = Book { rack: sample.crowded_rack(today()) }
 var needs = sample.needs
 pub var newest_spoiled: Text? = none
 
+pub live rack = @book.rack
 pub live rows = rows_of(@rack)
 pub live sets = sets_of(@rack)
 pub live tallies = tallies_of(@rack, @needs)
@@ -33,16 +35,26 @@ pub fn set_need(mesh: Mesh, need: Need) { @needs[mesh] = need }
 pub fn toggle_mark(id: Int) {
   screen = @rack.screens.first_where(it => it.id == id) else return
   if standing_of(screen, @sets) == :costly { @newest_spoiled = screen.design }
-  change(it => it.set_mark(id, not screen.is_marked))
+  verb = if screen.is_marked { "unmarking" } else { "marking" }
+  change("{verb} {screen.slot}", it => it.set_mark(id, not screen.is_marked))
+}
+
+pub fn clear_marks() { change("clearing the marks", it => it.clear_marks()) }
+
+// Returns false if nothing was marked.
+pub fn reclaim() -> Bool {
+  if @marked.is_empty() { return false }
+  @book = @book.reclaimed(today())
+  true
 }
 
 // Makes all of a change, or else none of it and says why.
-fn change(make_change: fn(edit Rack) fails Refusal) {
+fn change(name: Str, make_change: fn(edit Rack) fails Refusal) {
   var changed = copy @rack
   make_change(edit changed) catch refusal {
     toasts.show(wording.reason(refusal), kind: :warning)
     return
   }
 
-  @rack = changed
+  if changed != @rack { @book = @book.with_rack(changed, name) }
 }

@@ -14,3 +14,8 @@ pub const opening_shortfalls: List<Text> = ["4 short", "6 short", "2 short", "4 
 
 // How many screens are marked, how many are still short, and how many sets are broken.
 pub fn totals(tab: BrowserTab) -> List<Text> { tab.texts(css(".totals dd")) }
+
+pub fn reclaim(tab: BrowserTab, slots: [Str]) {
+  for slot in slots { tab.click("Reclaim {slot}") }
+  tab.click("Confirm reclaim")
+}

@@ -1,3 +1,4 @@
+import fields
 import time { Date }
 import ./slot { Slot }
 
@@ -21,6 +22,8 @@ pub data Screen {
   last_used: Date? = none,
   is_marked: Bool = false,
 }
+
+pub Screen is fields.Fields
 
 pub fn Screen.is_sound(self) -> Bool { @condition != :torn }
 

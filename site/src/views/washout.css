@@ -38,3 +38,6 @@ section + section { border-top: 1px solid var(--rule) }
 
 .spoiled h3 { font-family: inherit; font-size: 0.95rem; overflow-wrap: anywhere }
 .spoiled p { margin-bottom: 0.25rem }
+
+footer { display: grid; gap: 0.6rem; padding: 0.75rem 0.9rem; border-top: 1px solid var(--rule) }
+.buttons { display: grid; grid-template-columns: auto 1fr; gap: 0.5rem }

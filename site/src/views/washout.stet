@@ -4,7 +4,7 @@ import ../shop
 import ../wording
 import ./frames { Frames }
 
-pub view Washout() {
+pub view Washout(on.reclaim) {
   <aside class="washout" aria-label="Washout">
     <dl class="totals" aria-live="polite">
       <div><dt>"Marked"</dt><dd>"{shop.marked.size}"</dd></div>
@@ -12,6 +12,20 @@ pub view Washout() {
       <div><dt>"Sets broken"</dt><dd>"{shop.spoiled.size}"</dd></div>
     </dl>
     <Choices/>
+    <footer>
+      <div class="buttons">
+        <button disabled={shop.marked.is_empty()} on.click={shop.clear_marks()}>
+          "Clear marks"
+        </button>
+        <button
+          class="primary"
+          disabled={shop.marked.is_empty()}
+          on.click={if shop.reclaim() { on.reclaim() }}
+        >
+          "Confirm reclaim"
+        </button>
+      </div>
+    </footer>
   </aside>
 }
 

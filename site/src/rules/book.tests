@@ -1,0 +1,14 @@
+import ./helpers { rack_of, screen_at }
+
+const day = Date { year: 2027, month: 1, day: 8 }
+
+test "sheets are numbered on, and the last ten are kept" {
+  var book = Book { rack: rack_of(List.filled_by(12, i => screen_at("A{i + 1}", "Fox"))) }
+  for id in 1..=12 {
+    book.rack.set_mark(id, true)
+    book = book.reclaimed(day)
+    expect book.sheets[0].broken.has("Fox") == (id == 1)
+  }
+
+  expect book.sheets.map(sheet => sheet.number) == [12, 11, 10, 9, 8, 7, 6, 5, 4, 3]
+}

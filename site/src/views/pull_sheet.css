@@ -1,0 +1,32 @@
+.pull-sheet { --background: var(--paper); --border: var(--rule); width: 42rem; background: var(--paper) }
+
+header {
+  display: flex;
+  flex-wrap: wrap;
+  align-items: baseline;
+  justify-content: space-between;
+  padding-bottom: 0.4rem;
+  border-bottom: 3px double var(--muted-foreground);
+}
+
+h2 { font-size: 1.6rem; outline: none }
+.lines { flex: none }
+.lines :global(td) { height: auto; padding-block: 0.35rem }
+.lines :global(tbody .slot) { font: 700 1rem var(--font-figures) }
+
+.tick-box {
+  display: inline-block;
+  width: 1em;
+  height: 1em;
+  margin-inline-end: 0.75em;
+  border: 1.5px solid;
+  vertical-align: -0.15em;
+}
+
+.sums { display: grid; gap: 0.25rem }
+footer select { width: auto; margin-inline-end: auto }
+
+@media print {
+  .pull-sheet { --paper: white; width: 100% }
+  footer { display: none }
+}
