@@ -19,3 +19,8 @@ pub fn reclaim(tab: BrowserTab, slots: [Str]) {
   for slot in slots { tab.click("Reclaim {slot}") }
   tab.click("Confirm reclaim")
 }
+
+pub fn enter_need(tab: BrowserTab, mesh: Int, typed: Str) {
+  tab.type("{mesh} mesh", typed)
+  tab.press("tab")
+}

@@ -25,7 +25,7 @@ view MeshNeed(tally: Tally) {
         max="999"
         placeholder="0"
         value={@typed}
-        on.input={shop.set_need(tally.mesh, value else 0)}
+        on.change={shop.set_need(tally.mesh, value else 0)}
       />
     </label>
     <Gauge tally={tally}/>

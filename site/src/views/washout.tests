@@ -1,5 +1,5 @@
 import test_tabs { css, open_tab }
-import ../steps { slots_shown, totals }
+import ../steps { enter_need, slots_shown, totals }
 
 with test_tabs
 
@@ -21,7 +21,7 @@ test "a mark brings its companions forward, even those that the search hides" {
 test "a companion isn't pressed on the printer once its mesh is covered" {
   tab = open_tab("/")
   tab.click("Reclaim A03")
-  tab.type("230 mesh", "0")
+  enter_need(tab, 230, "0")
   expect tab.texts(css(".spoiled .wanted")) == ["D02 305"]
 }
 
