@@ -9,7 +9,3 @@
 }
 
 .work { display: grid; grid-template: auto minmax(0, 1fr) / minmax(0, 1fr); gap: 0.75rem }
-
-.masthead { grid-column: 1 / -1; display: flex; flex-wrap: wrap; align-items: baseline; gap: 0.25rem 1rem }
-.masthead h1 { font-size: 1.65rem }
-.masthead p { flex: 1; color: var(--muted-foreground) }

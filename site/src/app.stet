@@ -1,32 +1,41 @@
-import icons { Icon }
+import widgets/shortcuts
 import widgets/toasts
 import widgets/tooltips
-import ./shop
+import ./journal
+import ./views/masthead { Masthead }
 import ./views/needs { Needs }
 import ./views/pull_sheet { PullSheets }
 import ./views/register { Register }
 import ./views/washout { Washout }
 
+type Shortcut = undo | redo
+
+const commands = [
+  shortcuts.Command { id: Shortcut.undo, label: "Undo", keys: "mod+z" },
+  shortcuts.Command { id: Shortcut.redo, label: "Redo", keys: "mod+shift+z" },
+]
+
 view Page() {
   var shows_sheets = false
+  var listener = shortcuts.Listener()
 
-  <main class="desk">
-    <header class="masthead">
-      <h1>"Screen Rack Register"</h1>
-      <p>
-        "{shop.rows.size.with_noun("screen", "screens")}, {shop.sets.size.with_noun("design", "designs")}"
-      </p>
-      <button class="ghost" disabled={shop.book.sheets.is_empty()} on.click={@shows_sheets = true}>
-        <Icon name={icons.clipboard_list}/> "Pull sheets"
-      </button>
-    </header>
+  fn press(key: KeyEvent) {
+    shortcut = @listener.press(key, commands) else return
+    match shortcut {
+      :undo => journal.undo()
+      :redo => journal.redo()
+    }
+  }
+
+  <main class="desk" on.keydown={press(event)}>
+    <Masthead on.show_sheets={@shows_sheets = true}/>
     <div class="work">
       <Needs/>
       <Register/>
     </div>
     <Washout on.reclaim={@shows_sheets = true}/>
     if @shows_sheets {
-      <PullSheets sheets={shop.book.sheets} on.close={@shows_sheets = false}/>
+      <PullSheets sheets={journal.book.sheets} on.close={@shows_sheets = false}/>
     }
     <tooltips.Tooltips/>
     <toasts.ToastList/>

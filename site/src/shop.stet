@@ -1,8 +1,6 @@
 // The page's state. The table's filters aren't here, so no figure below can depend on them.
-import locale
-import time { Date }
 import widgets/toasts
-import ./rules/book { Book }
+import ./journal
 import ./rules/rack { Rack, Refusal }
 import ./rules/rows { rows_of }
 import ./rules/sample
@@ -11,11 +9,10 @@ import ./rules/sets { sets_of, spoiled_sets, standing_of, strays_of }
 import ./rules/supply { Need, tallies_of }
 import ./wording
 
-pub var book = Book { rack: sample.crowded_rack(today()) }
 var needs = sample.needs
 pub var newest_spoiled: Text? = none
 
-pub live rack = @book.rack
+pub live rack = journal.book.rack
 pub live rows = rows_of(@rack)
 pub live sets = sets_of(@rack)
 pub live tallies = tallies_of(@rack, @needs)
@@ -27,8 +24,6 @@ pub live spoiled = spoiled_sets(@rack).sorted_by(set => set.design != @newest_sp
 pub fn is_short_of(mesh: Mesh) -> Bool {
   @tallies.any(tally => tally.mesh == mesh and tally.shortfall() > 0)
 }
-
-pub fn today() -> Date { locale.local_date(Clock.now()) else time.date(Clock.now()) }
 
 pub fn set_need(mesh: Mesh, need: Need) { @needs[mesh] = need }
 
@@ -44,7 +39,7 @@ pub fn clear_marks() { change("clearing the marks", it => it.clear_marks()) }
 // Returns false if nothing was marked.
 pub fn reclaim() -> Bool {
   if @marked.is_empty() { return false }
-  @book = @book.reclaimed(today())
+  journal.write(journal.book.reclaimed(journal.today()))
   true
 }
 
@@ -56,5 +51,5 @@ fn change(name: Str, make_change: fn(edit Rack) fails Refusal) {
     return
   }
 
-  if changed != @rack { @book = @book.with_rack(changed, name) }
+  if changed != @rack { journal.write(journal.book.with_rack(changed, name)) }
 }

@@ -1,0 +1,27 @@
+import icons { Icon }
+import ../journal
+import ../shop
+
+pub view Masthead(on.show_sheets) {
+  <header class="masthead">
+    <h1>"Screen Rack Register"</h1>
+    screens = shop.rows.size.with_noun("screen", "screens")
+    <p>"{screens}, {shop.sets.size.with_noun("design", "designs")}"</p>
+    <div class="actions">
+      <button
+        class="ghost"
+        disabled={not journal.can_undo}
+        data-tip="Undo {journal.book.last_change}"
+        on.click={journal.undo()}
+      >
+        <Icon name={icons.undo_2}/> "Undo"
+      </button>
+      <button class="ghost" disabled={not journal.can_redo} on.click={journal.redo()}>
+        <Icon name={icons.redo_2}/> "Redo"
+      </button>
+      <button class="ghost" disabled={journal.book.sheets.is_empty()} on.click={on.show_sheets()}>
+        <Icon name={icons.clipboard_list}/> "Pull sheets"
+      </button>
+    </div>
+  </header>
+}
