@@ -1,4 +1,5 @@
 // The page's state. The table's filters aren't here, so no figure below can depend on them.
+import storage
 import widgets/toasts
 import ./journal
 import ./rules/rack { Rack, Refusal }
@@ -9,7 +10,10 @@ import ./rules/sets { sets_of, spoiled_sets, standing_of, strays_of }
 import ./rules/supply { Need, tallies_of }
 import ./wording
 
-var needs = sample.needs
+// The needs aren't in the book, since Undo is for what was done to the rack.
+live saved_needs = storage.slot("needs", sample.needs)
+live needs = @saved_needs.value
+
 pub var newest_spoiled: Text? = none
 
 pub live rack = journal.book.rack
@@ -25,7 +29,7 @@ pub fn is_short_of(mesh: Mesh) -> Bool {
   @tallies.any(tally => tally.mesh == mesh and tally.shortfall() > 0)
 }
 
-pub fn set_need(mesh: Mesh, need: Need) { @needs[mesh] = need }
+pub fn set_need(mesh: Mesh, need: Need) { @saved_needs.change(it => it[mesh] = need) }
 
 pub fn toggle_mark(id: Int) {
   screen = @rack.screens.first_where(it => it.id == id) else return

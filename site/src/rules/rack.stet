@@ -1,4 +1,5 @@
 // The whole rack, and the only code that can change it.
+import json { Json }
 import ./screen { Screen, in_rack_order, is_in_rack_order }
 import ./slot { Slot }
 
@@ -19,6 +20,8 @@ pub type Rack {
   claim every screen in @screens {
     if screen.is_marked { can_wash(screen, @holds) }
   }
+
+pub Rack is Json
 
 pub fn Rack.new() -> Rack { Rack {} }
 

@@ -2,3 +2,4 @@
 h1 { font-size: 1.75rem }
 p { flex: 1; color: var(--muted-foreground); white-space: nowrap }
 .actions { display: flex; flex-wrap: wrap; align-self: center; gap: 0.15rem }
+.alert { flex-basis: 100% }

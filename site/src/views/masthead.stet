@@ -23,5 +23,15 @@ pub view Masthead(on.show_sheets) {
         <Icon name={icons.clipboard_list}/> "Pull sheets"
       </button>
     </div>
+    if journal.is_unreadable {
+      <div class="alert warning" role="alert">
+        "The register that was saved in this browser couldn't be read. Your next change saves this one in its place."
+      </div>
+    }
+    if journal.is_unsaved {
+      <div class="alert danger" role="alert">
+        "This browser wouldn't save the register, so your changes will be lost when the page closes."
+      </div>
+    }
   </header>
 }
