@@ -33,3 +33,6 @@ h2 { font: 700 1.2rem var(--font-heading) }
   vertical-align: -0.05em;
   print-color-adjust: exact;
 }
+
+/* In their usual corner, toasts would cover the button that confirms a reclaim. */
+.toasts { --toasts-inset: auto auto 1rem 1.25rem }

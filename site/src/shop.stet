@@ -3,7 +3,7 @@ import storage
 import widgets/toasts
 import ./journal
 import ./rules/rack { Rack, Refusal }
-import ./rules/rows { rows_of }
+import ./rules/rows { RowEdit, rows_of, write_back }
 import ./rules/sample
 import ./rules/screen { Mesh }
 import ./rules/sets { sets_of, spoiled_sets, standing_of, strays_of }
@@ -40,6 +40,11 @@ pub fn toggle_mark(id: Int) {
 
 pub fn clear_marks() { change("clearing the marks", it => it.clear_marks()) }
 
+pub fn save_rows(edits: [RowEdit]) -> Bool {
+  name = if edits is [only] { "{only.row.slot}" } else { "{edits.size} screens" }
+  change("the edit to {name}", it => write_back(edit it, edits))
+}
+
 // Returns false if nothing was marked.
 pub fn reclaim() -> Bool {
   if @marked.is_empty() { return false }
@@ -47,13 +52,14 @@ pub fn reclaim() -> Bool {
   true
 }
 
-// Makes all of a change, or else none of it and says why.
-fn change(name: Str, make_change: fn(edit Rack) fails Refusal) {
+// Makes all of a change, or else none of it, in which case it says why and returns false.
+fn change(name: Str, make_change: fn(edit Rack) fails Refusal) -> ignorable Bool {
   var changed = copy @rack
   make_change(edit changed) catch refusal {
     toasts.show(wording.reason(refusal), kind: :warning)
-    return
+    return false
   }
 
   if changed != @rack { journal.write(journal.book.with_rack(changed, name)) }
+  true
 }

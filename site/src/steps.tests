@@ -1,5 +1,5 @@
 // What the page tests have in common. They start from the sample rack, on March 1, 2027.
-import test_tabs { BrowserTab, css }
+import test_tabs { BrowserTab, css, in_row }
 
 pub fn slots_shown(tab: BrowserTab) -> List<Text> { tab.texts(css(".ledger tbody .slot")) }
 
@@ -23,4 +23,18 @@ pub fn reclaim(tab: BrowserTab, slots: [Str]) {
 pub fn enter_need(tab: BrowserTab, mesh: Int, typed: Str) {
   tab.type("{mesh} mesh", typed)
   tab.press("tab")
+}
+
+pub type Column = wash | slot | design | mesh | ink | condition | last_use | standing
+
+pub fn cell(slot: Str, column: Column) -> Text {
+  in_row(slot, css("tbody tr > :nth-child({Int(column) + 1})"))
+}
+
+pub fn cell_editor() -> Text { css(".ledger :is(input:not([type=checkbox]), select)") }
+
+pub fn edit_cell(tab: BrowserTab, slot: Str, column: Column, typed: Str) {
+  tab.double_click(cell(slot, column))
+  tab.type(cell_editor(), typed)
+  tab.press("enter")
 }

@@ -13,6 +13,7 @@ pub type Rack {
   sizes: Map<Text, Int> = Map(),
 }
   // No two screens share an id or a slot.
+  // allow(slow-guard): a rack has room for only 26 bays of 99 screens.
   claim every i, a in @screens {
     every j, b in @screens { i == j or (a.id != b.id and a.slot != b.slot) }
   }
@@ -50,6 +51,8 @@ pub spec fn keeps_promises(before: Rack, after: Rack) -> Bool {
 fn Rack.position_of(self, id: Int) -> Int {
   @screens.find_where(screen => screen.id == id) else fail Refusal.no_such_screen
 }
+
+pub fn Rack.screen(self, id: Int) -> Screen { @screens[@position_of(id)] }
 
 // How many screens it takes to print a design. A torn screen counts as one of them, unless a sound
 // one with the same ink has taken its place.

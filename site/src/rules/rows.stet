@@ -1,8 +1,9 @@
 // The register's rows. Each is a screen, with what washing it would cost.
 import fields
 import time { Date }
-import ./rack { Rack }
-import ./screen { Condition, Mesh, in_rack_order }
+import ./entry { tidied }
+import ./rack { Rack, keeps_promises }
+import ./screen { Condition, Mesh, Screen, in_rack_order }
 import ./sets { Standing, sets_of, standing_of }
 import ./slot { Slot }
 
@@ -31,4 +32,29 @@ pub fn rows_of(rack: Rack) -> List<Row> {
     last_used: screen.last_used,
     standing: standing_of(screen, sets),
   })
+}
+
+// The cells that were typed in. The rest of `row` may be out of date, if another tab has changed
+// it.
+pub data RowEdit { row: Row, fields: List<Text> }
+
+// Makes the edits in turn, and stops at the first that's refused.
+pub fn write_back(edit rack: Rack, edits: [RowEdit]) {
+  claim keeps_promises(old rack, rack)
+
+  for change in edits {
+    invariant keeps_promises(old rack, rack)
+
+    rack.update(tidied(change.applied_to(rack.screen(change.row.id)), rack.screens))
+  }
+}
+
+fn RowEdit.applied_to(self, take screen: Screen) -> Screen {
+  if @fields.has("slot") { screen.slot = @row.slot }
+  if @fields.has("design") { screen.design = @row.design }
+  if @fields.has("mesh") { screen.mesh = @row.mesh }
+  if @fields.has("ink") { screen.ink = @row.ink }
+  if @fields.has("condition") { screen.condition = @row.condition }
+  if @fields.has("last_used") { screen.last_used = @row.last_used }
+  screen
 }

@@ -11,7 +11,8 @@
 
 .margin {
   display: inline-flex;
-  width: 1.7rem;
+  justify-content: center;
+  width: 100%;
   color: var(--muted-foreground);
   align-items: center;
   height: 1lh;

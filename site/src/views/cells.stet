@@ -8,7 +8,8 @@ import ../wording
 
 pub view Cell(row: Row, field: Str) {
   match field {
-    "slot" => <SlotCell row={row}/>
+    "wash" => <WashCell row={row}/>
+    "slot" => "{row.slot}"
     "design" => "{row.design else ""}"
     "mesh" => "{row.mesh}"
     "ink" => <Ink ink={row.ink}/>
@@ -18,8 +19,8 @@ pub view Cell(row: Row, field: Str) {
   }
 }
 
-// The box is in the margin beside the slot, and the grid's cursor gives it the Space key.
-view SlotCell(row: Row) {
+// The box isn't a tab stop, since the grid's cursor gives it the Space key.
+view WashCell(row: Row) {
   <span class="margin">
     match row.standing {
       :held => <Icon name={icons.lock}/>
@@ -35,7 +36,6 @@ view SlotCell(row: Row) {
       />
     }
   </span>
-  "{row.slot}"
 }
 
 view StandingCell(row: Row) {

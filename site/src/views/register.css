@@ -25,3 +25,4 @@
 
 .ledger :global(tr:has(.is-marked)) { --row-background: var(--marked-wash) }
 .ledger :global(tr:has(.is-companion)) { --row-background: var(--companion-wash) }
+.hides-news :global([role="status"]) { visibility: hidden }

@@ -1,6 +1,7 @@
 // The ruled table, with a row for each screen.
 import extra/data_table { FilterOption, column }
 import extra/data_table/grid
+import ../rules/rows { Row, RowEdit }
 import ../rules/screen { Condition }
 import ../rules/sets { Standing }
 import ../shop
@@ -12,11 +13,14 @@ table Grouping | label: Str | field: Str {
   by_design    | "Design"   | "design"
 }
 
+const wash_column = 0
+
 fn columns() -> List<data_table.Column> {
   conditions = Condition.all.map(it => FilterOption { value: it.name, label: it.label })
   standings = Standing.all.map(it => FilterOption { value: it.name, label: it.label })
   [
-    column("slot", "Slot", width: 92, cell_class: "slot"),
+    column("wash", "Wash", width: 58, has_data: false),
+    column("slot", "Slot", width: 68, cell_class: "slot"),
     column("design", "Design", width: 200),
     column("mesh", "Mesh", filter: true, width: 84),
     column("ink", "Ink", filter: true, width: 140),
@@ -26,22 +30,46 @@ fn columns() -> List<data_table.Column> {
   ]
 }
 
+// A held screen's design can be typed over, so that the rack can say why it's refused.
+fn can_edit(row: Row, field: Str) -> Bool {
+  match field {
+    "wash" | "standing" => false
+    "ink" => row.design is not none
+    else => true
+  }
+}
+
 pub view Register() {
   var grouping = Grouping.ungrouped
+  var was_refused = false
 
   live table =
     data_table.table(shop.rows, row => "{row.id}", columns(), default_sort: "slot", is_paged: false)
-  live cursor = grid.cursor(@table, can_edit: (_, _) => false, group_by: @grouping.field)
+  live cursor = grid.cursor(
+    @table,
+    can_edit: (row, field) => can_edit(row, field),
+    group_by: @grouping.field,
+    on.edit: save(value),
+  )
 
+  // The grid says "Changed 2 cells" without knowing whether the rack took the change.
+  live is_news_wrong = @was_refused and @cursor.news.starts_with("Changed")
+
+  fn save(changes: [grid.Edit<Row>]) {
+    edits = changes.map(change => RowEdit { row: change.after, fields: change.fields })
+    @was_refused = not shop.save_rows(edits)
+  }
+
+  // In the other columns, Space is typing like any other, and begins an edit.
   fn mark_current_row(key: KeyEvent) {
-    if @cursor.editing is not none { return }
     cell = @cursor.cell else return
+    if cell.column != wash_column { return }
     position = @cursor.lines[cell.line].position() else return
     key.prevent_default()
     if not key.repeat { shop.toggle_mark(@table.records[position].id) }
   }
 
-  <section class="register" aria-label="Register">
+  <section class="register" class.hides-news={@is_news_wrong} aria-label="Register">
     <div class="tools">
       <data_table.Search table={@table}/>
       for field in ["mesh", "ink", "condition", "standing"] {
