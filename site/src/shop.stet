@@ -2,6 +2,7 @@
 import storage
 import widgets/toasts
 import ./journal
+import ./rules/plan { plan_for }
 import ./rules/rack { Rack, Refusal }
 import ./rules/rows { RowEdit, rows_of, write_back }
 import ./rules/sample
@@ -25,6 +26,15 @@ pub live marked = @rack.marked()
 pub live strays = strays_of(@rack)
 pub live spoiled = spoiled_sets(@rack).sorted_by(set => set.design != @newest_spoiled)
 
+// The best plan starts from no marks, so marking a screen doesn't set off another search.
+live unmarked_rack = without_marks(@rack)
+pub live best_plan = plan_for(@unmarked_rack, @needs)
+
+fn without_marks(take marked_rack: Rack) -> Rack {
+  marked_rack.clear_marks()
+  marked_rack
+}
+
 pub fn is_short_of(mesh: Mesh) -> Bool {
   @tallies.any(tally => tally.mesh == mesh and tally.shortfall() > 0)
 }
@@ -39,6 +49,18 @@ pub fn toggle_mark(id: Int) {
 }
 
 pub fn clear_marks() { change("clearing the marks", it => it.clear_marks()) }
+
+pub fn mark_the_rest() {
+  marks = plan_for(@rack, @needs).marks
+  change("the suggested marks", it => it.mark_all(marks))
+}
+
+pub fn use_best_plan() {
+  change("the suggested marks", it => {
+    it.clear_marks()
+    it.mark_all(@best_plan.marks)
+  })
+}
 
 pub fn save_rows(edits: [RowEdit]) -> Bool {
   name = if edits is [only] { "{only.row.slot}" } else { "{edits.size} screens" }

@@ -2,6 +2,7 @@
 import ../rules/sets { ScreenSet }
 import ../shop
 import ../wording
+import ./advice { Advice }
 import ./frames { Frames }
 
 pub view Washout(on.reclaim) {
@@ -13,6 +14,7 @@ pub view Washout(on.reclaim) {
     </dl>
     <Choices/>
     <footer>
+      <Advice/>
       <div class="buttons">
         <button disabled={shop.marked.is_empty()} on.click={shop.clear_marks()}>
           "Clear marks"
