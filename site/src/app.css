@@ -1,11 +1,11 @@
 .desk {
   display: grid;
-  grid-template: auto minmax(0, 1fr) / minmax(0, 1fr) 22rem;
+  grid-template: auto minmax(0, 1fr) / minmax(0, 1fr) 19.5rem;
   gap: 0.6rem 1rem;
   max-width: 100rem;
   height: 100dvh;
   margin-inline: auto;
-  padding: 0.75rem 1.25rem;
+  padding: 0.75rem 1rem;
 }
 
 .work { display: grid; grid-template: auto minmax(0, 1fr) / minmax(0, 1fr); gap: 0.75rem }

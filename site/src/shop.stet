@@ -3,7 +3,7 @@ import storage
 import widgets/toasts
 import ./journal
 import ./rules/plan { plan_for }
-import ./rules/rack { Rack, Refusal }
+import ./rules/rack { Rack, Refusal, SetSize }
 import ./rules/rows { RowEdit, rows_of, write_back }
 import ./rules/sample
 import ./rules/screen { Mesh }
@@ -65,6 +65,14 @@ pub fn use_best_plan() {
 pub fn save_rows(edits: [RowEdit]) -> Bool {
   name = if edits is [only] { "{only.row.slot}" } else { "{edits.size} screens" }
   change("the edit to {name}", it => write_back(edit it, edits))
+}
+
+pub fn hold(design: Str, note: Str) { change("holding {design}", it => it.hold(design, note)) }
+
+pub fn release(design: Str) { change("releasing {design}", it => it.release(design)) }
+
+pub fn set_full_size(design: Str, size: SetSize) {
+  change("the change to {design}", it => it.set_full_size(design, size))
 }
 
 // Returns false if nothing was marked.

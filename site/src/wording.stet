@@ -31,7 +31,11 @@ pub fn remark(standing: Standing, set: ScreenSet) -> Text {
     :companion => "costs nothing more"
     :stray => "set has {set.sound_count()} of {set.size}"
     :costly => "of {set.size}"
-    :held => set.hold else ""
+    :held => if set.is_complete() {
+      set.hold else ""
+    } else {
+      "but has only {set.sound_count()} of {set.size}"
+    }
     :torn => if set.hold is none { "never counts" } else { "in a held set" }
     :clean => ""
   }
@@ -40,4 +44,9 @@ pub fn remark(standing: Standing, set: ScreenSet) -> Text {
 pub fn last_printed(set: ScreenSet) -> Text {
   day = set.last_used() else return "No record of its last use."
   "Last printed {locale.date(day)}."
+}
+
+pub fn completeness(set: ScreenSet) -> Text {
+  if set.is_complete() { return "Complete set of {set.size}" }
+  "Broken, with {set.sound_count()} of {set.size}"
 }

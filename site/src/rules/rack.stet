@@ -5,6 +5,8 @@ import ./slot { Slot }
 
 pub type Refusal = held(design: Text) | torn | already_clean | slot_taken(Slot) | no_such_screen
 
+pub type SetSize = Int where 1 <= it <= 99, "Enter a whole number from 1 to 99."
+
 // `holds` has a note of the promise for each design that's held. `sizes` remembers how large a set
 // was before it lost a screen, since the screens that are left can't tell.
 pub type Rack {
@@ -63,6 +65,13 @@ pub fn Rack.full_size(self, design: Str) -> Int {
   })
 
   max(present, @sizes.get(design) else 0)
+}
+
+// The size still can't be less than the screens that the set has.
+pub fn Rack.set_full_size(edit self, design: Str, size: SetSize) {
+  claim keeps_promises(old self, self)
+
+  @sizes[design] = size
 }
 
 // Puts a new screen in the rack, under an id of its own.

@@ -20,3 +20,6 @@
 }
 
 .margin input { margin: 0; cursor: pointer }
+
+.struck { text-decoration: line-through 1px color-mix(in srgb, var(--destructive) 70%, transparent) }
+.row-menu { height: 1.6rem; min-height: 0; margin-block: -0.3rem }

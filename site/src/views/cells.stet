@@ -1,21 +1,23 @@
 // What's drawn in the register's cells.
 import icons { Icon }
 import locale
+import widgets/menus
 import ../rules/rows { Row }
 import ../shop
 import ./ink { Ink }
 import ../wording
 
-pub view Cell(row: Row, field: Str) {
+pub view Cell(row: Row, field: Str, on.open_set) {
   match field {
     "wash" => <WashCell row={row}/>
     "slot" => "{row.slot}"
-    "design" => "{row.design else ""}"
+    "design" => if row.design is some(design) { <DesignCell design={design}/> }
     "mesh" => "{row.mesh}"
     "ink" => <Ink ink={row.ink}/>
     "condition" => <span class="condition-{row.condition.name}">{row.condition.label}</span>
     "last_used" => if row.last_used is some(day) { "{locale.date(day)}" }
-    else => <StandingCell row={row}/>
+    "standing" => <StandingCell row={row}/>
+    else => <RowMenu row={row} on.open_set={on.open_set()}/>
   }
 }
 
@@ -38,6 +40,13 @@ view WashCell(row: Row) {
   </span>
 }
 
+// A set that can't be printed, or won't be once its marks are washed, is struck off in red.
+view DesignCell(design: Str) {
+  set = shop.sets.get(design) else return
+
+  <span class.struck={set.state() is :spoiled | :broken}>{design}</span>
+}
+
 view StandingCell(row: Row) {
   <span class="standing is-{row.standing.name}">
     <b>{row.standing.label}</b>
@@ -45,4 +54,37 @@ view StandingCell(row: Row) {
       " " <small>{wording.remark(row.standing, set)}</small>
     }
   </span>
+}
+
+view RowMenu(row: Row, on.open_set) {
+  <menus.Menu
+    id="menu-{row.id}"
+    class="row-menu ghost icon small"
+    tabindex="-1"
+    aria-label="More for {row.slot}"
+  >
+    view label() { <Icon name={icons.ellipsis}/> }
+    <menus.MenuItem disabled={row.design is none} on.click={on.open_set()}>
+      <Icon name={icons.layers}/> "Hold or release its set…"
+    </menus.MenuItem>
+  </menus.Menu>
+}
+
+// A group's heading speaks for the whole set or mesh, including the rows that a filter hides.
+pub view DesignSummary(design: Str) {
+  set = shop.sets.get(design) else return
+
+  <span class="summary">
+    match set.state() {
+      :held => "Held. {wording.completeness(set)}"
+      :spoiled => "Your marks break this set"
+      :complete | :broken => "{wording.completeness(set)}"
+    }
+  </span>
+}
+
+pub view MeshSummary(mesh: Str) {
+  tally = shop.tallies.first_where(it => "{it.mesh}" == mesh) else return
+
+  <span class="summary">"{tally.need} needed, {tally.shortfall()} short"</span>
 }

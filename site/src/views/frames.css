@@ -1,4 +1,4 @@
-.frames { display: grid; grid-template-columns: repeat(auto-fill, 3.4rem); gap: 0.4rem }
+.frames { display: grid; grid-template-columns: repeat(auto-fill, 3rem); gap: 0.35rem }
 
 .frame {
   --thread: light-dark(#0000000d, #ffffff0d);

@@ -24,6 +24,7 @@ h2 { font-size: 1.6rem; outline: none }
 }
 
 .sums { display: grid; gap: 0.25rem }
+.sums p { margin: 0 }
 footer select { width: auto; margin-inline-end: auto }
 
 @media print {

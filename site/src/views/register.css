@@ -15,7 +15,7 @@
   background: var(--paper);
 }
 
-.ledger :global(:is(td, th)) { padding-inline: 0.7rem }
+.ledger :global(:is(td, th)) { padding-inline: 0.55rem }
 .ledger :global(thead th) { border-bottom: 3px double var(--muted-foreground) }
 .ledger :global(tbody :is(td, th)) { border-inline-end: 1px solid var(--rule) }
 .ledger :global(tbody .slot) {

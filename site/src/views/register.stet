@@ -1,11 +1,13 @@
 // The ruled table, with a row for each screen.
 import extra/data_table { FilterOption, column }
 import extra/data_table/grid
+import widgets/menus
 import ../rules/rows { Row, RowEdit }
 import ../rules/screen { Condition }
 import ../rules/sets { Standing }
 import ../shop
-import ./cells { Cell }
+import ./cells { Cell, DesignSummary, MeshSummary }
+import ./set_card { SetCard }
 
 table Grouping | label: Str | field: Str {
   ungrouped    | "None"     | ""
@@ -19,21 +21,22 @@ fn columns() -> List<data_table.Column> {
   conditions = Condition.all.map(it => FilterOption { value: it.name, label: it.label })
   standings = Standing.all.map(it => FilterOption { value: it.name, label: it.label })
   [
-    column("wash", "Wash", width: 58, has_data: false),
-    column("slot", "Slot", width: 68, cell_class: "slot"),
-    column("design", "Design", width: 200),
-    column("mesh", "Mesh", filter: true, width: 84),
-    column("ink", "Ink", filter: true, width: 140),
-    column("condition", "Condition", options: conditions, width: 112),
-    column("last_used", "Last use", width: 124),
-    column("standing", "Standing", options: standings, width: 220),
+    column("wash", "Wash", width: 52, has_data: false),
+    column("slot", "Slot", width: 64, cell_class: "slot"),
+    column("design", "Design", width: 166),
+    column("mesh", "Mesh", filter: true, width: 72),
+    column("ink", "Ink", filter: true, width: 122),
+    column("condition", "Condition", options: conditions, width: 96),
+    column("last_used", "Last use", width: 108),
+    column("standing", "Standing", options: standings, width: 188),
+    data_table.actions_column("More", width: 48),
   ]
 }
 
 // A held screen's design can be typed over, so that the rack can say why it's refused.
 fn can_edit(row: Row, field: Str) -> Bool {
   match field {
-    "wash" | "standing" => false
+    "wash" | "standing" | "actions" => false
     "ink" => row.design is not none
     else => true
   }
@@ -42,6 +45,7 @@ fn can_edit(row: Row, field: Str) -> Bool {
 pub view Register() {
   var grouping = Grouping.ungrouped
   var was_refused = false
+  var open_design: Text? = none
 
   live table =
     data_table.table(shop.rows, row => "{row.id}", columns(), default_sort: "slot", is_paged: false)
@@ -50,6 +54,7 @@ pub view Register() {
     can_edit: (row, field) => can_edit(row, field),
     group_by: @grouping.field,
     on.edit: save(value),
+    on.open: open(value),
   )
 
   // The grid says "Changed 2 cells" without knowing whether the rack took the change.
@@ -58,6 +63,15 @@ pub view Register() {
   fn save(changes: [grid.Edit<Row>]) {
     edits = changes.map(change => RowEdit { row: change.after, fields: change.fields })
     @was_refused = not shop.save_rows(edits)
+  }
+
+  fn open(row: Row) {
+    cell = @cursor.cell else return
+    match @table.visible_columns[cell.column].field {
+      "wash" => shop.toggle_mark(row.id)
+      "actions" => menus.open_menu("menu-{row.id}")
+      else => @open_design = row.design
+    }
   }
 
   // In the other columns, Space is typing like any other, and begins an edit.
@@ -100,7 +114,21 @@ pub view Register() {
       class="ledger pin-first"
       on.keydown.space={mark_current_row(event)}
     >
-      view cell(row, field) { <Cell row={row} field={field}/> }
+      view cell(row, field) {
+        <Cell row={row} field={field} on.open_set={@open_design = row.design}/>
+      }
+      view subtotal(group, field) {
+        if field == "standing" {
+          if @grouping == :by_mesh {
+            <MeshSummary mesh={group.name}/>
+          } else {
+            <DesignSummary design={group.name}/>
+          }
+        }
+      }
     </grid.Grid>
   </section>
+  if @open_design is some(design) and shop.sets.get(design) is some(set) {
+    <SetCard set={set} on.close={@open_design = none}/>
+  }
 }

@@ -58,3 +58,15 @@ test "Space on a heading sorts, and marks nothing" {
   tab.press_in("Last use", "space")
   expect slots_shown(tab)[0] == "B10" and tab.is_checked("Reclaim A03")
 }
+
+test "a group's heading judges the whole set or mesh, whatever the search hides" {
+  tab = open_tab("/")
+  tab.click("Reclaim A03")
+  tab.type("Search", "230 gold")
+  tab.type("Group by", "Design")
+  expect tab.texts(css(".summary")) == ["Your marks break this set"]
+  tab.type("Search", "156 teal")
+  expect tab.texts(css(".summary")) == ["Broken, with 1 of 2"]
+  tab.type("Group by", "Mesh")
+  expect tab.texts(css(".summary")) == ["6 needed, 5 short"]
+}

@@ -11,6 +11,7 @@
   display: grid;
   grid-template-columns: repeat(3, 1fr);
   gap: 0;
+  margin: 0;
   border-bottom: 3px double var(--muted-foreground);
   text-align: center;
 }
@@ -18,7 +19,7 @@
 .totals div { display: flex; flex-direction: column-reverse; padding: 0.5rem 0 }
 .totals div + div { border-inline-start: 1px solid var(--rule) }
 .totals dd { margin: 0; font: 700 2rem/1.1 var(--font-heading); font-variant-numeric: lining-nums }
-.totals dt, .choices p { color: var(--muted-foreground); font-size: 0.82rem }
+.totals dt, .choices p { margin: 0; color: var(--muted-foreground); font-size: 0.82rem }
 
 .choices { flex: 1; min-height: 0; overflow-y: auto; outline: none }
 section { display: grid; gap: 0.45rem; padding: 0.75rem 0.9rem }

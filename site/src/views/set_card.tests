@@ -1,0 +1,43 @@
+import test_tabs { css, open_tab }
+import ../steps { cell, edit_cell, row_text, totals }
+
+with test_tabs
+
+test "holding a set takes its marks off, and the plan goes round it" {
+  tab = open_tab("/")
+  tab.click("Reclaim A03")
+  tab.click("More for A11")
+  tab.click("Hold or release its set…")
+  expect tab.texts(css(".set-card li b")) == ["A03", "A11", "B04", "D02"]
+  tab.type("Promised reorder", "Spring tour")
+  tab.click("Hold this set")
+  expect row_text(tab, "A03").ends_with("Held Spring tour") and totals(tab) == ["0", "17", "0"]
+  tab.click("Mark for me")
+  expect totals(tab)[1] == "0" and not tab.texts(css(".spoiled h3")).has("Moth & Lantern Tour")
+}
+
+test "a released set can be marked" {
+  tab = open_tab("/")
+  tab.double_click(cell("A01", :standing))
+  tab.click("Release")
+  tab.click("Close")
+  tab.click("Reclaim A01")
+  expect tab.texts(css(".spoiled h3")) == ["Harbor Half Marathon"]
+}
+
+test "a tear in a held set is shown on the rest of it" {
+  tab = open_tab("/")
+  edit_cell(tab, "A01", :condition, "Torn")
+  expect row_text(tab, "A01").ends_with("Torn in a held set")
+  expect row_text(tab, "A02").ends_with("Held but has only 3 of 4")
+}
+
+test "a set's full size can be corrected, but not to less than it has" {
+  tab = open_tab("/")
+  tab.double_click(cell("A04", :standing))
+  for (typed, standing) in [("3", "Stray set has 2 of 3"), ("1", "Complete set of 2")] {
+    tab.type(css(".full-size input"), typed)
+    tab.press("tab")
+    expect row_text(tab, "A04").ends_with(standing)
+  }
+}
