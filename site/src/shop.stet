@@ -2,11 +2,12 @@
 import storage
 import widgets/toasts
 import ./journal
+import ./rules/entry { tidied }
 import ./rules/plan { plan_for }
 import ./rules/rack { Rack, Refusal, SetSize }
-import ./rules/rows { RowEdit, rows_of, write_back }
+import ./rules/rows { Row, RowEdit, rows_of, write_back }
 import ./rules/sample
-import ./rules/screen { Mesh }
+import ./rules/screen { Mesh, Screen }
 import ./rules/sets { sets_of, spoiled_sets, standing_of, strays_of }
 import ./rules/supply { Need, tallies_of }
 import ./wording
@@ -65,6 +66,16 @@ pub fn use_best_plan() {
 pub fn save_rows(edits: [RowEdit]) -> Bool {
   name = if edits is [only] { "{only.row.slot}" } else { "{edits.size} screens" }
   change("the edit to {name}", it => write_back(edit it, edits))
+}
+
+pub fn add(screen: Screen) -> Bool {
+  change("adding {screen.slot}", it => it.add(tidied(screen, @rack.screens)))
+}
+
+pub fn remove(row: Row) {
+  if change("removing {row.slot}", it => it.remove(row.id)) {
+    toasts.show("Removed the screen in {row.slot}.")
+  }
 }
 
 pub fn hold(design: Str, note: Str) { change("holding {design}", it => it.hold(design, note)) }

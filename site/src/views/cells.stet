@@ -67,6 +67,9 @@ view RowMenu(row: Row, on.open_set) {
     <menus.MenuItem disabled={row.design is none} on.click={on.open_set()}>
       <Icon name={icons.layers}/> "Hold or release its set…"
     </menus.MenuItem>
+    <menus.MenuItem on.click={shop.remove(row)}>
+      <Icon name={icons.trash_2}/> "Remove from the rack"
+    </menus.MenuItem>
   </menus.Menu>
 }
 

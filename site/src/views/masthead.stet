@@ -1,8 +1,11 @@
 import icons { Icon }
 import ../journal
 import ../shop
+import ./new_screen { NewScreen }
 
 pub view Masthead(on.show_sheets) {
+  var is_adding = false
+
   <header class="masthead">
     <h1>"Screen Rack Register"</h1>
     screens = shop.rows.size.with_noun("screen", "screens")
@@ -22,6 +25,9 @@ pub view Masthead(on.show_sheets) {
       <button class="ghost" disabled={journal.book.sheets.is_empty()} on.click={on.show_sheets()}>
         <Icon name={icons.clipboard_list}/> "Pull sheets"
       </button>
+      <button class="ghost" on.click={@is_adding = true}>
+        <Icon name={icons.plus}/> "Add screen"
+      </button>
     </div>
     if journal.is_unreadable {
       <div class="alert warning" role="alert">
@@ -34,4 +40,5 @@ pub view Masthead(on.show_sheets) {
       </div>
     }
   </header>
+  if @is_adding { <NewScreen on.close={@is_adding = false}/> }
 }

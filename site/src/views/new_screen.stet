@@ -1,0 +1,59 @@
+// The form that adds a screen to the rack.
+import text_search
+import widgets/combobox
+import widgets/dialog
+import widgets/toasts
+import ../journal
+import ../rules/screen { Mesh, Screen }
+import ../rules/slot { Slot }
+import ../shop
+import ../wording
+
+pub view NewScreen(on.close) {
+  var slot: Slot? = none
+  var mesh: Mesh? = none
+  var design = ""
+  var ink = ""
+
+  live is_taken = shop.rack.screens.any(screen => screen.slot == @slot)
+  live designs = shop.sets.keys().filter(name => text_search.contains(name, @design)).sorted()
+
+  fn add() {
+    (some(place), some(count)) = (@slot, @mesh) else return
+    last_used = if @design.is_blank() { none } else { journal.today() }
+    if shop.add(Screen { id: 0, slot: place, mesh: count, design: @design, ink: @ink, last_used }) {
+      toasts.show("Added a screen in {place}.")
+      on.close()
+    }
+  }
+
+  <dialog.AlertDialog aria-label="New screen" on.close={on.close()}>
+    <h2>"Add a screen"</h2>
+    <form on.submit={add()}>
+      <label>"Rack slot" <input required placeholder="B07" value={edit @slot}/></label>
+      if @is_taken and @slot is some(taken) {
+        <p class="danger" role="alert">{wording.reason(:slot_taken(taken))}</p>
+      }
+      <label>
+        "Mesh count" <input required inputmode="numeric" placeholder="156" value={edit @mesh}/>
+      </label>
+      <label>
+        "Design on it"
+        <combobox.Combobox
+          placeholder="Leave blank if it's clean"
+          text={@design}
+          options={@designs}
+          on.input={@design = value}
+          on.pick={@design = value}
+        >
+          view row(name) { {name} }
+        </combobox.Combobox>
+      </label>
+      <label>"Ink color" <input disabled={@design.is_blank()} value={edit @ink}/></label>
+      <footer>
+        <button type="button" on.click={on.close()}>"Cancel"</button>
+        <button class="primary" disabled={@is_taken}>"Add to the rack"</button>
+      </footer>
+    </form>
+  </dialog.AlertDialog>
+}

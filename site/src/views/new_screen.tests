@@ -1,0 +1,50 @@
+import test_tabs { BrowserTab, open_tab }
+import ../steps { row_text, shortfalls, totals }
+
+with test_tabs
+
+fn begin_adding(tab: BrowserTab, slot: Str, mesh: Str) {
+  tab.click("Add screen")
+  tab.type("Rack slot", slot)
+  tab.type("Mesh count", mesh)
+}
+
+test "a new clean screen cuts the shortfall" {
+  tab = open_tab("/")
+  begin_adding(tab, "a17", "305")
+  tab.click("Add to the rack")
+  expect row_text(tab, "A17") == "A17 305 Good Clean" and shortfalls(tab)[4] == "Covered"
+}
+
+test "a new screen with a torn one's ink mends its set" {
+  tab = open_tab("/")
+  begin_adding(tab, "A17", "230")
+  tab.type("Design on it", "pedal")
+  for key in ["down", "enter"] { tab.press(key) }
+  tab.type("Ink color", "black")
+  tab.click("Add to the rack")
+  expect row_text(tab, "A10").ends_with("Complete set of 2")
+}
+
+test "a form with a taken slot, or with no mesh, adds nothing" {
+  tab = open_tab("/")
+  begin_adding(tab, "A3", "")
+  expect tab.is_visible("There's already a screen in A03.") and tab.is_disabled("Add to the rack")
+  tab.type("Rack slot", "A17")
+  tab.click("Add to the rack")
+  tab.click("Cancel")
+  expect tab.is_visible("70 screens, 25 designs")
+}
+
+test "removing a screen breaks its set, and a held one can't be removed" {
+  tab = open_tab("/")
+  tab.click("Reclaim A03")
+  for slot in ["A03", "A01"] {
+    tab.click("More for {slot}")
+    tab.click("Remove from the rack")
+  }
+
+  expect tab.is_visible("69 screens, 25 designs") and totals(tab) == ["0", "17", "0"]
+  expect row_text(tab, "A11").ends_with("Stray set has 3 of 4")
+  expect tab.is_visible("Harbor Half Marathon is held for a reorder, so it can't lose a screen.")
+}
