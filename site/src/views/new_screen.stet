@@ -1,9 +1,9 @@
 // The form that adds a screen to the rack.
 import text_search
+import time { Date }
 import widgets/combobox
 import widgets/dialog
 import widgets/toasts
-import ../journal
 import ../rules/screen { Mesh, Screen }
 import ../rules/slot { Slot }
 import ../shop
@@ -14,14 +14,23 @@ pub view NewScreen(on.close) {
   var mesh: Mesh? = none
   var design = ""
   var ink = ""
+  var last_used: Date? = none
 
   live is_taken = shop.rack.screens.any(screen => screen.slot == @slot)
   live designs = shop.sets.keys().filter(name => text_search.contains(name, @design)).sorted()
 
   fn add() {
     (some(place), some(count)) = (@slot, @mesh) else return
-    last_used = if @design.is_blank() { none } else { journal.today() }
-    if shop.add(Screen { id: 0, slot: place, mesh: count, design: @design, ink: @ink, last_used }) {
+    screen = Screen {
+      id: 0,
+      slot: place,
+      mesh: count,
+      design: @design,
+      ink: @ink,
+      last_used: @last_used,
+    }
+
+    if shop.add(screen) {
       toasts.show("Added a screen in {place}.")
       on.close()
     }
@@ -50,6 +59,7 @@ pub view NewScreen(on.close) {
         </combobox.Combobox>
       </label>
       <label>"Ink color" <input disabled={@design.is_blank()} value={edit @ink}/></label>
+      <label>"Last printed" <input type="date" value={edit @last_used}/></label>
       <footer>
         <button type="button" on.click={on.close()}>"Cancel"</button>
         <button class="primary" disabled={@is_taken}>"Add to the rack"</button>

@@ -22,7 +22,9 @@ test "a new screen with a torn one's ink mends its set" {
   tab.type("Design on it", "pedal")
   for key in ["down", "enter"] { tab.press(key) }
   tab.type("Ink color", "black")
+  tab.type("Last printed", "2026-05-31")
   tab.click("Add to the rack")
+  expect row_text(tab, "A17").starts_with("A17 Pedal Pushers 230 Black Good May 31, 2026")
   expect row_text(tab, "A10").ends_with("Complete set of 2")
 }
 
