@@ -1,3 +1,4 @@
+import widgets/dialog
 import widgets/shortcuts
 import widgets/toasts
 import widgets/tooltips
@@ -37,6 +38,7 @@ view Page() {
     if @shows_sheets {
       <PullSheets sheets={journal.book.sheets} on.close={@shows_sheets = false}/>
     }
+    <dialog.ConfirmDialog/>
     <tooltips.Tooltips/>
     <toasts.ToastList/>
   </main>

@@ -2,6 +2,7 @@ import icons { Icon }
 import ../journal
 import ../shop
 import ./new_screen { NewScreen }
+import ./rack_menu { RackMenu }
 
 pub view Masthead(on.show_sheets) {
   var is_adding = false
@@ -28,6 +29,7 @@ pub view Masthead(on.show_sheets) {
       <button class="ghost" on.click={@is_adding = true}>
         <Icon name={icons.plus}/> "Add screen"
       </button>
+      <RackMenu/>
     </div>
     if journal.is_unreadable {
       <div class="alert warning" role="alert">

@@ -6,6 +6,7 @@ import ../wording
 pub view Needs() {
   <section class="needs" aria-label="Needed tomorrow">
     <h2>"Needed tomorrow"</h2>
+    if shop.tallies.is_empty() { <p>"Add a screen, and its mesh will show here."</p> }
     <div class="meshes">
       for tally in shop.tallies { <MeshNeed tally={tally}/> }
     </div>
