@@ -1,6 +1,6 @@
 .desk {
   display: grid;
-  grid-template: auto minmax(0, 1fr) / minmax(0, 1fr) 19.5rem;
+  grid-template: auto auto minmax(0, 1fr) / minmax(0, 1fr) 19.5rem;
   gap: 0.6rem 1rem;
   max-width: 100rem;
   height: 100dvh;

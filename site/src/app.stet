@@ -6,6 +6,7 @@ import ./journal
 import ./views/masthead { Masthead }
 import ./views/needs { Needs }
 import ./views/pull_sheet { PullSheets }
+import ./views/rack_map { RackMap }
 import ./views/register { Register }
 import ./views/washout { Washout }
 
@@ -30,6 +31,7 @@ view Page() {
 
   <main class="desk" on.keydown={press(event)}>
     <Masthead on.show_sheets={@shows_sheets = true}/>
+    <RackMap/>
     <div class="work">
       <Needs/>
       <Register/>
