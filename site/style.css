@@ -21,6 +21,7 @@
 body { background: var(--desk) }
 h2, h3 { margin: 0 }
 h2 { font: 700 1.2rem var(--font-heading) }
+dialog > h2 { margin-bottom: 0.75rem }
 
 .swatch {
   display: inline-block;
@@ -35,4 +36,14 @@ h2 { font: 700 1.2rem var(--font-heading) }
 }
 
 /* In their usual corner, toasts would cover the button that confirms a reclaim. */
-.toasts { --toasts-inset: auto auto 1rem 1.25rem }
+.toasts { --toasts-inset: auto 1rem 4.5rem auto }
+
+@media (width >= 64rem) {
+  .toasts { --toasts-inset: auto 21.5rem 1rem auto }
+}
+
+/* An open pull sheet is all that's printed. */
+@media print {
+  body { background: none }
+  .desk:has(> .pull-sheet) > :not(.pull-sheet) { display: none }
+}

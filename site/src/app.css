@@ -9,3 +9,13 @@
 }
 
 .work { display: grid; grid-template: auto minmax(0, 1fr) / minmax(0, 1fr); gap: 0.75rem }
+
+/* Without room for the panel at the side, the page scrolls and the panel goes under the register. */
+@media (width < 64rem), (height < 34rem) {
+  .desk { display: block; height: auto; padding-inline: 0.75rem }
+  .work { grid-template-rows: auto 75dvh; margin-top: 0.75rem }
+}
+
+@media print {
+  .desk, .work { display: block; height: auto }
+}

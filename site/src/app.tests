@@ -12,3 +12,11 @@ test "the register opens with a row for each screen, in rack order" {
   expect row_text(tab, "A04") == "A04 Dot's Diner 110 Red Worn Nov 24, 2026 Complete set of 2"
   expect row_text(tab, "A10") == "A10 Pedal Pushers 156 Teal Good May 31, 2026 Stray set has 1 of 2"
 }
+
+test "the page fits a phone, and a laptop shows every column" {
+  tab = open_tab("/")
+  tab.resize(390, 800)
+  expect not tab.overflows_horizontally(css("html"))
+  tab.resize(1280, 800)
+  expect not tab.overflows_horizontally(css(".ledger"))
+}

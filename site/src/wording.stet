@@ -28,7 +28,7 @@ pub fn sources(tally: Tally) -> Text {
 pub fn remark(standing: Standing, set: ScreenSet) -> Text {
   match standing {
     :marked => if set.is_complete() { "breaks a set of {set.size}" } else { "breaks nothing" }
-    :companion => "costs nothing more"
+    :companion => "no extra cost"
     :stray => "set has {set.sound_count()} of {set.size}"
     :costly => "of {set.size}"
     :held => if set.is_complete() {

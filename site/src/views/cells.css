@@ -9,17 +9,19 @@
 .is-costly b { font-weight: 400 }
 .is-torn b { color: var(--destructive) }
 
+/* This fills its cell, which is positioned because the first column is pinned. */
 .margin {
-  display: inline-flex;
-  justify-content: center;
-  width: 100%;
-  color: var(--muted-foreground);
+  position: absolute;
+  inset: 0;
+  display: flex;
   align-items: center;
-  height: 1lh;
-  vertical-align: top;
+  justify-content: center;
+  width: auto;
+  color: var(--muted-foreground);
 }
 
-.margin input { margin: 0; cursor: pointer }
+label.margin { cursor: pointer }
+.margin input { align-self: center; margin: 0; cursor: pointer }
 
 .struck { text-decoration: line-through 1px color-mix(in srgb, var(--destructive) 70%, transparent) }
 .row-menu { height: 1.6rem; min-height: 0; margin-block: -0.3rem }

@@ -21,23 +21,27 @@ pub view Cell(row: Row, field: Str, on.open_set) {
   }
 }
 
-// The box isn't a tab stop, since the grid's cursor gives it the Space key.
 view WashCell(row: Row) {
-  <span class="margin">
-    match row.standing {
-      :held => <Icon name={icons.lock}/>
-      :torn => <Icon name={icons.ban}/>
-      :clean => <Icon name={icons.sparkles}/>
-      :marked | :companion | :stray | :costly => <input
-        type="checkbox"
-        tabindex="-1"
-        aria-label="Reclaim {row.slot}"
-        checked={row.standing == :marked}
-        on.change={shop.toggle_mark(row.id)}
-        on.dblclick={event.stop_propagation()}
-      />
-    }
-  </span>
+  match row.standing {
+    :held => <span class="margin"><Icon name={icons.lock}/></span>
+    :torn => <span class="margin"><Icon name={icons.ban}/></span>
+    :clean => <span class="margin"><Icon name={icons.sparkles}/></span>
+    :marked | :companion | :stray | :costly => <WashBox row={row}/>
+  }
+}
+
+// The label fills the cell, since a press on a half-hidden row scrolls it, and a small box would
+// slip from under the pointer. The box isn't a tab stop, since the grid gives it the Space key.
+view WashBox(row: Row) {
+  <label class="margin" on.dblclick={event.stop_propagation()}>
+    <input
+      type="checkbox"
+      tabindex="-1"
+      aria-label="Reclaim {row.slot}"
+      checked={row.standing == :marked}
+      on.change={shop.toggle_mark(row.id)}
+    />
+  </label>
 }
 
 // A set that can't be printed, or won't be once its marks are washed, is struck off in red.

@@ -5,7 +5,12 @@ import ../wording
 
 pub view Needs() {
   <section class="needs" aria-label="Needed tomorrow">
-    <h2>"Needed tomorrow"</h2>
+    <header>
+      <h2>"Needed tomorrow"</h2>
+      <span class="muted">
+        "Enter each mesh's count, then tick screens to wash. Double-click a cell to edit it."
+      </span>
+    </header>
     if shop.tallies.is_empty() { <p>"Add a screen, and its mesh will show here."</p> }
     <div class="meshes">
       for tally in shop.tallies { <MeshNeed tally={tally}/> }

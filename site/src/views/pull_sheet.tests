@@ -44,3 +44,12 @@ test "an earlier sheet can be opened again" {
   tab.type("Sheet", "No. 1, Mar 1, 2027")
   expect tab.texts(css(".lines tbody .slot")) == ["A03"]
 }
+
+test "the sheet prints without the register behind it" {
+  tab = open_tab("/")
+  reclaim(tab, ["A03"])
+  expect tab.is_visible(css(".ledger")) and tab.is_visible("Print")
+  tab.set_printing(true)
+  expect tab.is_visible("Pull sheet no. 1") and not tab.is_visible("Print")
+  expect not tab.is_visible(css(".ledger"))
+}

@@ -26,3 +26,8 @@
 .ledger :global(tr:has(.is-marked)) { --row-background: var(--marked-wash) }
 .ledger :global(tr:has(.is-companion)) { --row-background: var(--companion-wash) }
 .hides-news :global([role="status"]) { visibility: hidden }
+
+@media (width < 40rem) {
+  .tools { flex: none; flex-wrap: nowrap; overflow-x: auto; padding: 2px }
+  .tools > :global(*) { flex: none }
+}

@@ -35,7 +35,7 @@ test "a mark says what it breaks, and the rest of the set become companions" {
   tab = open_tab("/")
   tab.click("Reclaim A03")
   expect row_text(tab, "A03").ends_with("Marked breaks a set of 4")
-  expect row_text(tab, "A11").ends_with("Companion costs nothing more")
+  expect row_text(tab, "A11").ends_with("Companion no extra cost")
   tab.click("Reclaim A10")
   expect row_text(tab, "A10").ends_with("Marked breaks nothing")
 }

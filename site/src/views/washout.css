@@ -42,3 +42,11 @@ section + section { border-top: 1px solid var(--rule) }
 
 footer { display: grid; gap: 0.6rem; padding: 0.75rem 0.9rem; border-top: 1px solid var(--rule) }
 .buttons { display: grid; grid-template-columns: auto 1fr; gap: 0.5rem }
+
+/* Under the register, the totals stay at the foot of the window while screens are being marked. */
+@media (width < 64rem), (height < 34rem) {
+  .washout { display: contents }
+  .washout > * { margin: 0; background: var(--paper) }
+  .totals { position: sticky; bottom: 0; z-index: 5; border-top: 1px solid var(--rule) }
+  .totals dd { font-size: 1.4rem }
+}
