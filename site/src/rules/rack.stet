@@ -97,6 +97,7 @@ pub fn Rack.update(edit self, screen: Screen) {
   }
 
   if screen.design != before.design { @let_go(before) }
+  if before.is_sound() and not screen.is_sound() { @sizes = @sizes_before_losing([before]) }
   @screens[at] = Screen { ..screen, is_marked: before.is_marked and can_wash(screen, @holds) }
   @forget_empty_sets()
 }

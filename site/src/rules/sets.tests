@@ -43,3 +43,9 @@ test "the sets that are called spoiled are just those that a reclaim breaks" (sk
   expect warned == before.filter(design => not after.has(design))
   expect after.all(design => before.has(design))
 }
+
+test "a tear breaks a set that prints the same ink from two screens" {
+  var rack = rack_of([screen_at("A1", "Fox", ink: "White"), screen_at("A2", "Fox", ink: "White")])
+  rack.update(Screen { ..rack.screens[0], condition: :torn })
+  expect standings(rack) == [:torn, :stray]
+}
