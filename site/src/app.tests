@@ -20,3 +20,10 @@ test "the page fits a phone, and a laptop shows every column" {
   tab.resize(1280, 800)
   expect not tab.overflows_horizontally(css(".ledger"))
 }
+
+test "the page stands up to random use" {
+  set_time_limit(3m)
+  tab = open_tab("/")
+  tab.click("Mark for me")
+  tab.run_random_steps(60)
+}

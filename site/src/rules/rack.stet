@@ -87,6 +87,15 @@ pub fn Rack.add(edit self, screen: Screen) {
 
 // Corrects the screen with this id. It keeps its mark only if it can still be washed.
 pub fn Rack.update(edit self, screen: Screen) {
+  spec is_slot_free = every other in old @screens {
+    other.id == screen.id or other.slot != screen.slot
+  }
+
+  spec may_change = any was in old @screens {
+    was.id == screen.id and (was.design == screen.design or not (old self).is_held(was))
+  }
+
+  claim succeeds == (is_slot_free and may_change)
   claim if fails { identical(self, old self) }
   claim keeps_promises(old self, self)
 
@@ -103,6 +112,8 @@ pub fn Rack.update(edit self, screen: Screen) {
 }
 
 pub fn Rack.remove(edit self, id: Int) {
+  claim succeeds
+    == any screen in old @screens { screen.id == id and not (old self).is_held(screen) }
   claim if fails { identical(self, old self) }
   claim keeps_promises(old self, self)
 
@@ -185,7 +196,16 @@ pub fn Rack.marked(self) -> List<Screen> {
 
 // Washes out the marked screens, and returns them as they were, for the pull sheet.
 pub fn Rack.reclaim(edit self) -> List<Screen> {
-  claim @screens == (old @screens).map(after_reclaim)
+  claim @screens.size == old @screens.size
+  claim every i, was in old @screens {
+    @screens[i]
+      == if was.is_marked {
+        Screen { ..was, design: none, ink: none, is_marked: false }
+      } else {
+        was
+      }
+  }
+
   claim is_permutation(result, (old @screens).filter(screen => screen.is_marked))
   claim is_in_rack_order(result)
 
@@ -195,13 +215,9 @@ pub fn Rack.reclaim(edit self) -> List<Screen> {
 
   pulled = @marked()
   @sizes = @sizes_before_losing(pulled)
-  @screens = @screens.map(after_reclaim)
+  @screens = @screens.map(screen => if screen.is_marked { screen.washed() } else { screen })
   @forget_empty_sets()
   pulled
-}
-
-pub fn after_reclaim(screen: Screen) -> Screen {
-  if screen.is_marked { screen.washed() } else { screen }
 }
 
 fn Rack.sizes_before_losing(self, leaving: [Screen]) -> Map<Text, Int> {

@@ -70,3 +70,18 @@ test "a group's heading judges the whole set or mesh, whatever the search hides"
   tab.type("Group by", "Mesh")
   expect tab.texts(css(".summary")) == ["6 needed, 5 short"]
 }
+
+test "Enter marks a row in the first column, and opens its menu in the last" {
+  tab = open_tab("/")
+  tab.click("Reclaim A03")
+  for key in ["down", "enter"] { tab.press(key) }
+  expect tab.is_checked("Reclaim A04")
+  for key in ["end", "enter", "end", "enter"] { tab.press(key) }
+  expect slots_shown(tab)[2..4] == ["A03", "A05"]
+}
+
+test "a double click on a box marks it and unmarks it" {
+  tab = open_tab("/")
+  tab.double_click("Reclaim A03")
+  expect not tab.is_checked("Reclaim A03") and tab.is_enabled("Undo")
+}
