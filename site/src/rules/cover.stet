@@ -16,8 +16,14 @@ pub fn fewest(short: Counts, offers: [Counts], steps: Int = usual_steps) -> Cove
 
   var steps_left = steps
   var best = largest_first(short, offers)
+
+  // The search spares what comes first, so it finds a small cover sooner with the small offers
+  // there.
+  order = List.filled_by(offers.size, at => at).sorted_by(at => gain(short, offers[at]))
+  rising = order.map(at => offers[at])
   while not best.is_empty() {
-    best = search(short, offers, 0, best.size - 1, edit steps_left) else break
+    smaller = search(short, rising, 0, best.size - 1, edit steps_left) else break
+    best = smaller.map(at => order[at])
   }
 
   is_fewest = steps_left > 0
