@@ -71,3 +71,12 @@ test "the printer is told if the rack can't be saved" {
   tab.click("Reclaim A03")
   expect tab.has_text(css(".alert"), "wouldn't save") and totals(tab)[0] == "1"
 }
+
+test "after a reload, Undo can't skip a later change to reach a reclaim" {
+  tab = open_tab("/")
+  reclaim(tab, ["A03"])
+  tab.click("Close")
+  tab.click("Reclaim A04")
+  tab.reload()
+  expect totals(tab) == ["1", "15", "1"] and tab.is_disabled("Undo")
+}

@@ -1,4 +1,4 @@
-import test_tabs { BrowserTab, open_tab }
+import test_tabs { BrowserTab, css, open_tab }
 import ../steps { row_text, shortfalls, totals }
 
 with test_tabs
@@ -26,6 +26,8 @@ test "a new screen with a torn one's ink mends its set" {
   tab.click("Add to the rack")
   expect row_text(tab, "A17").starts_with("A17 Pedal Pushers 230 Black Good May 31, 2026")
   expect row_text(tab, "A10").ends_with("Complete set of 2")
+  tab.click("Reclaim A10")
+  expect tab.texts(css(".spoiled .frame b")) == ["A10", "A17"]
 }
 
 test "a form with a taken slot, or with no mesh, adds nothing" {

@@ -85,3 +85,10 @@ test "a double click on a box marks it and unmarks it" {
   tab.double_click("Reclaim A03")
   expect not tab.is_checked("Reclaim A03") and tab.is_enabled("Undo")
 }
+
+test "a design is struck through if it's broken, or the marks break it" {
+  tab = open_tab("/")
+  tab.click("Reclaim A03")
+  tab.type("Search", "305")
+  expect tab.texts(css(".struck")) == ["Blue Heron Brewing", "Moth & Lantern Tour"]
+}
