@@ -66,8 +66,6 @@ only tested.
 
 ## Stet's parts
 
-It uses the look, extra/data_table and its grid, extra/undo, icons, and the dialog, toasts, menus,
-tooltips, shortcuts and combobox widgets. It leaves out two that might have fitted:
-
-- extra/panes, since the side panel has one width, and moves under the register on a small screen.
-- uploads, since a backup is one small file that's read at once and sent nowhere.
+It uses the look, extra/data_table and its grid, extra/undo, icons, uploads, and the dialog, toasts,
+menus, tooltips, shortcuts and combobox widgets. It leaves out extra/panes, since the side panel has
+one width, and moves under the register on a small screen.

@@ -2,6 +2,7 @@
 import browser
 import icons { Icon }
 import json
+import uploads
 import widgets/dialog
 import widgets/menus
 import widgets/toasts
@@ -11,6 +12,11 @@ import ../rules/sample
 
 pub view RackMenu() {
   var is_restoring = false
+
+  fn take_files(files: [File]) {
+    restore(files.first() else return)
+    @is_restoring = false
+  }
 
   <menus.Menu class="ghost icon" aria-label="More">
     view label() { <Icon name={icons.ellipsis_vertical}/> }
@@ -25,17 +31,13 @@ pub view RackMenu() {
   </menus.Menu>
   if @is_restoring {
     <dialog.Dialog aria-label="Restore a backup" on.close={@is_restoring = false}>
-      <label>
-        "Backup file"
-        <input
-          type="file"
-          accept=".json"
-          on.change={
-            for file in event.files { restore(file) }
-            @is_restoring = false
-          }
-        />
-      </label>
+      <h2>"Restore a backup"</h2>
+      <uploads.DropZone class="empty" on.files={take_files(value)}>
+        <p>"Drop the file here."</p>
+        <uploads.FileButton accept=".json" on.files={take_files(value)}>
+          "Choose a file"
+        </uploads.FileButton>
+      </uploads.DropZone>
       <footer><button on.click={@is_restoring = false}>"Cancel"</button></footer>
     </dialog.Dialog>
   }

@@ -1,4 +1,4 @@
-import test_tabs { BrowserTab, open_tab }
+import test_tabs { BrowserTab, css, open_tab }
 import ../steps { row_text, totals }
 
 with test_tabs
@@ -11,7 +11,7 @@ fn choose(tab: BrowserTab, item: Str) {
 fn open_backup(tab: BrowserTab, contents: [u8]) {
   tab.add_file("rack.json", "application/json", contents)
   choose(tab, "Restore a backup…")
-  tab.type("Backup file", "rack.json")
+  tab.drop_files(css(".drop-zone"), ["rack.json"])
 }
 
 test "a backup brings back an emptied rack, with its holds and marks" {
