@@ -27,6 +27,10 @@ h2 { font-size: 1.6rem; outline: none }
 .sums p { margin: 0 }
 footer select { width: auto; margin-inline-end: auto }
 
+@media (width < 40rem) {
+  .lines :global(:is(td, th)) { min-width: 0; padding-inline: 0.25rem }
+}
+
 @media print {
   .pull-sheet { --paper: white; width: 100% }
   footer { display: none }

@@ -53,3 +53,11 @@ test "the sheet prints without the register behind it" {
   expect tab.is_visible("Pull sheet no. 1") and not tab.is_visible("Print")
   expect not tab.is_visible(css(".ledger"))
 }
+
+test "a phone shows every column of the sheet" {
+  tab = open_tab("/")
+  tab.click("Mark for me")
+  tab.click("Confirm reclaim")
+  tab.resize(390, 800)
+  expect not tab.overflows_horizontally(css(".lines"))
+}
