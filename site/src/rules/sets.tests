@@ -1,4 +1,5 @@
 import ./helpers { Sketch, rack_from, rack_of, screen_at }
+import ./screen { Condition }
 
 fn standings(rack: Rack) -> List<Standing> {
   sets = sets_of(rack)
@@ -48,4 +49,112 @@ test "a tear breaks a set that prints the same ink from two screens" {
   var rack = rack_of([screen_at("A1", "Fox", ink: "White"), screen_at("A2", "Fox", ink: "White")])
   rack.update(Screen { ..rack.screens[0], condition: :torn })
   expect standings(rack) == [:torn, :stray]
+}
+
+// Each design's sound screens, and how many it needs.
+fn judged(rack: Rack) -> Map<Text, (Int, Int)> {
+  Map.of(sets_of(rack).values(), set => (set.design, (set.sound_count(), set.size)))
+}
+
+fn write_design(edit rack: Rack, id: Int, design: Text?) {
+  screen = rack.screen(id)
+  rack.update(if design is none { screen.washed() } else { Screen { ..screen, design } })
+}
+
+fn write_ink(edit rack: Rack, id: Int, ink: Text?) {
+  screen = rack.screen(id)
+  if screen.design is not none { rack.update(Screen { ..screen, ink }) }
+}
+
+fn write_condition(edit rack: Rack, id: Int, condition: Condition) {
+  rack.update(Screen { ..rack.screen(id), condition })
+}
+
+fn wash(edit rack: Rack, id: Int) {
+  rack.mark_all([id])
+  _ = rack.reclaim()
+}
+
+// Of ten screens, 1 to 5 are worked on, 6 to 8 get the slips, and 9 and 10 keep the sets going.
+type Job = fox | owl
+type Color = red | blue
+type WorkedOn = Int where 1 <= it <= 5
+type SlippedOn = Int where 6 <= it <= 8
+
+type Work =
+  | design(WorkedOn, Job?)
+  | ink(WorkedOn, Color?)
+  | condition(WorkedOn, Condition)
+  | wash(WorkedOn)
+  | resize(Job, WorkedOn)
+
+type Step = work(Work) | slip(SlippedOn, Job?)
+
+fn Work.do_to(self, edit rack: Rack) {
+  match self {
+    :design(id, job) => write_design(edit rack, id, job.map(it => "{it.name}"))
+    :ink(id, color) => write_ink(edit rack, id, color.map(it => "{it.name}"))
+    :condition(id, condition) => write_condition(edit rack, id, condition)
+    :wash(id) => wash(edit rack, id)
+    :resize(job, size) => rack.set_full_size(job.name, size)
+  }
+}
+
+fn working_rack() -> Rack {
+  designs: List<Text?> = ["fox", "fox", "fox", "owl", none, none, none, none, "fox", "owl"]
+  rack_of(List.filled_by(designs.size, i => {
+    screen = screen_at("A{i + 1}", designs[i])
+    if screen.design is none { screen.washed() } else { screen }
+  }))
+}
+
+test "once its slips are cleared, a rack is judged like one that never had them" (
+  steps: List<Step>,
+) {
+  var careful = working_rack(), careless = working_rack()
+  for step in steps {
+    match step {
+      :work(work) => {
+        work.do_to(edit careful)
+        work.do_to(edit careless)
+      }
+      :slip(id, job) => write_design(edit careless, id, job.map(it => "{it.name}"))
+    }
+
+    var corrected = copy careless
+    for id in 6..=8 { write_design(edit corrected, id, none) }
+    expect judged(corrected) == judged(careful)
+  }
+}
+
+test "a design that's written on any blank screen and cleared at once changes no set" (
+  history: List<Work>,
+  job: Job,
+) {
+  var rack = working_rack()
+  for work in history { work.do_to(edit rack) }
+  before = judged(rack)
+  for screen in rack.screens.filter(it => it.design is none) {
+    write_design(edit rack, screen.id, job.name)
+    write_design(edit rack, screen.id, none)
+    expect judged(rack) == before
+  }
+}
+
+type Loss = cleared_with_ink | washed | removed | torn | torn_and_cleared
+
+test "any other way to lose a screen leaves a gap" (history: List<Work>, loss: Loss) {
+  var rack = working_rack()
+  for work in history { work.do_to(edit rack) }
+  write_design(edit rack, 6, "fox")
+  (sound, size) = judged(rack)["fox"]
+  match loss {
+    :cleared_with_ink => write_ink(edit rack, 6, "green")
+    :washed => wash(edit rack, 6)
+    :removed => rack.remove(6)
+    :torn | :torn_and_cleared => write_condition(edit rack, 6, :torn)
+  }
+
+  if loss is :cleared_with_ink | :torn_and_cleared { write_design(edit rack, 6, none) }
+  expect judged(rack)["fox"] == (sound - 1, size)
 }
