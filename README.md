@@ -32,6 +32,17 @@ with a made-up rack, and the menu at the top right empties it, backs it up or re
 
 A design is struck through in red if its set is broken, or your marks break it, unless it's held.
 
+### Writing new jobs
+
+The page can't always tell a slip from a loss, so it goes by the ink. If a screen's Ink is blank when
+you clear its design or type another over it, it leaves no gap of its own: its set is judged as if it
+had never joined, and still lacks any other screen that it has lost. A screen that has an ink leaves
+a gap. So does one that's washed, removed or torn, with or without an ink.
+
+To put right a slip on a screen that has an ink, use Undo, or clear its ink before its design. If a
+set already shows a gap that isn't real, choose **Hold or release its set…** in the menu of one of
+its rows, and correct **Screens in a full set**.
+
 ## The rules, and how they're checked
 
 The rules are in site/src/rules, the state in shop.stet and journal.stet, and the views in
@@ -43,6 +54,7 @@ only tested.
 | A held set can't lose a screen | No mark, reclaim, edit or removal takes a screen from it, and a held screen is never marked. A screen that isn't held can be removed. | A refused edit to a block of cells changes none of them. |
 | A torn screen never counts | A mesh's shortfall is its need less the screens that aren't torn and are clean or marked, or else 0. | Which meshes are listed, and the total. |
 | Sets and shortfalls are judged on the whole rack | A mesh's shortfall counts every screen in the rack. | Filters change neither. The sets that the page says you'll break are those that the reclaim breaks. |
+| A corrected slip leaves no gap | Nothing. | A rack that had slips is compared with one that never did, over generated work. Every other loss leaves a gap. |
 | The pull sheet is in rack order | A new sheet has exactly the marked screens, by bay and then number. Those become clean, and no other screen changes. | Its sums, and its printing. |
 | One undo reverses an entire reclaim | A reclaim keeps an exact copy of the rack from before it, which is what Undo uses after a reload. | Undo and Redo themselves, and two tabs at once. |
 | The suggested marks break the fewest sets | Nothing. | It's compared with trying every combination, on small generated racks. |
@@ -53,6 +65,9 @@ only tested.
 - A set is the screens with one design's name, ignoring case and extra spaces. It remembers its size
   when it loses a screen, and burning the design on another screen makes that up. To replace a torn
   screen, the new one needs the same ink. The size can be corrected where the set is held.
+- Correcting a slip never lowers a size that you entered, or one that an older version of the page
+  saved. A screen that was torn while it had no design isn't a loss to a set that it's then typed
+  into, so only its ink decides whether it leaves a gap.
 - A held screen can be recorded as torn, since that's a fact and not a choice. It stays in its set,
   whose rows then say that it's short. Holding a set takes its marks off.
 - Switching to an empty rack, the sample or a backup replaces everything, holds included. It asks

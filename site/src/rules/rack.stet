@@ -1,5 +1,6 @@
 // The whole rack, and the only code that can change it.
 import json { Json }
+import ./peak { Peak, peak_of, peaks_without, size_of }
 import ./screen { Screen, in_rack_order, is_in_rack_order }
 import ./slot { Slot }
 
@@ -7,12 +8,15 @@ pub type Refusal = held(design: Text) | torn | already_clean | slot_taken(Slot) 
 
 pub type SetSize = Int where 1 <= it <= 99, "Enter a whole number from 1 to 99."
 
-// `holds` has a note of the promise for each design that's held. `sizes` remembers how large a set
-// was before it lost a screen, since the screens that are left can't tell.
+// `holds` has a note of the promise for each design that's held. A set is at least as large as its
+// entry in `sizes`, which no slip changes, and as each of its `peaks`. `torn_when_blank` has the
+// ids of the screens that were already torn when they got a design.
 pub type Rack {
   pub readonly screens: List<Screen> = [],
   pub readonly holds: Map<Text, Text> = Map(),
   sizes: Map<Text, Int> = Map(),
+  peaks: Map<Text, List<Peak>> = Map(),
+  torn_when_blank: List<Int> = [],
 }
   // No two screens share an id or a slot.
   // allow(slow-guard): a rack has room for only 26 bays of 99 screens.
@@ -56,15 +60,18 @@ fn Rack.position_of(self, id: Int) -> Int {
 
 pub fn Rack.screen(self, id: Int) -> Screen { @screens[@position_of(id)] }
 
-// How many screens it takes to print a design. A torn screen counts as one of them, unless a sound
-// one with the same ink has taken its place.
-pub fn Rack.full_size(self, design: Str) -> Int {
-  members = @screens.filter(screen => screen.carries(design))
-  present = members.count(screen => {
-    screen.is_sound() or not members.any(other => other.replaces(screen))
-  })
+pub fn Rack.members(self, design: Str) -> List<Screen> {
+  @screens.filter(screen => screen.carries(design))
+}
 
-  max(present, @sizes.get(design) else 0)
+// How many screens it takes to print a design.
+pub fn Rack.full_size(self, design: Str) -> Int {
+  var size = max(size_of(@members(design)), @sizes.get(design) else 0)
+  if @peaks.get(design) is some(peaks) {
+    for peak in peaks { size = max(size, peak.size) }
+  }
+
+  size
 }
 
 // The size still can't be less than the screens that the set has.
@@ -72,6 +79,7 @@ pub fn Rack.set_full_size(edit self, design: Str, size: SetSize) {
   claim keeps_promises(old self, self)
 
   @sizes[design] = size
+  @peaks.swap_remove(design)
 }
 
 // Puts a new screen in the rack, under an id of its own.
@@ -105,10 +113,27 @@ pub fn Rack.update(edit self, screen: Screen) {
     fail Refusal.slot_taken(screen.slot)
   }
 
-  if screen.design != before.design { @let_go(before) }
-  if before.is_sound() and not screen.is_sound() { @sizes = @sizes_before_losing([before]) }
+  if screen.design != before.design {
+    @let_go(before, is_slip: @is_slip(before, screen))
+  } else if before.is_sound() and not screen.is_sound() and before.design is some(design) {
+    @remember_size(design)
+  }
+
+  if screen.is_sound() or screen.design is none {
+    @torn_when_blank.retain(id => id != screen.id)
+  } else if before.design is none {
+    @torn_when_blank.push(screen.id)
+  }
+
   @screens[at] = Screen { ..screen, is_marked: before.is_marked and can_wash(screen, @holds) }
   @forget_empty_sets()
+}
+
+// Whether an edit that takes a screen's design off only corrects a slip, so that its set is to be
+// judged as if the screen had never joined it. A tear is a loss, unless it came before the design.
+fn Rack.is_slip(self, before: Screen, after: Screen) -> Bool {
+  before.ink is none
+    and ((before.is_sound() and after.is_sound()) or @torn_when_blank.has(before.id))
 }
 
 pub fn Rack.remove(edit self, id: Int) {
@@ -120,14 +145,16 @@ pub fn Rack.remove(edit self, id: Int) {
   at = @position_of(id)
   @let_go(@screens[at])
   _ = @screens.remove(at)
+  @torn_when_blank.retain(other => other != id)
   @forget_empty_sets()
 }
 
 // Gets a set ready to lose this screen, or refuses if it's held.
-fn Rack.let_go(edit self, screen: Screen) {
+fn Rack.let_go(edit self, screen: Screen, is_slip: Bool = false) {
   design = screen.design else return
   if @holds.has(design) { fail Refusal.held(design) }
-  @sizes = @sizes_before_losing([screen])
+  if not is_slip { @remember_size(design) }
+  @stop_counting(screen, is_slip: is_slip)
 }
 
 pub fn Rack.set_mark(edit self, id: Int, is_marked: Bool) {
@@ -214,22 +241,25 @@ pub fn Rack.reclaim(edit self) -> List<Screen> {
   claim keeps_promises(old self, self)
 
   pulled = @marked()
-  @sizes = @sizes_before_losing(pulled)
+  for design in Set.of(pulled.filter_map(screen => screen.design)) { @remember_size(design) }
+  for screen in pulled { @stop_counting(screen) }
   @screens = @screens.map(screen => if screen.is_marked { screen.washed() } else { screen })
   @forget_empty_sets()
   pulled
 }
 
-fn Rack.sizes_before_losing(self, leaving: [Screen]) -> Map<Text, Int> {
-  var sizes = @sizes
-  for screen in leaving {
-    if screen.design is some(design) { sizes[design] = @full_size(design) }
-  }
+fn Rack.remember_size(edit self, design: Str) {
+  peak = peak_of(@members(design))
+  @peaks.get_or_insert(design, []).push(peak)
+}
 
-  sizes
+fn Rack.stop_counting(edit self, screen: Screen, is_slip: Bool = false) {
+  design = screen.design else return
+  if edit @peaks.get(design) is some(peaks) { peaks = peaks_without(peaks, screen.id, is_slip) }
 }
 
 // A design that comes back after its last screen has gone starts as a new set.
 fn Rack.forget_empty_sets(edit self) {
   @sizes = @sizes.filter((design, _) => @screens.any(screen => screen.carries(design)))
+  @peaks.retain((design, _) => @screens.any(screen => screen.carries(design)))
 }

@@ -92,3 +92,23 @@ test "a set remembers a screen that was removed, or given another design" {
   expect rack.screens.count(screen => screen.carries("Fox")) == 1
   expect rack.full_size("Fox") == 2
 }
+
+test "a rack that was saved with sizes alone keeps its gaps when a slip is cleared" {
+  saved = `{"screens":[{"id":1,"slot":"A01","mesh":156,"design":"Fox","ink":"Red"},`
+    + `{"id":2,"slot":"A02","mesh":156,"design":"Fox"}],"holds":{},"sizes":{"Fox":2}}`
+  var rack = json.decode<Rack>(saved)
+  rack.update(rack.screen(2).washed())
+  expect rack.full_size("Fox") == 2
+}
+
+test "a set that's washed and burned again every week doesn't pile up peaks" {
+  var rack = small_rack()
+  fox = rack.screen(1)
+  for _ in 0..52 {
+    rack.set_mark(1, true)
+    _ = rack.reclaim()
+    rack.update(fox)
+  }
+
+  expect rack.peaks["Fox"].size == 1
+}

@@ -12,7 +12,7 @@ pub data ScreenSet { key design: Text, screens: List<Screen>, size: Int, hold: T
 pub fn set_of(rack: Rack, design: Str) -> ScreenSet {
   ScreenSet {
     design,
-    screens: rack.screens.filter(screen => screen.carries(design)),
+    screens: rack.members(design),
     size: rack.full_size(design),
     hold: rack.holds.get(design),
   }

@@ -158,3 +158,41 @@ test "any other way to lose a screen leaves a gap" (history: List<Work>, loss: L
   if loss is :cleared_with_ink | :torn_and_cleared { write_design(edit rack, 6, none) }
   expect judged(rack)["fox"] == (sound - 1, size)
 }
+
+test "a screen whose ink is cleared first leaves no gap, beside the one that its set has" {
+  var rack = working_rack()
+  wash(edit rack, 1)
+  write_ink(edit rack, 2, none)
+  write_design(edit rack, 2, none)
+  expect judged(rack)["fox"] == (2, 3)
+}
+
+test "a slip that stood in for a torn screen doesn't take that one's gap with it" {
+  var rack = rack_of([
+    screen_at("A1", "Fox"),
+    screen_at("A2", "Fox", condition: :torn, ink: "Red"),
+    screen_at("A3", "Fox", ink: "Red"),
+  ])
+
+  rack.remove(2)
+  write_ink(edit rack, 3, none)
+  write_design(edit rack, 3, none)
+  expect judged(rack)["Fox"] == (1, 2)
+}
+
+test "a screen that came torn with its set leaves a gap, even with its ink cleared" {
+  var rack = rack_of([screen_at("A1", "Fox"), screen_at("A2", "Fox", condition: :torn)])
+  write_ink(edit rack, 2, none)
+  write_design(edit rack, 2, none)
+  expect judged(rack)["Fox"] == (1, 2)
+}
+
+test "correcting the size closes the gap of a slip that had an ink" {
+  var rack = working_rack()
+  write_design(edit rack, 6, "fox")
+  write_ink(edit rack, 6, "green")
+  write_design(edit rack, 6, none)
+  expect judged(rack)["fox"] == (4, 5)
+  rack.set_full_size("fox", 4)
+  expect judged(rack)["fox"] == (4, 4)
+}
