@@ -38,3 +38,9 @@ pub fn edit_cell(tab: BrowserTab, slot: Str, column: Column, typed: Str) {
   tab.type(cell_editor(), typed)
   tab.press("enter")
 }
+
+// A bar separates the cells of each row.
+pub fn paste_at(tab: BrowserTab, slot: Str, column: Column, rows: [Str]) {
+  tab.click(cell(slot, column))
+  tab.paste(css("[role=grid]"), rows.join("\n").replace("|", "\t"))
+}
