@@ -65,7 +65,7 @@ pub fn use_best_plan() {
 
 pub fn save_rows(edits: [RowEdit]) -> Bool {
   name = if edits is [only] { "{only.row.slot}" } else { "{edits.size} screens" }
-  change("the edit to {name}", it => write_back(edit it, edits))
+  change("the edit to {name}", it => write_back(edit it, edits, journal.today()))
 }
 
 pub fn add(screen: Screen) -> Bool {

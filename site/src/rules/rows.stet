@@ -39,14 +39,28 @@ pub fn rows_of(rack: Rack) -> List<Row> {
 pub data RowEdit { row: Row, fields: List<Text> }
 
 // Makes the edits in turn, and stops at the first that's refused.
-pub fn write_back(edit rack: Rack, edits: [RowEdit]) {
+pub fn write_back(edit rack: Rack, edits: [RowEdit], today: Date) {
   claim keeps_promises(old rack, rack)
 
   for change in edits {
     invariant keeps_promises(old rack, rack)
 
-    rack.update(tidied(change.applied_to(rack.screen(change.row.id)), rack.screens))
+    rack.update(edited(rack.screen(change.row.id), change, rack.screens, today))
   }
+}
+
+fn edited(before: Screen, change: RowEdit, screens: [Screen], today: Date) -> Screen {
+  spec is_new_job = before.design is none and result.design is not none
+  spec given = if change.fields.has("last_used") { change.row.last_used } else { before.last_used }
+  spec is_new_date = given is not none and given != before.last_used
+  claim result.last_used == if is_new_job and not is_new_date { some(today) } else { given }
+
+  // A new job never looks as old as the design that was washed off, or as if it was never printed.
+  claim if is_new_job {
+    result.last_used is some(day) and (day == today or day != before.last_used)
+  }
+
+  tidied(change.applied_to(before), screens)
 }
 
 fn RowEdit.applied_to(self, take screen: Screen) -> Screen {
