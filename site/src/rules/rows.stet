@@ -49,6 +49,7 @@ pub fn write_back(edit rack: Rack, edits: [RowEdit], today: Date) {
   }
 }
 
+// A clean screen still has the date of the design that was washed off, so a new job needs its own.
 fn edited(before: Screen, change: RowEdit, screens: [Screen], today: Date) -> Screen {
   spec is_new_job = before.design is none and result.design is not none
   spec given = if change.fields.has("last_used") { change.row.last_used } else { before.last_used }
@@ -60,7 +61,12 @@ fn edited(before: Screen, change: RowEdit, screens: [Screen], today: Date) -> Sc
     result.last_used is some(day) and (day == today or day != before.last_used)
   }
 
-  tidied(change.applied_to(before), screens)
+  var after = tidied(change.applied_to(before), screens)
+  if before.design is none and after.design is not none {
+    if after.last_used is none or after.last_used == before.last_used { after.last_used = today }
+  }
+
+  after
 }
 
 fn RowEdit.applied_to(self, take screen: Screen) -> Screen {
