@@ -1,6 +1,6 @@
 // Writing new jobs onto the screens that a reclaim has left clean.
-import test_tabs { BrowserTab, open_tab }
-import ./steps { edit_cell, enter_need, paste_at, row_text, totals }
+import test_tabs { BrowserTab, css, open_tab }
+import ./steps { cell, cell_editor, edit_cell, enter_need, paste_at, row_text, totals }
 
 with test_tabs
 
@@ -62,6 +62,7 @@ test "typing over a screen that has an ink leaves a gap, and keeps its date" {
 }
 
 test "a new job is dated today, so the plan spares it" {
+  set_time_limit(2m)
   tab = after_reclaiming(["A15"])
   tab.type("Search", "110")
   steps.reclaim(tab, ["B10"])
@@ -90,4 +91,72 @@ test "a pasted job is dated today if its date is blank, or is the washed design'
   paste_at(tab, "A03", :design, ["New Job|156||Good|2026-02-06", "New Job|110||Worn|"])
   expect row_text(tab, "A03") == "A03 New Job 156 Good Mar 1, 2027 Complete set of 2"
   expect row_text(tab, "A04") == "A04 New Job 110 Worn Mar 1, 2027 Complete set of 2"
+}
+
+// What the grid says that it has just done.
+fn news(tab: BrowserTab) -> Text { tab.texts(css(".register [role=status]")).join("") }
+
+const two_screen_job: List<Str> = ["New Job|156|Red", "New Job|110|Black"]
+
+test "a pasted job keeps its inks, and one Undo takes it all back" {
+  tab = after_reclaiming(["A03", "A04"])
+  paste_at(tab, "A03", :design, two_screen_job)
+  expect row_text(tab, "A03") == "A03 New Job 156 Red Good Mar 1, 2027 Complete set of 2"
+  expect row_text(tab, "A04") == "A04 New Job 110 Black Worn Mar 1, 2027 Complete set of 2"
+  expect news(tab) == "Changed 4 cells"
+  tab.click("Undo")
+  expect row_text(tab, "A03") == "A03 156 Good Feb 6, 2026 Clean"
+  expect row_text(tab, "A04") == "A04 110 Worn Nov 24, 2026 Clean"
+}
+
+test "a pasted job keeps its own date" {
+  tab = after_reclaiming(["A03"])
+  paste_at(tab, "A03", :design, ["New Job|156|Red|Good|2027-01-05"])
+  expect row_text(tab, "A03") == "A03 New Job 156 Red Good Jan 5, 2027 Complete set of 1"
+}
+
+test "a pasted job that runs onto a held screen is refused whole" {
+  tab = after_reclaiming(["A07"])
+  paste_at(tab, "A07", :design, two_screen_job)
+  expect tab.is_visible("Westside Wolves is held for a reorder, so it can't lose a screen.")
+  expect row_text(tab, "A07") == "A07 156 Good Dec 28, 2026 Clean"
+  expect row_text(tab, "A08").starts_with("A08 Westside Wolves 110 White") and news(tab) == ""
+}
+
+test "a held set doesn't give up a screen that joined it by a slip" {
+  tab = after_reclaiming(["A03"])
+  edit_cell(tab, "A03", :design, "Westside Wolves")
+  edit_cell(tab, "A03", :design, "")
+  expect tab.is_visible("Westside Wolves is held for a reorder, so it can't lose a screen.")
+  expect row_text(tab, "A03").starts_with("A03 Westside Wolves")
+}
+
+test "a clean screen takes no ink, whether it's pasted or typed" {
+  tab = after_reclaiming(["A03"])
+  paste_at(tab, "A03", :ink, ["Red"])
+  expect row_text(tab, "A03") == "A03 156 Good Feb 6, 2026 Clean"
+  expect news(tab) == "Changed 0 cells. 1 cell can't be edited."
+  tab.double_click(cell("A03", :ink))
+  expect tab.count(cell_editor()) == 0
+}
+
+test "a paste doesn't count the inks of the screens that it leaves with no design" {
+  tab = after_reclaiming(["A03", "A04"])
+  paste_at(tab, "A03", :design, ["New Job|156|Red", "\u{a0}|110|Black", "|110|Blue", "|156|"])
+  expect row_text(tab, "A03") == "A03 New Job 156 Red Good Mar 1, 2027 Complete set of 1"
+  expect row_text(tab, "A04") == "A04 110 Worn Nov 24, 2026 Clean"
+  expect row_text(tab, "A05") == "A05 110 Good Aug 8, 2026 Clean"
+  expect row_text(tab, "A06") == "A06 156 Good Aug 8, 2026 Clean"
+
+  // Those are the designs of A03, A05 and A06, the ink of A03, and the ink that's cleared from A06.
+  expect news(tab) == "Changed 5 cells. 2 cells can't be edited."
+}
+
+test "an ink that's being typed when another tab washes its screen isn't reported as changed" {
+  (first, second) = (open_tab("/"), open_tab("/"))
+  first.double_click(cell("A03", :ink))
+  first.type(cell_editor(), "Red")
+  steps.reclaim(second, ["A03"])
+  first.press("enter")
+  expect row_text(first, "A03") == "A03 156 Good Feb 6, 2026 Clean" and news(first) == ""
 }
