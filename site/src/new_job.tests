@@ -160,3 +160,23 @@ test "an ink that's being typed when another tab washes its screen isn't reporte
   first.press("enter")
   expect row_text(first, "A03") == "A03 156 Good Feb 6, 2026 Clean" and news(first) == ""
 }
+
+// A03 is clean and A05 isn't. Each paste changes the mesh, so that there's always a step to undo.
+test "whatever a screen had, it takes a pasted ink just if it's left with a design" {
+  set_time_limit(3m)
+  tab = after_reclaiming(["A03"])
+  (slot, had_design) = each(("A03", false), ("A05", true))
+  for (design, ink) in [("Elk", "Red"), ("Elk", ""), ("", "Red"), ("", "")] {
+    cells = "{design}|86|{ink}"
+    for (column, row) in [(steps.Column.design, cells), (steps.Column.slot, "{slot}|{cells}")] {
+      paste_at(tab, slot, column, [row])
+      kept = if design == "" { "" } else { ink }
+      expect tab.texts(cell(slot, :design)).join("") == design
+      expect tab.texts(cell(slot, :ink)).join("") == kept
+
+      changes = [had_design or design != "", true, kept == ink and (had_design or ink != "")]
+      expect news(tab).starts_with("Changed {changes.count(it => it)} cell")
+      tab.press("control+z")
+    }
+  }
+}
