@@ -38,6 +38,9 @@ When you type or paste a design onto a clean screen, its Last use becomes today,
 paste gives it a new date. A blank date, or the one that it had, isn't new. You can edit the date
 afterwards. Typing one design over another leaves the date alone.
 
+A paste can give a clean screen its design and its ink together. A screen that's left with no design
+takes no ink.
+
 The page can't always tell a slip from a loss, so it goes by the ink. If a screen's Ink is blank when
 you clear its design or type another over it, it leaves no gap of its own: its set is judged as if it
 had never joined, and still lacks any other screen that it has lost. A screen that has an ink leaves
@@ -60,6 +63,7 @@ only tested.
 | Sets and shortfalls are judged on the whole rack | A mesh's shortfall counts every screen in the rack. | Filters change neither. The sets that the page says you'll break are those that the reclaim breaks. |
 | A corrected slip leaves no gap | Nothing. | A rack that had slips is compared with one that never did, over generated work. Every other loss leaves a gap. |
 | A new job never inherits the old design's date | Editing a design onto a clean screen dates it today, unless that edit gives a new date. Any other edit leaves the date that was entered, or else the one that was there. | That the edited screen is what's saved, which day is today, and that one Undo brings the old dates back. |
+| A pasted job keeps its inks | Nothing. | Every mix of design and ink, and the count of changed cells. |
 | The pull sheet is in rack order | A new sheet has exactly the marked screens, by bay and then number. Those become clean, and no other screen changes. | Its sums, and its printing. |
 | One undo reverses an entire reclaim | A reclaim keeps an exact copy of the rack from before it, which is what Undo uses after a reload. | Undo and Redo themselves, and two tabs at once. |
 | The suggested marks break the fewest sets | Nothing. | It's compared with trying every combination, on small generated racks. |

@@ -150,6 +150,18 @@ test "a paste doesn't count the inks of the screens that it leaves with no desig
 
   // Those are the designs of A03, A05 and A06, the ink of A03, and the ink that's cleared from A06.
   expect news(tab) == "Changed 5 cells. 2 cells can't be edited."
+  tab.click("Undo")
+  expect row_text(tab, "A03") == "A03 156 Good Feb 6, 2026 Clean"
+  expect row_text(tab, "A05").ends_with("White Good Aug 8, 2026 Complete set of 3")
+}
+
+test "a clean screen takes no typed ink in a block with its design, and then takes a whole job" {
+  tab = after_reclaiming(["A03"])
+  tab.click(cell("A03", :design))
+  for key in ["shift+right", "shift+right", "r", "enter"] { tab.press(key) }
+  expect row_text(tab, "A03") == "A03 156 Good Feb 6, 2026 Clean" and news(tab) == ""
+  paste_at(tab, "A03", :design, ["New Job|156|Red"])
+  expect row_text(tab, "A03") == "A03 New Job 156 Red Good Mar 1, 2027 Complete set of 1"
 }
 
 test "an ink that's being typed when another tab washes its screen isn't reported as changed" {
@@ -179,4 +191,14 @@ test "whatever a screen had, it takes a pasted ink just if it's left with a desi
       tab.press("control+z")
     }
   }
+}
+
+test "a job is pasted onto the clean rows that a search shows, though they then move" {
+  tab = after_reclaiming(["A03", "A07"])
+  tab.type("Group by", "Mesh")
+  tab.type("Search", "clean")
+  paste_at(tab, "A03", :design, two_screen_job)
+  tab.type("Search", "new job")
+  expect row_text(tab, "A03") == "A03 New Job 156 Red Good Mar 1, 2027 Complete set of 2"
+  expect row_text(tab, "A07") == "A07 New Job 110 Black Good Mar 1, 2027 Complete set of 2"
 }

@@ -11,6 +11,8 @@ pub fn tidied(typed: Screen, screens: [Screen]) -> Screen {
   Screen { ..typed, design, ink: if design is none { none } else { ink } }
 }
 
+pub fn is_blank_name(typed: Text?) -> Bool { usual_spelling(typed, []) is none }
+
 fn usual_spelling(typed: Text?, known: [Text]) -> Text? {
   name = unicode.trim(try typed).split(' ').list().filter(word => word != "").join(" ")
   if name.is_empty() { return none }

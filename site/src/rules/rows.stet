@@ -1,7 +1,7 @@
 // The register's rows. Each is a screen, with what washing it would cost.
 import fields
 import time { Date }
-import ./entry { tidied }
+import ./entry { is_blank_name, tidied }
 import ./rack { Rack, keeps_promises }
 import ./screen { Condition, Mesh, Screen, in_rack_order }
 import ./sets { Standing, sets_of, standing_of }
@@ -37,6 +37,11 @@ pub fn rows_of(rack: Rack) -> List<Row> {
 // The cells that were typed in. The rest of `row` may be out of date, if another tab has changed
 // it.
 pub data RowEdit { row: Row, fields: List<Text> }
+
+// Whether it enters an ink for a screen that it leaves with no design.
+pub fn RowEdit.inks_blank_screen(self) -> Bool {
+  @fields.has("ink") and @row.ink is not none and is_blank_name(@row.design)
+}
 
 // Makes the edits in turn, and stops at the first that's refused.
 pub fn write_back(edit rack: Rack, edits: [RowEdit], today: Date) {

@@ -16,6 +16,7 @@ table Grouping | label: Str | field: Str {
 }
 
 const wash_column = 0
+const design_column = 2
 
 fn columns() -> List<data_table.Column> {
   conditions = Condition.all.map(it => FilterOption { value: it.name, label: it.label })
@@ -33,19 +34,13 @@ fn columns() -> List<data_table.Column> {
   ]
 }
 
-// A held screen's design can be typed over, so that the rack can say why it's refused.
-fn can_edit(row: Row, field: Str) -> Bool {
-  match field {
-    "wash" | "standing" | "actions" => false
-    "ink" => row.design is not none
-    else => true
-  }
-}
-
 pub view Register() {
   var grouping = Grouping.ungrouped
   var was_refused = false
   var open_design: Text? = none
+  var can_paste_design = false
+  var inkless_rows = Set<Int>()
+  var is_pasting_again = false
 
   live table =
     data_table.table(shop.rows, row => "{row.id}", columns(), default_sort: "slot", is_paged: false)
@@ -60,9 +55,38 @@ pub view Register() {
   // The grid says "Changed 2 cells" without knowing whether the rack took the change.
   live is_news_wrong = @was_refused and @cursor.news.starts_with("Changed")
 
+  // A paste goes in from the block's left edge. This can't be a live value, since the cursor reads
+  // it.
+  task follow_block {
+    restart on @cursor.block
+
+    @can_paste_design = @cursor.block is some(block) and block.left <= design_column
+  }
+
+  // A held screen's design can be typed over, so that the rack can say why it's refused.
+  fn can_edit(row: Row, field: Str) -> Bool {
+    match field {
+      "wash" | "standing" | "actions" => false
+      "ink" if @is_pasting_again and @inkless_rows.has(row.id) => false
+      "ink" => row.design is not none or @can_paste_design
+      else => true
+    }
+  }
+
   fn save(changes: [grid.Edit<Row>]) {
     edits = changes.map(change => RowEdit { row: change.after, fields: change.fields })
-    @was_refused = not shop.save_rows(edits)
+    @inkless_rows = Set.of(edits.filter(it => it.inks_blank_screen()).map(it => it.row.id))
+    @was_refused = not (@inkless_rows.is_empty() and shop.save_rows(edits))
+  }
+
+  // `can_edit` only sees a row as it was before a paste. So `save` refuses a paste that has inks
+  // for screens that it leaves blank, and this makes it again without them, for the grid to count
+  // right.
+  fn paste_again(clipboard: TextEvent) {
+    if @inkless_rows.is_empty() or clipboard.in_text_field { return }
+    @is_pasting_again = true
+    @cursor.paste(clipboard)
+    @is_pasting_again = false
   }
 
   fn open(row: Row) {
@@ -113,6 +137,7 @@ pub view Register() {
       empty="The rack is empty."
       class="ledger pin-first"
       on.keydown.space={mark_current_row(event)}
+      on.paste={paste_again(event)}
     >
       view cell(row, field) {
         <Cell row={row} field={field} on.open_set={@open_design = row.design}/>
