@@ -12,18 +12,25 @@ const sheets_kept = 10
 pub data PullSheet { key number: Int, day: Date, screens: List<Screen>, broken: List<Text> }
 
 // `sheets` has the newest first. `last_change` completes a sentence such as "Undo the reclaim".
-// `rack_before_reclaim` is kept only while a reclaim is the last change.
+// `rack_before_reclaim` is kept only while a reclaim is the last change, and so are the old sheets
+// that it pushed out.
 pub data Book {
   rack: Rack,
   sheets: List<PullSheet> = [],
   last_change: Text = "",
   rack_before_reclaim: Rack? = none,
+  sheets_pushed_out: List<PullSheet> = [],
 }
 
 pub Book is Json
 
 pub fn Book.with_rack(self, rack: Rack, change: Str) -> Book {
-  Book { ..self, rack, last_change: change, rack_before_reclaim: none }
+  claim identical(result.rack, rack) and result.sheets == @sheets
+
+  // Undo can't skip this change to reach a reclaim.
+  claim result.before_reclaim() is none
+
+  Book { ..self, rack, last_change: change, rack_before_reclaim: none, sheets_pushed_out: [] }
 }
 
 pub fn Book.reclaimed(self, day: Date) -> Book {
@@ -31,16 +38,31 @@ pub fn Book.reclaimed(self, day: Date) -> Book {
   claim is_permutation(result.sheets[0].screens, @rack.screens.filter(screen => screen.is_marked))
   claim is_in_rack_order(result.sheets[0].screens)
   claim keeps_promises(@rack, result.rack)
-  claim result.before_reclaim() is some(undone) and identical(undone.rack, @rack)
+
+  // The new sheet has the next number, and the nine before it are kept as they were.
+  claim result.sheets[0].number == (@sheets.first()?.number else 0) + 1
+  claim result.sheets[0].day == day
+  claim result.sheets[1..] == @sheets[..min(@sheets.size, 9)]
+
+  claim result.before_reclaim() is some(undone)
+    and identical(undone.rack, @rack)
+    and undone.sheets == @sheets
 
   var rack = @rack
   number = (@sheets.first()?.number else 0) + 1
   broken = spoiled_sets(rack).map(set => set.design)
   sheet = PullSheet { number, day, screens: rack.reclaim(), broken }
-  earlier = @sheets[..min(@sheets.size, sheets_kept - 1)]
-  Book { rack, sheets: [sheet] + earlier, last_change: "the reclaim", rack_before_reclaim: @rack }
+  kept = min(@sheets.size, sheets_kept - 1)
+  Book {
+    rack,
+    sheets: [sheet] + @sheets[..kept],
+    last_change: "the reclaim",
+    rack_before_reclaim: @rack,
+    sheets_pushed_out: @sheets[kept..],
+  }
 }
 
 pub fn Book.before_reclaim(self) -> Book? {
-  Book { rack: try @rack_before_reclaim, sheets: @sheets[min(1, @sheets.size)..] }
+  rack = try @rack_before_reclaim
+  Book { rack, sheets: @sheets[min(1, @sheets.size)..] + @sheets_pushed_out }
 }

@@ -12,3 +12,15 @@ test "sheets are numbered on, and the last ten are kept" {
 
   expect book.sheets.map(sheet => sheet.number) == [12, 11, 10, 9, 8, 7, 6, 5, 4, 3]
 }
+
+test "undoing a reclaim after a reload brings back the sheet that it pushed out" {
+  var book = Book { rack: rack_of(List.filled_by(12, i => screen_at("A{i + 1}", "Fox"))) }
+  for id in 1..=12 {
+    book.rack.set_mark(id, true)
+    reloaded = json.decode<Book>(json.encode(book.reclaimed(day)))
+    undone = reloaded.before_reclaim() else panic("there's no reclaim to undo")
+    expect undone.sheets.map(sheet => sheet.number) == book.sheets.map(sheet => sheet.number)
+    expect undone == Book { rack: book.rack, sheets: book.sheets }
+    book = reloaded
+  }
+}
