@@ -5,7 +5,7 @@ import ./screen { Screen }
 // that size and are still in the set, since any of them may yet turn out to be a slip.
 pub data Peak { size: Size, counted: List<Int> } where counted.size <= size
 
-// A torn screen counts as one of a set, unless a sound one with the same ink has taken its place.
+// A torn screen counts as one of a set, unless another with the same ink has taken its place.
 pub fn size_of(members: [Screen]) -> Size {
   members.count(screen => screen.is_sound() or not members.any(other => other.replaces(screen)))
 }

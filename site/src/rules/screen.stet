@@ -32,9 +32,10 @@ pub fn Screen.carries(self, design: Str) -> Bool { @design is some(own) and own 
 // Whether a new design could be burned on it now.
 pub fn Screen.is_ready(self) -> Bool { @design is none and @is_sound() }
 
-// Whether it can print in place of another screen of the same design.
-pub fn Screen.replaces(self, other: Screen) -> Bool {
-  @is_sound() and @ink is not none and @ink == other.ink
+// Whether it takes the place in its set of a torn screen. One new screen would replace all the torn
+// ones that have its ink, so the last of those stands for the rest.
+pub fn Screen.replaces(self, torn: Screen) -> Bool {
+  @ink is not none and @ink == torn.ink and (@is_sound() or @id > torn.id)
 }
 
 pub fn Screen.washed(self) -> Screen {

@@ -159,6 +159,30 @@ test "any other way to lose a screen leaves a gap" (history: List<Work>, loss: L
   expect judged(rack)["fox"] == (sound - 1, size)
 }
 
+test "no loss changes a set's size, whatever its inks and tears" (
+  drawn: [(Color?, Condition); 4],
+  loss: Loss,
+) {
+  for id in 1..=4 {
+    var rack = rack_of(List.filled_by(4, i => {
+      (color, condition) = drawn[i]
+      Screen { ..screen_at("A{i + 1}", "fox"), ink: color.map(it => "{it.name}"), condition }
+    }))
+
+    if loss == :cleared_with_ink and rack.screen(id).ink is none { write_ink(edit rack, id, "red") }
+    size = rack.full_size("fox")
+    match loss {
+      :cleared_with_ink => {}
+      :washed => wash(edit rack, id)
+      :removed => rack.remove(id)
+      :torn | :torn_and_cleared => write_condition(edit rack, id, :torn)
+    }
+
+    if loss is :cleared_with_ink | :torn_and_cleared { write_design(edit rack, id, none) }
+    expect rack.full_size("fox") == size
+  }
+}
+
 test "a screen whose ink is cleared first leaves no gap, beside the one that its set has" {
   var rack = working_rack()
   wash(edit rack, 1)
@@ -195,4 +219,14 @@ test "correcting the size closes the gap of a slip that had an ink" {
   expect judged(rack)["fox"] == (4, 5)
   rack.set_full_size("fox", 4)
   expect judged(rack)["fox"] == (4, 4)
+}
+
+test "a set is complete again after a torn screen's replacement tears and is replaced too" {
+  var rack = rack_of([screen_at("A1", "Fox"), screen_at("A2", "Fox", ink: "Red")])
+  write_condition(edit rack, 2, :torn)
+  rack.add(screen_at("A3", "Fox", ink: "Red"))
+  write_condition(edit rack, 3, :torn)
+  for id in [2, 3] { rack.remove(id) }
+  rack.add(screen_at("A4", "Fox", ink: "Red"))
+  expect judged(rack)["Fox"] == (2, 2)
 }
