@@ -1,6 +1,6 @@
 // The whole rack, and the only code that can change it.
 import json { Json }
-import ./peak { Peak, peak_of, peaks_without, size_of }
+import ./peak { Peak, peaks_after_loss, peaks_after_slip, size_of }
 import ./screen { Screen, in_rack_order, is_in_rack_order }
 import ./slot { Slot }
 
@@ -116,7 +116,7 @@ pub fn Rack.update(edit self, screen: Screen) {
   if screen.design != before.design {
     @let_go(before, is_slip: @is_slip(before, screen))
   } else if before.is_sound() and not screen.is_sound() and before.design is some(design) {
-    @remember_size(design)
+    @remember_size(design, [])
   }
 
   if screen.is_sound() or screen.design is none {
@@ -153,8 +153,11 @@ pub fn Rack.remove(edit self, id: Int) {
 fn Rack.let_go(edit self, screen: Screen, is_slip: Bool = false) {
   design = screen.design else return
   if @holds.has(design) { fail Refusal.held(design) }
-  if not is_slip { @remember_size(design) }
-  @stop_counting(screen, is_slip: is_slip)
+  if not is_slip {
+    @remember_size(design, [screen.id])
+  } else if edit @peaks.get(design) is some(peaks) {
+    peaks = peaks_after_slip(peaks, screen.id)
+  }
 }
 
 pub fn Rack.set_mark(edit self, id: Int, is_marked: Bool) {
@@ -241,21 +244,17 @@ pub fn Rack.reclaim(edit self) -> List<Screen> {
   claim keeps_promises(old self, self)
 
   pulled = @marked()
-  for design in Set.of(pulled.filter_map(screen => screen.design)) { @remember_size(design) }
-  for screen in pulled { @stop_counting(screen) }
+  for design in Set.of(pulled.filter_map(screen => screen.design)) {
+    @remember_size(design, pulled.filter(screen => screen.carries(design)).map(screen => screen.id))
+  }
+
   @screens = @screens.map(screen => if screen.is_marked { screen.washed() } else { screen })
   @forget_empty_sets()
   pulled
 }
 
-fn Rack.remember_size(edit self, design: Str) {
-  peak = peak_of(@members(design))
-  @peaks.get_or_insert(design, []).push(peak)
-}
-
-fn Rack.stop_counting(edit self, screen: Screen, is_slip: Bool = false) {
-  design = screen.design else return
-  if edit @peaks.get(design) is some(peaks) { peaks = peaks_without(peaks, screen.id, is_slip) }
+fn Rack.remember_size(edit self, design: Str, gone: [Int]) {
+  @peaks[design] = peaks_after_loss(@peaks.get(design) else [], @members(design), gone)
 }
 
 // A design that comes back after its last screen has gone starts as a new set.

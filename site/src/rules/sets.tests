@@ -75,7 +75,8 @@ fn wash(edit rack: Rack, id: Int) {
   _ = rack.reclaim()
 }
 
-// Of ten screens, 1 to 5 are worked on, 6 to 8 get the slips, and 9 and 10 keep the sets going.
+// Of ten slots, 1 to 5 are worked on, and 6 to 8 get the slips. 9 and 10 keep the sets going until
+// they're made to run out.
 type Job = fox | owl
 type Color = red | blue
 type WorkedOn = Int where 1 <= it <= 5
@@ -86,18 +87,64 @@ type Work =
   | ink(WorkedOn, Color?)
   | condition(WorkedOn, Condition)
   | wash(WorkedOn)
+  | remove(WorkedOn)
   | resize(Job, WorkedOn)
 
-type Step = work(Work) | slip(SlippedOn, Job?)
+type Step = work(Work) | slip(SlippedOn, Job?) | run_out(Job, Loss, burns_again: Bool)
+type Loss = cleared_with_ink | washed | removed | torn | torn_and_cleared
+
+fn id_in(rack: Rack, slot: Int) -> Int {
+  rack.screens.first_where(screen => screen.slot.number == slot)?.id else panic("an empty slot")
+}
+
+fn real_screens(rack: Rack, job: Job) -> List<Screen> {
+  rack.members(job.name).filter(screen => screen.slot.number is not 6..=8)
+}
+
+// A clean screen takes the slot of one that's removed, and sometimes its id too.
+fn lose(edit rack: Rack, id: Int, loss: Loss) {
+  screen = rack.screen(id)
+  match loss {
+    :cleared_with_ink => if screen.ink is none { write_ink(edit rack, id, "green") }
+    :washed => wash(edit rack, id)
+    :removed => {
+      rack.remove(id)
+      rack.add(Screen { ..screen.washed(), condition: :good })
+    }
+    :torn | :torn_and_cleared => write_condition(edit rack, id, :torn)
+  }
+
+  if loss is :cleared_with_ink | :torn_and_cleared { write_design(edit rack, id, none) }
+}
 
 fn Work.do_to(self, edit rack: Rack) {
   match self {
-    :design(id, job) => write_design(edit rack, id, job.map(it => "{it.name}"))
-    :ink(id, color) => write_ink(edit rack, id, color.map(it => "{it.name}"))
-    :condition(id, condition) => write_condition(edit rack, id, condition)
-    :wash(id) => wash(edit rack, id)
-    :resize(job, size) => rack.set_full_size(job.name, size)
+    :design(slot, job) => write_design(edit rack, id_in(rack, slot), job.map(it => "{it.name}"))
+    :ink(slot, color) => write_ink(edit rack, id_in(rack, slot), color.map(it => "{it.name}"))
+    :condition(slot, condition) => write_condition(edit rack, id_in(rack, slot), condition)
+    :wash(slot) => lose(edit rack, id_in(rack, slot), :washed)
+    :remove(slot) => lose(edit rack, id_in(rack, slot), :removed)
+
+    // The page has nowhere to enter the size of a set that has no screens.
+    :resize(job, size) => if not real_screens(rack, job).is_empty() {
+      rack.set_full_size(job.name, size)
+    }
   }
+}
+
+fn Step.do_to(self, edit rack: Rack) {
+  match self {
+    :work(work) => work.do_to(edit rack)
+    :slip(id, job) => write_design(edit rack, id, job.map(it => "{it.name}"))
+    :run_out(job, loss, _) => for screen in real_screens(rack, job) {
+      lose(edit rack, screen.id, loss)
+    }
+  }
+}
+
+// Left to chance, a design would seldom come back while its slip was still there.
+fn Step.spelled_out(self) -> List<Step> {
+  if self is :run_out(job, _, true) { [self, :work(:design(5, job))] } else { [self] }
 }
 
 fn working_rack() -> Rack {
@@ -111,19 +158,25 @@ fn working_rack() -> Rack {
 test "once its slips are cleared, a rack is judged like one that never had them" (
   steps: List<Step>,
 ) {
-  var careful = working_rack(), careless = working_rack()
-  for step in steps {
-    match step {
-      :work(work) => {
-        work.do_to(edit careful)
-        work.do_to(edit careless)
-      }
-      :slip(id, job) => write_design(edit careless, id, job.map(it => "{it.name}"))
+  var careful = working_rack(), careless = working_rack(), entered = Map<Text, Int>()
+  for step in steps.flat_map(it => it.spelled_out()) {
+    if step is not :slip(_, _) { step.do_to(edit careful) }
+    step.do_to(edit careless)
+
+    // The one difference is a size that was entered, which lasts while any screen has the design.
+    if step is :work(:resize(job, size)) and not real_screens(careful, job).is_empty() {
+      entered[job.name] = size
+    }
+
+    entered.retain((design, _) => not careless.members(design).is_empty())
+    var expected = judged(careful)
+    for design, size in entered {
+      if edit expected.get(design) is some(set) { set.1 = max(set.1, size) }
     }
 
     var corrected = copy careless
     for id in 6..=8 { write_design(edit corrected, id, none) }
-    expect judged(corrected) == judged(careful)
+    expect judged(corrected) == expected
   }
 }
 
@@ -141,21 +194,12 @@ test "a design that's written on any blank screen and cleared at once changes no
   }
 }
 
-type Loss = cleared_with_ink | washed | removed | torn | torn_and_cleared
-
 test "any other way to lose a screen leaves a gap" (history: List<Work>, loss: Loss) {
   var rack = working_rack()
   for work in history { work.do_to(edit rack) }
   write_design(edit rack, 6, "fox")
   (sound, size) = judged(rack)["fox"]
-  match loss {
-    :cleared_with_ink => write_ink(edit rack, 6, "green")
-    :washed => wash(edit rack, 6)
-    :removed => rack.remove(6)
-    :torn | :torn_and_cleared => write_condition(edit rack, 6, :torn)
-  }
-
-  if loss is :cleared_with_ink | :torn_and_cleared { write_design(edit rack, 6, none) }
+  lose(edit rack, 6, loss)
   expect judged(rack)["fox"] == (sound - 1, size)
 }
 
@@ -169,16 +213,8 @@ test "no loss changes a set's size, whatever its inks and tears" (
       Screen { ..screen_at("A{i + 1}", "fox"), ink: color.map(it => "{it.name}"), condition }
     }))
 
-    if loss == :cleared_with_ink and rack.screen(id).ink is none { write_ink(edit rack, id, "red") }
     size = rack.full_size("fox")
-    match loss {
-      :cleared_with_ink => {}
-      :washed => wash(edit rack, id)
-      :removed => rack.remove(id)
-      :torn | :torn_and_cleared => write_condition(edit rack, id, :torn)
-    }
-
-    if loss is :cleared_with_ink | :torn_and_cleared { write_design(edit rack, id, none) }
+    lose(edit rack, id, loss)
     expect rack.full_size("fox") == size
   }
 }
@@ -189,6 +225,23 @@ test "a screen whose ink is cleared first leaves no gap, beside the one that its
   write_ink(edit rack, 2, none)
   write_design(edit rack, 2, none)
   expect judged(rack)["fox"] == (2, 3)
+}
+
+test "a slip that outlasts its set doesn't pass that set's size on to the next one" {
+  var rack = working_rack()
+  write_design(edit rack, 6, "fox")
+  rack.mark_all([1, 2, 3, 9])
+  _ = rack.reclaim()
+  for id in [1, 2] { write_design(edit rack, id, "fox") }
+  expect judged(rack)["fox"] == (3, 5)
+
+  // If it's washed instead, it was one of the set after all.
+  var washed = copy rack
+  wash(edit washed, 6)
+  expect judged(washed)["fox"] == (2, 5)
+
+  write_design(edit rack, 6, none)
+  expect judged(rack)["fox"] == (2, 2)
 }
 
 test "a slip that stood in for a torn screen doesn't take that one's gap with it" {
