@@ -2,9 +2,34 @@
 import ./screen { Screen }
 
 // A set's size just before it lost a screen. Any screen that's still in the set may yet turn out to
-// be a slip, so it has their ids. Those in `counted` added to that size. Those in `keepers` have
-// kept the set going since then, so if they were all slips, it had really run out.
-pub data Peak { size: Size, counted: List<Int>, keepers: List<Int> = [] } where counted.size <= size
+// be a slip, so it has their ids. Each of `counted` added one to that size, and `torn_inks` has the
+// others. `keepers` have kept the set going since then, so if they were all slips, it had run out.
+pub data Peak {
+  size: Size,
+  counted: List<Int>,
+  torn_inks: List<TornInk> = [],
+  keepers: List<Int> = [],
+} where counted.size + torn_inks.sum(ink => ink.size()) <= size
+
+// The screens that had one ink, of which at least one was torn. An id becomes none when its screen
+// is lost, since that one counts for good.
+pub data TornInk { sound: List<Int?>, torn: List<Int?> }
+
+fn TornInk.size(self) -> Size { max(@sound.size, min(1, @torn.size)) }
+
+fn TornInk.after_loss(self, gone: [Int]) -> TornInk {
+  TornInk { sound: blanked(@sound, gone), torn: blanked(@torn, gone) }
+}
+
+fn blanked(ids: [Int?], gone: [Int]) -> List<Int?> {
+  ids.map(id => if id is some(known) and gone.has(known) { none } else { id })
+}
+
+fn TornInk.after_slip(self, id: Int) -> TornInk {
+  TornInk { sound: @sound.filter(other => other != id), torn: @torn.filter(other => other != id) }
+}
+
+fn TornInk.may_have_slip(self) -> Bool { (@sound + @torn).any(id => id is not none) }
 
 // A torn screen counts as one of a set, unless another with the same ink has taken its place.
 pub fn size_of(members: [Screen]) -> Size {
@@ -12,12 +37,18 @@ pub fn size_of(members: [Screen]) -> Size {
 }
 
 fn peak_of(members: [Screen]) -> Peak {
-  size = size_of(members)
-  counted = members.filter(screen => {
-    size == members.size or size_of(members.filter(other => other.id != screen.id)) < size
-  })
+  inks = Set.of(members.filter(screen => not screen.is_sound()).filter_map(screen => screen.ink))
+  var counted = List<Int>(), torn_inks = Map<Text, TornInk>()
+  for screen in members {
+    if screen.ink is some(ink) and inks.has(ink) {
+      edit group = torn_inks.get_or_insert(ink, TornInk { sound: [], torn: [] })
+      if screen.is_sound() { group.sound.push(screen.id) } else { group.torn.push(screen.id) }
+    } else {
+      counted.push(screen.id)
+    }
+  }
 
-  Peak { size, counted: counted.map(screen => screen.id) }
+  Peak { size: size_of(members), counted, torn_inks: torn_inks.values() }
 }
 
 // A set's peaks once it has lost some of its members. No id is `gone` if one has only torn.
@@ -37,14 +68,17 @@ fn Peak.after_loss(self, gone: [Int], left: [Int]) -> Peak {
   Peak {
     size: @size,
     counted: @counted.filter(id => not gone.has(id)),
+    torn_inks: @torn_inks.map(ink => ink.after_loss(gone)).filter(ink => ink.may_have_slip()),
     keepers: if has_lasted { left } else { @keepers },
   }
 }
 
 fn Peak.after_slip(self, id: Int) -> Peak {
+  added_one = @counted.has(id) or @torn_inks.any(ink => ink.after_slip(id).size() < ink.size())
   Peak {
-    size: if @counted.has(id) { @size - 1 } else { @size },
+    size: if added_one { @size - 1 } else { @size },
     counted: @counted.filter(other => other != id),
+    torn_inks: @torn_inks.map(ink => ink.after_slip(id)),
     keepers: @keepers.filter(other => other != id),
   }
 }
@@ -62,5 +96,8 @@ fn highest(peaks: [Peak]) -> List<Peak> {
 }
 
 fn Peak.hides(self, other: Peak) -> Bool {
-  @size >= other.size and @counted == other.counted and @keepers == other.keepers
+  @size >= other.size
+    and @counted == other.counted
+    and @torn_inks == other.torn_inks
+    and @keepers == other.keepers
 }

@@ -112,3 +112,26 @@ test "a set that's washed and burned again every week doesn't pile up peaks" {
 
   expect rack.peaks["Fox"].size == 1
 }
+
+test "nor does one whose screen tears and is replaced every week" {
+  var rack = small_rack()
+  fox = rack.screen(1)
+  for _ in 0..52 {
+    id = rack.screens.first_where(screen => screen.slot == fox.slot)?.id else panic("it's gone")
+    rack.update(Screen { ..fox, id, condition: :torn })
+    rack.remove(id)
+    rack.add(fox)
+  }
+
+  expect rack.peaks["Fox"].size == 1
+}
+
+test "a peak that the last version saved keeps its gap, and still lets a slip go" {
+  saved = `{"screens":[{"id":1,"slot":"A01","mesh":156,"design":"Fox","ink":"Red"},`
+    + `{"id":2,"slot":"A02","mesh":156,"design":"Fox"}],`
+    + `"peaks":{"Fox":[{"size":3,"counted":[1,2]}]}}`
+  var rack = json.decode<Rack>(saved)
+  expect rack.full_size("Fox") == 3
+  rack.update(rack.screen(2).washed())
+  expect rack.full_size("Fox") == 2
+}

@@ -180,6 +180,41 @@ test "once its slips are cleared, a rack is judged like one that never had them"
   }
 }
 
+// README.md says to put such a slip right by clearing its ink before its design.
+test "slips that had inks, or were on torn screens, leave no trace in a loss that they overlapped" (
+  real: [(Color?, Condition); 3],
+  slips: [(Color, Condition); 3],
+  loss: Loss,
+) {
+  var careful = working_rack()
+  for i, (color, condition) in real {
+    write_ink(edit careful, i + 1, color.map(it => "{it.name}"))
+    write_condition(edit careful, i + 1, condition)
+  }
+
+  // This drops the peaks of those tears, which could hide a wrong one.
+  careful.set_full_size("fox", 1)
+
+  var careless = copy careful
+  for i, (color, condition) in slips {
+    write_condition(edit careless, i + 6, condition)
+    write_design(edit careless, i + 6, "fox")
+    write_ink(edit careless, i + 6, color.name)
+  }
+
+  for id in 1..=3 {
+    lose(edit careful, id, loss)
+    lose(edit careless, id, loss)
+    var corrected = copy careless
+    for slip in 6..=8 {
+      write_ink(edit corrected, slip, none)
+      write_design(edit corrected, slip, none)
+    }
+
+    expect judged(corrected) == judged(careful)
+  }
+}
+
 test "a design that's written on any blank screen and cleared at once changes no set" (
   history: List<Work>,
   job: Job,
@@ -254,6 +289,23 @@ test "a slip that stood in for a torn screen doesn't take that one's gap with it
   rack.remove(2)
   write_ink(edit rack, 3, none)
   write_design(edit rack, 3, none)
+  expect judged(rack)["Fox"] == (1, 2)
+}
+
+test "nor do two slips that stood in for the same torn screen" {
+  var rack = rack_of([
+    screen_at("A1", "Fox"),
+    screen_at("A2", "Fox", condition: :torn, ink: "Red"),
+    screen_at("A3", "Fox", ink: "Red"),
+    screen_at("A4", "Fox", ink: "Red"),
+  ])
+
+  rack.remove(2)
+  for id in [3, 4] {
+    write_ink(edit rack, id, none)
+    write_design(edit rack, id, none)
+  }
+
   expect judged(rack)["Fox"] == (1, 2)
 }
 
