@@ -5,16 +5,37 @@ import ./screen { Screen }
 // Sets are told apart by name, so "fox " has to join "Fox" and not start a set beside it. A screen
 // with no design has no ink either.
 pub fn tidied(typed: Screen, screens: [Screen]) -> Screen {
+  claim result == Screen { ..typed, design: result.design, ink: result.ink }
+  claim is_spelling_of(result.design, typed.design)
+  claim if result.design is none {
+    result.ink is none
+  } else {
+    is_spelling_of(result.ink, typed.ink)
+  }
+
   others = screens.filter(other => other.id != typed.id)
   design = usual_spelling(typed.design, others.filter_map(other => other.design))
   ink = usual_spelling(typed.ink, others.filter_map(other => other.ink))
   Screen { ..typed, design, ink: if design is none { none } else { ink } }
 }
 
-pub fn is_blank_name(typed: Text?) -> Bool { usual_spelling(typed, []) is none }
+// Whether a name is what was typed, but for its case and extra spaces.
+pub spec fn is_spelling_of(name: Text?, typed: Text?) -> Bool {
+  match (name, without_extra_spaces(typed)) {
+    (some(saved), some(meant)) => unicode.name_key(saved) == unicode.name_key(meant)
+    (none, none) => true
+    else => false
+  }
+}
+
+pub fn is_blank_name(typed: Text?) -> Bool { without_extra_spaces(typed) is none }
 
 fn usual_spelling(typed: Text?, known: [Text]) -> Text? {
-  name = unicode.trim(try typed).split(' ').list().filter(word => word != "").join(" ")
-  if name.is_empty() { return none }
+  name = try without_extra_spaces(typed)
   known.first_where(other => unicode.name_key(other) == unicode.name_key(name)) else name
+}
+
+fn without_extra_spaces(typed: Text?) -> Text? {
+  name = unicode.trim(try typed).split(' ').list().filter(word => word != "").join(" ")
+  if name.is_empty() { none } else { name }
 }

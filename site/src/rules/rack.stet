@@ -27,12 +27,19 @@ pub type Rack {
   claim every screen in @screens {
     if screen.is_marked { can_wash(screen, @holds) }
   }
+  // No change takes a screen from a held set, even one that's added later.
+  claim every method except [release] { keeps_promises(old self, self) }
 
 pub Rack is Json
 
 pub fn Rack.new() -> Rack { Rack {} }
 
-fn can_wash(screen: Screen, holds: Map<Text, Text>) -> Bool {
+pub fn can_wash(screen: Screen, holds: Map<Text, Text>) -> Bool {
+  claim result == match screen.design {
+    some(design) => screen.condition != :torn and holds.get(design) is none
+    none => false
+  }
+
   screen.is_sound() and screen.design is some(design) and not holds.has(design)
 }
 
@@ -86,6 +93,12 @@ pub fn Rack.set_full_size(edit self, design: Str, size: SetSize) {
 pub fn Rack.add(edit self, screen: Screen) {
   claim fails == (old @screens).any(other => other.slot == screen.slot)
   claim if fails { identical(self, old self) }
+  claim if succeeds {
+    @screens.last() is some(added)
+      and @screens == old @screens + [Screen { ..screen, id: added.id, is_marked: false }]
+  }
+
+  claim identical(self, Rack { ..old self, screens: @screens })
   claim keeps_promises(old self, self)
 
   if @screens.any(other => other.slot == screen.slot) { fail Refusal.slot_taken(screen.slot) }
@@ -105,6 +118,18 @@ pub fn Rack.update(edit self, screen: Screen) {
 
   claim succeeds == (is_slot_free and may_change)
   claim if fails { identical(self, old self) }
+  claim @screens.size == old @screens.size and identical(@holds, old @holds)
+  claim if succeeds {
+    every i, was in old @screens {
+      @screens[i]
+        == if was.id == screen.id {
+          Screen { ..screen, is_marked: was.is_marked and can_wash(screen, @holds) }
+        } else {
+          was
+        }
+    }
+  }
+
   claim keeps_promises(old self, self)
 
   at = @position_of(screen.id)
@@ -140,6 +165,8 @@ pub fn Rack.remove(edit self, id: Int) {
   claim succeeds
     == any screen in old @screens { screen.id == id and not (old self).is_held(screen) }
   claim if fails { identical(self, old self) }
+  claim if succeeds { @screens == (old @screens).filter(screen => screen.id != id) }
+  claim identical(@holds, old @holds)
   claim keeps_promises(old self, self)
 
   at = @position_of(id)
@@ -160,6 +187,21 @@ fn Rack.let_go(edit self, screen: Screen, is_slip: Bool = false) {
   }
 }
 
+pub spec fn differs_only_in_marks(before: Rack, after: Rack) -> Bool {
+  identical(after.holds, before.holds)
+    and remembers_the_same(before, after)
+    and after.screens.size == before.screens.size
+    and every i, was in before.screens {
+      after.screens[i] == Screen { ..was, is_marked: after.screens[i].is_marked }
+    }
+}
+
+spec fn remembers_the_same(before: Rack, after: Rack) -> Bool {
+  identical(after.sizes, before.sizes)
+    and identical(after.peaks, before.peaks)
+    and after.torn_when_blank == before.torn_when_blank
+}
+
 pub fn Rack.set_mark(edit self, id: Int, is_marked: Bool) {
   claim succeeds == any screen in old @screens {
     screen.id == id and (not is_marked or can_wash(screen, @holds))
@@ -172,6 +214,7 @@ pub fn Rack.set_mark(edit self, id: Int, is_marked: Bool) {
     }
   }
 
+  claim differs_only_in_marks(old self, self)
   claim keeps_promises(old self, self)
 
   at = @position_of(id)
@@ -186,6 +229,11 @@ pub fn Rack.set_mark(edit self, id: Int, is_marked: Bool) {
 
 // Marks those of the screens that can be marked, and passes over the rest.
 pub fn Rack.mark_all(edit self, ids: [Int]) {
+  claim differs_only_in_marks(old self, self)
+  claim every i, was in old @screens {
+    @screens[i].is_marked == (was.is_marked or (ids.has(was.id) and can_wash(was, @holds)))
+  }
+
   claim keeps_promises(old self, self)
 
   @screens = @screens.map(screen => {
@@ -195,6 +243,7 @@ pub fn Rack.mark_all(edit self, ids: [Int]) {
 
 pub fn Rack.clear_marks(edit self) {
   claim every screen in @screens { not screen.is_marked }
+  claim differs_only_in_marks(old self, self)
   claim keeps_promises(old self, self)
 
   @screens = @screens.map(screen => Screen { ..screen, is_marked: false })
@@ -203,6 +252,15 @@ pub fn Rack.clear_marks(edit self) {
 // Holding a set takes the marks off its screens.
 pub fn Rack.hold(edit self, design: Str, note: Str) {
   claim @holds.get(design) == note
+  claim every other: Text {
+    other == design or @holds.get(other) == (old @holds).get(other)
+  }
+
+  claim @screens.size == old @screens.size and remembers_the_same(old self, self)
+  claim every i, was in old @screens {
+    @screens[i] == if was.carries(design) { Screen { ..was, is_marked: false } } else { was }
+  }
+
   claim keeps_promises(old self, self)
 
   @screens = @screens.map(screen => {
@@ -215,6 +273,8 @@ pub fn Rack.hold(edit self, design: Str, note: Str) {
 pub fn Rack.release(edit self, design: Str) {
   claim @screens == old @screens and not @holds.has(design)
   claim every other, _ in old @holds { other == design or @holds.has(other) }
+  claim every other, note in @holds { (old @holds).get(other) == note }
+  claim remembers_the_same(old self, self)
 
   @holds.swap_remove(design)
 }
@@ -227,6 +287,7 @@ pub fn Rack.marked(self) -> List<Screen> {
 // Washes out the marked screens, and returns them as they were, for the pull sheet.
 pub fn Rack.reclaim(edit self) -> List<Screen> {
   claim @screens.size == old @screens.size
+  claim identical(@holds, old @holds)
   claim every i, was in old @screens {
     @screens[i]
       == if was.is_marked {

@@ -1,8 +1,8 @@
 // The register's rows. Each is a screen, with what washing it would cost.
 import fields
 import time { Date }
-import ./entry { is_blank_name, tidied }
-import ./rack { Rack, keeps_promises }
+import ./entry { is_blank_name, is_spelling_of, tidied }
+import ./rack { Rack, can_wash, keeps_promises }
 import ./screen { Condition, Mesh, Screen, in_rack_order }
 import ./sets { Standing, sets_of, standing_of }
 import ./slot { Slot }
@@ -46,12 +46,68 @@ pub fn RowEdit.inks_blank_screen(self) -> Bool {
 // Makes the edits in turn, and stops at the first that's refused.
 pub fn write_back(edit rack: Rack, edits: [RowEdit], today: Date) {
   claim keeps_promises(old rack, rack)
+  claim changes_only(edits, old rack, rack)
 
-  for change in edits {
+  // The grid sends one edit for each row.
+  claim if succeeds and edits.all_distinct(change => change.row.id) {
+    every change in edits { is_saved(change, old rack, rack, today) }
+  }
+
+  claim if edits.all_distinct(change => change.row.id)
+      and every change in edits { is_harmless(change, old rack) } {
+    succeeds
+  }
+
+  for done, change in edits {
     invariant keeps_promises(old rack, rack)
+    invariant changes_only(edits[..done], old rack, rack)
+    invariant if edits.all_distinct(it => it.row.id) {
+      every made in edits[..done] { is_saved(made, old rack, rack, today) }
+    }
 
     rack.update(edited(rack.screen(change.row.id), change, rack.screens, today))
   }
+}
+
+// No screen comes or goes, and those that have no edit stay as they were, as do the holds.
+spec fn changes_only(edits: [RowEdit], before: Rack, after: Rack) -> Bool {
+  identical(after.holds, before.holds)
+    and after.screens.size == before.screens.size
+    and every i, was in before.screens {
+      after.screens[i].id == was.id
+        and (after.screens[i] == was or any change in edits { change.row.id == was.id })
+    }
+}
+
+spec fn is_saved(change: RowEdit, before: Rack, after: Rack, today: Date) -> Bool {
+  after.screens.size == before.screens.size and every i, was in before.screens {
+    now = after.screens[i]
+    if was.id == change.row.id {
+      has_cells_of(now, change, was, today)
+        and now.is_marked == (was.is_marked and can_wash(now, before.holds))
+    }
+  }
+}
+
+spec fn is_harmless(change: RowEdit, rack: Rack) -> Bool {
+  not change.fields.has("slot")
+    and any screen in rack.screens { screen.id == change.row.id and not rack.is_held(screen) }
+}
+
+// Each cell has what was typed in it, or else what it had, except that a new job is dated today.
+spec fn has_cells_of(now: Screen, change: RowEdit, was: Screen, today: Date) -> Bool {
+  (row, typed) = (change.row, change.fields)
+  ink = if typed.has("ink") { row.ink } else { was.ink }
+  date = if typed.has("last_used") { row.last_used } else { was.last_used }
+  is_new_job = was.design is none and now.design is not none
+  now.id == was.id
+    and now.slot == (if typed.has("slot") { row.slot } else { was.slot })
+    and now.mesh == (if typed.has("mesh") { row.mesh } else { was.mesh })
+    and now.condition == (if typed.has("condition") { row.condition } else { was.condition })
+    and is_spelling_of(now.design, if typed.has("design") { row.design } else { was.design })
+    and (if now.design is none { now.ink is none } else { is_spelling_of(now.ink, ink) })
+    and now.last_used
+      == if is_new_job and (date is none or date == was.last_used) { some(today) } else { date }
 }
 
 // A clean screen still has the date of the design that was washed off, so a new job needs its own.
@@ -65,6 +121,8 @@ fn edited(before: Screen, change: RowEdit, screens: [Screen], today: Date) -> Sc
   claim if is_new_job {
     result.last_used is some(day) and (day == today or day != before.last_used)
   }
+
+  claim has_cells_of(result, change, before, today)
 
   var after = tidied(change.applied_to(before), screens)
   if before.design is none and after.design is not none {
