@@ -33,7 +33,39 @@ fn TornInk.may_have_slip(self) -> Bool { (@sound + @torn).any(id => id is not no
 
 // A torn screen counts as one of a set, unless another with the same ink has taken its place.
 pub fn size_of(members: [Screen]) -> Size {
+  spec sound = members.count(screen => screen.condition != :torn)
+  claim sound <= result <= members.size
+  claim (result == sound) == has_no_open_tear(members)
+
+  // Of the screens with one ink, the last is replaced by none but a sound one.
+  prove every screen in members {
+    any last in members {
+      last.ink == screen.ink
+        and every other in members { other.ink != screen.ink or other.id <= last.id }
+    }
+  } by {
+    prove members.filter(other => other.ink == screen.ink).max_by(other => other.id) is some(last)
+      and members.has(last)
+  }
+
   members.count(screen => screen.is_sound() or not members.any(other => other.replaces(screen)))
+}
+
+// Each torn screen has an ink, and a sound screen has the same one.
+pub spec fn has_no_open_tear(members: [Screen]) -> Bool {
+  every screen in members {
+    if screen.condition == :torn {
+      screen.ink is not none
+        and any other in members { other.condition != :torn and other.ink == screen.ink }
+    }
+  }
+}
+
+pub fn height_of(peaks: [Peak]) -> Size {
+  claim every peak in peaks { peak.size <= result }
+  claim result == 0 or any peak in peaks { peak.size == result }
+
+  peaks.map(peak => peak.size).max() else 0
 }
 
 fn peak_of(members: [Screen]) -> Peak {
@@ -53,12 +85,19 @@ fn peak_of(members: [Screen]) -> Peak {
 
 // A set's peaks once it has lost some of its members. No id is `gone` if one has only torn.
 pub fn peaks_after_loss(peaks: [Peak], members: [Screen], gone: [Int]) -> List<Peak> {
+  claim height_of(result) == max(height_of(peaks), size_of(members))
+
   left = members.map(screen => screen.id).filter(id => not gone.has(id))
   highest((peaks + [peak_of(members)]).map(peak => peak.after_loss(gone, left)))
 }
 
 // A set's peaks as they would be if this screen had never joined it.
 pub fn peaks_after_slip(peaks: [Peak], id: Int) -> List<Peak> {
+  claim height_of(result) <= height_of(peaks)
+
+  // A slip takes no other screen's gap with it, unless the set had really run out.
+  claim every peak in peaks { peak.keepers == [id] or height_of(result) >= peak.size - 1 }
+
   highest(peaks.filter(peak => peak.keepers != [id]).map(peak => peak.after_slip(id)))
 }
 
@@ -85,6 +124,8 @@ fn Peak.after_slip(self, id: Int) -> Peak {
 
 // Of the peaks that depend on the same screens, only the highest can ever matter.
 fn highest(peaks: [Peak]) -> List<Peak> {
+  claim height_of(result) == height_of(peaks)
+
   var kept = List<Peak>()
   for peak in peaks {
     if kept.any(other => other.hides(peak)) { continue }

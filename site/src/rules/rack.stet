@@ -1,6 +1,6 @@
 // The whole rack, and the only code that can change it.
 import json { Json }
-import ./peak { Peak, peaks_after_loss, peaks_after_slip, size_of }
+import ./peak { Peak, height_of, peaks_after_loss, peaks_after_slip, size_of }
 import ./screen { Screen, in_rack_order, is_in_rack_order }
 import ./slot { Slot }
 
@@ -68,21 +68,42 @@ fn Rack.position_of(self, id: Int) -> Int {
 pub fn Rack.screen(self, id: Int) -> Screen { @screens[@position_of(id)] }
 
 pub fn Rack.members(self, design: Str) -> List<Screen> {
+  claim result == @screens.filter(screen => screen.design == design)
+
   @screens.filter(screen => screen.carries(design))
 }
 
+pub fn Rack.has_design(self, design: Str) -> Bool { @screens.any(screen => screen.carries(design)) }
+
 // How many screens it takes to print a design.
 pub fn Rack.full_size(self, design: Str) -> Int {
-  var size = max(size_of(@members(design)), @sizes.get(design) else 0)
-  if @peaks.get(design) is some(peaks) {
-    for peak in peaks { size = max(size, peak.size) }
-  }
+  max(size_of(@members(design)), @remembered_size(design))
+}
 
-  size
+// How large a set is known to be, whatever screens it has now.
+pub fn Rack.remembered_size(self, design: Str) -> Int {
+  max(@sizes.get(design) else 0, height_of(@peaks.get(design) else []))
+}
+
+// A set that has a loss remembers the size that it was, until its last screen has gone.
+pub spec fn remembers(before: Rack, after: Rack, design: Str, had_loss: Bool) -> Bool {
+  after.remembered_size(design)
+    == if not after.has_design(design) {
+      0
+    } else if had_loss {
+      before.full_size(design)
+    } else {
+      before.remembered_size(design)
+    }
 }
 
 // The size still can't be less than the screens that the set has.
 pub fn Rack.set_full_size(edit self, design: Str, size: SetSize) {
+  claim @screens == old @screens and identical(@holds, old @holds)
+  claim every name: Text {
+    @remembered_size(name) == if name == design { size } else { (old self).remembered_size(name) }
+  }
+
   claim keeps_promises(old self, self)
 
   @sizes[design] = size
@@ -130,6 +151,27 @@ pub fn Rack.update(edit self, screen: Screen) {
     }
   }
 
+  claim if succeeds {
+    every was in old @screens {
+      if was.id == screen.id {
+        every design: Text { remembers_edit(old self, self, design, was, screen) }
+      }
+    }
+  }
+
+  // A screen is known to have been torn first for as long as it stays torn and has some design.
+  claim if succeeds {
+    every was in old @screens {
+      known = (old @torn_when_blank).has(was.id)
+      @torn_when_blank.has(was.id)
+        == if was.id == screen.id {
+          screen.condition == :torn and screen.design is not none and (known or was.design is none)
+        } else {
+          known
+        }
+    }
+  }
+
   claim keeps_promises(old self, self)
 
   at = @position_of(screen.id)
@@ -154,6 +196,22 @@ pub fn Rack.update(edit self, screen: Screen) {
   @forget_empty_sets()
 }
 
+// A set has a loss if one of its screens tears or leaves, unless that only corrects a slip. A slip
+// adds nothing to the size that's remembered, and takes nothing from one that was entered.
+spec fn remembers_edit(before: Rack, after: Rack, design: Str, was: Screen, now: Screen) -> Bool {
+  leaves = was.design == design and now.design != design
+  tears = was.design == design and was.condition != :torn and now.condition == :torn
+  is_torn = was.condition == :torn or now.condition == :torn
+  is_slip = was.ink is none and (not is_torn or before.torn_when_blank.has(was.id))
+  if leaves and is_slip and after.has_design(design) {
+    (before.sizes.get(design) else 0)
+      <= after.remembered_size(design)
+      <= before.remembered_size(design)
+  } else {
+    remembers(before, after, design, leaves or tears)
+  }
+}
+
 // Whether an edit that takes a screen's design off only corrects a slip, so that its set is to be
 // judged as if the screen had never joined it. A tear is a loss, unless it came before the design.
 fn Rack.is_slip(self, before: Screen, after: Screen) -> Bool {
@@ -167,6 +225,13 @@ pub fn Rack.remove(edit self, id: Int) {
   claim if fails { identical(self, old self) }
   claim if succeeds { @screens == (old @screens).filter(screen => screen.id != id) }
   claim identical(@holds, old @holds)
+  claim if succeeds {
+    every design: Text {
+      had_loss = any screen in old @screens { screen.id == id and screen.design == design }
+      remembers(old self, self, design, had_loss)
+    }
+  }
+
   claim keeps_promises(old self, self)
 
   at = @position_of(id)
@@ -299,27 +364,64 @@ pub fn Rack.reclaim(edit self) -> List<Screen> {
 
   claim is_permutation(result, (old @screens).filter(screen => screen.is_marked))
   claim is_in_rack_order(result)
+  claim every design: Text {
+    had_loss = any screen in old @screens { screen.is_marked and screen.design == design }
+    remembers(old self, self, design, had_loss)
+  }
 
   // Nobody is sent to pull a promised screen, or one that washing won't make usable.
   claim every screen in result { not @is_held(screen) and screen.condition != :torn }
   claim keeps_promises(old self, self)
 
   pulled = @marked()
-  for design in Set.of(pulled.filter_map(screen => screen.design)) {
-    @remember_size(design, pulled.filter(screen => screen.carries(design)).map(screen => screen.id))
-  }
-
+  @remember_losses(pulled)
   @screens = @screens.map(screen => if screen.is_marked { screen.washed() } else { screen })
   @forget_empty_sets()
   pulled
 }
 
+fn Rack.remember_losses(edit self, lost: [Screen]) {
+  claim identical(self, Rack { ..old self, peaks: @peaks })
+  claim every design: Text {
+    @remembered_size(design)
+      == if lost.any(screen => screen.design == design) {
+        (old self).full_size(design)
+      } else {
+        (old self).remembered_size(design)
+      }
+  }
+
+  designs = Set.of(lost.filter_map(screen => screen.design))
+  for design in designs {
+    invariant identical(self, Rack { ..old self, peaks: @peaks })
+    invariant every name: Text {
+      @remembered_size(name)
+        == if designs.has(name) and not _rest.has(name) {
+          (old self).full_size(name)
+        } else {
+          (old self).remembered_size(name)
+        }
+    }
+
+    @remember_size(design, lost.filter(screen => screen.carries(design)).map(screen => screen.id))
+  }
+}
+
 fn Rack.remember_size(edit self, design: Str, gone: [Int]) {
+  claim identical(self, Rack { ..old self, peaks: @peaks })
+  claim @remembered_size(design) == (old self).full_size(design)
+  claim every other: Text {
+    other == design or @peaks.get(other) == (old @peaks).get(other)
+  }
+
   @peaks[design] = peaks_after_loss(@peaks.get(design) else [], @members(design), gone)
 }
 
 // A design that comes back after its last screen has gone starts as a new set.
 fn Rack.forget_empty_sets(edit self) {
+  claim identical(self, Rack { ..old self, sizes: @sizes, peaks: @peaks })
+  claim every design: Text { remembers(old self, self, design, false) }
+
   @sizes = @sizes.filter((design, _) => @screens.any(screen => screen.carries(design)))
   @peaks.retain((design, _) => @screens.any(screen => screen.carries(design)))
 }
