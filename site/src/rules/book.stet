@@ -3,7 +3,7 @@ import json { Json }
 import time { Date }
 import ./rack { Rack, keeps_promises }
 import ./screen { Screen, is_in_rack_order }
-import ./sets { spoiled_sets }
+import ./sets { can_print, has_mark, spoiled_sets, washing_breaks_just_marked_sets }
 
 // Older pull sheets are dropped, so that the browser's storage never fills up with them.
 const sheets_kept = 10
@@ -39,6 +39,15 @@ pub fn Book.reclaimed(self, day: Date) -> Book {
   claim is_in_rack_order(result.sheets[0].screens)
   claim keeps_promises(@rack, result.rack)
 
+  claim result.rack.screens
+    == @rack.screens.map(screen => if screen.is_marked { screen.washed() } else { screen })
+
+  // The printer is warned of every set that he won't be able to print afterwards, and of no other.
+  claim every design: Text {
+    result.sheets[0].broken.has(design)
+      == (can_print(@rack, design) and not can_print(result.rack, design))
+  }
+
   // The new sheet has the next number, and the nine before it are kept as they were.
   claim result.sheets[0].number == (@sheets.first()?.number else 0) + 1
   claim result.sheets[0].day == day
@@ -52,6 +61,12 @@ pub fn Book.reclaimed(self, day: Date) -> Book {
   number = (@sheets.first()?.number else 0) + 1
   broken = spoiled_sets(rack).map(set => set.design)
   sheet = PullSheet { number, day, screens: rack.reclaim(), broken }
+  prove every design: Text {
+    can_print(rack, design) == (can_print(@rack, design) and not has_mark(@rack, design))
+  } by {
+    washing_breaks_just_marked_sets(@rack, rack, design)
+  }
+
   kept = min(@sheets.size, sheets_kept - 1)
   Book {
     rack,

@@ -2,7 +2,7 @@
 import ./cover
 import ./rack { Rack }
 import ./screen { Screen, in_rack_order }
-import ./sets { ScreenSet, sets_of, standing_of }
+import ./sets { ScreenSet, sets_of, sets_that_are, standing_of }
 import ./supply { Needs, Tally, tallies_of }
 
 // `marks` are the ids of the screens to mark, on top of those that are marked already. `spoils`
@@ -35,7 +35,7 @@ fn free_screens(rack: Rack) -> List<Screen> {
 }
 
 fn complete_sets_newest_first(rack: Rack) -> List<ScreenSet> {
-  complete = sets_of(rack).values().filter(set => set.state() == :complete)
+  complete = sets_that_are(rack, :complete)
   complete.sorted_by(set => set.last_used().map(day => Int(day.day_number())) else 0).reversed()
 }
 

@@ -4,7 +4,7 @@ import time { Date }
 import ./entry { is_blank_name, is_spelling_of, tidied }
 import ./rack { Rack, can_wash, keeps_promises }
 import ./screen { Condition, Mesh, Screen, in_rack_order }
-import ./sets { Standing, sets_of, standing_of }
+import ./sets { Standing, sets_of, standing_in, standing_of }
 import ./slot { Slot }
 
 pub data Row {
@@ -21,6 +21,11 @@ pub data Row {
 pub Row is fields.Fields
 
 pub fn rows_of(rack: Rack) -> List<Row> {
+  claim result.size == rack.screens.size
+  claim every i, screen in in_rack_order(rack.screens) {
+    shows(result[i], screen) and result[i].standing == standing_in(rack, screen)
+  }
+
   sets = sets_of(rack)
   in_rack_order(rack.screens).map(screen => Row {
     id: screen.id,
@@ -32,6 +37,11 @@ pub fn rows_of(rack: Rack) -> List<Row> {
     last_used: screen.last_used,
     standing: standing_of(screen, sets),
   })
+}
+
+spec fn shows(row: Row, screen: Screen) -> Bool {
+  (row.id, row.slot, row.design, row.mesh) == (screen.id, screen.slot, screen.design, screen.mesh)
+    and (row.ink, row.condition, row.last_used) == (screen.ink, screen.condition, screen.last_used)
 }
 
 // The cells that were typed in. The rest of `row` may be out of date, if another tab has changed

@@ -1,6 +1,7 @@
 // A design's screens are only useful together. This judges each set, always on the whole rack.
 import time { Date }
-import ./rack { Rack }
+import ./peak { has_no_open_tear }
+import ./rack { Rack, remembers }
 import ./screen { Screen, in_rack_order }
 
 // A spoiled set is complete today, and won't be once its marked screens are washed.
@@ -9,7 +10,56 @@ pub type SetState = held | complete | spoiled | broken
 // `size` is how many screens it takes to print the design, and `hold` is the note of a promise.
 pub data ScreenSet { key design: Text, screens: List<Screen>, size: Int, hold: Text? }
 
+// Each torn screen has been replaced, and there are as many sound ones as the set is known to need.
+pub spec fn can_print(rack: Rack, design: Str) -> Bool {
+  own = rack.screens.filter(screen => screen.design == design)
+  own.size > 0
+    and has_no_open_tear(own)
+    and own.count(screen => screen.condition != :torn) >= rack.remembered_size(design)
+}
+
+pub spec fn state_in(rack: Rack, design: Str) -> SetState {
+  if rack.holds.has(design) { return :held }
+  if not can_print(rack, design) { return :broken }
+  if has_mark(rack, design) { :spoiled } else { :complete }
+}
+
+pub spec fn has_mark(rack: Rack, design: Str) -> Bool {
+  any screen in rack.screens { screen.is_marked and screen.design == design }
+}
+
+pub proof fn washing_breaks_just_marked_sets(before: Rack, after: Rack, design: Str) {
+  require after.screens
+    == before.screens.map(screen => if screen.is_marked { screen.washed() } else { screen })
+  require remembers(before, after, design, has_mark(before, design))
+  claim can_print(after, design) == (can_print(before, design) and not has_mark(before, design))
+
+  washing_takes_sound_screens(before.screens, design)
+}
+
+proof fn washing_takes_sound_screens(screens: [Screen], design: Str) {
+  spec washed = screens.map(screen => if screen.is_marked { screen.washed() } else { screen })
+  spec own = screens.filter(screen => screen.design == design)
+  spec left = washed.filter(screen => screen.design == design)
+  spec taken = screens.count(screen => screen.is_marked and screen.design == design)
+
+  require every screen in screens { not screen.is_marked or screen.condition != :torn }
+
+  claim if taken == 0 { left == own }
+  claim left.count(screen => screen.condition != :torn) + taken
+    == own.count(screen => screen.condition != :torn)
+
+  if screens.size > 0 {
+    washing_takes_sound_screens(screens[..screens.size - 1], design)
+  }
+}
+
 pub fn set_of(rack: Rack, design: Str) -> ScreenSet {
+  claim result.design == design and result.hold == rack.holds.get(design)
+  claim result.screens == rack.screens.filter(screen => screen.design == design)
+  claim if rack.has_design(design) { result.is_complete() == can_print(rack, design) }
+  claim if rack.has_design(design) { result.state() == state_in(rack, design) }
+
   ScreenSet {
     design,
     screens: rack.members(design),
@@ -20,8 +70,17 @@ pub fn set_of(rack: Rack, design: Str) -> ScreenSet {
 
 // Every set in the rack, by its design.
 pub fn sets_of(rack: Rack) -> Map<Text, ScreenSet> {
+  claim every design: Text { result.has(design) == rack.has_design(design) }
+  claim every design, set in result { set == set_of(rack, design) }
+  claim every screen in rack.screens { standing_of(screen, result) == standing_in(rack, screen) }
+
   var sets = Map<Text, ScreenSet>()
-  for screen in in_rack_order(rack.screens) {
+  screens = in_rack_order(rack.screens)
+  for done, screen in screens {
+    invariant every seen in screens[..done] {
+      if seen.design is some(name) { sets.has(name) }
+    }
+
     design = screen.design else continue
     if not sets.has(design) { sets[design] = set_of(rack, design) }
   }
@@ -59,6 +118,18 @@ pub table Standing | label: Str {
   clean            | "Clean"
 }
 
+pub spec fn standing_in(rack: Rack, screen: Screen) -> Standing {
+  if screen.condition == :torn { return :torn }
+  design = screen.design else return :clean
+  if screen.is_marked { return :marked }
+  match state_in(rack, design) {
+    :held => :held
+    :complete => :costly
+    :spoiled => :companion
+    :broken => :stray
+  }
+}
+
 pub fn standing_of(screen: Screen, sets: Map<Text, ScreenSet>) -> Standing {
   if not screen.is_sound() { return :torn }
   design = screen.design else return :clean
@@ -71,11 +142,40 @@ pub fn standing_of(screen: Screen, sets: Map<Text, ScreenSet>) -> Standing {
   }
 }
 
-pub fn spoiled_sets(rack: Rack) -> List<ScreenSet> {
-  sets_of(rack).values().filter(set => set.state() == :spoiled)
+pub fn sets_that_are(rack: Rack, state: SetState) -> List<ScreenSet> {
+  claim every set in result { set == set_of(rack, set.design) }
+  claim result.all_distinct(set => set.design)
+  claim every design: Text {
+    is_listed = any set in result { set.design == design }
+    is_listed == (rack.has_design(design) and state_in(rack, design) == state)
+  }
+
+  sets_of(rack).values().filter(set => set.state() == state)
 }
+
+pub fn spoiled_sets(rack: Rack) -> List<ScreenSet> { sets_that_are(rack, :spoiled) }
 
 // The sound screens of the sets that were broken before any mark was made.
 pub fn strays_of(rack: Rack) -> List<Screen> {
-  sets_of(rack).values().filter(set => set.state() == :broken).flat_map(set => set.sound_screens())
+  claim every screen in result { rack.screens.has(screen) }
+  claim every screen in rack.screens {
+    result.has(screen)
+      == (screen.condition != :torn
+        and screen.design is some(design)
+        and state_in(rack, design) == :broken)
+  }
+
+  sound_screens_of(sets_that_are(rack, :broken))
+}
+
+pub fn sound_screens_of(sets: [ScreenSet]) -> List<Screen> {
+  claim every screen in result {
+    screen.condition != :torn and any set in sets { set.screens.has(screen) }
+  }
+
+  claim every set in sets {
+    every screen in set.screens { screen.condition == :torn or result.has(screen) }
+  }
+
+  sets.flat_map(set => set.sound_screens())
 }
