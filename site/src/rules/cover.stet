@@ -10,9 +10,28 @@ pub data Cover { chosen: List<Int>, is_fewest: Bool }
 // The problem is NP-hard, and this keeps a huge rack from freezing the page.
 const usual_steps = 10_000
 
+// Every offer has a count for each mesh, and no count is negative.
+pub spec fn is_problem(short: Counts, offers: [Counts]) -> Bool {
+  short.all(count => count >= 0)
+    and every offer in offers { offer.size == short.size and offer.all(count => count >= 0) }
+}
+
+// The chosen offers are all different, and have enough of each mesh between them.
+pub spec fn is_cover(chosen: [Int], short: Counts, offers: [Counts]) -> Bool {
+  chosen.all_distinct(at => at)
+    and (every at in chosen { 0 <= at < offers.size })
+    and every mesh, count in short { count <= chosen.sum(at => offered(offers, at, mesh)) }
+}
+
+pub spec fn offered(offers: [Counts], at: Int, mesh: Int) -> Int {
+  if 0 <= at < offers.size and 0 <= mesh < offers[at].size { offers[at][mesh] } else { 0 }
+}
+
 // Where covers tie, it spares the offers that come first.
 pub fn fewest(short: Counts, offers: [Counts], steps: Int = usual_steps) -> Cover {
   require every mesh, count in short { count <= offers.sum(offer => offer[mesh]) }
+  proved require is_problem(short, offers)
+  claim is_cover(result.chosen, short, offers)
 
   var steps_left = steps
   var best = largest_first(short, offers)
@@ -22,6 +41,8 @@ pub fn fewest(short: Counts, offers: [Counts], steps: Int = usual_steps) -> Cove
   order = List.filled_by(offers.size, at => at).sorted_by(at => gain(short, offers[at]))
   rising = order.map(at => offers[at])
   while not best.is_empty() {
+    invariant is_cover(best, short, offers)
+
     smaller = search(short, rising, 0, best.size - 1, edit steps_left) else break
     best = smaller.map(at => order[at])
   }
@@ -31,8 +52,19 @@ pub fn fewest(short: Counts, offers: [Counts], steps: Int = usual_steps) -> Cove
 }
 
 fn largest_first(short: Counts, offers: [Counts]) -> List<Int> {
+  proved require is_problem(short, offers)
+  claim is_cover(result, short, offers)
+
   var left = short, unused = List.filled_by(offers.size, at => at), chosen = List<Int>()
   while left.sum() > 0 {
+    invariant left.size == short.size and left.all(count => count >= 0)
+    invariant chosen.all_distinct(at => at)
+    invariant every at in chosen { 0 <= at < offers.size }
+    invariant every at in unused { 0 <= at < offers.size and not chosen.has(at) }
+    invariant every mesh, count in short {
+      count <= left[mesh] + chosen.sum(at => offered(offers, at, mesh))
+    }
+
     best = unused.max_by(at => gain(left, offers[at])) else panic("the offers can't cover it")
     left = after_taking(left, offers[best])
     chosen.push(best)
@@ -50,6 +82,11 @@ fn search(
   limit: Int,
   edit steps_left: Int,
 ) -> List<Int>? {
+  proved require is_problem(short, offers)
+  claim if result is some(found) {
+    is_cover(found, short, offers) and found.all(at => at >= from)
+  }
+
   if short.sum() == 0 { return [] }
   if steps_left == 0 { return none }
   steps_left -= 1
