@@ -1,5 +1,5 @@
 // Compares what tomorrow needs with what the whole rack can give.
-import ./rack { Rack }
+import ./rack { Rack, can_wash }
 import ./screen { Mesh }
 
 pub type Need = Int where 0 <= it <= 999, "Enter a whole number from 0 to 999."
@@ -27,6 +27,11 @@ pub fn tally_of(rack: Rack, mesh: Mesh, need: Need) -> Tally {
     }),
   )
 
+  claim result.mesh == mesh and result.need == need
+  claim result.washable == rack.screens.count(screen => {
+    screen.mesh == mesh and not screen.is_marked and can_wash(screen, rack.holds)
+  })
+
   Tally {
     mesh,
     need,
@@ -38,8 +43,26 @@ pub fn tally_of(rack: Rack, mesh: Mesh, need: Need) -> Tally {
 
 // A tally for each mesh that's in the rack or is needed, from coarse to fine.
 pub fn tallies_of(rack: Rack, needs: Needs) -> List<Tally> {
+  claim every tally in result {
+    tally == tally_of(rack, tally.mesh, needs.get(tally.mesh) else 0)
+  }
+
+  claim every mesh: Mesh {
+    is_listed = any tally in result { tally.mesh == mesh }
+    is_listed
+      == ((needs.get(mesh) else 0) > 0 or any screen in rack.screens { screen.mesh == mesh })
+  }
+
+  claim result.all_distinct(tally => tally.mesh)
+
   var meshes = needs.filter((_, need) => need > 0).keys()
-  for screen in rack.screens {
+  for done, screen in rack.screens {
+    invariant meshes.all_distinct(mesh => mesh)
+    invariant every mesh: Mesh {
+      meshes.has(mesh)
+        == ((needs.get(mesh) else 0) > 0 or any seen in rack.screens[..done] { seen.mesh == mesh })
+    }
+
     if not meshes.has(screen.mesh) { meshes.push(screen.mesh) }
   }
 
