@@ -1,3 +1,5 @@
+import random
+import time { Date }
 import ./rack { Rack }
 import ./screen { Condition, Mesh, Screen }
 import ./slot { Slot }
@@ -59,3 +61,44 @@ pub fn rack_from(sketch: Sketch) -> Rack {
 
   rack
 }
+
+// A rack with a past: its sets have dates, repeated and blank inks, tears, gaps, entered sizes,
+// holds and marks. Unlike a sketch's, most are still complete, so a plan has a real choice to make.
+pub fn used_rack(seed: u64, designs: Int, screens: Int) -> Rack {
+  inks: List<Text?> = [none, "Red", "Blue"]
+  var rng = random.new(seed), rack = Rack()
+  for i in 0..screens {
+    design = "{rng.below(designs)}"
+    rack.add(Screen {
+      ..screen_at(
+        "{Char(u8(90 - i % 26))}{i / 26 + 1}",
+        design,
+        mesh: Weave.all[rng.below(3)].mesh,
+      ),
+      ink: inks[rng.below(3)],
+      last_used: if rng.below(4) == 0 {
+        none
+      } else {
+        Date.of(years[rng.below(4)], 1, 1 + rng.below(5))
+      },
+    })
+
+    screen = copy rack.screens[rng.below(rack.screens.size)]
+    match rng.below(30) {
+      0 | 1 => rack.update(Screen { ..screen, condition: :torn })
+      2 if not rack.is_held(screen) => rack.remove(screen.id)
+      3 if not rack.is_held(screen) => rack.update(screen.washed())
+      4 => rack.mark_all([screen.id])
+      5 => _ = rack.reclaim()
+      6 => rack.set_full_size(design, 1 + rng.below(5))
+      7 => rack.hold(design, "")
+      8..=14 => rack.update(Screen { ..screen, condition: :worn })
+      else => {}
+    }
+  }
+
+  rack
+}
+
+// A year can be mistyped.
+const years = [1926, 2025, 2026, 9026]

@@ -77,7 +77,13 @@ fn complete_sets_newest_first(rack: Rack) -> List<ScreenSet> {
   claim are_complete(rack, result)
 
   complete = sets_that_are(rack, :complete)
-  complete.sorted_by(set => set.last_used().map(day => Int(day.day_number())) else 0).reversed()
+  complete.sorted_by(recency).reversed()
+}
+
+// A set with no date counts as older than any that has one.
+fn recency(set: ScreenSet) -> (Bool, Int) {
+  day = set.last_used() else return (false, 0)
+  (true, Int(day.day_number()))
 }
 
 // Also returns whether no fewer would do.

@@ -1,5 +1,5 @@
 import time { Date }
-import ./helpers { Design, Sketch, rack_from, rack_of, screen_at }
+import ./helpers { Design, Sketch, rack_from, rack_of, screen_at, used_rack }
 import ./sets { spoiled_sets }
 
 fn need_of(count: u8) -> Needs { Map.of_pairs([(156, Int(count))]) }
@@ -20,6 +20,15 @@ test "of sets that would do as well, the one that has waited longest is spoiled"
     Screen { ..screen_at("A2", "Owl"), last_used: Date.of(2024, 5, 1) },
     Screen { ..screen_at("A3", "Elk"), last_used: Date.of(9999, 5, 1) },
   ])
+  expect plan_for(rack, need_of(1)).marks == [2]
+}
+
+test "a set with no date is spoiled before one with any date" {
+  rack = rack_of([
+    Screen { ..screen_at("A1", "Fox"), last_used: Date.of(1926, 1, 4) },
+    screen_at("A2", "Owl"),
+  ])
+
   expect plan_for(rack, need_of(1)).marks == [2]
 }
 
@@ -57,4 +66,77 @@ test "no other choice of designs covers as much and spoils fewer" (
     other.mark_all(washed.map(screen => screen.id))
     if shortfalls(other, needs) == left { expect spoiled_sets(other).size >= spoiled }
   }
+}
+
+fn needs_of(counts: [Int]) -> Needs {
+  Map.of_pairs([(110, counts[0]), (156, counts[1]), (230, counts[2])])
+}
+
+// What really comes of washing some screens, going by the rack afterwards and not by its warnings.
+data Outcome { lacking: List<Int>, broken: List<Text> }
+
+fn outcome_of(start: Rack, needs: Needs, ids: [Int]) -> Outcome {
+  var rack = copy start
+  rack.mark_all(ids)
+  _ = rack.reclaim()
+  after = sets_of(rack)
+  Outcome {
+    lacking: needs.map((mesh, need) => {
+      max(0, need - rack.screens.count(screen => screen.mesh == mesh and screen.is_ready()))
+    }),
+    broken: sets_of(start)
+      .filter(
+        (design, set) => set.is_complete() and not (after.get(design)?.is_complete() else false)
+      )
+      .keys(),
+  }
+}
+
+// When each design was last printed, with the latest first. One that has no date comes last.
+fn last_printed(rack: Rack, designs: [Text]) -> List<Text> {
+  days = designs.map(design => {
+    rack.members(design).filter_map(screen => screen.last_used).map(day => "{day}").max() else ""
+  })
+
+  days.sorted().reversed()
+}
+
+test "on a rack with a past, no plan covers more, breaks fewer sets or spares newer ones" (
+  seed: u64,
+  counts: [Few; 3],
+) {
+  start = used_rack(seed, 6, 16)
+  needs = needs_of(counts.map(count => Int(count)))
+  plan = plan_for(start, needs)
+  planned = outcome_of(start, needs, plan.marks)
+  expect plan.is_fewest and planned.broken.size == spoiled_sets(start).size + plan.spoils
+
+  designs = sets_of(start).keys()
+  has_ties = Set.of(last_printed(start, designs)).size < designs.size
+  for bits in 0..(1 << designs.size) {
+    washed = List.filled_by(designs.size, at => at).filter(at => (bits >> at) & 1 == 1)
+    ids = washed.flat_map(at => start.members(designs[at])).map(screen => screen.id)
+    other = outcome_of(start, needs, ids)
+    for mesh, count in other.lacking { expect count >= planned.lacking[mesh] }
+    if other.lacking != planned.lacking { continue }
+
+    expect other.broken.size >= planned.broken.size
+    if other.broken.size > planned.broken.size { continue }
+
+    // Of two sets with the same date, either may be spared first.
+    compared = if has_ties { min(1, other.broken.size) } else { other.broken.size }
+    expect last_printed(start, planned.broken)[..compared]
+      <= last_printed(start, other.broken)[..compared]
+  }
+}
+
+test "a plan whose search was cut short still breaks just as many sets as it says" {
+  set_time_limit(2m)
+  start = used_rack(u64(each(8, 11)), 70, 250)
+  needs = needs_of([50, 50, 50])
+  plan = plan_for(start, needs)
+  planned = outcome_of(start, needs, plan.marks)
+  expect not plan.is_fewest
+  expect planned.lacking == tallies_of(start, needs).map(tally => tally.out_of_reach())
+  expect planned.broken.size == spoiled_sets(start).size + plan.spoils
 }
