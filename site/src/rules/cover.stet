@@ -1,6 +1,8 @@
 // Finds the fewest sets that cover a shortfall between them. Taking the largest set first can
 // spoil more than are needed, so that's only the first guess, which a search then tries to beat.
 
+part proofs/cover
+
 // A number of screens for each mesh.
 pub type Counts = List<Int>
 
@@ -27,11 +29,19 @@ pub spec fn offered(offers: [Counts], at: Int, mesh: Int) -> Int {
   if 0 <= at < offers.size and 0 <= mesh < offers[at].size { offers[at][mesh] } else { 0 }
 }
 
+// Every cover that's made of the offers from `from` on has more than `limit` of them.
+pub spec fn takes_more_than(limit: Int, short: Counts, offers: [Counts], from: Int) -> Bool {
+  every other: List<Int> {
+    if is_cover(other, short, offers) and other.all(at => at >= from) { other.size > limit }
+  }
+}
+
 // Where covers tie, it spares the offers that come first.
 pub fn fewest(short: Counts, offers: [Counts], steps: Int = usual_steps) -> Cover {
   require every mesh, count in short { count <= offers.sum(offer => offer[mesh]) }
   proved require is_problem(short, offers)
   claim is_cover(result.chosen, short, offers)
+  claim if result.is_fewest { takes_more_than(result.chosen.size - 1, short, offers, 0) }
 
   var steps_left = steps
   var best = largest_first(short, offers)
@@ -48,6 +58,10 @@ pub fn fewest(short: Counts, offers: [Counts], steps: Int = usual_steps) -> Cove
   }
 
   is_fewest = steps_left > 0
+  prove if is_fewest { takes_more_than(best.size - 1, short, offers, 0) } by {
+    order_is_no_matter(best.size - 1, short, offers, order, rising)
+  }
+
   Cover { chosen: search(short, offers, 0, best.size, edit steps_left) else best, is_fewest }
 }
 
@@ -82,27 +96,49 @@ fn search(
   limit: Int,
   edit steps_left: Int,
 ) -> List<Int>? {
-  proved require is_problem(short, offers)
+  proved require is_problem(short, offers) and limit >= 0
   claim if result is some(found) {
     is_cover(found, short, offers) and found.all(at => at >= from)
   }
 
+  claim if result is some(found) { found.size <= limit }
+  claim steps_left <= old steps_left
+  claim if result is none and steps_left > 0 { takes_more_than(limit, short, offers, from) }
+
   if short.sum() == 0 { return [] }
   if steps_left == 0 { return none }
   steps_left -= 1
-  if not might_cover(short, offers[from..], limit) { return none }
+  if not might_cover(short, offers[from..], limit) {
+    proof start_is_no_matter(limit, short, offers, from)
+    return none
+  }
 
   if search(short, offers, from + 1, limit, edit steps_left) is some(chosen) { return chosen }
-  if gain(short, offers[from]) == 0 { return none }
+  if gain(short, offers[from]) == 0 {
+    proof useless_offer_is_no_help(limit, short, offers, from)
+    return none
+  }
+
   left = after_taking(short, offers[from])
+  proof offer_is_taken_or_not(limit, short, offers, from, left)
   [from] + try search(left, offers, from + 1, limit - 1, edit steps_left)
 }
 
 // False if even the best `limit` offers fall short, in all or for one mesh.
 fn might_cover(short: Counts, offers: [Counts], limit: Int) -> Bool {
-  if sum_of_largest(offers.map(offer => gain(short, offer)), limit) < short.sum() { return false }
+  proved require is_problem(short, offers) and limit >= 0
+  claim result or takes_more_than(limit, short, offers, 0)
+  claim if result and limit == 0 { short.sum() == 0 }
+
+  gains = offers.map(offer => gain(short, offer))
+  if sum_of_largest(gains, limit) < short.sum() {
+    proof too_little_in_all(limit, short, offers, gains)
+    return false
+  }
+
   for mesh, count in short {
     if count > 0 and sum_of_largest(offers.map(offer => offer[mesh]), limit) < count {
+      proof too_little_of_one(limit, short, offers, mesh, offers.map(offer => offer[mesh]))
       return false
     }
   }
@@ -111,11 +147,20 @@ fn might_cover(short: Counts, offers: [Counts], limit: Int) -> Bool {
 }
 
 fn sum_of_largest(numbers: [Int], count: Int) -> Int {
-  numbers.sorted()[max(0, numbers.size - count)..].sum()
+  proved require count >= 0 and numbers.all(number => number >= 0)
+  claim count > 0 or result == 0
+  claim is_limit_on_sums(result, numbers, count)
+
+  sorted = numbers.sorted()
+  proof largest_limit_sums(numbers, sorted, count)
+  sorted[max(0, numbers.size - count)..].sum()
 }
 
 // How many of an offer's screens are wanted.
 fn gain(short: Counts, offer: Counts) -> Int {
+  proved require offer.size == short.size
+  claim result == wanted(short, offer)
+
   var total = 0
   for mesh, count in short { total += min(count, offer[mesh]) }
   total
