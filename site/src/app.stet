@@ -3,12 +3,20 @@ import widgets/shortcuts
 import widgets/toasts
 import widgets/tooltips
 import ./journal
+import ./shop
 import ./views/masthead { Masthead }
 import ./views/needs { Needs }
 import ./views/pull_sheet { PullSheets }
 import ./views/rack_map { RackMap }
+import ./views/rack_menu
 import ./views/register { Register }
 import ./views/washout { Washout }
+
+// No handler can go around the rack's rules by saving a book of its own making.
+claim never uses journal.write except [shop.change, shop.reclaim, rack_menu.switch_to]
+
+// A switch takes the held screens with it, so it never happens unasked.
+claim before rack_menu.switch_to(_, _) { dialog.confirm returned true }
 
 type Shortcut = undo | redo
 

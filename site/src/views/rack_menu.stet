@@ -68,6 +68,10 @@ action offer(rack: Rack, name: Text) {
     accept: "Switch",
     is_destructive: true,
   ) {
-    journal.write(journal.book.with_rack(rack, "the switch to {name}"))
+    switch_to(rack, name)
   }
+}
+
+fn switch_to(rack: Rack, name: Str) {
+  journal.write(journal.book.with_rack(rack, "the switch to {name}"))
 }
