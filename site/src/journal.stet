@@ -24,13 +24,19 @@ pub fn today() -> Date { locale.local_date(Clock.now()) else time.date(Clock.now
 
 // Each call is one step for Undo.
 pub fn write(next: Book) {
+  recall_reclaim()
   @history.record(@book)
   @saved.set(next)
 }
 
-pub fn undo() {
-  // The history doesn't outlast a reload, but the book can still take back its own reclaim.
+// The history doesn't outlast a reload, but the book can still take back its own reclaim.
+fn recall_reclaim() {
   if not @history.can_undo() { @history.record(@book.before_reclaim() else return) }
+}
+
+pub fn undo() {
+  recall_reclaim()
+  if not @history.can_undo() { return }
 
   var earlier = copy @book
   toasts.show("Undid {earlier.last_change}.")

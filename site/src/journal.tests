@@ -80,3 +80,47 @@ test "after a reload, Undo can't skip a later change to reach a reclaim" {
   tab.reload()
   expect totals(tab) == ["1", "15", "1"] and tab.is_disabled("Undo")
 }
+
+test "after a reload, Undo brings back the sheet that an eleventh reclaim pushed out" {
+  set_time_limit(3m)
+  tab = open_tab("/")
+  for slot in ["A03", "A06", "A07", "A10", "B03", "B07", "B12", "B17", "C03", "C04", "C12"] {
+    tab.click(css(".rack [aria-label='Slot {slot}']"))
+    tab.click("Confirm reclaim")
+    tab.press("escape")
+  }
+
+  tab.reload()
+  tab.click("Undo")
+  tab.click("Pull sheets")
+  expect tab.texts(css(".lines tbody .slot")) == ["C04"]
+  tab.type("Sheet", "No. 1, Mar 1, 2027")
+  expect tab.texts(css(".lines tbody .slot")) == ["A03"]
+}
+
+test "one tab can undo the whole of a reclaim that another has just made" {
+  (first, second) = (open_tab("/"), open_tab("/"))
+  reclaim(second, ["A03", "A04"])
+  first.click("Undo")
+  expect totals(first) == ["2", "15", "2"] and first.is_disabled("Pull sheets")
+  expect second.is_visible("That reclaim has been undone.")
+}
+
+test "all that's undone can be redone, even past a reclaim from before a reload" {
+  tab = open_tab("/")
+  reclaim(tab, ["A03"])
+  tab.reload()
+  tab.click("Reclaim A04")
+  for _ in 0..2 { tab.press("control+z") }
+  expect tab.is_checked("Reclaim A03") and tab.is_disabled("Undo")
+  for _ in 0..2 { tab.press("control+shift+z") }
+  expect tab.is_checked("Reclaim A04") and tab.is_enabled("Pull sheets")
+}
+
+test "Undo leaves the needs alone" {
+  tab = open_tab("/")
+  tab.click("Reclaim A03")
+  enter_need(tab, 110, "9")
+  tab.click("Undo")
+  expect totals(tab) == ["0", "22", "0"]
+}
