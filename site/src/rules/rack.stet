@@ -224,6 +224,12 @@ pub fn Rack.remove(edit self, id: Int) {
     == any screen in old @screens { screen.id == id and not (old self).is_held(screen) }
   claim if fails { identical(self, old self) }
   claim if succeeds { @screens == (old @screens).filter(screen => screen.id != id) }
+
+  // The next screen that's added may get this id.
+  claim if succeeds {
+    @torn_when_blank == (old @torn_when_blank).filter(other => other != id)
+  }
+
   claim identical(@holds, old @holds)
   claim if succeeds {
     every design: Text {

@@ -1,4 +1,4 @@
-import ./helpers { rack_of, screen_at, slot_at }
+import ./helpers { rack_of, screen_at, slot_at, used_rack }
 
 fn small_rack() -> Rack {
   rack_of([
@@ -134,4 +134,9 @@ test "a peak that the last version saved keeps its gap, and still lets a slip go
   expect rack.full_size("Fox") == 3
   rack.update(rack.screen(2).washed())
   expect rack.full_size("Fox") == 2
+}
+
+test "a rack reads back as it was saved, with all that it remembers" (seed: u64) {
+  rack = used_rack(seed, 3, 30)
+  expect json.decode<Rack>(json.encode(rack)) == rack
 }

@@ -206,11 +206,7 @@ test "slips that had inks, or were on torn screens, leave no trace in a loss tha
     lose(edit careful, id, loss)
     lose(edit careless, id, loss)
     var corrected = copy careless
-    for slip in 6..=8 {
-      write_ink(edit corrected, slip, none)
-      write_design(edit corrected, slip, none)
-    }
-
+    clear_as_slips(edit corrected, [6, 7, 8])
     expect judged(corrected) == judged(careful)
   }
 }
@@ -279,6 +275,18 @@ test "a slip that outlasts its set doesn't pass that set's size on to the next o
   expect judged(rack)["fox"] == (2, 2)
 }
 
+test "nor does it take away the gaps of the next one" {
+  var rack = working_rack()
+  write_design(edit rack, 6, "fox")
+  for id in [1, 2, 3, 9] { wash(edit rack, id) }
+  for id in [1, 2, 3] { write_design(edit rack, id, "fox") }
+  for id in [1, 2] { wash(edit rack, id) }
+  write_design(edit rack, 9, "fox")
+  wash(edit rack, 3)
+  write_design(edit rack, 6, none)
+  expect judged(rack)["fox"] == (1, 3)
+}
+
 test "a slip that stood in for a torn screen doesn't take that one's gap with it" {
   var rack = rack_of([
     screen_at("A1", "Fox"),
@@ -292,21 +300,46 @@ test "a slip that stood in for a torn screen doesn't take that one's gap with it
   expect judged(rack)["Fox"] == (1, 2)
 }
 
-test "nor do two slips that stood in for the same torn screen" {
-  var rack = rack_of([
+fn rack_with_two_stand_ins() -> Rack {
+  rack_of([
     screen_at("A1", "Fox"),
     screen_at("A2", "Fox", condition: :torn, ink: "Red"),
     screen_at("A3", "Fox", ink: "Red"),
     screen_at("A4", "Fox", ink: "Red"),
   ])
+}
 
-  rack.remove(2)
-  for id in [3, 4] {
+fn clear_as_slips(edit rack: Rack, ids: [Int]) {
+  for id in ids {
     write_ink(edit rack, id, none)
     write_design(edit rack, id, none)
   }
+}
 
+test "nor do two slips that stood in for the same torn screen" {
+  var rack = rack_with_two_stand_ins()
+  rack.remove(2)
+  clear_as_slips(edit rack, [3, 4])
   expect judged(rack)["Fox"] == (1, 2)
+}
+
+test "nor do two that later stood in for a torn screen each" {
+  var rack = rack_with_two_stand_ins()
+  rack.remove(2)
+  write_ink(edit rack, 4, "Blue")
+  rack.add(screen_at("A5", "Fox", condition: :torn, ink: "Red"))
+  rack.add(screen_at("A6", "Fox", condition: :torn, ink: "Blue"))
+  for id in [5, 6] { rack.remove(id) }
+  clear_as_slips(edit rack, [3, 4])
+  expect judged(rack)["Fox"] == (1, 3)
+}
+
+test "a slip on a stand-in that was washed doesn't close the gap that the washing left" {
+  var rack = rack_with_two_stand_ins()
+  wash(edit rack, 3)
+  write_design(edit rack, 3, "Fox")
+  clear_as_slips(edit rack, [3])
+  expect judged(rack)["Fox"] == (2, 3)
 }
 
 test "a screen that came torn with its set leaves a gap, even with its ink cleared" {
