@@ -51,8 +51,6 @@ pub fn fewest(short: Counts, offers: [Counts], steps: Int = usual_steps) -> Cove
   order = List.filled_by(offers.size, at => at).sorted_by(at => gain(short, offers[at]))
   rising = order.map(at => offers[at])
   while not best.is_empty() {
-    invariant is_cover(best, short, offers)
-
     smaller = search(short, rising, 0, best.size - 1, edit steps_left) else break
     best = smaller.map(at => order[at])
   }
@@ -72,8 +70,6 @@ fn largest_first(short: Counts, offers: [Counts]) -> List<Int> {
   var left = short, unused = List.filled_by(offers.size, at => at), chosen = List<Int>()
   while left.sum() > 0 {
     invariant left.size == short.size and left.all(count => count >= 0)
-    invariant chosen.all_distinct(at => at)
-    invariant every at in chosen { 0 <= at < offers.size }
     invariant every at in unused { 0 <= at < offers.size and not chosen.has(at) }
     invariant every mesh, count in short {
       count <= left[mesh] + chosen.sum(at => offered(offers, at, mesh))

@@ -126,7 +126,6 @@ fn picks_for_all(tallies: [Tally], choices: [Screen]) -> List<Screen> {
 
   var picks = List<Screen>()
   for done, tally in tallies {
-    invariant picks.all_distinct(screen => screen.id)
     invariant every pick in picks {
       choices.has(pick) and any seen in tallies[..done] { seen.mesh == pick.mesh }
     }

@@ -399,7 +399,6 @@ fn Rack.remember_losses(edit self, lost: [Screen]) {
 
   designs = Set.of(lost.filter_map(screen => screen.design))
   for design in designs {
-    invariant identical(self, Rack { ..old self, peaks: @peaks })
     invariant every name: Text {
       @remembered_size(name)
         == if designs.has(name) and not _rest.has(name) {

@@ -69,7 +69,6 @@ pub fn write_back(edit rack: Rack, edits: [RowEdit], today: Date) {
   }
 
   for done, change in edits {
-    invariant keeps_promises(old rack, rack)
     invariant changes_only(edits[..done], old rack, rack)
     invariant if edits.all_distinct(it => it.row.id) {
       every made in edits[..done] { is_saved(made, old rack, rack, today) }

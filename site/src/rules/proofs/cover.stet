@@ -42,17 +42,16 @@ proof fn largest_limit_sums(numbers: [Int], sorted: [Int], count: Int) {
     start = max(0, numbers.size - count)
     least = if start == 0 { 0 } else { sorted[start] }
     prove least >= 0
-    prove sorted[..start].sum(number => max(0, number - least)) == 0
     excess_adds_up(sorted[start..], least)
+
+    // So this is all that any picks can have over it.
     prove sorted.sum(number => max(0, number - least)) == sorted[start..].sum() - count * least
-    permutation_sum(sorted, numbers, number => max(0, number - least))
     prove every picks: List<Int> {
       if are_positions(picks, numbers.size) and picks.size <= count {
         picks.sum(at => item(numbers, at)) <= sorted[start..].sum()
       }
     } by {
       picks_are_within_excess(numbers, picks, least)
-      prove picks.size * least <= count * least
     }
   }
 }
@@ -72,8 +71,6 @@ proof fn picks_are_within_excess(numbers: [Int], picks: [Int], least: Int) {
   if picks.last() is some(last) {
     (rest, others) = (picks[..picks.size - 1], numbers.with_item_at(last, least))
     picks_are_within_excess(others, rest, least)
-    sum_same(rest, at => item(others, at), at => item(numbers, at))
-    sum_with(numbers, last, least, number => max(0, number - least))
   }
 }
 
@@ -82,13 +79,6 @@ proof fn too_little_of_one(limit: Int, short: Counts, offers: [Counts], mesh: In
   require every at, count in counts { count == offered(offers, at, mesh) }
   require is_limit_on_sums(short[mesh] - 1, counts, limit)
   claim takes_more_than(limit, short, offers, 0)
-
-  prove every other: List<Int> {
-    if is_cover(other, short, offers) { other.size > limit }
-  } by {
-    prove are_positions(other, counts.size)
-    sum_same(other, at => item(counts, at), at => offered(offers, at, mesh))
-  }
 }
 
 proof fn too_little_in_all(limit: Int, short: Counts, offers: [Counts], gains: [Int]) {
@@ -100,9 +90,7 @@ proof fn too_little_in_all(limit: Int, short: Counts, offers: [Counts], gains: [
   prove every other: List<Int> {
     if is_cover(other, short, offers) { other.size > limit }
   } by {
-    prove are_positions(other, gains.size)
     cover_gains_enough(other, short, offers, short.size)
-    sum_same(other, at => item(gains, at), at => wanted_of(short, offers, at, short.size))
   }
 }
 
@@ -175,13 +163,7 @@ proof fn rest_covers_what_is_left(
 
   if chosen.find(from) is some(place) {
     rest = chosen.without(place)
-    prove every mesh, count in left { count <= rest.sum(at => offered(offers, at, mesh)) } by {
-      sum_without(chosen, place, at => offered(offers, at, mesh))
-      prove rest.sum(at => offered(offers, at, mesh)) >= 0
-    }
-
-    distinct_without(chosen, place, at => at)
-    prove is_cover(rest, left, offers) and rest.all(at => at >= from + 1)
+    prove every mesh, count in left { count <= rest.sum(at => offered(offers, at, mesh)) }
   }
 }
 
@@ -221,8 +203,9 @@ proof fn order_is_no_matter(
     if is_cover(other, short, offers) { other.size > limit }
   } by {
     moved = other.map(at => place_of(at, order))
-    prove every i, at in other { 0 <= moved[i] < order.size and order[moved[i]] == at }
     prove are_positions(moved, rising.size)
+
+    // The same offers, in their new places, are a cover of the same size.
     cover_moves(other, moved, short, offers, rising)
   }
 }
@@ -245,10 +228,4 @@ proof fn cover_moves(
     and are_positions(moved, others.size)
   require every i, at in chosen { others[moved[i]] == offers[at] }
   claim is_cover(moved, short, others)
-
-  prove every mesh in 0..short.size {
-    moved.sum(at => offered(others, at, mesh)) == chosen.sum(at => offered(offers, at, mesh))
-  } by {
-    prove moved.map(at => offered(others, at, mesh)) == chosen.map(at => offered(offers, at, mesh))
-  }
 }

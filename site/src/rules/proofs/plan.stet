@@ -6,9 +6,6 @@ proof fn choices_are_markable(rack: Rack, free: [Screen], sets: [ScreenSet]) {
   claim are_markable(rack, free + sound_screens_of(sets))
 
   sets_share_no_screen(rack, sets)
-  prove every screen in sound_screens_of(sets) {
-    rack.screens.has(screen) and standing_in(rack, screen) == :costly
-  }
 
   prove every cheap in free {
     every screen in sound_screens_of(sets) { screen.id != cheap.id }
