@@ -1,6 +1,6 @@
 // A design's screens are only useful together. This judges each set, always on the whole rack.
 import time { Date }
-import ./peak { has_no_open_tear }
+import ./peak { has_no_open_tear, size_of }
 import ./rack { Rack, remembers }
 import ./screen { Screen, in_rack_order }
 
@@ -57,6 +57,7 @@ proof fn washing_takes_sound_screens(screens: [Screen], design: Str) {
 pub fn set_of(rack: Rack, design: Str) -> ScreenSet {
   claim result.design == design and result.hold == rack.holds.get(design)
   claim result.screens == rack.screens.filter(screen => screen.design == design)
+  claim result.size == max(size_of(result.screens), rack.remembered_size(design))
   claim if rack.has_design(design) { result.is_complete() == can_print(rack, design) }
   claim if rack.has_design(design) { result.state() == state_in(rack, design) }
 
