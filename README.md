@@ -52,38 +52,54 @@ its rows, and correct **Screens in a full set**.
 
 ## The rules, and how they're checked
 
-The rules are in site/src/rules, the state in shop.stet and journal.stet, and the views in
-site/src/views. The proofs are about the rules. That the page calls them, and draws their answers, is
-only tested.
+The rules are in site/src/rules, with their longer proofs in its proofs/ folder. The state is in
+shop.stet and journal.stet, and the views are in site/src/views. The proofs are about the rules, and
+about calls that return. That the page calls the right rule, draws its answer and never panics is only
+tested.
 
 | Rule | Proved | Only tested |
 |-|-|-|
-| A held set can't lose a screen | No mark, reclaim, edit or removal takes a screen from it, and a held screen is never marked. A screen that isn't held can be removed. | A refused edit to a block of cells changes none of them. |
-| A torn screen never counts | A mesh's shortfall is its need less the screens that aren't torn and are clean or marked, or else 0. | Which meshes are listed, and the total. |
-| Sets and shortfalls are judged on the whole rack | A mesh's shortfall counts every screen in the rack. | Filters change neither. The sets that the page says you'll break are those that the reclaim breaks. |
-| A corrected slip leaves no gap | Nothing. | A rack that had slips is compared with one that never did, over generated work. Every other loss leaves a gap. |
-| A new job never inherits the old design's date | Editing a design onto a clean screen dates it today, unless that edit gives a new date. Any other edit leaves the date that was entered, or else the one that was there. | That the edited screen is what's saved, which day is today, and that one Undo brings the old dates back. |
-| A pasted job keeps its inks | Nothing. | Every mix of design and ink, and the count of changed cells. |
-| The pull sheet is in rack order | A new sheet has exactly the marked screens, by bay and then number. Those become clean, and no other screen changes. | Its sums, and its printing. |
-| One undo reverses an entire reclaim | A reclaim keeps an exact copy of the rack from before it, which is what Undo uses after a reload. | Undo and Redo themselves, and two tabs at once. |
-| The suggested marks break the fewest sets | Nothing. | It's compared with trying every combination, on small generated racks. |
+| A held set can't lose a screen | No change to the rack takes a screen from it, and a held screen is never marked. A screen that isn't held can be removed. | A refused edit to a block of cells changes none of them. |
+| A torn screen never counts | A mesh's shortfall is its need less the screens that aren't torn and are clean or marked, or else 0. Each mesh that's needed or in the rack is listed once. | The total, and the order of the meshes. |
+| Sets and shortfalls are judged on the whole rack | Both count every screen in the rack. | Filters change neither. |
+| A set is complete, broken or spoiled | It can be printed if each torn screen has a sound one with the same ink, and it has at least as many sound screens as its remembered size. Unless it's held, it's broken if it can't be printed, and spoiled if it can but has a mark. Each row's standing, the strays and the spoiled sets follow from that. | Just what size is shown while a torn screen hasn't been replaced. That a name in another case joins the same set. |
+| A set remembers its size | When a screen is washed, removed or torn, or loses its design other than by a slip, its set remembers the size that it had, until its last screen goes. An entered size takes that one's place. No other set's changes. | That a loss never makes a set larger, and that sizes outlast a reload. |
+| You're warned of what you'll break | The spoiled sets, which the pull sheet names, are just those that can be printed before the reclaim and not after it. | The wording. |
+| A corrected slip leaves no gap | Which edits count as slips. One never raises a remembered size, or lowers one that was entered, while the set has a screen. | That it lowers the size by just enough. A rack that had slips is compared with one that never did, over generated work that includes removals and sets that run out, and with slips that had inks or were on torn screens. |
+| A change does nothing else | Adding, editing or removing a screen changes no other screen, and no hold. Marking changes only marks. An edited row takes the cells that were typed, and keeps the others, but for a name's case and spaces and the next two rules. It keeps its mark if it can still be washed. | Dropping a name's extra spaces, and which spelling it takes. That the grid sends each row's edit once. |
+| A new job never inherits the old design's date | Editing a design onto a clean screen dates it today, unless that edit gives a new date. Any other edit leaves the date that was entered, or else the one that was there. | Which day is today, and that one Undo brings the old dates back. |
+| A pasted job keeps its inks | An edited screen has the ink that it was given, or none if it's left with no design. | That the grid passes on every mix of design and ink, and its count of changed cells. |
+| The pull sheet is in rack order | A new sheet has exactly the marked screens, by bay and then number. Those become clean, and no other screen changes. It has the next number, and the nine before it are kept. | Its sums, and its printing. |
+| One undo reverses an entire reclaim | What Undo uses after a reload gives back exactly the rack and the pull sheets from before the reclaim. Any later change drops it. | Undo and Redo themselves, saving and reloading, and two tabs at once. |
+| The suggested marks cover the shortfall | Each mesh gets just as many marks as it's short, or else all that can be washed. | That there always is a plan. That the sets have enough screens to search is checked on every call. |
+| The suggested marks break the fewest sets | Given what's short and what each set offers, a search that isn't cut short finds the fewest sets that cover it. | Working out those figures, using the free screens first, the count of broken sets, and sparing the newest. Plans are compared with every combination, on small generated racks that have gaps, entered sizes, repeated inks and dates. |
 | A slot has one screen | No two screens ever share a slot. | Reading a slot's name. |
+
+Two claims in app.stet cover every handler, and rest on Stet's experimental model of a page. A new
+step for Undo is only written by the shop's function for changing the rack, by a reclaim or by a
+switch of racks. And a switch only follows a yes.
+
+A saved rack or a backup is checked as it's read. It's refused if two screens share a slot, or if a
+screen that's held, torn or clean has a mark.
 
 ## What the brief left open
 
 - A set is the screens with one design's name, ignoring case and extra spaces. It remembers its size
   when it loses a screen, and burning the design on another screen makes that up. To replace a torn
-  screen, the new one needs the same ink. The size can be corrected where the set is held.
+  screen, the new one needs the same ink, and torn screens with one ink count once. The size can be
+  corrected where the set is held. A design that comes back after its last screen has gone starts as
+  a new set.
 - Correcting a slip never lowers a size that you entered, or one that an older version of the page
-  saved. A screen that was torn while it had no design isn't a loss to a set that it's then typed
-  into, so only its ink decides whether it leaves a gap.
+  saved, even if that slip was for a while the set's only screen. A screen that was torn while it had
+  no design isn't a loss to a set that it's then typed into, so only its ink decides whether it leaves
+  a gap.
 - A held screen can be recorded as torn, since that's a fact and not a choice. It stays in its set,
   whose rows then say that it's short. Holding a set takes its marks off.
 - Switching to an empty rack, the sample or a backup replaces everything, holds included. It asks
   first, and can be undone.
-- Of plans that break equally few sets, the page prefers to spare those printed most recently. Its
-  search is limited, and a rack of a few hundred screens can reach that limit. It then says "the best
-  plan found", and a better one may exist.
+- Of plans that break equally few sets, the page prefers to spare those printed most recently, and a
+  set with no date counts as the oldest. Its search is limited, and a rack of a few hundred screens
+  can reach that limit. It then says "the best plan found", and a better one may exist.
 - Undo goes back 200 steps, and doesn't cover the needs. After a reload, or a change in another tab,
   it can only take back a reclaim that was the last change.
 - Slots run from A01 to Z99, meshes from 10 to 600, and needs up to 999.
