@@ -59,7 +59,7 @@ tested.
 
 | Rule | Proved | Only tested |
 |-|-|-|
-| A held set can't lose a screen | No change to the rack takes a screen from it, and a held screen is never marked. A screen that isn't held can be removed. | A refused edit to a block of cells changes none of them. |
+| A held set can't lose a screen | No mark, reclaim, edit or removal takes a screen from it, and a held screen is never marked. A screen that isn't held can be removed. | A refused edit to a block of cells changes none of them. |
 | A torn screen never counts | A mesh's shortfall is its need less the screens that aren't torn and are clean or marked, or else 0. Each mesh that's needed or in the rack is listed once. | The total, and the order of the meshes. |
 | Sets and shortfalls are judged on the whole rack | Both count every screen in the rack. | Filters change neither. |
 | A set is complete, broken or spoiled | It can be printed if each torn screen has a sound one with the same ink, and it has at least as many sound screens as its remembered size. Unless it's held, it's broken if it can't be printed, and spoiled if it can but has a mark. Each row's standing, the strays and the spoiled sets follow from that. | Just what size is shown while a torn screen hasn't been replaced. That a name in another case joins the same set. |
