@@ -1,5 +1,5 @@
 import test_tabs { css, open_tab }
-import ./steps { cell, edit_cell, row_text, shortfalls, slots_shown, totals }
+import ./steps { cell, edit_cell, paste_at, row_text, shortfalls, slots_shown, totals }
 
 with test_tabs
 
@@ -68,4 +68,18 @@ test "an edit that's left open doesn't bring back a design that another tab recl
   steps.reclaim(second, ["A03"])
   first.press("enter")
   expect row_text(first, "A03") == "A03 200 Good Feb 6, 2026 Clean"
+}
+
+test "a paste that swaps two screens' designs leaves both sets complete" {
+  tab = open_tab("/")
+  paste_at(tab, "A04", :design, ["Otter Creek Camp|110|White", "Dot's Diner|110|Red"])
+  expect row_text(tab, "A04").ends_with("Complete set of 3")
+  expect row_text(tab, "A05").ends_with("Complete set of 2")
+}
+
+test "a paste can swap two screens' slots" {
+  tab = open_tab("/")
+  paste_at(tab, "A04", :slot, ["A05", "A04"])
+  expect row_text(tab, "A04").starts_with("A04 Otter Creek Camp")
+  expect row_text(tab, "A05").starts_with("A05 Dot's Diner")
 }
