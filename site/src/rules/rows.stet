@@ -58,6 +58,9 @@ pub fn write_back(edit rack: Rack, edits: [RowEdit], today: Date) {
   claim keeps_promises(old rack, rack)
   claim changes_only(edits, old rack, rack)
 
+  // No set is left lacking a screen that it never had.
+  claim every design: Text { rack.remembered_size(design) <= (old rack).full_size(design) }
+
   // The grid sends one edit for each row.
   claim if succeeds and edits.all_distinct(change => change.row.id) {
     every change in edits { is_saved(change, old rack, rack, today) }

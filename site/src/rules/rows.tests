@@ -1,0 +1,46 @@
+import ./helpers { slot_at, used_rack }
+
+const today = Date.of(2027, 3, 1) else panic("not a date")
+
+type Job = Int where 0 <= it <= 3
+type Color = red | blue
+
+data Pasted { job: Job?, color: Color?, condition: Condition }
+
+fn paste_over(rack: Rack, pasted: [Pasted]) -> List<RowEdit> {
+  rows = rows_of(rack)
+  List.filled_by(min(rows.size, pasted.size), i => RowEdit {
+    row: Row {
+      ..rows[i],
+      design: pasted[i].job.map(job => "{job}"),
+      ink: pasted[i].color.map(color => "{color.name}"),
+      condition: pasted[i].condition,
+    },
+    fields: ["design", "ink", "condition"],
+  })
+}
+
+// Each screen's standing and the size of its set, or none if the edits are refused.
+fn judged_after(take rack: Rack, edits: [RowEdit]) -> List<(Standing, Int?)>? {
+  write_back(edit rack, edits, today) catch _ { return none }
+  rows_of(rack).map(row => (row.standing, row.design.map(design => rack.full_size(design))))
+}
+
+test "a paste has the same result however the register is sorted" (seed: u64, pasted: [Pasted; 4]) {
+  rack = used_rack(seed, 3, 8)
+  edits = paste_over(rack, pasted)
+  expect judged_after(rack, edits) == judged_after(rack, edits.reversed())
+}
+
+test "slots are refused just if two screens would be left in one" (seed: u64, moves: [Job; 3]) {
+  rack = used_rack(seed, 3, 8)
+  rows = rows_of(rack)
+  slots = rows.map(row => row.slot) + [slot_at("A1")]
+  edits = List.filled_by(min(3, rows.size), i => RowEdit {
+    row: Row { ..rows[i], slot: slots[moves[i] % slots.size] },
+    fields: ["slot"],
+  })
+
+  taken = Set.of(edits.map(it => it.row.slot) + slots[edits.size..rows.size])
+  expect (judged_after(rack, edits) is not none) == (taken.size == rows.size)
+}
