@@ -27,6 +27,12 @@ pub fn rack_of(screens: [Screen]) -> Rack {
   rack
 }
 
+pub fn screen_in(rack: Rack, id: Int) -> Screen { rack.screens[rack.position_of(id)] }
+
+pub fn update(edit rack: Rack, screen: Screen) {
+  rack.update(rack.screens.map(other => if other.id == screen.id { screen } else { other }))
+}
+
 // A rack for generated tests. It has few designs and meshes, so that they often overlap.
 pub data Sketch { screens: List<SketchedScreen>, held: Design? }
 pub data SketchedScreen { design: Design?, mesh: Weave, condition: Condition, is_marked: Bool }
@@ -85,14 +91,14 @@ pub fn used_rack(seed: u64, designs: Int, screens: Int) -> Rack {
 
     screen = copy rack.screens[rng.below(rack.screens.size)]
     match rng.below(30) {
-      0 | 1 => rack.update(Screen { ..screen, condition: :torn })
+      0 | 1 => update(edit rack, Screen { ..screen, condition: :torn })
       2 if not rack.is_held(screen) => rack.remove(screen.id)
-      3 if not rack.is_held(screen) => rack.update(screen.washed())
+      3 if not rack.is_held(screen) => update(edit rack, screen.washed())
       4 => rack.mark_all([screen.id])
       5 => _ = rack.reclaim()
       6 => rack.set_full_size(design, 1 + rng.below(5))
       7 => rack.hold(design, "")
-      8..=14 => rack.update(Screen { ..screen, condition: :worn })
+      8..=14 => update(edit rack, Screen { ..screen, condition: :worn })
       else => {}
     }
   }

@@ -83,11 +83,11 @@ fn peak_of(members: [Screen]) -> Peak {
   Peak { size: size_of(members), counted, torn_inks: torn_inks.values() }
 }
 
-// A set's peaks once it has lost some of its members. No id is `gone` if one has only torn.
-pub fn peaks_after_loss(peaks: [Peak], members: [Screen], gone: [Int]) -> List<Peak> {
+// A set's peaks once it has lost some of its members. No id is `gone` if one has only torn. `left`
+// has the ids that it will then have, including any that join it in the same change.
+pub fn peaks_after_loss(peaks: [Peak], members: [Screen], gone: [Int], left: [Int]) -> List<Peak> {
   claim height_of(result) == max(height_of(peaks), size_of(members))
 
-  left = members.map(screen => screen.id).filter(id => not gone.has(id))
   highest((peaks + [peak_of(members)]).map(peak => peak.after_loss(gone, left)))
 }
 

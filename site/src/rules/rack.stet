@@ -61,11 +61,9 @@ pub spec fn keeps_promises(before: Rack, after: Rack) -> Bool {
   }
 }
 
-fn Rack.position_of(self, id: Int) -> Int {
+pub fn Rack.position_of(self, id: Int) -> Int {
   @screens.find_where(screen => screen.id == id) else fail Refusal.no_such_screen
 }
-
-pub fn Rack.screen(self, id: Int) -> Screen { @screens[@position_of(id)] }
 
 pub fn Rack.members(self, design: Str) -> List<Screen> {
   claim result == @screens.filter(screen => screen.design == design)
@@ -127,96 +125,135 @@ pub fn Rack.add(edit self, screen: Screen) {
   @screens.push(Screen { ..screen, id, is_marked: false })
 }
 
-// Corrects the screen with this id. It keeps its mark only if it can still be washed.
-pub fn Rack.update(edit self, screen: Screen) {
-  spec is_slot_free = every other in old @screens {
-    other.id == screen.id or other.slot != screen.slot
+// Corrects any number of screens at once, so no set is judged by how it stood halfway through a
+// paste. Each screen keeps its mark only if it can still be washed.
+pub fn Rack.update(edit self, screens: [Screen]) {
+  proved require are_same_screens(@screens, screens)
+
+  spec keeps_held_designs = every i, was in old @screens {
+    was.design == screens[i].design or not (old self).is_held(was)
   }
 
-  spec may_change = any was in old @screens {
-    was.id == screen.id and (was.design == screen.design or not (old self).is_held(was))
-  }
-
-  claim succeeds == (is_slot_free and may_change)
+  claim succeeds == (screens.all_distinct(screen => screen.slot) and keeps_held_designs)
   claim if fails { identical(self, old self) }
   claim @screens.size == old @screens.size and identical(@holds, old @holds)
   claim if succeeds {
     every i, was in old @screens {
       @screens[i]
-        == if was.id == screen.id {
-          Screen { ..screen, is_marked: was.is_marked and can_wash(screen, @holds) }
-        } else {
-          was
-        }
+        == Screen { ..screens[i], is_marked: was.is_marked and can_wash(screens[i], @holds) }
     }
   }
 
   claim if succeeds {
-    every was in old @screens {
-      if was.id == screen.id {
-        every design: Text { remembers_edit(old self, self, design, was, screen) }
-      }
-    }
+    every design: Text { remembers_edits(old self, self, design) }
   }
 
   // A screen is known to have been torn first for as long as it stays torn and has some design.
   claim if succeeds {
-    every was in old @screens {
-      known = (old @torn_when_blank).has(was.id)
+    every i, was in old @screens {
+      was_torn_first = (old @torn_when_blank).has(was.id) or was.design is none
       @torn_when_blank.has(was.id)
-        == if was.id == screen.id {
-          screen.condition == :torn and screen.design is not none and (known or was.design is none)
-        } else {
-          known
-        }
+        == (screens[i].condition == :torn and screens[i].design is not none and was_torn_first)
     }
   }
 
   claim keeps_promises(old self, self)
 
-  at = @position_of(screen.id)
-  before = @screens[at]
-  if @screens.any(other => other.id != screen.id and other.slot == screen.slot) {
-    fail Refusal.slot_taken(screen.slot)
+  if shared_slot(screens) is some(slot) { fail Refusal.slot_taken(slot) }
+  edits = List.filled_by(screens.size, at => Edit { was: @screens[at], now: screens[at] })
+  if edits.first_where(it => it.leaves() and @is_held(it.was))?.was.design is some(design) {
+    fail Refusal.held(design)
   }
 
-  if screen.design != before.design {
-    @let_go(before, is_slip: @is_slip(before, screen))
-  } else if before.is_sound() and not screen.is_sound() and before.design is some(design) {
-    @remember_size(design, [])
-  }
+  slips = edits.filter(it => @is_slip(it)).map(it => it.was)
+  losses = edits.filter(it => (it.leaves() or it.tears()) and not @is_slip(it))
+  gone = losses.filter(it => it.leaves()).map(it => it.was.id)
+  @remember_losses(losses.map(it => it.was), gone, screens)
+  @forget_slips(slips)
 
-  if screen.is_sound() or screen.design is none {
-    @torn_when_blank.retain(id => id != screen.id)
-  } else if before.design is none {
-    @torn_when_blank.push(screen.id)
-  }
-
-  @screens[at] = Screen { ..screen, is_marked: before.is_marked and can_wash(screen, @holds) }
+  @torn_when_blank = edits.filter(it => @was_torn_first(it)).map(it => it.was.id)
+  @screens =
+    edits.map(it => Screen { ..it.now, is_marked: it.was.is_marked and can_wash(it.now, @holds) })
   @forget_empty_sets()
+}
+
+pub spec fn are_same_screens(before: [Screen], after: [Screen]) -> Bool {
+  after.size == before.size and every i, was in before { after[i].id == was.id }
+}
+
+fn shared_slot(screens: [Screen]) -> Slot? {
+  claim (result is none) == screens.all_distinct(screen => screen.slot)
+
+  var taken = Set<Slot>()
+  for screen in screens {
+    if not taken.add(screen.slot) { return screen.slot }
+  }
+
+  none
 }
 
 // A set has a loss if one of its screens tears or leaves, unless that only corrects a slip. A slip
 // adds nothing to the size that's remembered, and takes nothing from one that was entered.
-spec fn remembers_edit(before: Rack, after: Rack, design: Str, was: Screen, now: Screen) -> Bool {
-  leaves = was.design == design and now.design != design
-  tears = was.design == design and was.condition != :torn and now.condition == :torn
-  is_torn = was.condition == :torn or now.condition == :torn
-  is_slip = was.ink is none and (not is_torn or before.torn_when_blank.has(was.id))
-  if leaves and is_slip and after.has_design(design) {
+pub spec fn remembers_edits(before: Rack, after: Rack, design: Str) -> Bool {
+  had_slip = any i, was in before.screens {
+    was.design == design and corrects_slip(before, was, after.screens[i])
+  }
+
+  had_loss = any i, was in before.screens {
+    now = after.screens[i]
+    was.design == design
+      and (now.design != design or (was.condition != :torn and now.condition == :torn))
+      and not corrects_slip(before, was, now)
+  }
+
+  if had_slip and after.has_design(design) {
     (before.sizes.get(design) else 0)
       <= after.remembered_size(design)
-      <= before.remembered_size(design)
+      <= if had_loss { before.full_size(design) } else { before.remembered_size(design) }
   } else {
-    remembers(before, after, design, leaves or tears)
+    remembers(before, after, design, had_loss)
   }
 }
 
-// Whether an edit that takes a screen's design off only corrects a slip, so that its set is to be
+spec fn corrects_slip(rack: Rack, was: Screen, now: Screen) -> Bool {
+  is_torn = was.condition == :torn or now.condition == :torn
+  now.design != was.design and was.ink is none and (not is_torn or rack.torn_when_blank.has(was.id))
+}
+
+data Edit { was: Screen, now: Screen }
+
+fn Edit.leaves(self) -> Bool { @now.design != @was.design }
+
+fn Edit.tears(self) -> Bool { @was.is_sound() and not @now.is_sound() }
+
+// Whether an edit takes a screen's design off only to correct a slip, so that its set is to be
 // judged as if the screen had never joined it. A tear is a loss, unless it came before the design.
-fn Rack.is_slip(self, before: Screen, after: Screen) -> Bool {
-  before.ink is none
-    and ((before.is_sound() and after.is_sound()) or @torn_when_blank.has(before.id))
+fn Rack.is_slip(self, change: Edit) -> Bool {
+  change.leaves()
+    and change.was.ink is none
+    and ((change.was.is_sound() and change.now.is_sound()) or @torn_when_blank.has(change.was.id))
+}
+
+fn Rack.was_torn_first(self, change: Edit) -> Bool {
+  not change.now.is_sound()
+    and change.now.design is not none
+    and (change.was.design is none or @torn_when_blank.has(change.was.id))
+}
+
+fn Rack.forget_slips(edit self, slips: [Screen]) {
+  claim identical(self, Rack { ..old self, peaks: @peaks })
+  claim every design: Text {
+    if slips.any(screen => screen.design == design) {
+      @remembered_size(design) <= (old self).remembered_size(design)
+    } else {
+      @remembered_size(design) == (old self).remembered_size(design)
+    }
+  }
+
+  for slip in slips {
+    design = slip.design else continue
+    if edit @peaks.get(design) is some(peaks) { peaks = peaks_after_slip(peaks, slip.id) }
+  }
 }
 
 pub fn Rack.remove(edit self, id: Int) {
@@ -241,21 +278,14 @@ pub fn Rack.remove(edit self, id: Int) {
   claim keeps_promises(old self, self)
 
   at = @position_of(id)
-  @let_go(@screens[at])
+  if @screens[at].design is some(design) {
+    if @holds.has(design) { fail Refusal.held(design) }
+    @remember_size(design, [id], @screens.filter(screen => screen.id != id))
+  }
+
   _ = @screens.remove(at)
   @torn_when_blank.retain(other => other != id)
   @forget_empty_sets()
-}
-
-// Gets a set ready to lose this screen, or refuses if it's held.
-fn Rack.let_go(edit self, screen: Screen, is_slip: Bool = false) {
-  design = screen.design else return
-  if @holds.has(design) { fail Refusal.held(design) }
-  if not is_slip {
-    @remember_size(design, [screen.id])
-  } else if edit @peaks.get(design) is some(peaks) {
-    peaks = peaks_after_slip(peaks, screen.id)
-  }
 }
 
 pub spec fn differs_only_in_marks(before: Rack, after: Rack) -> Bool {
@@ -380,13 +410,15 @@ pub fn Rack.reclaim(edit self) -> List<Screen> {
   claim keeps_promises(old self, self)
 
   pulled = @marked()
-  @remember_losses(pulled)
-  @screens = @screens.map(screen => if screen.is_marked { screen.washed() } else { screen })
+  washed = @screens.map(screen => if screen.is_marked { screen.washed() } else { screen })
+  @remember_losses(pulled, pulled.map(screen => screen.id), washed)
+  @screens = washed
   @forget_empty_sets()
   pulled
 }
 
-fn Rack.remember_losses(edit self, lost: [Screen]) {
+// `next` is what the screens are about to be. Those of `lost` that aren't `gone` have only torn.
+fn Rack.remember_losses(edit self, lost: [Screen], gone: [Int], next: [Screen]) {
   claim identical(self, Rack { ..old self, peaks: @peaks })
   claim every design: Text {
     @remembered_size(design)
@@ -408,18 +440,19 @@ fn Rack.remember_losses(edit self, lost: [Screen]) {
         }
     }
 
-    @remember_size(design, lost.filter(screen => screen.carries(design)).map(screen => screen.id))
+    @remember_size(design, gone, next)
   }
 }
 
-fn Rack.remember_size(edit self, design: Str, gone: [Int]) {
+fn Rack.remember_size(edit self, design: Str, gone: [Int], next: [Screen]) {
   claim identical(self, Rack { ..old self, peaks: @peaks })
   claim @remembered_size(design) == (old self).full_size(design)
   claim every other: Text {
     other == design or @peaks.get(other) == (old @peaks).get(other)
   }
 
-  @peaks[design] = peaks_after_loss(@peaks.get(design) else [], @members(design), gone)
+  left = next.filter(screen => screen.carries(design)).map(screen => screen.id)
+  @peaks[design] = peaks_after_loss(@peaks.get(design) else [], @members(design), gone, left)
 }
 
 // A design that comes back after its last screen has gone starts as a new set.

@@ -1,4 +1,4 @@
-import ./helpers { rack_of, screen_at, slot_at, used_rack }
+import ./helpers { rack_of, screen_at, slot_at, used_rack, screen_in, update }
 
 fn small_rack() -> Rack {
   rack_of([
@@ -51,8 +51,8 @@ test "a held set can't lose a screen by an edit or a removal" {
   var rack = small_rack()
   rack.hold("Fox", "")
   fox = copy rack.screens[0]
-  expect rack.update(Screen { ..fox, design: none }) fails Refusal.held("Fox")
-  expect rack.update(Screen { ..fox, design: "Owl" }) fails Refusal.held("Fox")
+  expect update(edit rack, Screen { ..fox, design: none }) fails Refusal.held("Fox")
+  expect update(edit rack, Screen { ..fox, design: "Owl" }) fails Refusal.held("Fox")
   expect rack.remove(1) fails Refusal.held("Fox")
 }
 
@@ -60,24 +60,27 @@ test "a held screen can be moved, or recorded as torn" {
   var rack = small_rack()
   rack.hold("Fox", "")
   changed = Screen { ..rack.screens[0], slot: slot_at("C1"), condition: :torn }
-  rack.update(changed)
+  update(edit rack, changed)
   expect rack.screens[0] == changed
 }
 
 test "a slot takes one screen" {
   var rack = small_rack()
   expect rack.add(screen_at("A9", none)) fails Refusal.slot_taken(_)
-  expect rack.update(Screen { ..rack.screens[0], slot: slot_at("A9") }) fails Refusal.slot_taken(_)
+  expect update(edit rack, Screen {
+    ..rack.screens[0],
+    slot: slot_at("A9"),
+  }) fails Refusal.slot_taken(_)
 }
 
 test "an edit keeps a mark, unless the screen tears or joins a held set" {
   var rack = small_rack()
   rack.hold("Owl", "")
   for id in 1..=2 { rack.set_mark(id, true) }
-  rack.update(Screen { ..rack.screens[0], mesh: 200, is_marked: false })
+  update(edit rack, Screen { ..rack.screens[0], mesh: 200, is_marked: false })
   expect rack.marked().size == 2
-  rack.update(Screen { ..rack.screens[0], condition: :torn })
-  rack.update(Screen { ..rack.screens[1], design: "Owl" })
+  update(edit rack, Screen { ..rack.screens[0], condition: :torn })
+  update(edit rack, Screen { ..rack.screens[1], design: "Owl" })
   expect rack.marked().is_empty()
 }
 
@@ -86,7 +89,7 @@ test "a set remembers a screen that was removed, or given another design" {
   if each(true, false) {
     rack.remove(1)
   } else {
-    rack.update(Screen { ..rack.screens[0], design: "Elk" })
+    update(edit rack, Screen { ..rack.screens[0], design: "Elk" })
   }
 
   expect rack.screens.count(screen => screen.carries("Fox")) == 1
@@ -97,17 +100,17 @@ test "a rack that was saved with sizes alone keeps its gaps when a slip is clear
   saved = `{"screens":[{"id":1,"slot":"A01","mesh":156,"design":"Fox","ink":"Red"},`
     + `{"id":2,"slot":"A02","mesh":156,"design":"Fox"}],"holds":{},"sizes":{"Fox":2}}`
   var rack = json.decode<Rack>(saved)
-  rack.update(rack.screen(2).washed())
+  update(edit rack, screen_in(rack, 2).washed())
   expect rack.full_size("Fox") == 2
 }
 
 test "a set that's washed and burned again every week doesn't pile up peaks" {
   var rack = small_rack()
-  fox = rack.screen(1)
+  fox = screen_in(rack, 1)
   for _ in 0..52 {
     rack.set_mark(1, true)
     _ = rack.reclaim()
-    rack.update(fox)
+    update(edit rack, fox)
   }
 
   expect rack.peaks["Fox"].size == 1
@@ -115,10 +118,10 @@ test "a set that's washed and burned again every week doesn't pile up peaks" {
 
 test "nor does one whose screen tears and is replaced every week" {
   var rack = small_rack()
-  fox = rack.screen(1)
+  fox = screen_in(rack, 1)
   for _ in 0..52 {
     id = rack.screens.first_where(screen => screen.slot == fox.slot)?.id else panic("it's gone")
-    rack.update(Screen { ..fox, id, condition: :torn })
+    update(edit rack, Screen { ..fox, id, condition: :torn })
     rack.remove(id)
     rack.add(fox)
   }
@@ -132,7 +135,7 @@ test "a peak that the last version saved keeps its gap, and still lets a slip go
     + `"peaks":{"Fox":[{"size":3,"counted":[1,2]}]}}`
   var rack = json.decode<Rack>(saved)
   expect rack.full_size("Fox") == 3
-  rack.update(rack.screen(2).washed())
+  update(edit rack, screen_in(rack, 2).washed())
   expect rack.full_size("Fox") == 2
 }
 

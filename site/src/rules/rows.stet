@@ -2,7 +2,7 @@
 import fields
 import time { Date }
 import ./entry { is_blank_name, is_spelling_of, tidied }
-import ./rack { Rack, can_wash, keeps_promises }
+import ./rack { Rack, are_same_screens, can_wash, keeps_promises, remembers_edits }
 import ./screen { Condition, Mesh, Screen, in_rack_order }
 import ./sets { Standing, sets_of, standing_in, standing_of }
 import ./slot { Slot }
@@ -53,17 +53,26 @@ pub fn RowEdit.inks_blank_screen(self) -> Bool {
   @fields.has("ink") and @row.ink is not none and is_blank_name(@row.design)
 }
 
-// Makes the edits in turn, and stops at the first that's refused.
+// Makes all the edits as one change, or else none of them.
 pub fn write_back(edit rack: Rack, edits: [RowEdit], today: Date) {
   claim keeps_promises(old rack, rack)
-  claim changes_only(edits, old rack, rack)
+  claim if fails { identical(rack, old rack) }
+  claim changes_only(edits, (old rack).screens, rack.screens)
+  claim identical(rack.holds, (old rack).holds)
+  claim if succeeds {
+    every design: Text { remembers_edits(old rack, rack, design) }
+  }
+
+  claim every i, was in (old rack).screens {
+    rack.screens[i].is_marked == (was.is_marked and can_wash(rack.screens[i], rack.holds))
+  }
 
   // No set is left lacking a screen that it never had.
   claim every design: Text { rack.remembered_size(design) <= (old rack).full_size(design) }
 
   // The grid sends one edit for each row.
   claim if succeeds and edits.all_distinct(change => change.row.id) {
-    every change in edits { is_saved(change, old rack, rack, today) }
+    every change in edits { is_saved(change, (old rack).screens, rack.screens, today) }
   }
 
   claim if edits.all_distinct(change => change.row.id)
@@ -71,33 +80,30 @@ pub fn write_back(edit rack: Rack, edits: [RowEdit], today: Date) {
     succeeds
   }
 
+  var screens = copy rack.screens
   for done, change in edits {
-    invariant changes_only(edits[..done], old rack, rack)
+    invariant changes_only(edits[..done], rack.screens, screens)
     invariant if edits.all_distinct(it => it.row.id) {
-      every made in edits[..done] { is_saved(made, old rack, rack, today) }
+      every made in edits[..done] { is_saved(made, rack.screens, screens, today) }
     }
 
-    rack.update(edited(rack.screen(change.row.id), change, rack.screens, today))
+    at = rack.position_of(change.row.id)
+    screens[at] = edited(screens[at], change, screens, today)
+  }
+
+  rack.update(screens)
+}
+
+// No screen comes or goes, and those that have no edit stay as they were.
+spec fn changes_only(edits: [RowEdit], before: [Screen], after: [Screen]) -> Bool {
+  are_same_screens(before, after) and every i, was in before {
+    after[i] == was or any change in edits { change.row.id == was.id }
   }
 }
 
-// No screen comes or goes, and those that have no edit stay as they were, as do the holds.
-spec fn changes_only(edits: [RowEdit], before: Rack, after: Rack) -> Bool {
-  identical(after.holds, before.holds)
-    and after.screens.size == before.screens.size
-    and every i, was in before.screens {
-      after.screens[i].id == was.id
-        and (after.screens[i] == was or any change in edits { change.row.id == was.id })
-    }
-}
-
-spec fn is_saved(change: RowEdit, before: Rack, after: Rack, today: Date) -> Bool {
-  after.screens.size == before.screens.size and every i, was in before.screens {
-    now = after.screens[i]
-    if was.id == change.row.id {
-      has_cells_of(now, change, was, today)
-        and now.is_marked == (was.is_marked and can_wash(now, before.holds))
-    }
+spec fn is_saved(change: RowEdit, before: [Screen], after: [Screen], today: Date) -> Bool {
+  after.size == before.size and every i, was in before {
+    if was.id == change.row.id { has_cells_of(after[i], change, was, today) }
   }
 }
 

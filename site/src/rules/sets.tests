@@ -1,4 +1,4 @@
-import ./helpers { Sketch, rack_from, rack_of, screen_at }
+import ./helpers { Sketch, rack_from, rack_of, screen_at, screen_in, update }
 import ./screen { Condition }
 
 fn standings(rack: Rack) -> List<Standing> {
@@ -47,7 +47,7 @@ test "the sets that are called spoiled are just those that a reclaim breaks" (sk
 
 test "a tear breaks a set that prints the same ink from two screens" {
   var rack = rack_of([screen_at("A1", "Fox", ink: "White"), screen_at("A2", "Fox", ink: "White")])
-  rack.update(Screen { ..rack.screens[0], condition: :torn })
+  update(edit rack, Screen { ..rack.screens[0], condition: :torn })
   expect standings(rack) == [:torn, :stray]
 }
 
@@ -57,17 +57,17 @@ fn judged(rack: Rack) -> Map<Text, (Int, Int)> {
 }
 
 fn write_design(edit rack: Rack, id: Int, design: Text?) {
-  screen = rack.screen(id)
-  rack.update(if design is none { screen.washed() } else { Screen { ..screen, design } })
+  screen = screen_in(rack, id)
+  update(edit rack, if design is none { screen.washed() } else { Screen { ..screen, design } })
 }
 
 fn write_ink(edit rack: Rack, id: Int, ink: Text?) {
-  screen = rack.screen(id)
-  if screen.design is not none { rack.update(Screen { ..screen, ink }) }
+  screen = screen_in(rack, id)
+  if screen.design is not none { update(edit rack, Screen { ..screen, ink }) }
 }
 
 fn write_condition(edit rack: Rack, id: Int, condition: Condition) {
-  rack.update(Screen { ..rack.screen(id), condition })
+  update(edit rack, Screen { ..screen_in(rack, id), condition })
 }
 
 fn wash(edit rack: Rack, id: Int) {
@@ -90,7 +90,12 @@ type Work =
   | remove(WorkedOn)
   | resize(Job, WorkedOn)
 
-type Step = work(Work) | slip(SlippedOn, Job?) | run_out(Job, Loss, burns_again: Bool)
+type Step =
+  | work(Work)
+  | slip(SlippedOn, Job?)
+  | paste([Job?; 8])
+  | run_out(Job, Loss, burns_again: Bool)
+
 type Loss = cleared_with_ink | washed | removed | torn | torn_and_cleared
 
 fn id_in(rack: Rack, slot: Int) -> Int {
@@ -103,7 +108,7 @@ fn real_screens(rack: Rack, job: Job) -> List<Screen> {
 
 // A clean screen takes the slot of one that's removed, and sometimes its id too.
 fn lose(edit rack: Rack, id: Int, loss: Loss) {
-  screen = rack.screen(id)
+  screen = screen_in(rack, id)
   match loss {
     :cleared_with_ink => if screen.ink is none { write_ink(edit rack, id, "green") }
     :washed => wash(edit rack, id)
@@ -132,10 +137,15 @@ fn Work.do_to(self, edit rack: Rack) {
   }
 }
 
-fn Step.do_to(self, edit rack: Rack) {
+fn Step.do_to(self, edit rack: Rack, makes_slips: Bool) {
   match self {
     :work(work) => work.do_to(edit rack)
-    :slip(id, job) => write_design(edit rack, id, job.map(it => "{it.name}"))
+    :slip(id, job) => if makes_slips { write_design(edit rack, id, job.map(it => "{it.name}")) }
+    :paste(jobs) => rack.update(rack.screens.map(screen => {
+      if screen.slot.number > (if makes_slips { 8 } else { 5 }) { return screen }
+      job = jobs[screen.slot.number - 1] else return screen.washed()
+      Screen { ..screen, design: job.name }
+    }))
     :run_out(job, loss, _) => for screen in real_screens(rack, job) {
       lose(edit rack, screen.id, loss)
     }
@@ -160,8 +170,8 @@ test "once its slips are cleared, a rack is judged like one that never had them"
 ) {
   var careful = working_rack(), careless = working_rack(), entered = Map<Text, Int>()
   for step in steps.flat_map(it => it.spelled_out()) {
-    if step is not :slip(_, _) { step.do_to(edit careful) }
-    step.do_to(edit careless)
+    step.do_to(edit careful, makes_slips: false)
+    step.do_to(edit careless, makes_slips: true)
 
     // The one difference is a size that was entered, which lasts while any screen has the design.
     if step is :work(:resize(job, size)) and not real_screens(careful, job).is_empty() {
