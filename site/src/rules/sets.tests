@@ -285,6 +285,16 @@ test "a slip that outlasts its set doesn't pass that set's size on to the next o
   expect judged(rack)["fox"] == (2, 2)
 }
 
+test "nor does it pass on a size that was entered for that set" {
+  var rack = working_rack()
+  rack.set_full_size("fox", 5)
+  write_design(edit rack, 6, "fox")
+  for id in [1, 2, 3, 9] { wash(edit rack, id) }
+  for id in [1, 2] { write_design(edit rack, id, "fox") }
+  write_design(edit rack, 6, none)
+  expect judged(rack)["fox"] == (2, 2)
+}
+
 test "nor does it take away the gaps of the next one" {
   var rack = working_rack()
   write_design(edit rack, 6, "fox")
