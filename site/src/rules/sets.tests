@@ -168,25 +168,14 @@ fn working_rack() -> Rack {
 test "once its slips are cleared, a rack is judged like one that never had them" (
   steps: List<Step>,
 ) {
-  var careful = working_rack(), careless = working_rack(), entered = Map<Text, Int>()
+  var careful = working_rack(), careless = working_rack()
   for step in steps.flat_map(it => it.spelled_out()) {
     step.do_to(edit careful, makes_slips: false)
     step.do_to(edit careless, makes_slips: true)
 
-    // The one difference is a size that was entered, which lasts while any screen has the design.
-    if step is :work(:resize(job, size)) and not real_screens(careful, job).is_empty() {
-      entered[job.name] = size
-    }
-
-    entered.retain((design, _) => not careless.members(design).is_empty())
-    var expected = judged(careful)
-    for design, size in entered {
-      if edit expected.get(design) is some(set) { set.1 = max(set.1, size) }
-    }
-
     var corrected = copy careless
     for id in 6..=8 { write_design(edit corrected, id, none) }
-    expect judged(corrected) == expected
+    expect judged(corrected) == judged(careful)
   }
 }
 
