@@ -65,7 +65,7 @@ tested.
 | A set is complete, broken or spoiled | It can be printed if each torn screen has a sound one with the same ink, and it has at least as many sound screens as its remembered size. Unless it's held, it's broken if it can't be printed, and spoiled if it can but has a mark. Each row's standing, the strays and the spoiled sets follow from that. | Just what size is shown while a torn screen hasn't been replaced. That a name in another case joins the same set. |
 | A set remembers its size | When a screen is washed, removed or torn, or loses its design other than by a slip, its set remembers the size that it had, until its last screen goes. An entered size takes that one's place. No other set's changes. | That a loss never makes a set larger, and that sizes outlast a reload. |
 | You're warned of what you'll break | The spoiled sets, which the pull sheet names, are just those that can be printed before the reclaim and not after it. | The wording. |
-| A corrected slip leaves no gap | Which edits count as slips. One never raises a remembered size, or lowers one that was entered, while the set has a screen. | That it lowers the size by just enough. A rack that had slips is compared with one that never did, over generated work that includes removals and sets that run out, and with slips that had inks or were on torn screens. |
+| A corrected slip leaves no gap | Which edits count as slips. One never raises a remembered size. | That it lowers the size by just enough, and leaves an entered one alone. A rack that had slips is compared with one that never did, over generated work that includes pastes, removals and sets that run out, and with slips that had inks or were on torn screens. |
 | A change does nothing else | Adding, editing or removing a screen changes no other screen, and no hold. Marking changes only marks. An edited row takes the cells that were typed, and keeps the others, but for a name's case and spaces and the next two rules. It keeps its mark if it can still be washed. | Dropping a name's extra spaces, and which spelling it takes. That the grid sends each row's edit once. |
 | A new job never inherits the old design's date | Editing a design onto a clean screen dates it today, unless that edit gives a new date. Any other edit leaves the date that was entered, or else the one that was there. | Which day is today, and that one Undo brings the old dates back. |
 | A pasted job keeps its inks | An edited screen has the ink that it was given, or none if it's left with no design. | That the grid passes on every mix of design and ink, and its count of changed cells. |
@@ -89,10 +89,10 @@ screen that's held, torn or clean has a mark.
   screen, the new one needs the same ink, and torn screens with one ink count once. The size can be
   corrected where the set is held. A design that comes back after its last screen has gone starts as
   a new set.
-- Correcting a slip never lowers a size that you entered, or one that an older version of the page
-  saved, even if that slip was for a while the set's only screen. A screen that was torn while it had
-  no design isn't a loss to a set that it's then typed into, so only its ink decides whether it leaves
-  a gap.
+- Correcting a slip doesn't lower a size that you entered, unless slips were for a while the set's only
+  screens. Then the set had run out, and the size is forgotten. No slip lowers a size that was entered
+  in an older version of the page. A screen that was torn while it had no design isn't a loss to a set
+  that it's then typed into, so only its ink decides whether it leaves a gap.
 - A held screen can be recorded as torn, since that's a fact and not a choice. It stays in its set,
   whose rows then say that it's short. Holding a set takes its marks off.
 - Switching to an empty rack, the sample or a backup replaces everything, holds included. It asks

@@ -83,6 +83,11 @@ fn peak_of(members: [Screen]) -> Peak {
   Peak { size: size_of(members), counted, torn_inks: torn_inks.values() }
 }
 
+// A size that the printer gives wasn't counted from the screens, so a slip takes nothing off it.
+pub fn entered_peak(size: Size, members: [Screen]) -> Peak {
+  Peak { size, counted: [], keepers: members.map(screen => screen.id) }
+}
+
 // A set's peaks once it has lost some of its members. No id is `gone` if one has only torn. `left`
 // has the ids that it will then have, including any that join it in the same change.
 pub fn peaks_after_loss(peaks: [Peak], members: [Screen], gone: [Int], left: [Int]) -> List<Peak> {
@@ -96,7 +101,10 @@ pub fn peaks_after_slip(peaks: [Peak], id: Int) -> List<Peak> {
   claim height_of(result) <= height_of(peaks)
 
   // A slip takes no other screen's gap with it, unless the set had really run out.
-  claim every peak in peaks { peak.keepers == [id] or height_of(result) >= peak.size - 1 }
+  claim every peak in peaks {
+    may_have_counted = peak.counted.has(id) or not peak.torn_inks.is_empty()
+    peak.keepers == [id] or height_of(result) >= peak.size - (if may_have_counted { 1 } else { 0 })
+  }
 
   highest(peaks.filter(peak => peak.keepers != [id]).map(peak => peak.after_slip(id)))
 }

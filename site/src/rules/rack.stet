@@ -1,6 +1,6 @@
 // The whole rack, and the only code that can change it.
 import json { Json }
-import ./peak { Peak, height_of, peaks_after_loss, peaks_after_slip, size_of }
+import ./peak { Peak, entered_peak, height_of, peaks_after_loss, peaks_after_slip, size_of }
 import ./screen { Screen, in_rack_order, is_in_rack_order }
 import ./slot { Slot }
 
@@ -8,9 +8,9 @@ pub type Refusal = held(design: Text) | torn | already_clean | slot_taken(Slot) 
 
 pub type SetSize = Int where 1 <= it <= 99, "Enter a whole number from 1 to 99."
 
-// `holds` has a note of the promise for each design that's held. A set is at least as large as its
-// entry in `sizes`, which no slip changes, and as each of its `peaks`. `torn_when_blank` has the
-// ids of the screens that were already torn when they got a design.
+// `holds` has a note of the promise for each design that's held. A set is at least as large as each
+// of its `peaks`, and as its entry in `sizes`, which only an older version of the page wrote.
+// `torn_when_blank` has the ids of the screens that were already torn when they got a design.
 pub type Rack {
   pub readonly screens: List<Screen> = [],
   pub readonly holds: Map<Text, Text> = Map(),
@@ -104,8 +104,8 @@ pub fn Rack.set_full_size(edit self, design: Str, size: SetSize) {
 
   claim keeps_promises(old self, self)
 
-  @sizes[design] = size
-  @peaks.swap_remove(design)
+  @sizes.swap_remove(design)
+  @peaks[design] = [entered_peak(size, @members(design))]
 }
 
 // Puts a new screen in the rack, under an id of its own.
@@ -193,7 +193,7 @@ fn shared_slot(screens: [Screen]) -> Slot? {
 }
 
 // A set has a loss if one of its screens tears or leaves, unless that only corrects a slip. A slip
-// adds nothing to the size that's remembered, and takes nothing from one that was entered.
+// adds nothing to the size that's remembered, and takes nothing from one in `sizes`.
 pub spec fn remembers_edits(before: Rack, after: Rack, design: Str) -> Bool {
   had_slip = any i, was in before.screens {
     was.design == design and corrects_slip(before, was, after.screens[i])
