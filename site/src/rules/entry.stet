@@ -22,7 +22,7 @@ pub fn tidied(typed: Screen, screens: [Screen]) -> Screen {
 // Whether a name is what was typed, but for its case and extra spaces.
 pub spec fn is_spelling_of(name: Text?, typed: Text?) -> Bool {
   match (name, without_extra_spaces(typed)) {
-    (some(saved), some(meant)) => unicode.name_key(saved) == unicode.name_key(meant)
+    (some(saved), some(meant)) => key_of(saved) == key_of(meant)
     (none, none) => true
     else => false
   }
@@ -32,10 +32,14 @@ pub fn is_blank_name(typed: Text?) -> Bool { without_extra_spaces(typed) is none
 
 fn usual_spelling(typed: Text?, known: [Text]) -> Text? {
   name = try without_extra_spaces(typed)
-  known.first_where(other => unicode.name_key(other) == unicode.name_key(name)) else name
+  wanted = key_of(name)
+  known.first_where(other => key_of(other) == wanted) else name
 }
 
+// A name that an older version of the page saved may still have odd spaces in it.
+fn key_of(name: Str) -> Text { unicode.name_key(unicode.words(name).join(" ")) }
+
 fn without_extra_spaces(typed: Text?) -> Text? {
-  name = unicode.trim(try typed).split(' ').list().filter(word => word != "").join(" ")
+  name = unicode.words(try typed).join(" ")
   if name.is_empty() { none } else { name }
 }
