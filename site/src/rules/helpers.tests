@@ -74,7 +74,7 @@ pub fn used_rack(seed: u64, designs: Int, screens: Int) -> Rack {
   inks: List<Text?> = [none, "Red", "Blue"]
   var rng = random.new(seed), rack = Rack()
   for i in 0..screens {
-    design = "{rng.below(designs)}"
+    design = "Job {rng.below(designs)}"
     rack.add(Screen {
       ..screen_at(
         "{Char(u8(90 - i % 26))}{i / 26 + 1}",

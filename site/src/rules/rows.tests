@@ -5,14 +5,18 @@ const today = Date.of(2027, 3, 1) else panic("not a date")
 type Job = Int where 0 <= it <= 3
 type Color = red | blue
 
-data Pasted { job: Job?, color: Color?, condition: Condition }
+data Pasted { job: Job?, is_in_capitals: Bool, color: Color?, condition: Condition }
 
 fn paste_over(rack: Rack, pasted: [Pasted]) -> List<RowEdit> {
   rows = rows_of(rack)
   List.filled_by(min(rows.size, pasted.size), i => RowEdit {
     row: Row {
       ..rows[i],
-      design: pasted[i].job.map(job => "{job}"),
+      design: pasted[i].job.map(job => if pasted[i].is_in_capitals {
+        "JOB {job}"
+      } else {
+        "Job {job}"
+      }),
       ink: pasted[i].color.map(color => "{color.name}"),
       condition: pasted[i].condition,
     },
@@ -30,6 +34,12 @@ test "a paste has the same result however the register is sorted" (seed: u64, pa
   rack = used_rack(seed, 3, 8)
   edits = paste_over(rack, pasted)
   expect judged_after(rack, edits) == judged_after(rack, edits.reversed())
+}
+
+test "a paste has the same result whatever the case of its names" (seed: u64, pasted: [Pasted; 4]) {
+  rack = used_rack(seed, 3, 8)
+  plain = pasted.map(row => Pasted { ..row, is_in_capitals: false })
+  expect judged_after(rack, paste_over(rack, pasted)) == judged_after(rack, paste_over(rack, plain))
 }
 
 test "slots are refused just if two screens would be left in one" (seed: u64, moves: [Job; 3]) {
