@@ -93,7 +93,8 @@ pub fn reclaim() -> Bool {
   true
 }
 
-// Makes all of a change, or else none of it, in which case it says why and returns false.
+// Makes all of a change, or else none of it, in which case it says why. Returns whether the rack is
+// any different.
 fn change(name: Str, make_change: fn(edit Rack) fails Refusal) -> ignorable Bool {
   var changed = copy @rack
   make_change(edit changed) catch refusal {
@@ -101,6 +102,7 @@ fn change(name: Str, make_change: fn(edit Rack) fails Refusal) -> ignorable Bool
     return false
   }
 
-  if changed != @rack { journal.write(journal.book.with_rack(changed, name)) }
+  if changed == @rack { return false }
+  journal.write(journal.book.with_rack(changed, name))
   true
 }

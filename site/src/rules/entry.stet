@@ -3,8 +3,9 @@ import unicode
 import ./screen { Screen }
 
 // Sets are told apart by name, so "fox " has to join "Fox" and not start a set beside it. A screen
-// with no design has no ink either.
-pub fn tidied(typed: Screen, screens: [Screen]) -> Screen {
+// with no design has no ink either. A `settled` design keeps its spelling even if no other screen
+// has it.
+pub fn tidied(typed: Screen, screens: [Screen], settled: [Text] = []) -> Screen {
   claim result == Screen { ..typed, design: result.design, ink: result.ink }
   claim is_spelling_of(result.design, typed.design)
   claim if result.design is none {
@@ -14,7 +15,7 @@ pub fn tidied(typed: Screen, screens: [Screen]) -> Screen {
   }
 
   others = screens.filter(other => other.id != typed.id)
-  design = usual_spelling(typed.design, others.filter_map(other => other.design))
+  design = usual_spelling(typed.design, settled + others.filter_map(other => other.design))
   ink = usual_spelling(typed.ink, others.filter_map(other => other.ink))
   Screen { ..typed, design, ink: if design is none { none } else { ink } }
 }

@@ -80,6 +80,7 @@ pub fn write_back(edit rack: Rack, edits: [RowEdit], today: Date) {
     succeeds
   }
 
+  settled = settled_designs(rack, edits)
   var screens = copy rack.screens
   for done, change in edits {
     invariant changes_only(edits[..done], rack.screens, screens)
@@ -88,10 +89,18 @@ pub fn write_back(edit rack: Rack, edits: [RowEdit], today: Date) {
     }
 
     at = rack.position_of(change.row.id)
-    screens[at] = edited(screens[at], change, screens, today)
+    screens[at] = edited(screens[at], change, screens, settled, today)
   }
 
   rack.update(screens)
+}
+
+// The rack would take a new spelling for a new set, so a set with a hold or a size to lose keeps
+// its own.
+fn settled_designs(rack: Rack, edits: [RowEdit]) -> List<Text> {
+  ids = Set.of(edits.map(change => change.row.id))
+  designs = rack.screens.filter(screen => ids.has(screen.id)).filter_map(screen => screen.design)
+  designs.filter(design => rack.holds.has(design) or rack.full_size(design) > 1)
 }
 
 // No screen comes or goes, and those that have no edit stay as they were.
@@ -129,7 +138,13 @@ spec fn has_cells_of(now: Screen, change: RowEdit, was: Screen, today: Date) -> 
 }
 
 // A clean screen still has the date of the design that was washed off, so a new job needs its own.
-fn edited(before: Screen, change: RowEdit, screens: [Screen], today: Date) -> Screen {
+fn edited(
+  before: Screen,
+  change: RowEdit,
+  screens: [Screen],
+  settled: [Text],
+  today: Date,
+) -> Screen {
   spec is_new_job = before.design is none and result.design is not none
   spec given = if change.fields.has("last_used") { change.row.last_used } else { before.last_used }
   spec is_new_date = given is not none and given != before.last_used
@@ -142,7 +157,7 @@ fn edited(before: Screen, change: RowEdit, screens: [Screen], today: Date) -> Sc
 
   claim has_cells_of(result, change, before, today)
 
-  var after = tidied(change.applied_to(before), screens)
+  var after = tidied(change.applied_to(before), screens, settled: settled)
   if before.design is none and after.design is not none {
     if after.last_used is none or after.last_used == before.last_used { after.last_used = today }
   }

@@ -36,7 +36,7 @@ fn columns() -> List<data_table.Column> {
 
 pub view Register() {
   var grouping = Grouping.ungrouped
-  var was_refused = false
+  var changed_nothing = false
   var open_design: Text? = none
   var can_paste_design = false
   var inkless_rows = Set<Int>()
@@ -53,7 +53,7 @@ pub view Register() {
   )
 
   // The grid says "Changed 2 cells" without knowing whether the rack took the change.
-  live is_news_wrong = @was_refused and @cursor.news.starts_with("Changed")
+  live is_news_wrong = @changed_nothing and @cursor.news.starts_with("Changed")
 
   // A paste goes in from the block's left edge. This can't be a live value, since the cursor reads
   // it.
@@ -76,7 +76,7 @@ pub view Register() {
   fn save(changes: [grid.Edit<Row>]) {
     edits = changes.map(change => RowEdit { row: change.after, fields: change.fields })
     @inkless_rows = Set.of(edits.filter(it => it.inks_blank_screen()).map(it => it.row.id))
-    @was_refused = not (@inkless_rows.is_empty() and shop.save_rows(edits))
+    @changed_nothing = not (@inkless_rows.is_empty() and shop.save_rows(edits))
   }
 
   // `can_edit` only sees a row as it was before a paste. So `save` refuses a paste that has inks
