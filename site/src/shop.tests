@@ -100,3 +100,9 @@ test "a paste that leaves a set's name as it was isn't reported as a change" {
   paste_at(tab, "A04", :design, ["Elk Lodge"])
   expect tab.is_visible("Changed 1 cell")
 }
+
+test "giving a stray the ink of its set's torn screen doesn't mend the set" {
+  tab = open_tab("/")
+  edit_cell(tab, "A10", :ink, "Black")
+  expect row_text(tab, "A10").ends_with("Stray set has 1 of 2")
+}
