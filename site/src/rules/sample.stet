@@ -60,6 +60,9 @@ pub fn crowded_rack(today: Date) -> Rack {
     }
   }
 
+  // The screens tear once they're in the rack, so that their sets remember the loss.
+  used = rack.screens.map(screen => Screen { ..screen, condition: condition_at("{screen.slot}") })
+  rack.update(used) catch _ { panic("a change of condition is never refused") }
   for (design, note) in promises { rack.hold(design, note) }
   rack
 }
@@ -67,13 +70,7 @@ pub fn crowded_rack(today: Date) -> Rack {
 fn read_screen(text: Str) -> Screen? {
   (slot, some(rest)) = text.cut(' ') else return none
   (mesh, some(ink)) = rest.cut(' ') else return none
-  Screen {
-    id: 0,
-    slot: try Slot.read(slot),
-    mesh: try Mesh.of(try mesh.to_int()),
-    ink,
-    condition: condition_at(slot),
-  }
+  Screen { id: 0, slot: try Slot.read(slot), mesh: try Mesh.of(try mesh.to_int()), ink }
 }
 
 fn condition_at(slot: Str) -> Condition {
