@@ -34,3 +34,7 @@ test "no combination of offers is smaller" (drawn: [(Few, Few, Few); 8], shares:
     if other.size < found.chosen.size { expect not covers(other, short, offers) }
   }
 }
+
+test "a search that's cut short still spares the earlier offers" {
+  expect fewest([2], [[1], [1], [1], [1]], steps: each(1, 2)).chosen.sorted() == [2, 3]
+}
