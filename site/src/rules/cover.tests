@@ -38,3 +38,22 @@ test "no combination of offers is smaller" (drawn: [(Few, Few, Few); 8], shares:
 test "a search that's cut short still spares the earlier offers" {
   expect fewest([2], [[1], [1], [1], [1]], steps: each(1, 2)).chosen.sorted() == [2, 3]
 }
+
+test "however soon the search ends, no offer is taken needlessly, or where a later one would do" (
+  drawn: [(Few, Few, Few); 8],
+  shares: [Tenths; 3],
+  steps: u8,
+) {
+  offers: List<Counts> = drawn.map(((a, b, c)) => [Int(a), Int(b), Int(c)])
+  short = List.filled_by(3, mesh => offers.sum(offer => offer[mesh]) * shares[mesh] / 10)
+  chosen = fewest(short, offers, steps: steps).chosen
+  expect covers(chosen, short, offers)
+
+  for taken in chosen {
+    rest = chosen.filter(at => at != taken)
+    expect not covers(rest, short, offers)
+    for later in (taken + 1)..8 {
+      if not chosen.has(later) { expect not covers(rest + [later], short, offers) }
+    }
+  }
+}
