@@ -60,7 +60,42 @@ pub fn fewest(short: Counts, offers: [Counts], steps: Int = usual_steps) -> Cove
     order_is_no_matter(best.size - 1, short, offers, order, rising)
   }
 
-  Cover { chosen: search(short, offers, 0, best.size, edit steps_left) else best, is_fewest }
+  chosen = search(short, offers, 0, best.size, edit steps_left) else best
+  Cover { chosen: improved(chosen, short, offers), is_fewest }
+}
+
+// A search that runs out of steps leaves offers that could be spared. This tries them one at a
+// time.
+fn improved(cover: [Int], short: Counts, offers: [Counts]) -> List<Int> {
+  proved require is_problem(short, offers) and is_cover(cover, short, offers)
+  claim is_cover(result, short, offers) and result.size <= cover.size
+
+  var chosen: List<Int> = cover
+  loop {
+    before = copy chosen
+    for taken in before { chosen = sparing(taken, chosen, short, offers) else continue }
+    if chosen == before { return chosen }
+  }
+}
+
+// The cover without one of its offers, and with the last that will do in its place if it needs one.
+fn sparing(taken: Int, chosen: [Int], short: Counts, offers: [Counts]) -> List<Int>? {
+  proved require is_problem(short, offers) and is_cover(chosen, short, offers)
+  claim if result is some(found) { is_cover(found, short, offers) and found.size <= chosen.size }
+
+  var rest: List<Int> = chosen
+  _ = rest.remove(try chosen.find(taken))
+  left = List.filled_by(short.size, mesh => short[mesh] - rest.sum(at => offers[at][mesh]))
+  if left.all(count => count <= 0) { return rest }
+
+  used = Set.of(rest)
+  for later in reverse (taken + 1)..offers.size {
+    if not used.has(later) and after_taking(left, offers[later]).all(count => count == 0) {
+      return rest + [later]
+    }
+  }
+
+  none
 }
 
 fn largest_first(short: Counts, offers: [Counts]) -> List<Int> {

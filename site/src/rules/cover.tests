@@ -6,7 +6,7 @@ test "it beats taking the largest offer first" {
 }
 
 test "a search that's cut short still covers the shortfall, and says so" {
-  expect fewest([1, 1, 1, 1, 1, 1], trap, steps: 1) == Cover { chosen: [0, 1, 2], is_fewest: false }
+  expect fewest([1, 1, 1, 1, 1, 1], trap, steps: 1) == Cover { chosen: [1, 2], is_fewest: false }
 }
 
 test "a tie spares the earlier offers" { expect fewest([2], [[1], [1], [1], [1]]).chosen == [2, 3] }
