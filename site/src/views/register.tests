@@ -1,5 +1,5 @@
 import test_tabs { css, open_tab }
-import ../steps { row_text, slots_shown }
+import ../steps { paste_at, row_text, slots_shown }
 
 with test_tabs
 
@@ -91,4 +91,10 @@ test "a design is struck through if it's broken, or the marks break it" {
   tab.click("Reclaim A03")
   tab.type("Search", "305")
   expect tab.texts(css(".struck")) == ["Blue Heron Brewing", "Moth & Lantern Tour"]
+}
+
+test "a paste that's refused names the row by its slot" {
+  tab = open_tab("/")
+  paste_at(tab, "A04", :mesh, ["110", "1560"])
+  expect tab.has_text(css(".register [role=status]"), "Nothing was changed. In A05, Mesh")
 }
