@@ -7,8 +7,10 @@ import ./screen { Condition, Mesh, Screen, in_rack_order }
 import ./sets { Standing, sets_of, standing_in, standing_of }
 import ./slot { Slot }
 
+// The grid's messages name a row by what its first column holds, so `wash` has the slot's name.
 pub data Row {
   key id: Int,
+  wash: Text,
   slot: Slot,
   design: Text?,
   mesh: Mesh,
@@ -29,6 +31,7 @@ pub fn rows_of(rack: Rack) -> List<Row> {
   sets = sets_of(rack)
   in_rack_order(rack.screens).map(screen => Row {
     id: screen.id,
+    wash: "{screen.slot}",
     slot: screen.slot,
     design: screen.design,
     mesh: screen.mesh,

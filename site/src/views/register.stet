@@ -22,7 +22,7 @@ fn columns() -> List<data_table.Column> {
   conditions = Condition.all.map(it => FilterOption { value: it.name, label: it.label })
   standings = Standing.all.map(it => FilterOption { value: it.name, label: it.label })
   [
-    column("wash", "Wash", width: 52, has_data: false),
+    column("wash", "Wash", sortable: false, width: 52, searchable: false),
     column("slot", "Slot", width: 64, cell_class: "slot"),
     column("design", "Design", width: 166),
     column("mesh", "Mesh", filter: true, width: 72),
