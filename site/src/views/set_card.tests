@@ -41,3 +41,12 @@ test "a set's full size can be corrected, but not to less than it has" {
     expect row_text(tab, "A04").ends_with(standing)
   }
 }
+
+test "a card that closed when its set was washed in another tab stays closed" {
+  (first, second) = (open_tab("/"), open_tab("/"))
+  first.double_click(cell("A12", :standing))
+  expect first.is_visible(css(".set-card"))
+  steps.reclaim(second, ["A12"])
+  first.click("Undo")
+  expect not first.is_visible(css(".set-card"))
+}
