@@ -42,11 +42,17 @@ test "a set's full size can be corrected, but not to less than it has" {
   }
 }
 
-test "a card that closed when its set was washed in another tab stays closed" {
+test "a card that closed when another tab took its set away stays closed" {
+  set_time_limit(3m)
   (first, second) = (open_tab("/"), open_tab("/"))
   first.double_click(cell("A12", :standing))
   expect first.is_visible(css(".set-card"))
-  steps.reclaim(second, ["A12"])
-  first.click("Undo")
-  expect not first.is_visible(css(".set-card"))
+  clicks: List<Text> = each(
+    ["Reclaim A12", "Confirm reclaim", "Close"],
+    ["More for A12", "Remove from the rack"],
+    ["More", "Start an empty rack…", "Switch"],
+  )
+
+  for target in clicks + ["Undo"] { second.click(target) }
+  expect row_text(first, "A12").contains("Kowalski") and not first.is_visible(css(".set-card"))
 }
