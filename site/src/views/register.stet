@@ -63,6 +63,13 @@ pub view Register() {
     @can_paste_design = @cursor.block is some(block) and block.left <= design_column
   }
 
+  // Another tab can take away the set whose card is open.
+  task close_card {
+    run while @open_design is some(design) and not shop.sets.has(design)
+
+    @open_design = none
+  }
+
   // A held screen's design can be typed over, so that the rack can say why it's refused.
   fn can_edit(row: Row, field: Str) -> Bool {
     match field {
