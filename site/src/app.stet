@@ -12,7 +12,7 @@ import ./views/rack_menu
 import ./views/register { Register }
 import ./views/washout { Washout }
 
-// No handler can go around the rack's rules by saving a book of its own making.
+// No handler can save a book of its own making. This doesn't say what a `shop.change` may do.
 claim never uses journal.write except [shop.change, shop.reclaim, rack_menu.switch_to]
 
 // A switch takes the held screens with it, so it never happens unasked.

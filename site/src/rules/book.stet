@@ -1,7 +1,7 @@
 // Everything that Undo covers. It's one value, so no undo can take back only part of a reclaim.
 import json { Json }
 import time { Date }
-import ./rack { Rack, keeps_promises }
+import ./rack { Rack, keeps_promises, remembers }
 import ./screen { Screen, is_in_rack_order }
 import ./sets { can_print, has_mark, spoiled_sets, washing_breaks_just_marked_sets }
 
@@ -37,7 +37,7 @@ pub fn Book.reclaimed(self, day: Date) -> Book {
   claim result.sheets.size > 0
   claim is_permutation(result.sheets[0].screens, @rack.screens.filter(screen => screen.is_marked))
   claim is_in_rack_order(result.sheets[0].screens)
-  claim keeps_promises(@rack, result.rack)
+  claim keeps_promises(@rack, result.rack) and identical(result.rack.holds, @rack.holds)
 
   claim result.rack.screens
     == @rack.screens.map(screen => if screen.is_marked { screen.washed() } else { screen })
@@ -47,6 +47,9 @@ pub fn Book.reclaimed(self, day: Date) -> Book {
     result.sheets[0].broken.has(design)
       == (can_print(@rack, design) and not can_print(result.rack, design))
   }
+
+  // A set that was broken already keeps its gaps.
+  claim every design: Text { remembers(@rack, result.rack, design, has_mark(@rack, design)) }
 
   // The new sheet has the next number, and the nine before it are kept as they were.
   claim result.sheets[0].number == (@sheets.first()?.number else 0) + 1
