@@ -143,3 +143,9 @@ test "a rack reads back as it was saved, with all that it remembers" (seed: u64)
   rack = used_rack(seed, 3, 30)
   expect json.decode<Rack>(json.encode(rack)) == rack
 }
+
+test "a screen can be added whatever ids a backup has" {
+  var rack = json.decode<Rack>(`{"screens":[{"id":9223372036854775807,"slot":"A01","mesh":156}]}`)
+  rack.add(screen_at("A2", none))
+  expect rack.screens.size == 2
+}
