@@ -49,7 +49,9 @@ pub fn Book.reclaimed(self, day: Date) -> Book {
   }
 
   // A set that was broken already keeps its gaps.
-  claim every design: Text { remembers(@rack, result.rack, design, has_mark(@rack, design)) }
+  claim every design: Text {
+    remembers(@rack, result.rack, design, has_mark(@rack, design))
+  }
 
   // The new sheet has the next number, and the nine before it are kept as they were.
   claim result.sheets[0].number == (@sheets.first()?.number else 0) + 1

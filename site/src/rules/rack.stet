@@ -121,8 +121,15 @@ pub fn Rack.add(edit self, screen: Screen) {
   claim keeps_promises(old self, self)
 
   if @screens.any(other => other.slot == screen.slot) { fail Refusal.slot_taken(screen.slot) }
-  id = (@screens.map(other => other.id).max() else 0) + 1
-  @screens.push(Screen { ..screen, id, is_marked: false })
+  @screens.push(Screen { ..screen, id: @unused_id(), is_marked: false })
+}
+
+// A backup can have any ids, even the largest that there is.
+fn Rack.unused_id(self) -> Int {
+  ids = @screens.map(screen => screen.id)
+  var id = (ids.max() else 0).checked_add(1) else 1
+  while ids.has(id) { id += 1 }
+  id
 }
 
 // Corrects any number of screens at once, so no set is judged by how it stood halfway through a

@@ -144,8 +144,13 @@ test "a rack reads back as it was saved, with all that it remembers" (seed: u64)
   expect json.decode<Rack>(json.encode(rack)) == rack
 }
 
-test "a screen can be added whatever ids a backup has" {
-  var rack = json.decode<Rack>(`{"screens":[{"id":9223372036854775807,"slot":"A01","mesh":156}]}`)
-  rack.add(screen_at("A2", none))
-  expect rack.screens.size == 2
+test "a screen can be added whatever ids a backup has" (drawn: [Int; 3]) {
+  var screens = List<Text>()
+  for id in Set.of(drawn[..] + [1, each(2, Int.max_value())]) {
+    screens.push("\{\"id\":{id},\"slot\":\"A{screens.size + 1}\",\"mesh\":156}")
+  }
+
+  var rack = json.decode<Rack>("\{\"screens\":[{screens.join(",")}]}")
+  rack.add(screen_at("B1", none))
+  expect Set.of(rack.screens.map(screen => screen.id)).size == screens.size + 1
 }
