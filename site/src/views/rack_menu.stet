@@ -61,7 +61,7 @@ action restore(file: File) {
 action offer(rack: Rack, name: Text) {
   skip if running
 
-  detail = "Every screen and hold in this register will go. Undo brings them back until the page is closed or reloaded."
+  detail = "Every screen and hold in this register will go. Undo brings them back until the page is closed or reloaded, or another tab changes the rack."
   if await dialog.confirm(
     "Switch to {name}?",
     detail: detail,
