@@ -9,6 +9,22 @@ in Stet, whose pages are experimental, and has only been tried in Chromium.
     stet prove
     stet release        # writes the site to site/dist
 
+## Questions for the owner
+
+1. **Should a screen with no ink replace a torn one with no ink?** Today it doesn't. Tear one of two
+   such screens, burn another and remove the torn one, and the set reads "2 of 3", so it's offered as
+   free to wash. Clearing a replaced torn screen's ink before its design does the same. The other
+   choice is to let any later screen replace it, which could call a broken set complete.
+2. **Should typing another design over a marked screen take its mark off?** Today the mark stays, so
+   the next reclaim washes the new design. The page does say which set that breaks.
+3. **Should there be a way to rename a set?** Today a new name starts a new set, so a broken set
+   that's renamed forgets its gaps. Only a complete set of one that isn't held can change its case.
+4. **Should a backup and a switch cover the pull sheets and the needs?** Today they cover only the
+   rack, so an emptied rack still has the old sheets and needs.
+5. **Should you be able to enter a need for a mesh that the rack lacks?** Today it gets no field.
+6. **Should saves outlast a browser that crashes?** Stet's guide says that a minute of them can be
+   lost. It has a storage area that prevents that, but older versions of the page wouldn't read it.
+
 ## Using it
 
 1. Enter how many screens of each mesh you need.
@@ -39,7 +55,7 @@ paste gives it a new date. A blank date, or the one that it had, isn't new. You 
 afterwards. Typing one design over another leaves the date alone.
 
 A paste can give a clean screen its design and its ink together. A screen that's left with no design
-takes no ink.
+takes no ink. A paste is judged as a whole, so it can swap two screens' designs or slots.
 
 The page can't always tell a slip from a loss, so it goes by the ink. If a screen's Ink is blank when
 you clear its design or type another over it, it leaves no gap of its own: its set is judged as if it
@@ -59,11 +75,11 @@ tested.
 
 | Rule | Proved | Only tested |
 |-|-|-|
-| A held set can't lose a screen | No mark, reclaim, edit or removal takes a screen from it, and a held screen is never marked. A screen that isn't held can be removed. | A refused edit to a block of cells changes none of them. |
+| A held set can't lose a screen | No mark, reclaim, edit or removal takes a screen from it, and a held screen is never marked. A screen that isn't held can be removed. A refused edit to a block of cells changes none of them. | Holding and releasing a set from its card. |
 | A torn screen never counts | A mesh's shortfall is its need less the screens that aren't torn and are clean or marked, or else 0. Each mesh that's needed or in the rack is listed once. | The total, and the order of the meshes. |
 | Sets and shortfalls are judged on the whole rack | Both count every screen in the rack. | Filters change neither. |
-| A set is complete, broken or spoiled | It can be printed if each torn screen has a sound one with the same ink, and it has at least as many sound screens as its remembered size. Unless it's held, it's broken if it can't be printed, and spoiled if it can but has a mark. Each row's standing, the strays and the spoiled sets follow from that. | Just what size is shown while a torn screen hasn't been replaced. That a name in another case joins the same set. |
-| A set remembers its size | When a screen is washed, removed or torn, or loses its design other than by a slip, its set remembers the size that it had, until its last screen goes. An entered size takes that one's place. No other set's changes. | That a loss never makes a set larger, and that sizes outlast a reload. |
+| A set is complete, broken or spoiled | It can be printed if each torn screen has a sound one with the same ink, and it has at least as many sound screens as its remembered size. Unless it's held, it's broken if it can't be printed, and spoiled if it can but has a mark. Each row's standing, the strays and the spoiled sets follow from that. | Just what size is shown while a torn screen hasn't been replaced. That a name in another case, or with other spaces, joins the same set. |
+| A set remembers its size | When a screen is washed, removed or torn, or loses its design other than by a slip, its set remembers the size that it had, until its last screen goes. An entered size takes that one's place. No other set's changes. No edit or paste makes a set remember more than the size that it had. | The size when one paste both corrects a slip and takes a screen from the same set. That a loss never makes a set larger, that the order of a paste's rows doesn't matter, and that sizes outlast a reload. |
 | You're warned of what you'll break | The spoiled sets, which the pull sheet names, are just those that can be printed before the reclaim and not after it. | The wording. |
 | A corrected slip leaves no gap | Which edits count as slips. One never raises a remembered size. | That it lowers the size by just enough, and leaves an entered one alone. A rack that had slips is compared with one that never did, over generated work that includes pastes, removals and sets that run out, and with slips that had inks or were on torn screens. |
 | A change does nothing else | Adding, editing or removing a screen changes no other screen, and no hold. Marking changes only marks. An edited row takes the cells that were typed, and keeps the others, but for a name's case and spaces and the next two rules. It keeps its mark if it can still be washed. | Dropping a name's extra spaces, and which spelling it takes. That the grid sends each row's edit once. |
@@ -72,15 +88,15 @@ tested.
 | The pull sheet is in rack order | A new sheet has exactly the marked screens, by bay and then number. Those become clean, and no other screen changes. It has the next number, and the nine before it are kept. | Its sums, and its printing. |
 | One undo reverses an entire reclaim | What Undo uses after a reload gives back exactly the rack and the pull sheets from before the reclaim. Any later change drops it. | Undo and Redo themselves, saving and reloading, and two tabs at once. |
 | The suggested marks cover the shortfall | Each mesh gets just as many marks as it's short, or else all that can be washed. | That there always is a plan. That the sets have enough screens to search is checked on every call. |
-| The suggested marks break the fewest sets | Given what's short and what each set offers, a search that isn't cut short finds the fewest sets that cover it. | Working out those figures, using the free screens first, the count of broken sets, and sparing the newest. Plans are compared with every combination, on small generated racks that have gaps, entered sizes, repeated inks and dates. |
-| A slot has one screen | No two screens ever share a slot. | Reading a slot's name. |
+| The suggested marks break the fewest sets | Given what's short and what each set offers, a search that isn't cut short finds the fewest sets that cover it. | Working out those figures, using the free screens first, the count of broken sets, and sparing the newest. Plans are compared with every combination, on small generated racks that have gaps, entered sizes, repeated inks and dates. Even a search that runs out never takes a set where one older set would do. |
+| A slot has one screen | No two screens ever share a slot. | Reading a slot's name. That a paste is only refused for a slot if it would leave two screens there. |
 
 Two claims in app.stet cover every handler, and rest on Stet's experimental model of a page. A new
 step for Undo is only written by the shop's function for changing the rack, by a reclaim or by a
 switch of racks. And a switch only follows a yes.
 
 A saved rack or a backup is checked as it's read. It's refused if two screens share a slot, or if a
-screen that's held, torn or clean has a mark.
+screen that's held, torn or clean has a mark. Its names are taken as they're spelled.
 
 ## What the brief left open
 
@@ -95,11 +111,13 @@ screen that's held, torn or clean has a mark.
   that it's then typed into, so only its ink decides whether it leaves a gap.
 - A held screen can be recorded as torn, since that's a fact and not a choice. It stays in its set,
   whose rows then say that it's short. Holding a set takes its marks off.
-- Switching to an empty rack, the sample or a backup replaces everything, holds included. It asks
+- Switching to an empty rack, the sample or a backup replaces the whole rack, holds included. It asks
   first, and can be undone.
 - Of plans that break equally few sets, the page prefers to spare those printed most recently, and a
-  set with no date counts as the oldest. Its search is limited, and a rack of a few hundred screens
-  can reach that limit. It then says "the best plan found", and a better one may exist.
+  set with no date counts as the oldest. Its search is limited, and a rack of a hundred screens can
+  reach that limit. If it hasn't ruled out breaking fewer sets, it says "the best plan found". If it
+  only ran out while choosing among equally few, it gives no warning, though changing several sets at
+  once might spare a newer one.
 - Undo goes back 200 steps, and doesn't cover the needs. After a reload, or a change in another tab,
   it can only take back a reclaim that was the last change.
 - Slots run from A01 to Z99, meshes from 10 to 600, and needs up to 999.
