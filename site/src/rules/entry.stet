@@ -29,6 +29,11 @@ pub spec fn is_spelling_of(name: Text?, typed: Text?) -> Bool {
   }
 }
 
+// Whether two names differ at most in their case and extra spaces.
+pub fn is_same_name(one: Text?, other: Text?) -> Bool {
+  one == other or (one is some(a) and other is some(b) and key_of(a) == key_of(b))
+}
+
 pub fn is_blank_name(typed: Text?) -> Bool { without_extra_spaces(typed) is none }
 
 fn usual_spelling(typed: Text?, known: [Text]) -> Text? {

@@ -1,5 +1,6 @@
 // The whole rack, and the only code that can change it.
 import json { Json }
+import ./entry { is_same_name }
 import ./peak { Peak, entered_peak, height_of, peaks_after_loss, peaks_after_slip, size_of }
 import ./screen { Screen, in_rack_order, is_in_rack_order }
 import ./slot { Slot }
@@ -29,6 +30,8 @@ pub type Rack {
   }
   // No change takes a screen from a held set, even one that's added later.
   claim every method except [release] { keeps_promises(old self, self) }
+  // No change passes a mark on to another design, so a reclaim only washes what was marked.
+  claim every method { passes_on_no_mark(old self, self) }
 
 pub Rack is Json
 
@@ -57,6 +60,15 @@ pub spec fn keeps_promises(before: Rack, after: Rack) -> Bool {
     if screen.design is some(design) and before.holds.has(design) {
       after.holds.has(design)
         and any kept in after.screens { kept.id == screen.id and kept.design == screen.design }
+    }
+  }
+}
+
+// Each screen that's marked already had its design before the change.
+pub spec fn passes_on_no_mark(before: Rack, after: Rack) -> Bool {
+  every now in after.screens {
+    if now.is_marked {
+      any was in before.screens { was.id == now.id and is_same_name(was.design, now.design) }
     }
   }
 }

@@ -1,4 +1,4 @@
-import ./helpers { slot_at, used_rack }
+import ./helpers { rack_of, screen_at, slot_at, used_rack }
 
 const today = Date.of(2027, 3, 1) else panic("not a date")
 
@@ -53,4 +53,51 @@ test "slots are refused just if two screens would be left in one" (seed: u64, mo
 
   taken = Set.of(edits.map(it => it.row.slot) + slots[edits.size..rows.size])
   expect (judged_after(rack, edits) is not none) == (taken.size == rows.size)
+}
+
+type Spelling = plain | capitals | spaced
+type Place = Int where 0 <= it <= 2
+
+type Doing = mark(Place) | paste([(Job?, Spelling)?; 3]) | reclaim
+
+fn Spelling.of_job(self, job: Job) -> Text {
+  match self {
+    :plain => "Job {job}"
+    :capitals => "JOB {job}"
+    :spaced => " job \u{a0}{job} "
+  }
+}
+
+// The test keeps its own note of each screen's job, and of the job that each mark was meant for.
+test "a reclaim washes just the jobs that were marked and have stayed on their screens" (
+  doings: List<Doing>,
+) {
+  var rack = rack_of([screen_at("A1", "Job 0"), screen_at("A2", "Job 0"), screen_at("A3", "Job 1")])
+  var jobs: List<Job?> = [0, 0, 1], meant: List<Job?> = [none, none, none]
+  for doing in doings + [:reclaim] {
+    match doing {
+      :mark(at) => {
+        rack.mark_all([at + 1])
+        meant[at] = jobs[at]
+      }
+      :paste(cells) => {
+        var edits = List<RowEdit>()
+        for at, row in rows_of(rack) {
+          (job, spelling) = cells[at] else continue
+          design = job.map(it => spelling.of_job(it))
+          edits.push(RowEdit { row: Row { ..row, design }, fields: ["design"] })
+          jobs[at] = job
+          if meant[at] != job { meant[at] = none }
+        }
+
+        write_back(edit rack, edits, today)
+      }
+      :reclaim => {
+        washed = rack.reclaim().map(screen => screen.id - 1)
+        expect washed == [0, 1, 2].filter(at => meant[at] is not none)
+        for at in washed { jobs[at] = none }
+        meant.fill(none)
+      }
+    }
+  }
 }
