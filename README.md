@@ -15,14 +15,12 @@ in Stet, whose pages are experimental, and has only been tried in Chromium.
    such screens, burn another and remove the torn one, and the set reads "2 of 3", so it's offered as
    free to wash. Clearing a replaced torn screen's ink before its design does the same. The other
    choice is to let any later screen replace it, which could call a broken set complete.
-2. **Should typing another design over a marked screen take its mark off?** Today the mark stays, so
-   the next reclaim washes the new design. The page does say which set that breaks.
-3. **Should there be a way to rename a set?** Today a new name starts a new set, so a broken set
+2. **Should there be a way to rename a set?** Today a new name starts a new set, so a broken set
    that's renamed forgets its gaps. Only a complete set of one that isn't held can change its case.
-4. **Should a backup and a switch cover the pull sheets and the needs?** Today they cover only the
+3. **Should a backup and a switch cover the pull sheets and the needs?** Today they cover only the
    rack, so an emptied rack still has the old sheets and needs.
-5. **Should you be able to enter a need for a mesh that the rack lacks?** Today it gets no field.
-6. **Should saves outlast a browser that crashes?** Stet's guide says that a minute of them can be
+4. **Should you be able to enter a need for a mesh that the rack lacks?** Today it gets no field.
+5. **Should saves outlast a browser that crashes?** Stet's guide says that a minute of them can be
    lost. It has a storage area that prevents that, but older versions of the page wouldn't read it.
 
 ## Using it
@@ -54,6 +52,9 @@ When you type or paste a design onto a clean screen, its Last use becomes today,
 paste gives it a new date. A blank date, or the one that it had, isn't new. You can edit the date
 afterwards. Typing one design over another leaves the date alone.
 
+A marked screen that gets another design loses its mark, and one Undo brings back both. A name that
+differs only in case or extra spaces isn't another design.
+
 A paste can give a clean screen its design and its ink together. A screen that's left with no design
 takes no ink. A paste is judged as a whole, so it can swap two screens' designs or slots.
 
@@ -82,7 +83,8 @@ tested.
 | A set remembers its size | When a screen is washed, removed or torn, or loses its design other than by a slip, its set remembers the size that it had, until its last screen goes. An entered size takes that one's place. No other set's changes. No edit or paste makes a set remember more than the size that it had. | The size when one paste both corrects a slip and takes a screen from the same set. That a loss never makes a set larger, that the order of a paste's rows doesn't matter, and that sizes outlast a reload. |
 | You're warned of what you'll break | The spoiled sets, which the pull sheet names, are just those that can be printed before the reclaim and not after it. | The wording. |
 | A corrected slip leaves no gap | Which edits count as slips. One never raises a remembered size. | That it lowers the size by just enough, and leaves an entered one alone. A rack that had slips is compared with one that never did, over generated work that includes pastes, removals and sets that run out, and with slips that had inks or were on torn screens. |
-| A change does nothing else | Adding, editing or removing a screen changes no other screen, and no hold. Marking changes only marks. An edited row takes the cells that were typed, and keeps the others, but for a name's case and spaces and the next two rules. It keeps its mark if it can still be washed. | Dropping a name's extra spaces, and which spelling it takes. That the grid sends each row's edit once. |
+| A change does nothing else | Adding, editing or removing a screen changes no other screen, and no hold. Marking changes only marks. An edited row takes the cells that were typed, and keeps the others, but for a name's case and spaces and the next two rules. It keeps its mark just if it keeps its design and can still be washed. | Dropping a name's extra spaces, and which spelling it takes. That the grid sends each row's edit once. |
+| A reclaim washes only what was marked | No change to the rack leaves a mark on a screen whose design it has changed, but for the name's case and extra spaces. | Which names count as the same. That one Undo brings back the design and the mark. |
 | A new job never inherits the old design's date | Editing a design onto a clean screen dates it today, unless that edit gives a new date. Any other edit leaves the date that was entered, or else the one that was there. | Which day is today, and that one Undo brings the old dates back. |
 | A pasted job keeps its inks | An edited screen has the ink that it was given, or none if it's left with no design. | That the grid passes on every mix of design and ink, and its count of changed cells. |
 | The pull sheet is in rack order | A new sheet has exactly the marked screens, by bay and then number. Those become clean, and no other screen changes. It has the next number, and the nine before it are kept. | Its sums, and its printing. |

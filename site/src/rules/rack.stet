@@ -145,7 +145,7 @@ fn Rack.unused_id(self) -> Int {
 }
 
 // Corrects any number of screens at once, so no set is judged by how it stood halfway through a
-// paste. Each screen keeps its mark only if it can still be washed.
+// paste. Each screen keeps its mark only if it keeps its design, and can still be washed.
 pub fn Rack.update(edit self, screens: [Screen]) {
   proved require are_same_screens(@screens, screens)
 
@@ -158,8 +158,10 @@ pub fn Rack.update(edit self, screens: [Screen]) {
   claim @screens.size == old @screens.size and identical(@holds, old @holds)
   claim if succeeds {
     every i, was in old @screens {
-      @screens[i]
-        == Screen { ..screens[i], is_marked: was.is_marked and can_wash(screens[i], @holds) }
+      keeps_mark = was.is_marked
+        and is_same_name(was.design, screens[i].design)
+        and can_wash(screens[i], @holds)
+      @screens[i] == Screen { ..screens[i], is_marked: keeps_mark }
     }
   }
 
@@ -191,8 +193,7 @@ pub fn Rack.update(edit self, screens: [Screen]) {
   @forget_slips(slips)
 
   @torn_when_blank = edits.filter(it => @was_torn_first(it)).map(it => it.was.id)
-  @screens =
-    edits.map(it => Screen { ..it.now, is_marked: it.was.is_marked and can_wash(it.now, @holds) })
+  @screens = edits.map(it => Screen { ..it.now, is_marked: @keeps_mark(it) })
   @forget_empty_sets()
 }
 
@@ -251,6 +252,13 @@ fn Rack.is_slip(self, change: Edit) -> Bool {
   change.leaves()
     and change.was.ink is none
     and ((change.was.is_sound() and change.now.is_sound()) or @torn_when_blank.has(change.was.id))
+}
+
+// A set of one can take a new spelling, which is still the design that was marked.
+fn Rack.keeps_mark(self, change: Edit) -> Bool {
+  change.was.is_marked
+    and is_same_name(change.was.design, change.now.design)
+    and can_wash(change.now, @holds)
 }
 
 fn Rack.was_torn_first(self, change: Edit) -> Bool {

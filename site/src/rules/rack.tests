@@ -73,7 +73,7 @@ test "a slot takes one screen" {
   }) fails Refusal.slot_taken(_)
 }
 
-test "an edit keeps a mark, unless the screen tears or joins a held set" {
+test "an edit keeps a mark, unless the screen tears or gets another design" {
   var rack = small_rack()
   rack.hold("Owl", "")
   for id in 1..=2 { rack.set_mark(id, true) }

@@ -1,7 +1,7 @@
 // The register's rows. Each is a screen, with what washing it would cost.
 import fields
 import time { Date }
-import ./entry { is_blank_name, is_spelling_of, tidied }
+import ./entry { is_blank_name, is_same_name, is_spelling_of, tidied }
 import ./rack { Rack, are_same_screens, can_wash, keeps_promises, remembers_edits }
 import ./screen { Condition, Mesh, Screen, in_rack_order }
 import ./sets { Standing, sets_of, standing_in, standing_of }
@@ -67,7 +67,9 @@ pub fn write_back(edit rack: Rack, edits: [RowEdit], today: Date) {
   }
 
   claim every i, was in (old rack).screens {
-    rack.screens[i].is_marked == (was.is_marked and can_wash(rack.screens[i], rack.holds))
+    now = rack.screens[i]
+    now.is_marked
+      == (was.is_marked and is_same_name(was.design, now.design) and can_wash(now, rack.holds))
   }
 
   // No set is left lacking a screen that it never had.
