@@ -11,16 +11,12 @@ in Stet, whose pages are experimental, and has only been tried in Chromium.
 
 ## Questions for the owner
 
-1. **Should a screen with no ink replace a torn one with no ink?** Today it doesn't. Tear one of two
-   such screens, burn another and remove the torn one, and the set reads "2 of 3", so it's offered as
-   free to wash. Clearing a replaced torn screen's ink before its design does the same. The other
-   choice is to let any later screen replace it, which could call a broken set complete.
-2. **Should there be a way to rename a set?** Today a new name starts a new set, so a broken set
+1. **Should there be a way to rename a set?** Today a new name starts a new set, so a broken set
    that's renamed forgets its gaps. Only a complete set of one that isn't held can change its case.
-3. **Should a backup and a switch cover the pull sheets and the needs?** Today they cover only the
+2. **Should a backup and a switch cover the pull sheets and the needs?** Today they cover only the
    rack, so an emptied rack still has the old sheets and needs.
-4. **Should you be able to enter a need for a mesh that the rack lacks?** Today it gets no field.
-5. **Should saves outlast a browser that crashes?** Stet's guide says that a minute of them can be
+3. **Should you be able to enter a need for a mesh that the rack lacks?** Today it gets no field.
+4. **Should saves outlast a browser that crashes?** Stet's guide says that a minute of them can be
    lost. It has a storage area that prevents that, but older versions of the page wouldn't read it.
 
 ## Using it
@@ -61,11 +57,25 @@ takes no ink. A paste is judged as a whole, so it can swap two screens' designs 
 The page can't always tell a slip from a loss, so it goes by the ink. If a screen's Ink is blank when
 you clear its design or type another over it, it leaves no gap of its own: its set is judged as if it
 had never joined, and still lacks any other screen that it has lost. A screen that has an ink leaves
-a gap. So does one that's washed, removed or torn, with or without an ink.
+a gap. So does one that's washed, removed or torn, with or without an ink, until it's replaced.
 
 To put right a slip on a screen that has an ink, use Undo, or clear its ink before its design. If a
 set already shows a gap that isn't real, choose **Hold or release its set…** in the menu of one of
 its rows, and correct **Screens in a full set**.
+
+### Replacing a torn screen
+
+A torn screen that has an ink needs a sound one with that ink. If it has no ink, any sound screen that
+joins its set later replaces it, whatever that one's ink. Screens that the set already had don't. So
+**without inks, the page can call a set complete when the wrong screen was burned.**
+
+One new screen makes up for one loss at most. Once a torn screen is replaced, clearing its ink or its
+design, or removing it, leaves no gap. If you give it an ink, it needs that ink.
+
+A screen counts as later if the same paste tears the other, but not if they join the set together. One
+that joins while it's torn counts once it's mended. In a rack that an older version of the page saved,
+the screens that were there already don't count as later. To close such a gap, remove the torn screen
+and correct the set's size.
 
 ## The rules, and how they're checked
 
@@ -79,7 +89,7 @@ tested.
 | A held set can't lose a screen | No mark, reclaim, edit or removal takes a screen from it, and a held screen is never marked. A screen that isn't held can be removed. A refused edit to a block of cells changes none of them. | Holding and releasing a set from its card. |
 | A torn screen never counts | A mesh's shortfall is its need less the screens that aren't torn and are clean or marked, or else 0. Each mesh that's needed or in the rack is listed once. | The total, and the order of the meshes. |
 | Sets and shortfalls are judged on the whole rack | Both count every screen in the rack. | Filters change neither. |
-| A set is complete, broken or spoiled | It can be printed if each torn screen has a sound one with the same ink, and it has at least as many sound screens as its remembered size. Unless it's held, it's broken if it can't be printed, and spoiled if it can but has a mark. Each row's standing, the strays and the spoiled sets follow from that. | Just what size is shown while a torn screen hasn't been replaced. That a name in another case, or with other spaces, joins the same set. |
+| A set is complete, broken or spoiled | It can be printed if each torn screen has a sound one with the same ink, or has no ink and one that's recorded as later, and it has at least as many sound screens as its remembered size, and as it needed before each such later one came. Unless it's held, it's broken if it can't be printed, and spoiled if it can but has a mark. Each row's standing, the strays and the spoiled sets follow from that. | Recording which screens came later, and just what size is shown while a torn screen hasn't been replaced. Both are compared with a model that tries every way to match the screens. That one new screen makes up for one loss at most, and that clearing a replaced screen leaves no gap. That a name in another case, or with other spaces, joins the same set. |
 | A set remembers its size | When a screen is washed, removed or torn, or loses its design other than by a slip, its set remembers the size that it had, until its last screen goes. An entered size takes that one's place. No other set's changes. No edit or paste makes a set remember more than the size that it had. | The size when one paste both corrects a slip and takes a screen from the same set. That a loss never makes a set larger, that the order of a paste's rows doesn't matter, and that sizes outlast a reload. |
 | You're warned of what you'll break | The spoiled sets, which the pull sheet names, are just those that can be printed before the reclaim and not after it. | The wording. |
 | A corrected slip leaves no gap | Which edits count as slips. One never raises a remembered size. | That it lowers the size by just enough, and leaves an entered one alone. A rack that had slips is compared with one that never did, over generated work that includes pastes, removals and sets that run out, and with slips that had inks or were on torn screens. |
@@ -103,10 +113,9 @@ screen that's held, torn or clean has a mark. Its names are taken as they're spe
 ## What the brief left open
 
 - A set is the screens with one design's name, ignoring case and extra spaces. It remembers its size
-  when it loses a screen, and burning the design on another screen makes that up. To replace a torn
-  screen, the new one needs the same ink, and torn screens with one ink count once. The size can be
-  corrected where the set is held. A design that comes back after its last screen has gone starts as
-  a new set.
+  when it loses a screen, and burning the design on another screen makes that up. Torn screens with
+  one ink count once. The size can be corrected where the set is held. A design that comes back after
+  its last screen has gone starts as a new set.
 - Correcting a slip doesn't lower a size that you entered, unless slips were for a while the set's only
   screens. Then the set had run out, and the size is forgotten. No slip lowers a size that was entered
   in an older version of the page. A screen that was torn while it had no design isn't a loss to a set

@@ -31,7 +31,7 @@ fn TornInk.after_slip(self, id: Int) -> TornInk {
 
 fn TornInk.may_have_slip(self) -> Bool { (@sound + @torn).any(id => id is not none) }
 
-// A torn screen counts as one of a set, unless another with the same ink has taken its place.
+// A torn screen counts as one of a lineup, unless another with the same ink has taken its place.
 pub fn size_of(members: [Screen]) -> Size {
   spec sound = members.count(screen => screen.condition != :torn)
   claim sound <= result <= members.size
@@ -59,6 +59,13 @@ pub spec fn has_no_open_tear(members: [Screen]) -> Bool {
         and any other in members { other.condition != :torn and other.ink == screen.ink }
     }
   }
+}
+
+pub fn largest_of(lineups: [List<Screen>]) -> Size {
+  claim every lineup in lineups { size_of(lineup) <= result }
+  claim result == 0 or any lineup in lineups { size_of(lineup) == result }
+
+  lineups.map(lineup => size_of(lineup)).max() else 0
 }
 
 pub fn height_of(peaks: [Peak]) -> Size {
@@ -89,11 +96,19 @@ pub fn entered_peak(size: Size, members: [Screen]) -> Peak {
 }
 
 // A set's peaks once it has lost some of its members. No id is `gone` if one has only torn. `left`
-// has the ids that it will then have, including any that join it in the same change.
-pub fn peaks_after_loss(peaks: [Peak], members: [Screen], gone: [Int], left: [Int]) -> List<Peak> {
-  claim height_of(result) == max(height_of(peaks), size_of(members))
+// has the ids that it will then have, including any that join it in the same change. Each lineup
+// gets a peak, since a slip can make another one the largest.
+pub fn peaks_after_loss(
+  peaks: [Peak],
+  lineups: [List<Screen>],
+  gone: [Int],
+  left: [Int],
+) -> List<Peak> {
+  claim height_of(result) == max(height_of(peaks), largest_of(lineups))
 
-  highest((peaks + [peak_of(members)]).map(peak => peak.after_loss(gone, left)))
+  var all = peaks.map(peak => peak.after_loss(gone, left))
+  for lineup in lineups { all.push(peak_of(lineup).after_loss(gone, left)) }
+  highest(all)
 }
 
 // A set's peaks as they would be if this screen had never joined it.

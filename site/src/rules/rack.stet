@@ -1,8 +1,9 @@
 // The whole rack, and the only code that can change it.
 import json { Json }
 import ./entry { is_same_name }
-import ./peak { Peak, entered_peak, height_of, peaks_after_loss, peaks_after_slip, size_of }
-import ./screen { Screen, in_rack_order, is_in_rack_order }
+import ./lineup { Succession, lineups_of, size_with, succession_after }
+import ./peak { Peak, entered_peak, height_of, peaks_after_loss, peaks_after_slip }
+import ./screen { Edit, Screen, in_rack_order, is_in_rack_order }
 import ./slot { Slot }
 
 pub type Refusal = held(design: Text) | torn | already_clean | slot_taken(Slot) | no_such_screen
@@ -12,12 +13,14 @@ pub type SetSize = Int where 1 <= it <= 99, "Enter a whole number from 1 to 99."
 // `holds` has a note of the promise for each design that's held. A set is at least as large as each
 // of its `peaks`, and as its entry in `sizes`, which only an older version of the page wrote.
 // `torn_when_blank` has the ids of the screens that were already torn when they got a design.
+// `succession` says which screens can take the place of each torn one.
 pub type Rack {
   pub readonly screens: List<Screen> = [],
   pub readonly holds: Map<Text, Text> = Map(),
   sizes: Map<Text, Int> = Map(),
   peaks: Map<Text, List<Peak>> = Map(),
   torn_when_blank: List<Int> = [],
+  pub readonly succession: Succession = Map(),
 }
   // No two screens share an id or a slot.
   // allow(slow-guard): a rack has room for only 26 bays of 99 screens.
@@ -87,7 +90,7 @@ pub fn Rack.has_design(self, design: Str) -> Bool { @screens.any(screen => scree
 
 // How many screens it takes to print a design.
 pub fn Rack.full_size(self, design: Str) -> Int {
-  max(size_of(@members(design)), @remembered_size(design))
+  max(size_with(@members(design), @succession), @remembered_size(design))
 }
 
 // How large a set is known to be, whatever screens it has now.
@@ -110,6 +113,7 @@ pub spec fn remembers(before: Rack, after: Rack, design: Str, had_loss: Bool) ->
 // The size still can't be less than the screens that the set has.
 pub fn Rack.set_full_size(edit self, design: Str, size: SetSize) {
   claim @screens == old @screens and identical(@holds, old @holds)
+  claim identical(@succession, old @succession)
   claim every name: Text {
     @remembered_size(name) == if name == design { size } else { (old self).remembered_size(name) }
   }
@@ -129,11 +133,15 @@ pub fn Rack.add(edit self, screen: Screen) {
       and @screens == old @screens + [Screen { ..screen, id: added.id, is_marked: false }]
   }
 
-  claim identical(self, Rack { ..old self, screens: @screens })
+  claim identical(self, Rack { ..old self, screens: @screens, succession: @succession })
   claim keeps_promises(old self, self)
 
   if @screens.any(other => other.slot == screen.slot) { fail Refusal.slot_taken(screen.slot) }
-  @screens.push(Screen { ..screen, id: @unused_id(), is_marked: false })
+  added = Screen { ..screen, id: @unused_id(), is_marked: false }
+  unchanged = @screens.map(other => Edit { was: other, now: other })
+  @succession =
+    succession_after(@succession, unchanged + [Edit { was: added.washed(), now: added }])
+  @screens.push(added)
 }
 
 // A backup can have any ids, even the largest that there is.
@@ -193,6 +201,7 @@ pub fn Rack.update(edit self, screens: [Screen]) {
   @forget_slips(slips)
 
   @torn_when_blank = edits.filter(it => @was_torn_first(it)).map(it => it.was.id)
+  @succession = succession_after(@succession, edits)
   @screens = edits.map(it => Screen { ..it.now, is_marked: @keeps_mark(it) })
   @forget_empty_sets()
 }
@@ -240,12 +249,6 @@ spec fn corrects_slip(rack: Rack, was: Screen, now: Screen) -> Bool {
   now.design != was.design and was.ink is none and (not is_torn or rack.torn_when_blank.has(was.id))
 }
 
-data Edit { was: Screen, now: Screen }
-
-fn Edit.leaves(self) -> Bool { @now.design != @was.design }
-
-fn Edit.tears(self) -> Bool { @was.is_sound() and not @now.is_sound() }
-
 // Whether an edit takes a screen's design off only to correct a slip, so that its set is to be
 // judged as if the screen had never joined it. A tear is a loss, unless it came before the design.
 fn Rack.is_slip(self, change: Edit) -> Bool {
@@ -292,6 +295,7 @@ pub fn Rack.remove(edit self, id: Int) {
   // The next screen that's added may get this id.
   claim if succeeds {
     @torn_when_blank == (old @torn_when_blank).filter(other => other != id)
+      and not @succession.has(id)
   }
 
   claim identical(@holds, old @holds)
@@ -312,6 +316,7 @@ pub fn Rack.remove(edit self, id: Int) {
 
   _ = @screens.remove(at)
   @torn_when_blank.retain(other => other != id)
+  @succession.swap_remove(id)
   @forget_empty_sets()
 }
 
@@ -328,6 +333,7 @@ spec fn remembers_the_same(before: Rack, after: Rack) -> Bool {
   identical(after.sizes, before.sizes)
     and identical(after.peaks, before.peaks)
     and after.torn_when_blank == before.torn_when_blank
+    and identical(after.succession, before.succession)
 }
 
 pub fn Rack.set_mark(edit self, id: Int, is_marked: Bool) {
@@ -415,7 +421,7 @@ pub fn Rack.marked(self) -> List<Screen> {
 // Washes out the marked screens, and returns them as they were, for the pull sheet.
 pub fn Rack.reclaim(edit self) -> List<Screen> {
   claim @screens.size == old @screens.size
-  claim identical(@holds, old @holds)
+  claim identical(@holds, old @holds) and identical(@succession, old @succession)
   claim every i, was in old @screens {
     @screens[i]
       == if was.is_marked {
@@ -479,7 +485,8 @@ fn Rack.remember_size(edit self, design: Str, gone: [Int], next: [Screen]) {
   }
 
   left = next.filter(screen => screen.carries(design)).map(screen => screen.id)
-  @peaks[design] = peaks_after_loss(@peaks.get(design) else [], @members(design), gone, left)
+  lineups = lineups_of(@members(design), @succession)
+  @peaks[design] = peaks_after_loss(@peaks.get(design) else [], lineups, gone, left)
 }
 
 // A design that comes back after its last screen has gone starts as a new set.

@@ -118,7 +118,7 @@ test "a set that's washed and burned again every week doesn't pile up peaks" {
 
 test "nor does one whose screen tears and is replaced every week" {
   var rack = small_rack()
-  fox = screen_in(rack, 1)
+  fox = Screen { ..screen_in(rack, 1), ink: each(screen_in(rack, 1).ink, none) }
   for _ in 0..52 {
     id = rack.screens.first_where(screen => screen.slot == fox.slot)?.id else panic("it's gone")
     update(edit rack, Screen { ..fox, id, condition: :torn })

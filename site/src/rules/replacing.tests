@@ -193,3 +193,95 @@ test "any broken set can be made complete, and stays so as its torn screens are 
     expect lacking(rack) == 0
   }
 }
+
+fn judged(rack: Rack) -> (Int, Int) {
+  (rack.full_size("fox") - lacking(rack), rack.full_size("fox"))
+}
+
+test "a screen that the set already had replaces nothing, whatever size is entered" {
+  expect judged(rack_after([:tear(1), :resize(1)])) == (2, 3)
+  expect judged(rack_after([:burn(4, none, :typed), :tear(1), :resize(3)])) == (3, 4)
+}
+
+test "a torn screen that has an ink still needs that ink" {
+  torn: List<Event> = [:ink(1, :red), :tear(1)]
+  expect judged(rack_after(torn + [:burn(4, each(none, some(Color.blue)), :typed)])) == (3, 4)
+  expect judged(rack_after(torn + [:burn(4, :red, :typed)])) == (3, 3)
+}
+
+test "a screen that comes torn replaces nothing until it's mended" {
+  events: List<Event> = [:tear(1), :burn(4, none, :typed_while_torn)]
+  expect judged(rack_after(events)) == (2, 4)
+  expect judged(rack_after(events + [:mend(4)])) == (3, 3)
+}
+
+test "a replacement that tears needs only one more" {
+  events: List<Event> = [:tear(1), :burn(4, none, :typed), :tear(4)]
+  expect judged(rack_after(events)) == (2, 3)
+  expect judged(rack_after(events + [:burn(5, :blue, :added)])) == (3, 3)
+}
+
+test "a replacement that was a slip opens the gap again, even if the torn screen has gone" {
+  var rack =
+    rack_after([:tear(1), :burn(4, none, :typed), :resize(1), each(Event.resize(1), :remove(1))])
+  expect judged(rack) == (3, 3)
+  update(edit rack, in_slot(rack, 4).washed())
+  expect judged(rack) == (2, 3)
+}
+
+test "one paste can tear a screen and replace it, but a new job's own screens replace none of it" {
+  var rack = rack_after([])
+  design = each("fox", "owl")
+  rack.update(rack.screens.map(screen => match screen.id {
+    1 => Screen { ..screen, design, condition: :torn }
+    2..=4 => Screen { ..screen, design }
+    else => screen
+  }))
+
+  expect rack.full_size(design) == if design == "fox" { 3 } else { 4 }
+}
+
+test "a set of one is replaced just the same if the paste that tears it changes its case" {
+  var rack = rack_after([:wash(2), :wash(3), :resize(1)])
+  rack.update(rack.screens.map(screen => match screen.id {
+    1 => Screen { ..screen, design: "FOX", condition: :torn }
+    2 => Screen { ..screen, design: "FOX" }
+    else => screen
+  }))
+
+  expect rack.full_size("FOX") == 1
+}
+
+test "an edit that changes no screen changes nothing that the rack remembers" (
+  events: [Event; 15],
+) {
+  before = rack_after(events)
+  var rack = copy before
+  rack.update(before.screens)
+  expect rack == before
+}
+
+// As the last version saved it, with the first screen torn.
+fn saved_rack(ink: Str) -> Rack {
+  json.decode<Rack>(
+    `{"screens":[{"id":1,"slot":"A01","mesh":156,"design":"fox","condition":"torn","ink":`
+      + ink
+      + `},{"id":2,"slot":"A02","mesh":156,"design":"fox","ink":"red"},`
+      + `{"id":3,"slot":"A03","mesh":156,"design":"fox","ink":"blue"}]}`
+  )
+}
+
+test "a saved rack keeps the gap of a torn screen with no ink, until another screen joins" {
+  var rack = saved_rack("null")
+  expect judged(rack) == (2, 3)
+  rack.add(screen_at("A4", "fox"))
+  expect judged(rack) == (3, 3)
+}
+
+test "a saved rack's replaced screen leaves no gap when it's cleared" {
+  var rack = saved_rack(`"red"`)
+  update(edit rack, Screen { ..screen_in(rack, 1), ink: none })
+  expect judged(rack) == (2, 2)
+  update(edit rack, screen_in(rack, 1).washed())
+  expect judged(rack) == (2, 2)
+}

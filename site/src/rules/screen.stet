@@ -42,6 +42,13 @@ pub fn Screen.washed(self) -> Screen {
   Screen { ..self, design: none, ink: none, is_marked: false }
 }
 
+// One screen, before and after a change.
+pub data Edit { was: Screen, now: Screen }
+
+pub fn Edit.leaves(self) -> Bool { @now.design != @was.design }
+
+pub fn Edit.tears(self) -> Bool { @was.is_sound() and not @now.is_sound() }
+
 pub fn in_rack_order(screens: [Screen]) -> List<Screen> {
   claim is_permutation(result, screens)
   claim is_in_rack_order(result)

@@ -1,6 +1,6 @@
 // A design's screens are only useful together. This judges each set, always on the whole rack.
 import time { Date }
-import ./peak { has_no_open_tear, size_of }
+import ./lineup { is_mended, size_with }
 import ./rack { Rack, remembers }
 import ./screen { Screen, in_rack_order }
 
@@ -14,7 +14,7 @@ pub data ScreenSet { key design: Text, screens: List<Screen>, size: Int, hold: T
 pub spec fn can_print(rack: Rack, design: Str) -> Bool {
   own = rack.screens.filter(screen => screen.design == design)
   own.size > 0
-    and has_no_open_tear(own)
+    and is_mended(own, rack.succession)
     and own.count(screen => screen.condition != :torn) >= rack.remembered_size(design)
 }
 
@@ -31,6 +31,7 @@ pub spec fn has_mark(rack: Rack, design: Str) -> Bool {
 pub proof fn washing_breaks_just_marked_sets(before: Rack, after: Rack, design: Str) {
   require after.screens
     == before.screens.map(screen => if screen.is_marked { screen.washed() } else { screen })
+  require identical(after.succession, before.succession)
   require remembers(before, after, design, has_mark(before, design))
   claim can_print(after, design) == (can_print(before, design) and not has_mark(before, design))
 
@@ -57,7 +58,7 @@ proof fn washing_takes_sound_screens(screens: [Screen], design: Str) {
 pub fn set_of(rack: Rack, design: Str) -> ScreenSet {
   claim result.design == design and result.hold == rack.holds.get(design)
   claim result.screens == rack.screens.filter(screen => screen.design == design)
-  claim result.size == max(size_of(result.screens), rack.remembered_size(design))
+  claim result.size == max(size_with(result.screens, rack.succession), rack.remembered_size(design))
   claim if rack.has_design(design) { result.is_complete() == can_print(rack, design) }
   claim if rack.has_design(design) { result.state() == state_in(rack, design) }
 

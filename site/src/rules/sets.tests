@@ -168,7 +168,13 @@ fn working_rack() -> Rack {
 test "once its slips are cleared, a rack is judged like one that never had them" (
   steps: List<Step>,
 ) {
-  var careful = working_rack(), careless = working_rack()
+  var careful = working_rack()
+  if each(false, true) {
+    for id in 1..=4 { write_ink(edit careful, id, none) }
+    for id in 1..=2 { write_condition(edit careful, id, :torn) }
+  }
+
+  var careless = copy careful
   for step in steps.flat_map(it => it.spelled_out()) {
     step.do_to(edit careful, makes_slips: false)
     step.do_to(edit careless, makes_slips: true)
@@ -242,6 +248,9 @@ test "no loss changes a set's size, whatever its inks and tears" (
       (color, condition) = drawn[i]
       Screen { ..screen_at("A{i + 1}", "fox"), ink: color.map(it => "{it.name}"), condition }
     }))
+
+    // It's the ink, and not the loss, that asks for more if the screen is torn and was replaced.
+    if loss == :cleared_with_ink and drawn[id - 1].0 is none { write_ink(edit rack, id, "green") }
 
     size = rack.full_size("fox")
     lose(edit rack, id, loss)
