@@ -81,12 +81,13 @@ and correct the set's size.
 
 The rules are in site/src/rules, with their longer proofs in its proofs/ folder. The state is in
 shop.stet and journal.stet, and the views are in site/src/views. The proofs are about the rules, and
-about calls that return. That the page calls the right rule, draws its answer and never panics is only
-tested.
+about calls that return. But for the claims in app.stet, that the page calls the right rule, draws its
+answer and never panics is only tested.
 
 | Rule | Proved | Only tested |
 |-|-|-|
 | A held set can't lose a screen | No mark, reclaim, edit or removal takes a screen from it, and a held screen is never marked. A screen that isn't held can be removed. A refused edit to a block of cells changes none of them. | Holding and releasing a set from its card. |
+| A hold ends only when you release that set, use Undo or Redo, or switch racks | No other change that the page saves ends a hold. Only a set's card can ask for a release, and releasing one set releases no other. | That the card asks only when you press Release, and for its own set. That Undo and Redo are only used when you ask. |
 | A torn screen never counts | A mesh's shortfall is its need less the screens that aren't torn and are clean or marked, or else 0. Each mesh that's needed or in the rack is listed once. | The total, and the order of the meshes. |
 | Sets and shortfalls are judged on the whole rack | Both count every screen in the rack. | Filters change neither. |
 | A set is complete, broken or spoiled | It can be printed if each torn screen has a sound one with the same ink, or has no ink and one that's recorded as later, and it has at least as many sound screens as its remembered size, and as it needed before each such later one came. Unless it's held, it's broken if it can't be printed, and spoiled if it can but has a mark. Each row's standing, the strays and the spoiled sets follow from that. | Recording which screens came later, and just what size is shown while a torn screen hasn't been replaced. Both are compared with a model that tries every way to match the screens. That one new screen makes up for one loss at most, and that clearing a replaced screen leaves no gap. That a name in another case, or with other spaces, joins the same set. |
@@ -103,9 +104,9 @@ tested.
 | The suggested marks break the fewest sets | Given what's short and what each set offers, a search that isn't cut short finds the fewest sets that cover it. | Working out those figures, using the free screens first, the count of broken sets, and sparing the newest. Plans are compared with every combination, on small generated racks that have gaps, entered sizes, repeated inks and dates. Even a search that runs out never takes a set where one older set would do. |
 | A slot has one screen | No two screens ever share a slot. | Reading a slot's name. That a paste is only refused for a slot if it would leave two screens there. |
 
-Two claims in app.stet cover every handler, and rest on Stet's experimental model of a page. A new
-step for Undo is only written by the shop's function for changing the rack, by a reclaim or by a
-switch of racks. And a switch only follows a yes.
+The claims in app.stet cover every handler, and rest on Stet's experimental model of a page. They give
+the rule on when a hold ends, and two more. A new step for Undo is only written by the shop's function
+for changing the rack, by a reclaim or by a switch of racks. And a switch only follows a yes.
 
 A saved rack or a backup is checked as it's read. It's refused if two screens share a slot, or if a
 screen that's held, torn or clean has a mark. Its names are taken as they're spelled.

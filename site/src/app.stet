@@ -3,6 +3,8 @@ import widgets/shortcuts
 import widgets/toasts
 import widgets/tooltips
 import ./journal
+import ./rules/book { Book }
+import ./rules/rack { Rack }
 import ./shop
 import ./views/masthead { Masthead }
 import ./views/needs { Needs }
@@ -10,13 +12,26 @@ import ./views/pull_sheet { PullSheets }
 import ./views/rack_map { RackMap }
 import ./views/rack_menu
 import ./views/register { Register }
+import ./views/set_card
 import ./views/washout { Washout }
 
-// No handler can save a book of its own making. This doesn't say what a `shop.change` may do.
+// No handler can save a book of its own making.
 claim never uses journal.write except [shop.change, shop.reclaim, rack_menu.switch_to]
+
+// Short of a switch, no step ends a set's hold unless it releases that set, which only a set's card
+// can ask for.
+claim before journal.write(next) {
+  Book.switched returned _ or every design, _ in journal.book.rack.holds {
+    next.rack.holds.has(design) or any Rack.release(_, released) returned _ { released == design }
+  }
+}
+
+claim never uses Rack.release except [shop.release]
+claim never uses shop.release except [set_card.Hold]
 
 // A switch takes the held screens with it, so it never happens unasked.
 claim before rack_menu.switch_to(_, _) { dialog.confirm returned true }
+claim never uses Book.switched except [rack_menu.switch_to]
 
 type Shortcut = undo | redo
 

@@ -80,7 +80,11 @@ pub fn remove(row: Row) {
 
 pub fn hold(design: Str, note: Str) { change("holding {design}", it => it.hold(design, note)) }
 
-pub fn release(design: Str) { change("releasing {design}", it => it.release(design)) }
+pub fn release(design: Str) {
+  claim before Rack.release(_, released) { released == design }
+
+  change("releasing {design}", it => it.release(design))
+}
 
 pub fn set_full_size(design: Str, size: SetSize) {
   change("the change to {design}", it => it.set_full_size(design, size))

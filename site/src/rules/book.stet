@@ -33,6 +33,11 @@ pub fn Book.with_rack(self, rack: Rack, change: Str) -> Book {
   Book { ..self, rack, last_change: change, rack_before_reclaim: none, sheets_pushed_out: [] }
 }
 
+// The holds go with the old rack.
+pub fn Book.switched(self, rack: Rack, name: Str) -> Book {
+  @with_rack(rack, "the switch to {name}")
+}
+
 pub fn Book.reclaimed(self, day: Date) -> Book {
   claim result.sheets.size > 0
   claim is_permutation(result.sheets[0].screens, @rack.screens.filter(screen => screen.is_marked))

@@ -72,6 +72,4 @@ action offer(rack: Rack, name: Text) {
   }
 }
 
-fn switch_to(rack: Rack, name: Str) {
-  journal.write(journal.book.with_rack(rack, "the switch to {name}"))
-}
+fn switch_to(rack: Rack, name: Str) { journal.write(journal.book.switched(rack, name)) }

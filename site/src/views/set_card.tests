@@ -25,6 +25,27 @@ test "a released set can be marked" {
   expect tab.texts(css(".spoiled h3")) == ["Harbor Half Marathon"]
 }
 
+test "releasing a set releases no other" {
+  tab = open_tab("/")
+  tab.double_click(cell("A01", :standing))
+  tab.click("Release")
+  tab.click("Close")
+  expect row_text(tab, "A01").ends_with("Complete set of 4")
+  expect row_text(tab, "A08").ends_with("Held Playoff hoodies")
+  expect row_text(tab, "A13").ends_with("Held Monthly tote order")
+}
+
+test "a held set stays held when its size is entered" {
+  tab = open_tab("/")
+  tab.double_click(cell("A01", :standing))
+  tab.type(css(".full-size input"), "5")
+  tab.press("tab")
+  tab.click("Close")
+  tab.click(css(".rack [aria-label='Slot A01']"))
+  expect row_text(tab, "A01").ends_with("Held but has only 4 of 5")
+  expect not tab.is_visible("Reclaim A01") and totals(tab)[0] == "0"
+}
+
 test "a tear in a held set is shown on the rest of it" {
   tab = open_tab("/")
   edit_cell(tab, "A01", :condition, "Torn")
