@@ -93,7 +93,7 @@ answer and never panics is only tested.
 | A set is complete, broken or spoiled | It can be printed if each torn screen has a sound one with the same ink, or has no ink and one that's recorded as later, and it has at least as many sound screens as its remembered size, and as it needed before each such later one came. Unless it's held, it's broken if it can't be printed, and spoiled if it can but has a mark. Each row's standing, the strays and the spoiled sets follow from that. | Recording which screens came later, and just what size is shown while a torn screen hasn't been replaced. Both are compared with a model that tries every way to match the screens. That one new screen makes up for one loss at most, and that clearing a replaced screen leaves no gap. That a name in another case, or with other spaces, joins the same set. |
 | A set remembers its size | When a screen is washed, removed or torn, or loses its design other than by a slip, its set remembers the size that it had, until its last screen goes. An entered size takes that one's place. No other set's changes. No edit or paste makes a set remember more than the size that it had. | The size when one paste both corrects a slip and takes a screen from the same set. That a loss never makes a set larger, that the order of a paste's rows doesn't matter, and that sizes outlast a reload. |
 | You're warned of what you'll break | The spoiled sets, which the pull sheet names, are just those that can be printed before the reclaim and not after it. | The wording. |
-| A corrected slip leaves no gap | Which edits count as slips. One never raises a remembered size. | That it lowers the size by just enough, and leaves an entered one alone. A rack that had slips is compared with one that never did, over generated work that includes pastes, removals and sets that run out, and with slips that had inks or were on torn screens. |
+| A corrected slip leaves no gap | Which edits count as slips. One never raises a remembered size. No edit or paste lowers an entered size, unless slips were for a while the set's only screens. | That it lowers any other size by just enough. A rack that had slips is compared with one that never did, over generated work that includes pastes, removals and sets that run out, and with slips that had inks or were on torn screens. |
 | A change does nothing else | Adding, editing or removing a screen changes no other screen, and no hold. Marking changes only marks. An edited row takes the cells that were typed, and keeps the others, but for a name's case and spaces and the next two rules. It keeps its mark just if it keeps its design and can still be washed. | Dropping a name's extra spaces, and which spelling it takes. That the grid sends each row's edit once. |
 | A reclaim washes only what was marked | No change to the rack leaves a mark on a screen whose design it has changed, but for the name's case and extra spaces. | Which names count as the same. That one Undo brings back the design and the mark. |
 | A new job never inherits the old design's date | Editing a design onto a clean screen dates it today, unless that edit gives a new date. Any other edit leaves the date that was entered, or else the one that was there. | Which day is today, and that one Undo brings the old dates back. |

@@ -53,6 +53,18 @@ test "a slip that's only noticed after a reclaim and a reload leaves no gap of i
   expect row_text(tab, "A06").ends_with("Stray set has 2 of 3")
 }
 
+test "a slip doesn't lower a size that was entered" {
+  tab = after_reclaiming(["A12"])
+  tab.double_click(cell("A04", :standing))
+  tab.type(css(".full-size input"), "4")
+  tab.press("tab")
+  tab.click("Close")
+  edit_cell(tab, "A12", :design, "Dot's Diner")
+  expect row_text(tab, "A04").ends_with("Stray set has 3 of 4")
+  edit_cell(tab, "A12", :design, "")
+  expect row_text(tab, "A04").ends_with("Stray set has 2 of 4")
+}
+
 test "typing over a screen that has an ink leaves a gap, and keeps its date" {
   tab = open_tab("/")
   edit_cell(tab, "A04", :design, "Elk Lodge")

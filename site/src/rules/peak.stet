@@ -95,6 +95,29 @@ pub fn entered_peak(size: Size, members: [Screen]) -> Peak {
   Peak { size, counted: [], keepers: members.map(screen => screen.id) }
 }
 
+// Whether a screen is the keeper of a size that no slip can count against, as an entered one is.
+pub spec fn is_keeper(id: Int, size: Int, peaks: [Peak]) -> Bool {
+  claim if result { height_of(peaks) >= size }
+
+  any peak in peaks {
+    peak.counted.is_empty()
+      and peak.torn_inks.is_empty()
+      and peak.size >= size
+      and peak.keepers.has(id)
+  }
+}
+
+// A keeper that stays is still one. One that's lost passes that on to all that are left.
+pub spec fn keepers_outlast_loss(before: [Peak], after: [Peak], gone: [Int], left: [Int]) -> Bool {
+  every id: Int, size: Int {
+    if is_keeper(id, size, before) {
+      every other in left {
+        if other == id or gone.has(id) { is_keeper(other, size, after) }
+      }
+    }
+  }
+}
+
 // A set's peaks once it has lost some of its members. No id is `gone` if one has only torn. `left`
 // has the ids that it will then have, including any that join it in the same change. Each lineup
 // gets a peak, since a slip can make another one the largest.
@@ -105,6 +128,7 @@ pub fn peaks_after_loss(
   left: [Int],
 ) -> List<Peak> {
   claim height_of(result) == max(height_of(peaks), largest_of(lineups))
+  claim keepers_outlast_loss(peaks, result, gone, left)
 
   var all = peaks.map(peak => peak.after_loss(gone, left))
   for lineup in lineups { all.push(peak_of(lineup).after_loss(gone, left)) }
@@ -114,6 +138,10 @@ pub fn peaks_after_loss(
 // A set's peaks as they would be if this screen had never joined it.
 pub fn peaks_after_slip(peaks: [Peak], id: Int) -> List<Peak> {
   claim height_of(result) <= height_of(peaks)
+
+  claim every other: Int, size: Int {
+    if other != id and is_keeper(other, size, peaks) { is_keeper(other, size, result) }
+  }
 
   // A slip takes no other screen's gap with it, unless the set had really run out.
   claim every peak in peaks {
@@ -148,6 +176,9 @@ fn Peak.after_slip(self, id: Int) -> Peak {
 // Of the peaks that depend on the same screens, only the highest can ever matter.
 fn highest(peaks: [Peak]) -> List<Peak> {
   claim height_of(result) == height_of(peaks)
+  claim every peak in peaks {
+    any other in result { other.hides(peak) }
+  }
 
   var kept = List<Peak>()
   for peak in peaks {

@@ -2,7 +2,10 @@
 import json { Json }
 import ./entry { is_same_name }
 import ./lineup { Succession, lineups_of, size_with, succession_after }
-import ./peak { Peak, entered_peak, height_of, peaks_after_loss, peaks_after_slip }
+import ./peak {
+  Peak, entered_peak, height_of, is_keeper, keepers_outlast_loss, peaks_after_loss,
+  peaks_after_slip,
+}
 import ./screen { Edit, Screen, in_rack_order, is_in_rack_order }
 import ./slot { Slot }
 
@@ -35,6 +38,8 @@ pub type Rack {
   claim every method except [release] { keeps_promises(old self, self) }
   // No change passes a mark on to another design, so a reclaim only washes what was marked.
   claim every method { passes_on_no_mark(old self, self) }
+  // No slip lowers an entered size, unless slips were for a while the set's only screens.
+  claim every pub method except [set_full_size] { keeps_entered_sizes(old self, self) }
 
 pub Rack is Json
 
@@ -110,12 +115,44 @@ pub spec fn remembers(before: Rack, after: Rack, design: Str, had_loss: Bool) ->
     }
 }
 
+// Whether a screen keeps its set at least as large as a size that was entered. All of the set's
+// screens do when it's entered, and the size can only go once each that does has proved to be a
+// slip.
+pub spec fn Rack.keeps_size(self, screen: Screen, size: Int) -> Bool {
+  claim if result and screen.design is some(design) { @remembered_size(design) >= size }
+
+  screen.design is some(design) and is_keeper(screen.id, size, @peaks_of(design))
+}
+
+spec fn Rack.peaks_of(self, design: Str) -> [Peak] { @peaks.get(design) else [] }
+
+// A screen keeps an entered size for as long as it's in its set. If it leaves other than by a slip,
+// all the screens that the set then has keep it.
+pub spec fn keeps_entered_sizes(before: Rack, after: Rack) -> Bool {
+  every was in before.screens, now in after.screens, size: Int {
+    if before.keeps_size(was, size) and now.design == was.design {
+      if now.id == was.id or is_lost(was, before, after) { after.keeps_size(now, size) }
+    }
+  }
+}
+
+spec fn is_lost(was: Screen, before: Rack, after: Rack) -> Bool {
+  every now in after.screens {
+    now.id != was.id or (now.design != was.design and not corrects_slip(before, was, now))
+  }
+}
+
 // The size still can't be less than the screens that the set has.
 pub fn Rack.set_full_size(edit self, design: Str, size: SetSize) {
   claim @screens == old @screens and identical(@holds, old @holds)
   claim identical(@succession, old @succession)
   claim every name: Text {
     @remembered_size(name) == if name == design { size } else { (old self).remembered_size(name) }
+  }
+
+  claim every screen in @screens, least: Int {
+    @keeps_size(screen, least)
+      == if screen.design == design { least <= size } else { (old self).keeps_size(screen, least) }
   }
 
   claim keeps_promises(old self, self)
@@ -197,12 +234,26 @@ pub fn Rack.update(edit self, screens: [Screen]) {
   slips = edits.filter(it => @is_slip(it)).map(it => it.was)
   losses = edits.filter(it => (it.leaves() or it.tears()) and not @is_slip(it))
   gone = losses.filter(it => it.leaves()).map(it => it.was.id)
-  @remember_losses(losses.map(it => it.was), gone, screens)
+  lost = losses.map(it => it.was)
+  prove every design: Text {
+    slips.any(screen => screen.design == design) == has_slip(self, screens, design)
+  }
+
+  prove every design: Text {
+    lost.any(screen => screen.design == design) == has_loss(self, screens, design)
+  }
+
+  @remember_losses(lost, gone, screens)
   @forget_slips(slips)
 
   @torn_when_blank = edits.filter(it => @was_torn_first(it)).map(it => it.was.id)
   @succession = succession_after(@succession, edits)
   @screens = edits.map(it => Screen { ..it.now, is_marked: @keeps_mark(it) })
+  prove every design: Text {
+    has_slip(old self, @screens, design) == has_slip(old self, screens, design)
+      and has_loss(old self, @screens, design) == has_loss(old self, screens, design)
+  }
+
   @forget_empty_sets()
 }
 
@@ -224,23 +275,26 @@ fn shared_slot(screens: [Screen]) -> Slot? {
 // A set has a loss if one of its screens tears or leaves, unless that only corrects a slip. A slip
 // adds nothing to the size that's remembered, and takes nothing from one in `sizes`.
 pub spec fn remembers_edits(before: Rack, after: Rack, design: Str) -> Bool {
-  had_slip = any i, was in before.screens {
-    was.design == design and corrects_slip(before, was, after.screens[i])
-  }
-
-  had_loss = any i, was in before.screens {
-    now = after.screens[i]
-    was.design == design
-      and (now.design != design or (was.condition != :torn and now.condition == :torn))
-      and not corrects_slip(before, was, now)
-  }
-
-  if had_slip and after.has_design(design) {
+  had_loss = has_loss(before, after.screens, design)
+  if has_slip(before, after.screens, design) and after.has_design(design) {
     (before.sizes.get(design) else 0)
       <= after.remembered_size(design)
       <= if had_loss { before.full_size(design) } else { before.remembered_size(design) }
   } else {
     remembers(before, after, design, had_loss)
+  }
+}
+
+spec fn has_slip(rack: Rack, next: [Screen], design: Str) -> Bool {
+  any i, was in rack.screens { was.design == design and corrects_slip(rack, was, next[i]) }
+}
+
+spec fn has_loss(rack: Rack, next: [Screen], design: Str) -> Bool {
+  any i, was in rack.screens {
+    now = next[i]
+    was.design == design
+      and (now.design != design or (was.condition != :torn and now.condition == :torn))
+      and not corrects_slip(rack, was, now)
   }
 }
 
@@ -277,6 +331,13 @@ fn Rack.forget_slips(edit self, slips: [Screen]) {
       @remembered_size(design) <= (old self).remembered_size(design)
     } else {
       @remembered_size(design) == (old self).remembered_size(design)
+    }
+  }
+
+  claim every design: Text, id: Int, size: Int {
+    is_slip = slips.any(screen => screen.id == id and screen.design == design)
+    if is_keeper(id, size, (old self).peaks_of(design)) and not is_slip {
+      is_keeper(id, size, @peaks_of(design))
     }
   }
 
@@ -462,6 +523,19 @@ fn Rack.remember_losses(edit self, lost: [Screen], gone: [Int], next: [Screen]) 
       }
   }
 
+  claim every design: Text {
+    if lost.any(screen => screen.design == design) {
+      keepers_outlast_loss(
+        (old self).peaks_of(design),
+        @peaks_of(design),
+        gone,
+        ids_in(next, design),
+      )
+    } else {
+      @peaks_of(design) == (old self).peaks_of(design)
+    }
+  }
+
   designs = Set.of(lost.filter_map(screen => screen.design))
   for design in designs {
     invariant every name: Text {
@@ -471,6 +545,14 @@ fn Rack.remember_losses(edit self, lost: [Screen], gone: [Int], next: [Screen]) 
         } else {
           (old self).remembered_size(name)
         }
+    }
+
+    invariant every name: Text {
+      if designs.has(name) and not _rest.has(name) {
+        keepers_outlast_loss((old self).peaks_of(name), @peaks_of(name), gone, ids_in(next, name))
+      } else {
+        @peaks_of(name) == (old self).peaks_of(name)
+      }
     }
 
     @remember_size(design, gone, next)
@@ -484,15 +566,33 @@ fn Rack.remember_size(edit self, design: Str, gone: [Int], next: [Screen]) {
     other == design or @peaks.get(other) == (old @peaks).get(other)
   }
 
-  left = next.filter(screen => screen.carries(design)).map(screen => screen.id)
+  claim keepers_outlast_loss(
+    (old self).peaks_of(design),
+    @peaks_of(design),
+    gone,
+    ids_in(next, design),
+  )
+
+  left = ids_in(next, design)
   lineups = lineups_of(@members(design), @succession)
   @peaks[design] = peaks_after_loss(@peaks.get(design) else [], lineups, gone, left)
+}
+
+fn ids_in(screens: [Screen], design: Str) -> List<Int> {
+  claim every screen in screens {
+    if screen.design == design { result.has(screen.id) }
+  }
+
+  screens.filter(screen => screen.carries(design)).map(screen => screen.id)
 }
 
 // A design that comes back after its last screen has gone starts as a new set.
 fn Rack.forget_empty_sets(edit self) {
   claim identical(self, Rack { ..old self, sizes: @sizes, peaks: @peaks })
   claim every design: Text { remembers(old self, self, design, false) }
+  claim every design: Text {
+    if @has_design(design) { @peaks_of(design) == (old self).peaks_of(design) }
+  }
 
   @sizes = @sizes.filter((design, _) => @screens.any(screen => screen.carries(design)))
   @peaks.retain((design, _) => @screens.any(screen => screen.carries(design)))

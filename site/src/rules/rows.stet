@@ -2,7 +2,9 @@
 import fields
 import time { Date }
 import ./entry { is_blank_name, is_same_name, is_spelling_of, tidied }
-import ./rack { Rack, are_same_screens, can_wash, keeps_promises, remembers_edits }
+import ./rack {
+  Rack, are_same_screens, can_wash, keeps_entered_sizes, keeps_promises, remembers_edits,
+}
 import ./screen { Condition, Mesh, Screen, in_rack_order }
 import ./sets { Standing, sets_of, standing_in, standing_of }
 import ./slot { Slot }
@@ -59,6 +61,7 @@ pub fn RowEdit.inks_blank_screen(self) -> Bool {
 // Makes all the edits as one change, or else none of them.
 pub fn write_back(edit rack: Rack, edits: [RowEdit], today: Date) {
   claim keeps_promises(old rack, rack)
+  claim keeps_entered_sizes(old rack, rack)
   claim if fails { identical(rack, old rack) }
   claim changes_only(edits, (old rack).screens, rack.screens)
   claim identical(rack.holds, (old rack).holds)
