@@ -9,16 +9,6 @@ in Stet, whose pages are experimental, and has only been tried in Chromium.
     stet prove
     stet release        # writes the site to site/dist
 
-## Questions for the owner
-
-1. **Should there be a way to rename a set?** Today a new name starts a new set, so a broken set
-   that's renamed forgets its gaps. Only a complete set of one that isn't held can change its case.
-2. **Should a backup and a switch cover the pull sheets and the needs?** Today they cover only the
-   rack, so an emptied rack still has the old sheets and needs.
-3. **Should you be able to enter a need for a mesh that the rack lacks?** Today it gets no field.
-4. **Should saves outlast a browser that crashes?** Stet's guide says that a minute of them can be
-   lost. It has a storage area that prevents that, but older versions of the page wouldn't read it.
-
 ## Using it
 
 1. Enter how many screens of each mesh you need.
@@ -133,6 +123,14 @@ screen that's held, torn or clean has a mark. Its names are taken as they're spe
 - Undo goes back 200 steps, and doesn't cover the needs. After a reload, or a change in another tab,
   it can only take back a reclaim that was the last change.
 - Slots run from A01 to Z99, meshes from 10 to 600, and needs up to 999.
+
+## Limits
+
+- A set can't be renamed. A new name starts a new set, which has none of the old one's history. Only a
+  complete set of one that isn't held can change its case.
+- A backup and a switch cover only the rack, so an emptied rack still has the old pull sheets and needs.
+- A mesh that the rack lacks gets no field for a need.
+- A browser that crashes may lose the last minute of saves.
 
 ## Stet's parts
 
