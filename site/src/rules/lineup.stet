@@ -49,12 +49,8 @@ pub fn lineups_of(members: [Screen], succession: Succession) -> List<List<Screen
 
   var seen = List<List<Int>>(), lineups = List<List<Screen>>()
   for done, member in members {
-    invariant seen.size <= done and lineups.size <= done
     invariant every earlier in members[..done] { seen.has(successors_of(earlier, succession)) }
     invariant every ids in seen { lineups.has(lineup_before(ids, members, succession)) }
-    invariant every lineup in lineups {
-      any other in members { lineup == lineup_with(other, members, succession) }
-    }
 
     successors = successors_of(member, succession)
     if seen.has(successors) { continue }

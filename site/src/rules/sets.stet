@@ -62,6 +62,9 @@ pub fn set_of(rack: Rack, design: Str) -> ScreenSet {
   claim if rack.has_design(design) { result.is_complete() == can_print(rack, design) }
   claim if rack.has_design(design) { result.state() == state_in(rack, design) }
 
+  spec own = rack.members(design)
+  prove has_mark(rack, design) == (own.count(screen => screen.is_marked) > 0)
+
   ScreenSet {
     design,
     screens: rack.members(design),
