@@ -25,7 +25,7 @@ with a made-up rack, and the menu at the top right empties it, backs it up or re
 |-|-|
 | Complete set | Washing it would break a set that can be printed today. |
 | Companion | Your marks break its set anyway, so it costs nothing more. Its row is yellow. |
-| Stray | Its set has already lost a screen, or has a torn one, so it costs nothing. |
+| Stray | Its set has lost a screen, or has a torn one, that hasn't been replaced. So it costs nothing. |
 | Held | Its set is promised for a reorder. It's striped in the picture. |
 | Torn | It never counts, and can't be marked. |
 | Clean | It has no design, and counts toward the need as it is. |
@@ -80,7 +80,7 @@ answer and never panics is only tested.
 | A hold ends only when you release that set, use Undo or Redo, or switch racks | No other change that the page saves ends a hold. Only a set's card can ask for a release, and releasing one set releases no other. | That the card asks only when you press Release, and for its own set. That Undo and Redo are only used when you ask. |
 | A torn screen never counts | A mesh's shortfall is its need less the screens that aren't torn and are clean or marked, or else 0. Each mesh that's needed or in the rack is listed once. | The total, and the order of the meshes. |
 | Sets and shortfalls are judged on the whole rack | Both count every screen in the rack. | Filters change neither. |
-| A set is complete, broken or spoiled | It can be printed if each torn screen has a sound one with the same ink, or has no ink and one that's recorded as later, and it has at least as many sound screens as its remembered size, and as it needed before each such later one came. Unless it's held, it's broken if it can't be printed, and spoiled if it can but has a mark. Each row's standing, the strays and the spoiled sets follow from that. | Recording which screens came later, and just what size is shown while a torn screen hasn't been replaced. Both are compared with a model that tries every way to match the screens. That one new screen makes up for one loss at most, and that clearing a replaced screen leaves no gap. That a name in another case, or with other spaces, joins the same set. |
+| A set is complete, broken or spoiled | It can be printed if each torn screen has a sound one with the same ink, or has no ink and one that's recorded as later, and it has at least as many sound screens as its remembered size, and as it needed before each such later one came. Unless it's held, it's broken if it can't be printed, and spoiled if it can but has a mark. Each row's standing, the strays and the spoiled sets follow from that. | Recording which screens came later, and just what size is shown while a torn screen hasn't been replaced. Both are compared with a model that tries every way to match the screens. That a new screen makes up for one loss at most where the remembered size doesn't already see to it, and that clearing a replaced screen leaves no gap. That a name in another case, or with other spaces, joins the same set. |
 | A set remembers its size | When a screen is washed, removed or torn, or loses its design other than by a slip, its set remembers the size that it had, until its last screen goes. An entered size takes that one's place. No other set's changes. No edit or paste makes a set remember more than the size that it had. | The size when one paste both corrects a slip and takes a screen from the same set. That a loss never makes a set larger, that the order of a paste's rows doesn't matter, and that sizes outlast a reload. |
 | You're warned of what you'll break | The spoiled sets, which the pull sheet names, are just those that can be printed before the reclaim and not after it. | The wording. |
 | A corrected slip leaves no gap | Which edits count as slips. One never raises a remembered size. No edit or paste lowers an entered size, unless slips were for a while the set's only screens. | That it lowers any other size by just enough. A rack that had slips is compared with one that never did, over generated work that includes pastes, removals and sets that run out, and with slips that had inks or were on torn screens. |

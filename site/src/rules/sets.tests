@@ -250,7 +250,9 @@ test "no loss changes a set's size, whatever its inks and tears" (
     }))
 
     // It's the ink, and not the loss, that asks for more if the screen is torn and was replaced.
-    if loss == :cleared_with_ink and drawn[id - 1].0 is none { write_ink(edit rack, id, "green") }
+    if loss == :cleared_with_ink and drawn[id - 1] is (none, :torn) {
+      write_ink(edit rack, id, "green")
+    }
 
     size = rack.full_size("fox")
     lose(edit rack, id, loss)
