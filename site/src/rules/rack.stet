@@ -243,6 +243,13 @@ pub fn Rack.update(edit self, screens: [Screen]) {
     lost.any(screen => screen.design == design) == has_loss(self, screens, design)
   }
 
+  prove every i, was in @screens {
+    if screens[i].design != was.design and not corrects_slip(self, was, screens[i]) {
+      gone.has(was.id) and lost.has(was)
+    }
+  }
+
+  prove every now in screens, slip in slips { slip.id != now.id or slip.design != now.design }
   @remember_losses(lost, gone, screens)
   @forget_slips(slips)
 
