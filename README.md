@@ -11,11 +11,12 @@ in Stet, whose pages are experimental, and has only been tried in Chromium.
 
 ## Using it
 
-1. Enter how many screens of each mesh you need.
+1. List tomorrow's jobs with **Add job**, and enter how many more screens of each mesh you need.
 2. Tick screens in the Wash column, or click them in the picture of the rack. The side panel shows
    each set that this breaks, with its companions. **Mark for me** makes the marks for you.
 3. **Confirm reclaim** makes the marked screens clean, and gives a pull sheet to print. The last ten
    sheets are kept.
+4. Press **Burn** on a job when its new screens are made, and **Printed** when it's done.
 
 Double-click a cell or start typing to edit it. The arrows, copy and paste work as in a spreadsheet,
 and Ctrl+Z undoes. A row's menu holds its set for a reorder, or removes the screen. The page starts
@@ -27,10 +28,33 @@ with a made-up rack, and the menu at the top right empties it, backs it up or re
 | Companion | Your marks break its set anyway, so it costs nothing more. Its row is yellow. |
 | Stray | Its set has lost a screen, or has a torn one, that hasn't been replaced. So it costs nothing. |
 | Held | Its set is promised for a reorder. It's striped in the picture. |
+| Tomorrow | Its design is on the list of jobs, and isn't held. It's purple in the picture. |
 | Torn | It never counts, and can't be marked. |
 | Clean | It has no design, and counts toward the need as it is. |
 
 A design is struck through in red if its set is broken, or your marks break it, unless it's held.
+
+### Tomorrow's jobs
+
+A job has a design and one or more lines, each an ink and a mesh. An ink may be blank or repeated, and
+names match whatever their case and extra spaces. A design is listed once, and jobs stay in the order
+added. Naming a design that's in the rack offers a line for each of its sound screens, and for each ink
+that only its torn ones have. The form says how many lines the job lacks of the set's size.
+
+A line is **on the rack** if a sound screen has its design, ink and mesh. Any other is **to burn**: it
+adds one to its mesh's need, on top of the number that you typed, and is given a sound screen of that
+mesh that's clean or marked, if there's one left. A screen serves one line at most. Lines choose in
+list order, taking Good before Worn and then rack order. A pull sheet keeps which job and ink each of
+its screens was for.
+
+A listed design's screens lose their marks and can't be marked, even if its set is broken. You can still
+edit or remove them, unless they're held. Listing and holding are separate.
+
+**Burn** writes a job's design and inks on the screens given to its lines to burn, as if you'd typed
+them. It changes nothing if a line has no screen, or one that's still only marked. **Printed** dates
+the lines' screens today and takes the job off the list, and is refused while a line is to burn. Each
+of these, and each change to the list, is one step of Undo. A backup leaves the jobs out, and after a
+switch they're judged on the new rack.
 
 ### Writing new jobs
 
