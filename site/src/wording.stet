@@ -11,6 +11,11 @@ pub fn reason(refusal: Refusal) -> Text {
     :already_clean => "That screen is clean already."
     :slot_taken(slot) => "There's already a screen in {slot}."
     :no_such_screen => "That screen is no longer in the rack."
+    :no_design => "A job needs a design."
+    :no_lines => "A job needs at least one line."
+    :bad_mesh(line_number) => "The mesh of line {line_number} must be from 10 to 600."
+    :listed_twice(design) => "{design} is already on the list."
+    :no_such_job => "That job is no longer on the list."
   }
 }
 

@@ -36,7 +36,7 @@ pub fn is_same_name(one: Text?, other: Text?) -> Bool {
 
 pub fn is_blank_name(typed: Text?) -> Bool { without_extra_spaces(typed) is none }
 
-fn usual_spelling(typed: Text?, known: [Text]) -> Text? {
+pub fn usual_spelling(typed: Text?, known: [Text]) -> Text? {
   name = try without_extra_spaces(typed)
   wanted = key_of(name)
   known.first_where(other => key_of(other) == wanted) else name

@@ -1,5 +1,6 @@
 import random
 import time { Date }
+import ./jobs { Job, JobList, Line }
 import ./rack { Rack }
 import ./screen { Condition, Mesh, Screen }
 import ./slot { Slot }
@@ -25,6 +26,16 @@ pub fn rack_of(screens: [Screen]) -> Rack {
   }
 
   rack
+}
+
+pub fn job_of(design: Str, lines: [(Text?, Mesh)]) -> Job {
+  Job { design, lines: lines.map(((ink, mesh)) => Line { ink, mesh }) }
+}
+
+pub fn list_of(jobs: [Job]) -> JobList {
+  var list = JobList()
+  for job in jobs { list = list.adding(job) }
+  list
 }
 
 pub fn screen_in(rack: Rack, id: Int) -> Screen { rack.screens[rack.position_of(id)] }

@@ -9,7 +9,17 @@ import ./peak {
 import ./screen { Edit, Screen, in_rack_order, is_in_rack_order }
 import ./slot { Slot }
 
-pub type Refusal = held(design: Text) | torn | already_clean | slot_taken(Slot) | no_such_screen
+pub type Refusal =
+  | held(design: Text)
+  | torn
+  | already_clean
+  | slot_taken(Slot)
+  | no_such_screen
+  | no_design
+  | no_lines
+  | bad_mesh(line_number: Int)
+  | listed_twice(design: Text)
+  | no_such_job
 
 pub type SetSize = Int where 1 <= it <= 99, "Enter a whole number from 1 to 99."
 
