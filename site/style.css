@@ -16,6 +16,7 @@
   --companion-wash: light-dark(#fff1b8, #433914);
   --companion-edge: light-dark(#d6a316, #c39a2b);
   --companion-ink: light-dark(#6b5000, #f2d470);
+  --listed-ink: light-dark(#63379f, #c9aef2);
 }
 
 body { background: var(--desk) }

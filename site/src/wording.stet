@@ -7,6 +7,7 @@ import ./rules/supply { Tally }
 pub fn reason(refusal: Refusal) -> Text {
   match refusal {
     :held(design) => "{design} is held for a reorder, so it can't lose a screen."
+    :listed(design) => "{design} is on tomorrow's list, so it can't be washed."
     :torn => "That screen is torn, so washing it won't help."
     :already_clean => "That screen is clean already."
     :slot_taken(slot) => "There's already a screen in {slot}."
@@ -42,7 +43,7 @@ pub fn remark(standing: Standing, set: ScreenSet) -> Text {
       "but has only {set.sound_count()} of {set.size}"
     }
     :torn => if set.hold is none { "never counts" } else { "in a held set" }
-    :clean => ""
+    :listed | :clean => ""
   }
 }
 

@@ -1,7 +1,8 @@
 // Everything that Undo covers. It's one value, so no undo can take back only part of a reclaim.
 import json { Json }
 import time { Date }
-import ./rack { Rack, keeps_promises, remembers }
+import ./entry { is_same_name }
+import ./rack { Rack, differs_only_in_marks, keeps_promises, remembers }
 import ./screen { Screen, is_in_rack_order }
 import ./sets { can_print, has_mark, spoiled_sets, washing_breaks_just_marked_sets }
 
@@ -33,8 +34,11 @@ pub fn Book.with_rack(self, rack: Rack, change: Str) -> Book {
   Book { ..self, rack, last_change: change, rack_before_reclaim: none, sheets_pushed_out: [] }
 }
 
-// The holds go with the old rack.
-pub fn Book.switched(self, rack: Rack, name: Str) -> Book {
+// The holds go with the old rack, and the jobs stay.
+pub fn Book.switched(self, take rack: Rack, name: Str) -> Book {
+  claim identical(result.rack.jobs, @rack.jobs) and differs_only_in_marks(old rack, result.rack)
+
+  rack.set_jobs(@rack.jobs)
   @with_rack(rack, "the switch to {name}")
 }
 
@@ -46,6 +50,12 @@ pub fn Book.reclaimed(self, day: Date) -> Book {
 
   claim result.rack.screens
     == @rack.screens.map(screen => if screen.is_marked { screen.washed() } else { screen })
+
+  // The list stays, and so does each screen that has one of its designs.
+  claim identical(result.rack.jobs, @rack.jobs)
+  claim every job in @rack.jobs.all, i, was in @rack.screens {
+    if is_same_name(job.design, was.design) { result.rack.screens[i] == was }
+  }
 
   // The printer is warned of every set that he won't be able to print afterwards, and of no other.
   claim every design: Text {

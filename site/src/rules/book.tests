@@ -1,4 +1,4 @@
-import ./helpers { rack_of, screen_at }
+import ./helpers { job_of, list_of, rack_of, screen_at }
 
 const day = Date { year: 2027, month: 1, day: 8 }
 
@@ -23,4 +23,13 @@ test "undoing a reclaim after a reload brings back the sheet that it pushed out"
     expect undone == Book { rack: book.rack, sheets: book.sheets }
     book = reloaded
   }
+}
+
+test "a switch keeps the jobs, and takes their designs' marks off the new rack" {
+  var book = Book { rack: Rack() }
+  var backup = rack_of([screen_at("A1", "Fox"), screen_at("A2", "Owl")])
+  book.rack.set_jobs(list_of([job_of("fox", [("Red", 110)])]))
+  backup.mark_all([1, 2])
+  switched = book.switched(backup, "a backup").rack
+  expect switched.jobs == book.rack.jobs and switched.marked().map(screen => screen.id) == [2]
 }

@@ -1,4 +1,5 @@
 // The list of tomorrow's jobs.
+import json { Json }
 import ./entry { is_blank_name, is_same_name, usual_spelling }
 import ./rack { Refusal }
 import ./screen { Mesh, Screen }
@@ -17,6 +18,8 @@ pub type JobList { pub readonly all: List<Job> = [] }
   claim every i, a in @all {
     every j, b in @all { i == j or not is_same_name(a.design, b.design) }
   }
+
+pub JobList is Json
 
 pub fn JobList.new() -> JobList { JobList {} }
 

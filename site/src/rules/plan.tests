@@ -1,5 +1,5 @@
 import time { Date }
-import ./helpers { Design, Sketch, rack_from, rack_of, screen_at, used_rack }
+import ./helpers { Design, Sketch, job_of, list_of, rack_from, rack_of, screen_at, used_rack }
 import ./sets { spoiled_sets }
 
 fn need_of(count: u8) -> Needs { Map.of_pairs([(156, Int(count))]) }
@@ -35,6 +35,17 @@ test "a set with no date is spoiled before one with any date" {
 test "a good screen is picked before a worn one" {
   rack = rack_of([screen_at("A1", "Fox", condition: :worn), screen_at("A2", "Fox")])
   expect plan_for(rack, need_of(1)).marks == [2]
+}
+
+test "a plan leaves a listed design alone, even if its set is broken" {
+  var rack = rack_of([
+    screen_at("A1", "Fox"),
+    screen_at("A2", "Owl"),
+    screen_at("A3", "Owl", condition: :torn),
+  ])
+
+  rack.set_jobs(list_of([job_of("owl", [("Ink A2", 156)])]))
+  expect plan_for(rack, need_of(9)) == Plan { marks: [1], spoils: 1, is_fewest: true }
 }
 
 type Few = Int where 0 <= it <= 5

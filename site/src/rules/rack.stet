@@ -1,6 +1,7 @@
 // The whole rack, and the only code that can change it.
 import json { Json }
 import ./entry { is_same_name }
+import ./jobs { JobList }
 import ./lineup { Succession, lineups_of, size_with, succession_after }
 import ./peak {
   Peak, entered_peak, height_of, is_keeper, keepers_outlast_loss, peaks_after_loss,
@@ -11,6 +12,7 @@ import ./slot { Slot }
 
 pub type Refusal =
   | held(design: Text)
+  | listed(design: Text)
   | torn
   | already_clean
   | slot_taken(Slot)
@@ -26,7 +28,8 @@ pub type SetSize = Int where 1 <= it <= 99, "Enter a whole number from 1 to 99."
 // `holds` has a note of the promise for each design that's held. A set is at least as large as each
 // of its `peaks`, and as its entry in `sizes`, which only an older version of the page wrote.
 // `torn_when_blank` has the ids of the screens that were already torn when they got a design.
-// `succession` says which screens can take the place of each torn one.
+// `succession` says which screens can take the place of each torn one. `jobs` are tomorrow's, and
+// are here because they decide, as the holds do, what may be washed.
 pub type Rack {
   pub readonly screens: List<Screen> = [],
   pub readonly holds: Map<Text, Text> = Map(),
@@ -34,15 +37,16 @@ pub type Rack {
   peaks: Map<Text, List<Peak>> = Map(),
   torn_when_blank: List<Int> = [],
   pub readonly succession: Succession = Map(),
+  pub readonly jobs: JobList = JobList(),
 }
   // No two screens share an id or a slot.
   // allow(slow-guard): a rack has room for only 26 bays of 99 screens.
   claim every i, a in @screens {
     every j, b in @screens { i == j or (a.id != b.id and a.slot != b.slot) }
   }
-  // A mark is never on a screen that's held, torn or clean.
+  // A mark is never on a screen that's held, listed, torn or clean.
   claim every screen in @screens {
-    if screen.is_marked { can_wash(screen, @holds) }
+    if screen.is_marked { can_wash(screen, @holds, @jobs) }
   }
   // No change takes a screen from a held set, even one that's added later.
   claim every method except [release] { keeps_promises(old self, self) }
@@ -50,22 +54,29 @@ pub type Rack {
   claim every method { passes_on_no_mark(old self, self) }
   // No slip lowers an entered size, unless slips were for a while the set's only screens.
   claim every pub method except [set_full_size] { keeps_entered_sizes(old self, self) }
+  // No work on the screens or the holds changes the list.
+  claim every method except [set_jobs] { identical(@jobs, old @jobs) }
 
 pub Rack is Json
 
 pub fn Rack.new() -> Rack { Rack {} }
 
-pub fn can_wash(screen: Screen, holds: Map<Text, Text>) -> Bool {
+pub fn can_wash(screen: Screen, holds: Map<Text, Text>, jobs: JobList) -> Bool {
   claim result == match screen.design {
-    some(design) => screen.condition != :torn and holds.get(design) is none
+    some(design) => screen.condition != :torn
+      and holds.get(design) is none
+      and every job in jobs.all { not is_same_name(job.design, design) }
     none => false
   }
 
-  screen.is_sound() and screen.design is some(design) and not holds.has(design)
+  screen.is_sound()
+    and screen.design is some(design)
+    and not holds.has(design)
+    and not jobs.lists(design)
 }
 
 pub fn Rack.can_mark(self, screen: Screen) -> Bool {
-  not screen.is_marked and can_wash(screen, @holds)
+  not screen.is_marked and can_wash(screen, @holds, @jobs)
 }
 
 pub fn Rack.is_held(self, screen: Screen) -> Bool {
@@ -215,7 +226,7 @@ pub fn Rack.update(edit self, screens: [Screen]) {
     every i, was in old @screens {
       keeps_mark = was.is_marked
         and is_same_name(was.design, screens[i].design)
-        and can_wash(screens[i], @holds)
+        and can_wash(screens[i], @holds, @jobs)
       @screens[i] == Screen { ..screens[i], is_marked: keeps_mark }
     }
   }
@@ -332,7 +343,7 @@ fn Rack.is_slip(self, change: Edit) -> Bool {
 fn Rack.keeps_mark(self, change: Edit) -> Bool {
   change.was.is_marked
     and is_same_name(change.was.design, change.now.design)
-    and can_wash(change.now, @holds)
+    and can_wash(change.now, @holds, @jobs)
 }
 
 fn Rack.was_torn_first(self, change: Edit) -> Bool {
@@ -416,7 +427,7 @@ spec fn remembers_the_same(before: Rack, after: Rack) -> Bool {
 
 pub fn Rack.set_mark(edit self, id: Int, is_marked: Bool) {
   claim succeeds == any screen in old @screens {
-    screen.id == id and (not is_marked or can_wash(screen, @holds))
+    screen.id == id and (not is_marked or can_wash(screen, @holds, @jobs))
   }
 
   claim if fails { identical(self, old self) }
@@ -434,6 +445,7 @@ pub fn Rack.set_mark(edit self, id: Int, is_marked: Bool) {
     design = @screens[at].design else fail Refusal.already_clean
     if @holds.has(design) { fail Refusal.held(design) }
     if not @screens[at].is_sound() { fail Refusal.torn }
+    if @jobs.lists(design) { fail Refusal.listed(design) }
   }
 
   @screens[at].is_marked = is_marked
@@ -443,7 +455,7 @@ pub fn Rack.set_mark(edit self, id: Int, is_marked: Bool) {
 pub fn Rack.mark_all(edit self, ids: [Int]) {
   claim differs_only_in_marks(old self, self)
   claim every i, was in old @screens {
-    @screens[i].is_marked == (was.is_marked or (ids.has(was.id) and can_wash(was, @holds)))
+    @screens[i].is_marked == (was.is_marked or (ids.has(was.id) and can_wash(was, @holds, @jobs)))
   }
 
   claim keeps_promises(old self, self)
@@ -491,6 +503,22 @@ pub fn Rack.release(edit self, design: Str) {
   @holds.swap_remove(design)
 }
 
+// Listing a design takes the marks off its screens.
+pub fn Rack.set_jobs(edit self, jobs: JobList) {
+  claim identical(@jobs, jobs) and differs_only_in_marks(old self, self)
+  claim every i, was in old @screens {
+    @screens[i].is_marked == (was.is_marked and not jobs.lists(was.design))
+  }
+
+  claim keeps_promises(old self, self)
+
+  @screens = @screens.map(screen => {
+    Screen { ..screen, is_marked: screen.is_marked and not jobs.lists(screen.design) }
+  })
+
+  @jobs = jobs
+}
+
 // The marked screens, in the order that they'll be pulled.
 pub fn Rack.marked(self) -> List<Screen> {
   in_rack_order(@screens.filter(screen => screen.is_marked))
@@ -518,6 +546,12 @@ pub fn Rack.reclaim(edit self) -> List<Screen> {
 
   // Nobody is sent to pull a promised screen, or one that washing won't make usable.
   claim every screen in result { not @is_held(screen) and screen.condition != :torn }
+
+  // No screen loses a design that's to be printed tomorrow.
+  claim every i, was in old @screens {
+    if any job in old @jobs.all { is_same_name(job.design, was.design) } { @screens[i] == was }
+  }
+
   claim keeps_promises(old self, self)
 
   pulled = @marked()

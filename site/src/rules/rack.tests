@@ -1,4 +1,4 @@
-import ./helpers { rack_of, screen_at, slot_at, used_rack, screen_in, update }
+import ./helpers { job_of, list_of, rack_of, screen_at, slot_at, used_rack, screen_in, update }
 
 fn small_rack() -> Rack {
   rack_of([
@@ -153,4 +153,31 @@ test "a screen can be added whatever ids a backup has" (drawn: [Int; 3]) {
   var rack = json.decode<Rack>("\{\"screens\":[{screens.join(",")}]}")
   rack.add(screen_at("B1", none))
   expect Set.of(rack.screens.map(screen => screen.id)).size == screens.size + 1
+}
+
+test "listing a design unmarks just its screens, however they're spelled, until it's taken off" {
+  var rack = small_rack()
+  rack.add(screen_at("C1", "fox"))
+  rack.mark_all([1, 2, 3, 6])
+  rack.set_jobs(list_of([job_of("FOX", [("Red", 110)])]))
+  expect rack.set_mark(1, true) fails Refusal.listed("Fox")
+  rack.mark_all([1, 2, 6])
+  expect rack.marked().map(screen => screen.id) == [3]
+  rack.set_jobs(JobList())
+  rack.set_mark(1, true)
+  expect rack.marked().map(screen => screen.id) == [3, 1]
+}
+
+test "a listed screen can be edited or removed, and listing and holding are separate" {
+  var rack = small_rack()
+  list = list_of([job_of("Fox", [("Red", 110)]), job_of("Owl", [("Red", 110)])])
+  rack.set_jobs(list)
+  update(edit rack, screen_in(rack, 1).washed())
+  rack.remove(2)
+  rack.hold("Owl", "")
+  rack.set_jobs(JobList())
+  expect rack.set_mark(3, true) fails Refusal.held("Owl")
+  rack.set_jobs(list)
+  rack.release("Owl")
+  expect rack.set_mark(3, true) fails Refusal.listed("Owl")
 }

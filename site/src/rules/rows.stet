@@ -64,7 +64,7 @@ pub fn write_back(edit rack: Rack, edits: [RowEdit], today: Date) {
   claim keeps_entered_sizes(old rack, rack)
   claim if fails { identical(rack, old rack) }
   claim changes_only(edits, (old rack).screens, rack.screens)
-  claim identical(rack.holds, (old rack).holds)
+  claim identical(rack.holds, (old rack).holds) and identical(rack.jobs, (old rack).jobs)
   claim if succeeds {
     every design: Text { remembers_edits(old rack, rack, design) }
   }
@@ -72,7 +72,9 @@ pub fn write_back(edit rack: Rack, edits: [RowEdit], today: Date) {
   claim every i, was in (old rack).screens {
     now = rack.screens[i]
     now.is_marked
-      == (was.is_marked and is_same_name(was.design, now.design) and can_wash(now, rack.holds))
+      == (was.is_marked
+        and is_same_name(was.design, now.design)
+        and can_wash(now, rack.holds, rack.jobs))
   }
 
   // No set is left lacking a screen that it never had.

@@ -4,11 +4,18 @@ import ./lineup { is_mended, size_with }
 import ./rack { Rack, remembers }
 import ./screen { Screen, in_rack_order }
 
-// A spoiled set is complete today, and won't be once its marked screens are washed.
-pub type SetState = held | complete | spoiled | broken
+// A spoiled set is complete today, and won't be once its marked screens are washed. A listed
+// one is to be printed tomorrow, whether or not it's complete yet.
+pub type SetState = held | listed | complete | spoiled | broken
 
 // `size` is how many screens it takes to print the design, and `hold` is the note of a promise.
-pub data ScreenSet { key design: Text, screens: List<Screen>, size: Int, hold: Text? }
+pub data ScreenSet {
+  key design: Text,
+  screens: List<Screen>,
+  size: Int,
+  hold: Text?,
+  is_listed: Bool,
+}
 
 // Each torn screen has been replaced, and there are as many sound ones as the set is known to need.
 pub spec fn can_print(rack: Rack, design: Str) -> Bool {
@@ -20,6 +27,7 @@ pub spec fn can_print(rack: Rack, design: Str) -> Bool {
 
 pub spec fn state_in(rack: Rack, design: Str) -> SetState {
   if rack.holds.has(design) { return :held }
+  if rack.jobs.lists(design) { return :listed }
   if not can_print(rack, design) { return :broken }
   if has_mark(rack, design) { :spoiled } else { :complete }
 }
@@ -70,6 +78,7 @@ pub fn set_of(rack: Rack, design: Str) -> ScreenSet {
     screens: rack.members(design),
     size: rack.full_size(design),
     hold: rack.holds.get(design),
+    is_listed: rack.jobs.lists(design),
   }
 }
 
@@ -107,6 +116,7 @@ pub fn ScreenSet.is_complete(self) -> Bool { @sound_count() >= @size }
 
 pub fn ScreenSet.state(self) -> SetState {
   if @hold is not none { return :held }
+  if @is_listed { return :listed }
   if not @is_complete() { return :broken }
   if @marked_count() > 0 { :spoiled } else { :complete }
 }
@@ -118,6 +128,7 @@ pub table Standing | label: Str {
   companion        | "Companion"
   stray            | "Stray"
   costly           | "Complete set"
+  listed           | "Tomorrow"
   held             | "Held"
   torn             | "Torn"
   clean            | "Clean"
@@ -129,6 +140,7 @@ pub spec fn standing_in(rack: Rack, screen: Screen) -> Standing {
   if screen.is_marked { return :marked }
   match state_in(rack, design) {
     :held => :held
+    :listed => :listed
     :complete => :costly
     :spoiled => :companion
     :broken => :stray
@@ -141,6 +153,7 @@ pub fn standing_of(screen: Screen, sets: Map<Text, ScreenSet>) -> Standing {
   if screen.is_marked { return :marked }
   match sets[design].state() {
     :held => :held
+    :listed => :listed
     :complete => :costly
     :spoiled => :companion
     :broken => :stray

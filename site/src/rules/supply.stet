@@ -29,7 +29,7 @@ pub fn tally_of(rack: Rack, mesh: Mesh, need: Need) -> Tally {
 
   claim result.mesh == mesh and result.need == need
   claim result.washable == rack.screens.count(screen => {
-    screen.mesh == mesh and not screen.is_marked and can_wash(screen, rack.holds)
+    screen.mesh == mesh and not screen.is_marked and can_wash(screen, rack.holds, rack.jobs)
   })
 
   Tally {

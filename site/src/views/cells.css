@@ -6,6 +6,7 @@
 .is-marked b { color: var(--primary-text) }
 .is-companion b { color: var(--companion-ink) }
 .is-stray b, .is-clean b { color: var(--success) }
+.is-listed b { color: var(--listed-ink) }
 .is-costly b { font-weight: 400 }
 .is-torn b { color: var(--destructive) }
 

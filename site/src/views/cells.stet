@@ -24,6 +24,7 @@ pub view Cell(row: Row, field: Str, on.open_set) {
 view WashCell(row: Row) {
   match row.standing {
     :held => <span class="margin"><Icon name={icons.lock}/></span>
+    :listed => <span class="margin"><Icon name={icons.calendar_check}/></span>
     :torn => <span class="margin"><Icon name={icons.ban}/></span>
     :clean => <span class="margin"><Icon name={icons.sparkles}/></span>
     :marked | :companion | :stray | :costly => <WashBox row={row}/>
@@ -48,7 +49,9 @@ view WashBox(row: Row) {
 view DesignCell(design: Str) {
   set = shop.sets.get(design) else return
 
-  <span class.struck={set.state() is :spoiled | :broken}>{design}</span>
+  is_struck = set.hold is none and (not set.is_complete() or set.state() == :spoiled)
+
+  <span class.struck={is_struck}>{design}</span>
 }
 
 view StandingCell(row: Row) {
@@ -84,6 +87,7 @@ pub view DesignSummary(design: Str) {
   <span class="summary">
     match set.state() {
       :held => "Held. {wording.completeness(set)}"
+      :listed => "Tomorrow. {wording.completeness(set)}"
       :spoiled => "Your marks break this set"
       :complete | :broken => "{wording.completeness(set)}"
     }

@@ -35,6 +35,7 @@
 .marked::before { --frame: var(--primary-text); translate: 0 -0.7rem }
 .companion::before { --frame: light-dark(#ffd54a, #c39a2b); translate: 0 -0.3rem }
 .stray::before { --frame: light-dark(#9fd8ae, #2f7547) }
+.listed::before { --frame: light-dark(#b996e8, #7a52b8) }
 .clean::before { background: var(--paper) }
 .held::before { --frame: repeating-linear-gradient(135deg, #6d695f 0 2px, #b5afa2 0 4px) }
 .torn::before { border: 1px dashed var(--destructive); background: none }

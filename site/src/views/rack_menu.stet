@@ -7,6 +7,7 @@ import widgets/dialog
 import widgets/menus
 import widgets/toasts
 import ../journal
+import ../rules/jobs { JobList }
 import ../rules/rack { Rack }
 import ../rules/sample
 
@@ -43,8 +44,11 @@ pub view RackMenu() {
   }
 }
 
+// A backup leaves out tomorrow's jobs.
 fn download() {
-  Files.download(File([json.encode(journal.book.rack)], "screen-rack-{journal.today()}.json"))
+  var rack = copy journal.book.rack
+  rack.set_jobs(JobList())
+  Files.download(File([json.encode(rack)], "screen-rack-{journal.today()}.json"))
 }
 
 action restore(file: File) {
