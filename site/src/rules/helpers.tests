@@ -117,5 +117,28 @@ pub fn used_rack(seed: u64, designs: Int, screens: Int) -> Rack {
   rack
 }
 
+// A used rack with clean and marked screens, and up to three jobs. Those may be reprints or new, and
+// their names aren't spelled as the rack's are.
+pub fn busy_rack(seed: u64) -> Rack {
+  inks: List<Text?> = [none, "RED", "blue"]
+  var rng = random.new(seed), rack = used_rack(seed, 6, 30), jobs = List<Job>()
+  for _ in 0..2 {
+    _ = rack.reclaim()
+    rack.mark_all(rack.screens.filter(_ => rng.below(5) == 0).map(screen => screen.id))
+  }
+
+  for number in Set.of(List.filled_by(3, _ => rng.below(8))) {
+    lines = List.filled_by(1 + rng.below(4), _ => Line {
+      ink: inks[rng.below(3)],
+      mesh: Weave.all[rng.below(3)].mesh,
+    })
+
+    jobs.push(Job { design: "JOB {number}", lines })
+  }
+
+  rack.set_jobs(list_of(jobs))
+  rack
+}
+
 // A year can be mistyped.
 const years = [1926, 2025, 2026, 9026]

@@ -97,5 +97,5 @@ pub view DesignSummary(design: Str) {
 pub view MeshSummary(mesh: Str) {
   tally = shop.tallies.first_where(it => "{it.mesh}" == mesh) else return
 
-  <span class="summary">"{tally.need} needed, {tally.shortfall()} short"</span>
+  <span class="summary">"{tally.need()} needed, {tally.shortfall()} short"</span>
 }

@@ -20,9 +20,9 @@ pub view Needs() {
 
 view MeshNeed(tally: Tally) {
   // A blank field is a need of 0.
-  live typed: Need? = if tally.need == 0 { none } else { tally.need }
+  live typed: Need? = if tally.typed == 0 { none } else { tally.typed }
 
-  <div class="need" class.short={tally.shortfall() > 0} class.unneeded={tally.need == 0}>
+  <div class="need" class.short={tally.shortfall() > 0} class.unneeded={tally.need() == 0}>
     <label>
       <span><b>"{tally.mesh}"</b> " mesh"</span>
       <input
@@ -34,12 +34,15 @@ view MeshNeed(tally: Tally) {
         on.change={shop.set_need(tally.mesh, value else 0)}
       />
     </label>
+    if tally.to_burn > 0 {
+      <span class="parts">"{tally.typed} + {tally.to_burn} to burn = {tally.need()}"</span>
+    }
     <Gauge tally={tally}/>
     <p>
       <output aria-label="Shortfall of {tally.mesh} mesh">
         if tally.shortfall() > 0 {
           "{tally.shortfall()} short"
-        } else if tally.need > 0 {
+        } else if tally.need() > 0 {
           "Covered"
         } else {
           "Not needed"
@@ -52,8 +55,8 @@ view MeshNeed(tally: Tally) {
 
 // A notch for each screen that's needed, filled once there's a screen for it.
 view Gauge(tally: Tally) {
-  notches = max(1, tally.need)
-  filled = 100.0 * F64(tally.need - tally.shortfall()) / F64(notches)
+  notches = max(1, tally.need())
+  filled = 100.0 * F64(tally.need() - tally.shortfall()) / F64(notches)
 
   <div class="gauge" class.notched={notches <= 24} style.--notches="{notches}">
     <div style.width="{filled}%"></div>

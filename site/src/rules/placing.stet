@@ -1,0 +1,92 @@
+// Which screen serves each line of tomorrow's jobs. It's worked out afresh, and never saved.
+import ./entry { is_same_name }
+import ./jobs { Job, Line }
+import ./rack { Rack }
+import ./screen { Mesh, Screen }
+
+// A line that's on the rack always has a screen. One that's to burn has none if its mesh is short.
+pub data Placing { design: Text, line: Line, is_to_burn: Bool, screen: Screen? }
+
+// A placing for each line of each job, in list order.
+pub fn placings_of(rack: Rack) -> List<Placing> {
+  spec lines = lines_of(rack.jobs.all)
+  claim result.size == lines.size
+  claim every at, it in result { (it.design, it.line) == lines[at] }
+  claim every at, it in result { is_well_placed(it, result[..at], rack.screens) }
+
+  // A screen serves one line at most.
+  claim every i, a in result, j, b in result {
+    if a.screen is some(one) and b.screen is some(other) { i == j or one.id != other.id }
+  }
+
+  var placings = List<Placing>(), taken = Set<Int>()
+  for (design, line) in lines_of(rack.jobs.all) {
+    free =
+      rack.screens.filter(it => it.mesh == line.mesh and it.is_sound() and not taken.has(it.id))
+    own = best_of(
+      free.filter(it => is_same_name(it.design, design) and is_same_name(it.ink, line.ink))
+    )
+
+    screen = if own is none {
+      best_of(free.filter(it => it.design is none or it.is_marked))
+    } else {
+      own
+    }
+
+    if screen is some(chosen) { taken.add(chosen.id) }
+    placings.push(Placing { design, line, is_to_burn: own is none, screen })
+  }
+
+  placings
+}
+
+fn lines_of(jobs: [Job]) -> List<(Text, Line)> {
+  jobs.flat_map(job => job.lines.map(line => (job.design, line)))
+}
+
+fn best_of(screens: [Screen]) -> Screen? {
+  screens.min_by(screen => (screen.condition != :good, screen.slot.position()))
+}
+
+// A line takes the best screen that suits it, of those that the earlier lines have left.
+pub spec fn is_well_placed(it: Placing, earlier: [Placing], screens: [Screen]) -> Bool {
+  is_on_rack = any screen in screens { is_left(screen, earlier) and prints(screen, it) }
+  it.is_to_burn == not is_on_rack and match it.screen {
+    some(chosen) => screens.has(chosen)
+      and is_left(chosen, earlier)
+      and suits(chosen, it)
+      and every screen in screens {
+        if is_left(screen, earlier) and suits(screen, it) { not is_better(screen, chosen) }
+      }
+    none => every screen in screens { not (is_left(screen, earlier) and suits(screen, it)) }
+  }
+}
+
+spec fn is_left(screen: Screen, earlier: [Placing]) -> Bool {
+  every other in earlier { other.screen?.id != screen.id }
+}
+
+spec fn suits(screen: Screen, it: Placing) -> Bool {
+  if it.is_to_burn { is_spare(screen, it.line.mesh) } else { prints(screen, it) }
+}
+
+spec fn prints(screen: Screen, it: Placing) -> Bool {
+  screen.condition != :torn
+    and screen.mesh == it.line.mesh
+    and is_same_name(screen.design, it.design)
+    and is_same_name(screen.ink, it.line.ink)
+}
+
+spec fn is_spare(screen: Screen, mesh: Mesh) -> Bool {
+  screen.mesh == mesh and screen.condition != :torn and (screen.design is none or screen.is_marked)
+}
+
+// Good comes before Worn, and then it's rack order.
+spec fn is_better(a: Screen, b: Screen) -> Bool {
+  if a.condition != b.condition { return a.condition == :good }
+  a.slot.bay < b.slot.bay or (a.slot.bay == b.slot.bay and a.slot.number < b.slot.number)
+}
+
+pub fn count_to_burn(placings: [Placing], mesh: Mesh) -> Size {
+  placings.count(it => it.is_to_burn and it.line.mesh == mesh)
+}
