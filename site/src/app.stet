@@ -6,6 +6,7 @@ import ./journal
 import ./rules/book { Book }
 import ./rules/rack { Rack }
 import ./shop
+import ./views/job_list { Jobs }
 import ./views/masthead { Masthead }
 import ./views/needs { Needs }
 import ./views/pull_sheet { PullSheets }
@@ -56,6 +57,7 @@ view Page() {
     <Masthead on.show_sheets={@shows_sheets = true}/>
     <RackMap/>
     <div class="work">
+      <Jobs/>
       <Needs/>
       <Register/>
     </div>

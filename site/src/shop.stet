@@ -3,6 +3,8 @@ import storage
 import widgets/toasts
 import ./journal
 import ./rules/entry { tidied }
+import ./rules/jobs { JobEntry, JobList }
+import ./rules/placing { placings_of }
 import ./rules/plan { plan_for }
 import ./rules/rack { Rack, Refusal, SetSize }
 import ./rules/rows { Row, RowEdit, rows_of, write_back }
@@ -21,6 +23,7 @@ pub var newest_spoiled: Text? = none
 pub live rack = journal.book.rack
 pub live rows = rows_of(@rack)
 pub live sets = sets_of(@rack)
+pub live placings = placings_of(@rack)
 pub live tallies = tallies_of(@rack, @needs)
 pub live shortfall = @tallies.sum(tally => tally.shortfall())
 pub live marked = @rack.marked()
@@ -89,6 +92,22 @@ pub fn release(design: Str) {
 pub fn set_full_size(design: Str, size: SetSize) {
   change("the change to {design}", it => it.set_full_size(design, size))
 }
+
+// `listed` is the design of the job that's being edited, if any. The form shows a refusal itself.
+pub fn save_job(entry: JobEntry, listed: Text?) {
+  job = entry.to_job(@rack.screens)
+  if listed is some(design) {
+    change_jobs("the edit to the job {design}", @rack.jobs.replacing(design, job))
+  } else {
+    change_jobs("adding the job {job.design}", @rack.jobs.adding(job))
+  }
+}
+
+pub fn remove_job(design: Str) {
+  change_jobs("removing the job {design}", @rack.jobs.without(design))
+}
+
+fn change_jobs(name: Str, list: JobList) { change(name, it => it.set_jobs(list)) }
 
 // Returns false if nothing was marked.
 pub fn reclaim() -> Bool {

@@ -44,3 +44,27 @@ pub fn paste_at(tab: BrowserTab, slot: Str, column: Column, rows: [Str]) {
   tab.click(cell(slot, column))
   tab.paste(css("[role=grid]"), rows.join("\n").replace("|", "\t"))
 }
+
+// Fills in the form for a design that isn't in the rack. A bar separates each ink from its mesh.
+pub fn begin_job(tab: BrowserTab, design: Str, lines: [Str]) {
+  tab.click("Add job")
+  tab.type("Design to print", design)
+  if lines.is_empty() { tab.click("Remove line 1") }
+  for at, line in lines {
+    if at > 0 { tab.click("Add line") }
+    (ink, mesh) = line.cut('|')
+    tab.type("Ink of line {at + 1}", ink)
+    tab.type("Mesh of line {at + 1}", mesh else "")
+  }
+}
+
+pub fn add_job(tab: BrowserTab, design: Str, lines: [Str]) {
+  begin_job(tab, design, lines)
+  tab.click("Save the job")
+}
+
+pub fn jobs_shown(tab: BrowserTab) -> List<Text> { tab.texts(css("tbody .job-design")) }
+
+pub fn lines_shown(tab: BrowserTab, design: Str) -> List<Text> {
+  tab.texts(css("[aria-label=\"Lines of {design}\"] li"))
+}

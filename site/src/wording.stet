@@ -1,5 +1,7 @@
 // Sentences that are built from the rack's figures.
 import locale
+import ./rules/jobs { Line }
+import ./rules/placing { Placing }
 import ./rules/rack { Refusal }
 import ./rules/sets { ScreenSet, Standing }
 import ./rules/supply { Tally }
@@ -55,4 +57,11 @@ pub fn last_printed(set: ScreenSet) -> Text {
 pub fn completeness(set: ScreenSet) -> Text {
   if set.is_complete() { return "Complete set of {set.size}" }
   "Broken, with {set.sound_count()} of {set.size}"
+}
+
+pub fn line(it: Line) -> Text { "{it.ink else "No ink"} {it.mesh}" }
+
+pub fn place(placing: Placing) -> Text {
+  screen = placing.screen else return "to burn, no screen"
+  if placing.is_to_burn { "to burn on {screen.slot}" } else { "on {screen.slot}" }
 }

@@ -89,4 +89,8 @@ pub fn JobEntry.to_job(self, screens: [Screen]) -> Job {
   Job { design, lines }
 }
 
+pub fn entries_for(lines: [Line]) -> List<LineEntry> {
+  lines.map(line => LineEntry { ink: line.ink else "", mesh: "{line.mesh}" })
+}
+
 fn LineEntry.read_mesh(self) -> Mesh? { Mesh.of(try @mesh.trim().to_int()) }

@@ -8,7 +8,7 @@ pub view Needs() {
     <header>
       <h2>"Needed tomorrow"</h2>
       <span class="muted">
-        "Enter each mesh's count, then tick screens to wash. Double-click a cell to edit it."
+        "Enter each mesh's count on top of the jobs, then tick screens to wash. Double-click a cell to edit it."
       </span>
     </header>
     if shop.tallies.is_empty() { <p>"Add a screen, and its mesh will show here."</p> }
@@ -34,9 +34,6 @@ view MeshNeed(tally: Tally) {
         on.change={shop.set_need(tally.mesh, value else 0)}
       />
     </label>
-    if tally.to_burn > 0 {
-      <span class="parts">"{tally.typed} + {tally.to_burn} to burn = {tally.need()}"</span>
-    }
     <Gauge tally={tally}/>
     <p>
       <output aria-label="Shortfall of {tally.mesh} mesh">
@@ -50,6 +47,9 @@ view MeshNeed(tally: Tally) {
       </output>
       <small>{wording.sources(tally)}</small>
     </p>
+    if tally.to_burn > 0 {
+      <span class="parts">"{tally.typed} + {tally.to_burn} to burn = {tally.need()}"</span>
+    }
   </div>
 }
 
