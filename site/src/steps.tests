@@ -63,6 +63,13 @@ pub fn add_job(tab: BrowserTab, design: Str, lines: [Str]) {
   tab.click("Save the job")
 }
 
+// Lists a design that's in the rack, with the lines that are offered.
+pub fn add_reprint(tab: BrowserTab, design: Str) {
+  tab.click("Add job")
+  tab.type("Design to print", design)
+  tab.click("Save the job")
+}
+
 pub fn jobs_shown(tab: BrowserTab) -> List<Text> { tab.texts(css("tbody .job-design")) }
 
 pub fn lines_shown(tab: BrowserTab, design: Str) -> List<Text> {

@@ -65,3 +65,7 @@ pub fn place(placing: Placing) -> Text {
   screen = placing.screen else return "to burn, no screen"
   if placing.is_to_burn { "to burn on {screen.slot}" } else { "on {screen.slot}" }
 }
+
+pub fn missing_lines(size: Int, lines: Int) -> Text {
+  "Its set has {size}, so {(size - lines).with_noun("line is", "lines are")} missing."
+}

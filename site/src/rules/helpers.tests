@@ -117,8 +117,8 @@ pub fn used_rack(seed: u64, designs: Int, screens: Int) -> Rack {
   rack
 }
 
-// A used rack with clean and marked screens, and up to three jobs. Those may be reprints or new, and
-// their names aren't spelled as the rack's are.
+// A used rack with clean and marked screens, and up to three jobs. Those may be reprints or new,
+// and their names aren't spelled as the rack's are.
 pub fn busy_rack(seed: u64) -> Rack {
   inks: List<Text?> = [none, "RED", "blue"]
   var rng = random.new(seed), rack = used_rack(seed, 6, 30), jobs = List<Job>()

@@ -115,7 +115,7 @@ fn was_there(screen: Screen, later: [Int], members: [Screen], succession: Succes
   not later.has(screen.id) and not sooner.any(id => members.any(other => other.id == id))
 }
 
-fn successors_of(torn: Screen, succession: Succession) -> List<Int> {
+pub fn successors_of(torn: Screen, succession: Succession) -> List<Int> {
   claim every screen: Screen {
     result.has(screen.id) == can_succeed(screen, torn, succession)
   }

@@ -3,3 +3,5 @@
 .line-fields input { min-width: 0 }
 .ink, .add { grid-column-start: 1 }
 .add { justify-self: start }
+.offer { display: flex; flex-wrap: wrap; justify-content: space-between; gap: 0 0.75rem }
+.offer:empty { display: none }

@@ -3,16 +3,39 @@ import icons { Icon }
 import text_search
 import widgets/combobox
 import widgets/dialog
+import ../rules/entry { is_same_name }
 import ../rules/jobs { Job, JobEntry, LineEntry, entries_for }
+import ../rules/reprint { reprint_of }
 import ../shop
 import ../wording
 
 pub view JobForm(job: Job?, on.close) {
   var design = job?.design else ""
-  var lines: List<LineEntry> = if job is some(listed) { entries_for(listed.lines) } else { [LineEntry {}] }
+  var lines: List<LineEntry> = if job is some(listed) {
+    entries_for(listed.lines)
+  } else {
+    [LineEntry {}]
+  }
+
   var problem: Text? = none
 
-  live designs = shop.sets.keys().filter(name => text_search.contains(name, @design)).sorted()
+  live designs = shop.sets.keys()
+    .filter(it => text_search.contains(it, @design) and not is_same_name(it, @design))
+    .sorted()
+  live reprint = reprint_of(shop.rack, @design)
+  live offered: List<LineEntry> = if @reprint is some(set) {
+    entries_for(set.lines)
+  } else {
+    [LineEntry {}]
+  }
+
+  // A new job's lines follow its name until they're changed.
+  fn name(typed: Text) {
+    is_untouched = job is none and @lines == @offered
+    @design = typed
+    @problem = none
+    if is_untouched { @lines = @offered }
+  }
 
   fn save() {
     shop.save_job(JobEntry { design: @design, lines: @lines }, job?.design) catch refusal {
@@ -24,20 +47,36 @@ pub view JobForm(job: Job?, on.close) {
   }
 
   <dialog.AlertDialog aria-label="Job" class="job-form" on.close={on.close()}>
-    <h2>if job is none { "Add a job" } else { "Edit the job" }</h2>
+    <h2>
+      if job is none { "Add a job" } else { "Edit the job" }
+    </h2>
     <form on.submit={save()} on.input={@problem = none}>
       <label>
         "Design to print"
         <combobox.Combobox
           text={@design}
           options={@designs}
-          on.input={@design = value}
-          on.pick={@design = value}
+          on.input={name(value)}
+          on.pick={name(value)}
         >
           view row(name) { {name} }
         </combobox.Combobox>
       </label>
       <LineFields lines={edit @lines}/>
+      if @reprint is some(set) {
+        <p class="offer">
+          if @lines.size < set.size {
+            <span class="warning" role="status">
+              {wording.missing_lines(set.size, @lines.size)}
+            </span>
+          }
+          if @lines != @offered {
+            <button type="button" class="link" on.click={@lines = @offered}>
+              "Use the rack's lines"
+            </button>
+          }
+        </p>
+      }
       if @problem is some(reason) { <p class="danger" role="alert">{reason}</p> }
       <footer>
         <button type="button" on.click={on.close()}>"Cancel"</button>
@@ -61,7 +100,12 @@ view LineFields(edit lines: List<LineEntry>) {
   <div class="line-fields">
     if not @lines.is_empty() { <span>"Ink"</span> <span>"Mesh"</span> }
     for at, _ in @lines key at {
-      <input id="ink-{at}" class="ink" aria-label="Ink of line {at + 1}" value={edit @lines[at].ink}/>
+      <input
+        id="ink-{at}"
+        class="ink"
+        aria-label="Ink of line {at + 1}"
+        value={edit @lines[at].ink}
+      />
       <input aria-label="Mesh of line {at + 1}" inputmode="numeric" value={edit @lines[at].mesh}/>
       <button
         type="button"

@@ -41,7 +41,9 @@ pub view Jobs() {
           "{@jobs.size.with_noun("job", "jobs")}, {to_burn} to burn"
         }
       </span>
-      <button class="small" on.click={@is_adding = true}><Icon name={icons.plus}/> "Add job"</button>
+      <button class="small" on.click={@is_adding = true}>
+        <Icon name={icons.plus}/> "Add job"
+      </button>
     </header>
     if not @jobs.is_empty() {
       <data_table.Table table={@table} label="Jobs" class="job-table">
@@ -55,8 +57,12 @@ pub view Jobs() {
       </data_table.Table>
     }
   </section>
-  if @is_adding { <JobForm key="new" job={none} on.close={@is_adding = false}/> }
-  if @edited is some(job) { <JobForm key={job.design} job={job} on.close={@edited = none}/> }
+  if @is_adding {
+    <JobForm key="new" job={none} on.close={@is_adding = false}/>
+  }
+  if @edited is some(job) {
+    <JobForm key={job.design} job={job} on.close={@edited = none}/>
+  }
 }
 
 view Lines(design: Str) {
@@ -82,7 +88,12 @@ view PlacedLine(placing: Placing) {
 
 view Actions(design: Str, on.edit) {
   <div class="job-actions">
-    <button class="ghost icon small" aria-label="Edit {design}" data-tip="Edit" on.click={on.edit()}>
+    <button
+      class="ghost icon small"
+      aria-label="Edit {design}"
+      data-tip="Edit"
+      on.click={on.edit()}
+    >
       <Icon name={icons.pencil}/>
     </button>
     <button
