@@ -12,6 +12,7 @@ import ./rules/sample
 import ./rules/screen { Mesh, Screen }
 import ./rules/sets { sets_of, spoiled_sets, standing_of, strays_of }
 import ./rules/supply { Need, tallies_of }
+import ./rules/work
 import ./wording
 
 // The needs aren't in the book, since Undo is for what was done to the rack.
@@ -108,6 +109,16 @@ pub fn remove_job(design: Str) {
 }
 
 fn change_jobs(name: Str, list: JobList) { change(name, it => it.set_jobs(list)) }
+
+pub fn burn(design: Str) {
+  change("burning {design}", it => work.burn(edit it, design, journal.today()))
+}
+
+pub fn finish_printing(design: Str) {
+  if change("printing {design}", it => work.finish_printing(edit it, design, journal.today())) {
+    toasts.show("{design} is off the list, and its screens are dated today.")
+  }
+}
 
 // Returns false if nothing was marked.
 pub fn reclaim() -> Bool {

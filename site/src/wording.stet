@@ -19,6 +19,11 @@ pub fn reason(refusal: Refusal) -> Text {
     :bad_mesh(line_number) => "The mesh of line {line_number} must be from 10 to 600."
     :listed_twice(design) => "{design} is already on the list."
     :no_such_job => "That job is no longer on the list."
+    :nothing_to_burn(design) => "{design} has no line to burn."
+    :line_lacks_screen(design, it) =>
+      "Nothing was burned, since {design} has no screen for {line(it)}."
+    :unwashed(slot) => "Nothing was burned, since {slot} is only marked. Confirm the reclaim first."
+    :still_to_burn(design) => "{design} still has a line to burn."
   }
 }
 

@@ -15,6 +15,7 @@ pub data LineEntry { ink: Text = "", mesh: Text = "" }
 pub type JobList { pub readonly all: List<Job> = [] }
   claim every job in @all { job.lines.size > 0 }
   // No design is listed twice.
+  // allow(slow-guard): the list is one day's work, typed in by hand.
   claim every i, a in @all {
     every j, b in @all { i == j or not is_same_name(a.design, b.design) }
   }

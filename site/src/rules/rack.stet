@@ -1,7 +1,7 @@
 // The whole rack, and the only code that can change it.
 import json { Json }
 import ./entry { is_same_name }
-import ./jobs { JobList }
+import ./jobs { JobList, Line }
 import ./lineup { Succession, lineups_of, size_with, succession_after }
 import ./peak {
   Peak, entered_peak, height_of, is_keeper, keepers_outlast_loss, peaks_after_loss,
@@ -22,6 +22,10 @@ pub type Refusal =
   | bad_mesh(line_number: Int)
   | listed_twice(design: Text)
   | no_such_job
+  | nothing_to_burn(design: Text)
+  | line_lacks_screen(design: Text, line: Line)
+  | unwashed(Slot)
+  | still_to_burn(design: Text)
 
 pub type SetSize = Int where 1 <= it <= 99, "Enter a whole number from 1 to 99."
 

@@ -31,7 +31,11 @@ pub fn rows_of(rack: Rack) -> List<Row> {
   }
 
   sets = sets_of(rack)
-  in_rack_order(rack.screens).map(screen => Row {
+  in_rack_order(rack.screens).map(screen => row_of(screen, standing_of(screen, sets)))
+}
+
+pub fn row_of(screen: Screen, standing: Standing) -> Row {
+  Row {
     id: screen.id,
     wash: "{screen.slot}",
     slot: screen.slot,
@@ -40,8 +44,8 @@ pub fn rows_of(rack: Rack) -> List<Row> {
     ink: screen.ink,
     condition: screen.condition,
     last_used: screen.last_used,
-    standing: standing_of(screen, sets),
-  })
+    standing,
+  }
 }
 
 spec fn shows(row: Row, screen: Screen) -> Bool {

@@ -18,7 +18,7 @@ fn columns() -> List<data_table.Column> {
   [
     column("design", "Design", sortable: false, cell_class: "job-design"),
     column("screens", "Lines", sortable: false, cell_class: "job-lines", has_data: false),
-    data_table.actions_column("Actions"),
+    data_table.actions_column("Actions", width: 196),
   ]
 }
 
@@ -88,6 +88,10 @@ view PlacedLine(placing: Placing) {
 
 view Actions(design: Str, on.edit) {
   <div class="job-actions">
+    <button class="small" aria-label="Burn {design}" on.click={shop.burn(design)}>"Burn"</button>
+    <button class="small" aria-label="Printed {design}" on.click={shop.finish_printing(design)}>
+      "Printed"
+    </button>
     <button
       class="ghost icon small"
       aria-label="Edit {design}"

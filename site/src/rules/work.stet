@@ -1,0 +1,85 @@
+// Burning a job's screens, and printing it.
+import time { Date }
+import ./entry { is_spelling_of }
+import ./placing { Placing, placings_of }
+import ./rack { Rack, Refusal, keeps_entered_sizes, keeps_promises }
+import ./rows { Row, RowEdit, row_of, write_back }
+import ./screen { Screen }
+
+// Writes the job on the screens that its lines to burn were given, or else on none of them.
+pub fn burn(edit rack: Rack, design: Str, today: Date) {
+  spec lines = placings_of(old rack).filter(it => it.design == design and it.is_to_burn)
+  claim succeeds
+    == (lines.size > 0 and every it in lines { it.screen is some(own) and not own.is_marked })
+  claim if fails { identical(rack, old rack) }
+  claim rack.screens.size == (old rack).screens.size
+  claim if succeeds {
+    every it in lines, i, was in (old rack).screens {
+      if it.screen == was { is_burned(rack.screens[i], was, it, today) }
+    }
+  }
+
+  // It writes only on sound, clean screens of the right mesh, each of which one line was given.
+  claim every i, was in (old rack).screens {
+    rack.screens[i] == was
+      or (was.condition != :torn
+        and was.design is none
+        and any it in lines { it.screen == was and it.line.mesh == was.mesh })
+  }
+
+  claim identical(rack.holds, (old rack).holds) and identical(rack.jobs, (old rack).jobs)
+  claim keeps_promises(old rack, rack) and keeps_entered_sizes(old rack, rack)
+
+  to_burn = placings_of(rack).filter(it => it.design == design and it.is_to_burn)
+  if to_burn.is_empty() { fail Refusal.nothing_to_burn(design) }
+  write_back(edit rack, edits_for(to_burn), today)
+}
+
+spec fn is_burned(now: Screen, was: Screen, it: Placing, today: Date) -> Bool {
+  now == Screen { ..was, design: now.design, ink: now.ink, last_used: today }
+    and is_spelling_of(now.design, it.design)
+    and is_spelling_of(now.ink, it.line.ink)
+}
+
+// What the printer would have typed.
+fn edits_for(to_burn: [Placing]) -> List<RowEdit> {
+  var edits = List<RowEdit>()
+  for it in to_burn {
+    screen = it.screen else fail Refusal.line_lacks_screen(it.design, it.line)
+    if screen.is_marked { fail Refusal.unwashed(screen.slot) }
+    row = Row { ..row_of(screen, :clean), design: it.design, ink: it.line.ink }
+    edits.push(RowEdit { row, fields: ["design", "ink"] })
+  }
+
+  edits
+}
+
+// Dates the screens of the job's lines, and takes it off the list.
+pub fn finish_printing(edit rack: Rack, design: Str, today: Date) {
+  spec lines = placings_of(old rack).filter(it => it.design == design)
+  claim succeeds == (lines.size > 0 and every it in lines { not it.is_to_burn })
+  claim if fails { identical(rack, old rack) }
+  claim if succeeds {
+    rack.jobs.all == (old rack).jobs.all.filter(job => job.design != design)
+  }
+
+  claim rack.screens.size == (old rack).screens.size
+  claim if succeeds {
+    every i, was in (old rack).screens {
+      is_used = any it in lines { it.screen == was }
+      rack.screens[i] == if is_used { Screen { ..was, last_used: today } } else { was }
+    }
+  }
+
+  claim identical(rack.holds, (old rack).holds)
+  claim keeps_promises(old rack, rack)
+
+  own = placings_of(rack).filter(it => it.design == design)
+  if own.is_empty() { fail Refusal.no_such_job }
+  if own.any(it => it.is_to_burn) { fail Refusal.still_to_burn(design) }
+  rack.update(rack.screens.map(screen => {
+    if own.any(it => it.screen == screen) { Screen { ..screen, last_used: today } } else { screen }
+  }))
+
+  rack.set_jobs(rack.jobs.without(design))
+}
