@@ -29,7 +29,8 @@ test "a broken set is mended by a wash and a burn, and Printed dates it" {
 
   tab.click("Mark for me")
   tab.click("Confirm reclaim")
-  expect tab.texts(css(".lines tbody .slot")) == ["C01"]
+  sheet: List<Text> = ["C01 Blue Heron Brewing Sky Blue 230 Pedal Pushers, Black"]
+  expect tab.texts(css(".lines tbody tr")) == sheet
   tab.click("Close")
   tab.click("Burn Pedal Pushers")
   tab.click("Printed Pedal Pushers")
@@ -40,6 +41,9 @@ test "a broken set is mended by a wash and a burn, and Printed dates it" {
     "D07 Pedal Pushers 230 Black Torn May 31, 2026 Torn never counts",
   ]
 
+  tab.click("Pull sheets")
+  expect tab.texts(css(".lines tbody tr")) == sheet
+  tab.click("Close")
   tab.click("Undo")
   expect lines_shown(tab, "Pedal Pushers") == ["Teal 156 on A10", "Black 230 on C01"]
   expect row_found(tab, "A10").ends_with("May 31, 2026 Tomorrow")
@@ -62,6 +66,12 @@ test "marked screens are given out, and can be burned in any order once they're 
   }
 
   tab.click("Confirm reclaim")
+  expect tab.texts(css(".lines tbody tr")) == [
+    "A04 Dot's Diner Red 110 Fox Run, Red",
+    "A12 Kowalski Reunion Royal Blue 110 Gull Bay, Black",
+    "B10 Vote Marisol Red 110 Fox Run, White",
+  ]
+
   tab.click("Close")
   tab.click("Burn Gull Bay")
   expect lines_shown(tab, "Gull Bay") == ["Black 110 on A12"]

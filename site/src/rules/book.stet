@@ -2,6 +2,7 @@
 import json { Json }
 import time { Date }
 import ./entry { is_same_name }
+import ./placing { Placing, placings_of }
 import ./rack { Rack, differs_only_in_marks, keeps_promises, remembers }
 import ./screen { Screen, is_in_rack_order }
 import ./sets { can_print, has_mark, spoiled_sets, washing_breaks_just_marked_sets }
@@ -10,7 +11,16 @@ import ./sets { can_print, has_mark, spoiled_sets, washing_breaks_just_marked_se
 const sheets_kept = 10
 
 // `screens` are as they were before washing, and `broken` names the sets that were complete.
-pub data PullSheet { key number: Int, day: Date, screens: List<Screen>, broken: List<Text> }
+pub data PullSheet {
+  key number: Int,
+  day: Date,
+  screens: List<Screen>,
+  broken: List<Text>,
+  purposes: List<Purpose> = [],
+}
+
+// The job and ink that a washed screen was meant for, on the day.
+pub data Purpose { screen_id: Int, design: Text, ink: Text? }
 
 // `sheets` has the newest first. `last_change` completes a sentence such as "Undo the reclaim".
 // `rack_before_reclaim` is kept only while a reclaim is the last change, and so are the old sheets
@@ -63,6 +73,15 @@ pub fn Book.reclaimed(self, day: Date) -> Book {
       == (can_print(@rack, design) and not can_print(result.rack, design))
   }
 
+  // The sheet has the job and ink of just the lines that were shown a marked screen.
+  claim every purpose: Purpose {
+    result.sheets[0].purposes.has(purpose) == any it in placings_of(@rack) {
+      it.screen is some(screen)
+        and screen.is_marked
+        and purpose == Purpose { screen_id: screen.id, design: it.design, ink: it.line.ink }
+    }
+  }
+
   // A set that was broken already keeps its gaps.
   claim every design: Text {
     remembers(@rack, result.rack, design, has_mark(@rack, design))
@@ -80,7 +99,8 @@ pub fn Book.reclaimed(self, day: Date) -> Book {
   var rack = @rack
   number = (@sheets.first()?.number else 0) + 1
   broken = spoiled_sets(rack).map(set => set.design)
-  sheet = PullSheet { number, day, screens: rack.reclaim(), broken }
+  purposes = placings_of(rack).filter_map(purpose_of)
+  sheet = PullSheet { number, day, screens: rack.reclaim(), broken, purposes }
   prove every design: Text {
     can_print(rack, design) == (can_print(@rack, design) and not has_mark(@rack, design))
   } by {
@@ -95,6 +115,12 @@ pub fn Book.reclaimed(self, day: Date) -> Book {
     rack_before_reclaim: @rack,
     sheets_pushed_out: @sheets[kept..],
   }
+}
+
+fn purpose_of(placing: Placing) -> Purpose? {
+  screen = try placing.screen
+  if not screen.is_marked { return none }
+  Purpose { screen_id: screen.id, design: placing.design, ink: placing.line.ink }
 }
 
 pub fn Book.before_reclaim(self) -> Book? {

@@ -24,7 +24,7 @@ input:invalid { border-color: var(--destructive) }
 
 p { display: flex; flex-wrap: wrap; align-items: baseline; justify-content: space-between; gap: 0 0.5rem }
 output { color: var(--tone); font-weight: 700 }
-.parts { margin-top: -0.4rem; color: var(--listed-ink); font-size: 0.85rem }
+.parts { width: 100%; color: var(--listed-ink); font-size: 0.85rem }
 small { color: var(--muted-foreground) }
 
 .gauge { height: 0.5rem; background: color-mix(in srgb, var(--tone) 18%, var(--paper)) }

@@ -46,10 +46,10 @@ view MeshNeed(tally: Tally) {
         }
       </output>
       <small>{wording.sources(tally)}</small>
+      if tally.to_burn > 0 {
+        <span class="parts">"{tally.typed} + {tally.to_burn} to burn = {tally.need()}"</span>
+      }
     </p>
-    if tally.to_burn > 0 {
-      <span class="parts">"{tally.typed} + {tally.to_burn} to burn = {tally.need()}"</span>
-    }
   </div>
 }
 

@@ -29,6 +29,11 @@ footer select { width: auto; margin-inline-end: auto }
 
 @media (width < 40rem) {
   .lines :global(:is(td, th)) { min-width: 0; padding-inline: 0.25rem }
+
+  /* A fifth column only fits if the sheet takes the whole width, and long words can break. */
+  .pull-sheet:has(.purpose) { max-width: 100%; padding-inline: 0.5rem }
+  .lines:has(.purpose) :global(td) { font-size: 0.85rem }
+  .purpose { overflow-wrap: anywhere }
 }
 
 @media print {

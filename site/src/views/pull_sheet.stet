@@ -32,19 +32,27 @@ pub view PullSheets(sheets: [PullSheet], on.close) {
 }
 
 // Nothing here can be sorted, since the sheet has to stay in rack order.
-fn columns() -> List<data_table.Column> {
+fn columns(sheet: PullSheet) -> List<data_table.Column> {
   [
     column("slot", "Slot", sortable: false, cell_class: "slot"),
     column("design", "Design", sortable: false, cell_class: "wrap"),
     column("ink", "Ink", sortable: false, cell_class: "wrap"),
     column("mesh", "Mesh", sortable: false),
+    column(
+      "purpose",
+      "For",
+      sortable: false,
+      hidden: sheet.purposes.is_empty(),
+      cell_class: "wrap",
+      has_data: false,
+    ),
   ]
 }
 
 view Sheet(sheet: PullSheet) {
   // One page holds every row, so that they all print.
   live whole = data_table.Query { page_size: max(1, sheet.screens.size) }
-  live table = data_table.table(sheet.screens, screen => "{screen.id}", columns(), @whole)
+  live table = data_table.table(sheet.screens, screen => "{screen.id}", columns(sheet), @whole)
 
   <header>
     <h2 tabindex="-1" autofocus>"Pull sheet no. {sheet.number}"</h2>
@@ -55,6 +63,11 @@ view Sheet(sheet: PullSheet) {
       match field {
         "slot" => { <span class="tick-box"></span> "{screen.slot}" }
         "ink" => <Ink ink={screen.ink}/>
+        "purpose" => if sheet.purposes.first_where(it => it.screen_id == screen.id) is some(it) {
+          <span class="purpose">
+            <b>{it.design}</b> if it.ink is some(ink) { ", {ink}" }
+          </span>
+        }
         else => "{@table.cell_text(screen, field)}"
       }
     }

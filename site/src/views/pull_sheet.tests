@@ -1,5 +1,5 @@
 import test_tabs { css, open_tab }
-import ../steps { reclaim, row_text, shortfalls, totals }
+import ../steps { add_job, jobs_shown, lines_shown, reclaim, row_text, shortfalls, totals }
 
 with test_tabs
 
@@ -60,4 +60,37 @@ test "a phone shows every column of the sheet" {
   tab.click("Confirm reclaim")
   tab.resize(390, 800)
   expect not tab.overflows_horizontally(css(".lines"))
+}
+
+test "a sheet from before there were jobs opens as it was, beside one that says what's for a job" {
+  set_time_limit(3m)
+  tab = open_tab("/")
+  saved = `{"rack":{"screens":[{"id":1,"slot":"A01","mesh":110},`
+    + `{"id":2,"slot":"A02","mesh":156,"design":"Moth & Lantern Tour","ink":"Forest Green","is_marked":true},`
+    + `{"id":3,"slot":"A03","mesh":156,"design":"Owl","ink":"Red","is_marked":true}]},`
+    + `"sheets":[{"number":1,"day":"2027-01-04","broken":["Elk"],`
+    + `"screens":[{"id":1,"slot":"A01","mesh":110,"design":"Elk","ink":"Navy","is_marked":true}]}]}`
+  tab.store(:local, "book", saved)
+  tab.reload()
+  expect jobs_shown(tab).is_empty() and totals(tab)[0] == "2"
+
+  add_job(tab, "Saint Bartholomew's Spring Fair", ["Gold|110", "|156"])
+  tab.click("Confirm reclaim")
+  tab.reload()
+  tab.click("Pull sheets")
+  tab.resize(390, 800)
+  expect tab.texts(css(".lines tbody tr")) == [
+    "A02 Moth & Lantern Tour Forest Green 156 Saint Bartholomew's Spring Fair",
+    "A03 Owl Red 156",
+  ]
+  expect tab.texts(css(".lines th")).has("For") and not tab.overflows_horizontally(css(".lines"))
+
+  tab.type("Sheet", "No. 1, Jan 4, 2027")
+  expect tab.texts(css(".lines tbody tr")) == ["A01 Elk Navy 110"]
+  expect not tab.texts(css(".lines th")).has("For")
+
+  // The job outlasts the undo of a reclaim from before a reload.
+  tab.click("Close")
+  tab.click("Undo")
+  expect totals(tab)[0] == "2" and lines_shown(tab, "Saint Bartholomew's Spring Fair").size == 2
 }
