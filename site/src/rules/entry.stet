@@ -43,7 +43,7 @@ pub fn usual_spelling(typed: Text?, known: [Text]) -> Text? {
 }
 
 // A name that an older version of the page saved may still have odd spaces in it.
-fn key_of(name: Str) -> Text { unicode.name_key(unicode.words(name).join(" ")) }
+pub fn key_of(name: Str) -> Text { unicode.name_key(unicode.words(name).join(" ")) }
 
 fn without_extra_spaces(typed: Text?) -> Text? {
   name = unicode.words(try typed).join(" ")

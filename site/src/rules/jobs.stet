@@ -1,6 +1,5 @@
 // The list of tomorrow's jobs.
-import json { Json }
-import ./entry { is_blank_name, is_same_name, usual_spelling }
+import ./entry { is_blank_name, is_same_name, key_of, usual_spelling }
 import ./rack { Refusal }
 import ./screen { Mesh, Screen }
 
@@ -11,25 +10,49 @@ pub data Job { key design: Text, lines: List<Line> }
 pub data JobEntry { design: Text, lines: List<LineEntry> }
 pub data LineEntry { ink: Text = "", mesh: Text = "" }
 
-// The jobs are in the order that they were added.
-pub type JobList { pub readonly all: List<Job> = [] }
-  claim every job in @all { job.lines.size > 0 }
-  // No design is listed twice.
-  // allow(slow-guard): the list is one day's work, typed in by hand.
-  claim every i, a in @all {
-    every j, b in @all { i == j or not is_same_name(a.design, b.design) }
+// The jobs are in the order that they were added. Every screen is looked up here after each change,
+// so the names' keys are worked out once.
+pub type JobList { pub readonly all: List<Job>, keys: List<Text> }
+  claim @keys == @all.map(job => key_of(job.design))
+  claim are_fit(@all)
+
+// Each job has a line, and no design is listed twice.
+spec fn are_fit(jobs: [Job]) -> Bool {
+  every i, a in jobs {
+    a.lines.size > 0 and every j, b in jobs { i == j or not is_same_name(a.design, b.design) }
   }
-
-pub JobList is Json
-
-pub fn JobList.new() -> JobList { JobList {} }
-
-pub fn JobList.lists(self, design: Text?) -> Bool {
-  @all.any(job => is_same_name(job.design, design))
 }
 
-pub fn JobList.position_of(self, design: Str) -> Int {
-  @all.find_where(job => job.design == design) else fail Refusal.no_such_job
+// Only the jobs are saved.
+pub JobList is StandIn {
+  rejection = "must have lines for each job, and no design twice"
+
+  fn stand_in(self) -> List<Job> { copy @all }
+
+  fn from_stand_in(take jobs: List<Job>) -> JobList? {
+    var seen = Set<Text>()
+    for job in jobs {
+      if job.lines.is_empty() or not seen.add(key_of(job.design)) { return none }
+    }
+
+    listing(jobs)
+  }
+}
+
+pub fn JobList.new() -> JobList { JobList { all: [], keys: [] } }
+
+fn listing(take jobs: List<Job>) -> JobList {
+  proved require are_fit(jobs)
+  claim result.all == jobs
+
+  keys = jobs.map(job => key_of(job.design))
+  JobList { all: jobs, keys }
+}
+
+pub fn JobList.lists(self, design: Text?) -> Bool {
+  claim result == any job in @all { is_same_name(job.design, design) }
+
+  not @keys.is_empty() and design is some(name) and @keys.has(key_of(name))
 }
 
 pub fn JobList.adding(self, job: Job) -> JobList {
@@ -37,7 +60,7 @@ pub fn JobList.adding(self, job: Job) -> JobList {
   claim if succeeds { result.all == @all + [job] }
 
   check_fit(job, @all)
-  JobList { all: @all + [job] }
+  listing(@all + [job])
 }
 
 // Puts `job` in the place of the one that has `design`.
@@ -51,15 +74,15 @@ pub fn JobList.replacing(self, design: Str, job: Job) -> JobList {
     result.all == @all.map(it => if it.design == design { job } else { it })
   }
 
-  _ = @position_of(design)
+  if not @all.any(it => it.design == design) { fail Refusal.no_such_job }
   check_fit(job, @without(design).all)
-  JobList { all: @all.map(it => if it.design == design { job } else { it }) }
+  listing(@all.map(it => if it.design == design { job } else { it }))
 }
 
 pub fn JobList.without(self, design: Str) -> JobList {
   claim result.all == @all.filter(job => job.design != design)
 
-  JobList { all: @all.filter(job => job.design != design) }
+  listing(@all.filter(job => job.design != design))
 }
 
 fn check_fit(job: Job, others: [Job]) {

@@ -1,4 +1,6 @@
+import json
 import ./helpers { job_of, list_of, rack_of, screen_at }
+import ./rack { Rack }
 
 fn entry_of(design: Str, mesh: Str) -> JobEntry {
   JobEntry { design, lines: [LineEntry { mesh: "110" }, LineEntry { ink: " sky  blue", mesh }] }
@@ -31,4 +33,13 @@ test "an edited job keeps its place, under its own name or another" {
   edited = job_of(each("Fox", "FOX", "Yak"), [(none, 156)])
   expect list_of([fox, owl]).replacing("Fox", edited).all == [edited, owl]
   expect list_of([fox, owl]).without("Fox").adding(edited).all == [owl, edited]
+}
+
+test "a saved list reads back, unless it has a design twice or a job with no lines" {
+  var rack = Rack()
+  rack.set_jobs(list_of([job_of("Fox", [("Red", 110)]), job_of("Owl", [(none, 156)])]))
+  saved = json.encode(rack)
+  expect json.decode<Rack>(saved) == rack
+  expect json.try_decode<Rack>(saved.replace("Owl", "FOX")) is none
+  expect json.try_decode<Rack>(`{"jobs":[{"design":"Fox","lines":[]}]}`) is none
 }

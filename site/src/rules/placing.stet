@@ -19,25 +19,32 @@ pub fn placings_of(rack: Rack) -> List<Placing> {
     if a.screen is some(one) and b.screen is some(other) { i == j or one.id != other.id }
   }
 
+  listed = rack.screens.filter(it => it.is_sound() and rack.jobs.lists(it.design))
+  spare = rack.screens.filter(it => it.is_ready() or it.is_marked)
   var placings = List<Placing>(), taken = Set<Int>()
   for (design, line) in lines_of(rack.jobs.all) {
-    free =
-      rack.screens.filter(it => it.mesh == line.mesh and it.is_sound() and not taken.has(it.id))
-    own = best_of(
-      free.filter(it => is_same_name(it.design, design) and is_same_name(it.ink, line.ink))
-    )
-
-    screen = if own is none {
-      best_of(free.filter(it => it.design is none or it.is_marked))
-    } else {
-      own
-    }
-
-    if screen is some(chosen) { taken.add(chosen.id) }
-    placings.push(Placing { design, line, is_to_burn: own is none, screen })
+    placing = placed(design, line, listed, spare, taken)
+    if placing.screen is some(chosen) { taken.add(chosen.id) }
+    placings.push(placing)
   }
 
   placings
+}
+
+fn placed(design: Str, line: Line, listed: [Screen], spare: [Screen], taken: Set<Int>) -> Placing {
+  own = listed.filter(it => {
+    it.mesh == line.mesh
+      and not taken.has(it.id)
+      and is_same_name(it.design, design)
+      and is_same_name(it.ink, line.ink)
+  })
+
+  if not own.is_empty() {
+    return Placing { design, line, is_to_burn: false, screen: best_of(own) }
+  }
+
+  free = spare.filter(it => it.mesh == line.mesh and not taken.has(it.id))
+  Placing { design, line, is_to_burn: true, screen: best_of(free) }
 }
 
 fn lines_of(jobs: [Job]) -> List<(Text, Line)> {
