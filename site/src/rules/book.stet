@@ -1,7 +1,6 @@
 // Everything that Undo covers. It's one value, so no undo can take back only part of a reclaim.
 import json { Json }
 import time { Date }
-import ./entry { is_same_name }
 import ./placing { Placing, placings_of }
 import ./rack { Rack, differs_only_in_marks, keeps_promises, remembers }
 import ./screen { Screen, is_in_rack_order }
@@ -63,8 +62,8 @@ pub fn Book.reclaimed(self, day: Date) -> Book {
 
   // The list stays, and so does each screen that has one of its designs.
   claim identical(result.rack.jobs, @rack.jobs)
-  claim every job in @rack.jobs.all, i, was in @rack.screens {
-    if is_same_name(job.design, was.design) { result.rack.screens[i] == was }
+  claim every i, was in @rack.screens {
+    if @rack.jobs.has_job_for(was.design) { result.rack.screens[i] == was }
   }
 
   // The printer is warned of every set that he won't be able to print afterwards, and of no other.

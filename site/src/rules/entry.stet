@@ -31,7 +31,25 @@ pub spec fn is_spelling_of(name: Text?, typed: Text?) -> Bool {
 
 // Whether two names differ at most in their case and extra spaces.
 pub fn is_same_name(one: Text?, other: Text?) -> Bool {
+  claim result == names_match(one, other)
+
   one == other or (one is some(a) and other is some(b) and key_of(a) == key_of(b))
+}
+
+// A proof can use this without knowing that `key_of` returns.
+pub spec fn names_match(one: Text?, other: Text?) -> Bool {
+  match (one, other) {
+    (some(a), some(b)) => key_of(a) == key_of(b)
+    (none, none) => true
+    else => false
+  }
+}
+
+// Whether a name would match itself if it were typed in, which one that's all spaces wouldn't.
+pub fn is_proper_name(name: Text?) -> Bool {
+  claim result == is_spelling_of(name, name)
+
+  is_same_name(name, without_extra_spaces(name))
 }
 
 pub fn is_blank_name(typed: Text?) -> Bool { without_extra_spaces(typed) is none }

@@ -1,5 +1,7 @@
 // The list of tomorrow's jobs.
-import ./entry { is_blank_name, is_same_name, key_of, usual_spelling }
+import ./entry {
+  is_blank_name, is_proper_name, is_same_name, is_spelling_of, key_of, names_match, usual_spelling,
+}
 import ./rack { Refusal }
 import ./screen { Mesh, Screen }
 
@@ -16,23 +18,35 @@ pub type JobList { pub readonly all: List<Job>, keys: List<Text> }
   claim @keys == @all.map(job => key_of(job.design))
   claim are_fit(@all)
 
-// Each job has a line, and no design is listed twice.
+// Each job has a design and a line, and no design is listed twice.
 spec fn are_fit(jobs: [Job]) -> Bool {
   every i, a in jobs {
-    a.lines.size > 0 and every j, b in jobs { i == j or not is_same_name(a.design, b.design) }
+    is_whole(a) and every j, b in jobs { i == j or not names_match(a.design, b.design) }
   }
+}
+
+spec fn is_whole(job: Job) -> Bool {
+  is_spelling_of(job.design, job.design)
+    and job.lines.size > 0
+    and every line in job.lines { is_spelling_of(line.ink, line.ink) }
+}
+
+fn Job.is_proper(self) -> Bool {
+  claim result == is_whole(self)
+
+  is_proper_name(@design) and not @lines.is_empty() and @lines.all(line => is_proper_name(line.ink))
 }
 
 // Only the jobs are saved.
 pub JobList is StandIn {
-  rejection = "must have lines for each job, and no design twice"
+  rejection = "must have a design and lines for each job, and no design twice"
 
   fn stand_in(self) -> List<Job> { copy @all }
 
   fn from_stand_in(take jobs: List<Job>) -> JobList? {
     var seen = Set<Text>()
     for job in jobs {
-      if job.lines.is_empty() or not seen.add(key_of(job.design)) { return none }
+      if not job.is_proper() or not seen.add(key_of(job.design)) { return none }
     }
 
     listing(jobs)
@@ -49,14 +63,18 @@ fn listing(take jobs: List<Job>) -> JobList {
   JobList { all: jobs, keys }
 }
 
+pub spec fn JobList.has_job_for(self, design: Text?) -> Bool {
+  any job in @all { names_match(job.design, design) }
+}
+
 pub fn JobList.lists(self, design: Text?) -> Bool {
-  claim result == any job in @all { is_same_name(job.design, design) }
+  claim result == @has_job_for(design)
 
   not @keys.is_empty() and design is some(name) and @keys.has(key_of(name))
 }
 
 pub fn JobList.adding(self, job: Job) -> JobList {
-  claim fails == (job.lines.is_empty() or @lists(job.design))
+  claim succeeds == (is_whole(job) and not @has_job_for(job.design))
   claim if succeeds { result.all == @all + [job] }
 
   check_fit(job, @all)
@@ -66,10 +84,10 @@ pub fn JobList.adding(self, job: Job) -> JobList {
 // Puts `job` in the place of the one that has `design`.
 pub fn JobList.replacing(self, design: Str, job: Job) -> JobList {
   spec clashes = any other in @all {
-    other.design != design and is_same_name(other.design, job.design)
+    other.design != design and names_match(other.design, job.design)
   }
 
-  claim succeeds == (@all.any(it => it.design == design) and job.lines.size > 0 and not clashes)
+  claim succeeds == (@all.any(it => it.design == design) and is_whole(job) and not clashes)
   claim if succeeds {
     result.all == @all.map(it => if it.design == design { job } else { it })
   }
@@ -91,6 +109,7 @@ fn check_fit(job: Job, others: [Job]) {
   }
 
   if job.lines.is_empty() { fail Refusal.no_lines }
+  if not job.is_proper() { panic("a job that's typed in has no name that's all spaces") }
 }
 
 // Its names take the spellings that the screens already have.

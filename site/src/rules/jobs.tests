@@ -35,11 +35,17 @@ test "an edited job keeps its place, under its own name or another" {
   expect list_of([fox, owl]).without("Fox").adding(edited).all == [owl, edited]
 }
 
-test "a saved list reads back, unless it has a design twice or a job with no lines" {
+test "a saved list reads back, unless it has a design twice, a blank one or no lines" {
   var rack = Rack()
   rack.set_jobs(list_of([job_of("Fox", [("Red", 110)]), job_of("Owl", [(none, 156)])]))
   saved = json.encode(rack)
   expect json.decode<Rack>(saved) == rack
   expect json.try_decode<Rack>(saved.replace("Owl", "FOX")) is none
   expect json.try_decode<Rack>(`{"jobs":[{"design":"Fox","lines":[]}]}`) is none
+  expect json.try_decode<Rack>(saved.replace("Owl", " ")) is none
+}
+
+test "any name that isn't blank can be listed" (design: Text, ink: Text) {
+  entry = JobEntry { design: "x{design}", lines: [LineEntry { ink, mesh: "110" }] }
+  expect JobList().adding(entry.to_job([])).lists(entry.design)
 }

@@ -1,5 +1,5 @@
 // Which screen serves each line of tomorrow's jobs. It's worked out afresh, and never saved.
-import ./entry { is_same_name }
+import ./entry { is_same_name, names_match }
 import ./jobs { Job, Line }
 import ./rack { Rack }
 import ./screen { Mesh, Screen }
@@ -14,6 +14,17 @@ pub fn placings_of(rack: Rack) -> List<Placing> {
   claim every at, it in result { (it.design, it.line) == lines[at] }
   claim every at, it in result { is_well_placed(it, result[..at], rack.screens) }
 
+  claim every it in result {
+    any job in rack.jobs.all { job.design == it.design and job.lines.has(it.line) }
+  }
+
+  claim every it in result {
+    match it.screen {
+      some(screen) => rack.screens.has(screen) and suits(screen, it)
+      none => it.is_to_burn
+    }
+  }
+
   // A screen serves one line at most.
   claim every i, a in result, j, b in result {
     if a.screen is some(one) and b.screen is some(other) { i == j or one.id != other.id }
@@ -21,9 +32,31 @@ pub fn placings_of(rack: Rack) -> List<Placing> {
 
   listed = rack.screens.filter(it => it.is_sound() and rack.jobs.lists(it.design))
   spare = rack.screens.filter(it => it.is_ready() or it.is_marked)
+  prove every screen in rack.screens {
+    listed.has(screen) == (screen.is_sound() and rack.jobs.has_job_for(screen.design))
+  }
+
   var placings = List<Placing>(), taken = Set<Int>()
-  for (design, line) in lines_of(rack.jobs.all) {
+  for done, (design, line) in lines_of(rack.jobs.all) {
+    invariant placings.size == done
+    invariant every at, it in placings { (it.design, it.line) == lines[at] }
+    invariant every at, it in placings { is_well_placed(it, placings[..at], rack.screens) }
+    invariant every id: Int {
+      taken.has(id) == any it in placings { it.screen?.id == id }
+    }
+
     placing = placed(design, line, listed, spare, taken)
+    prove rack.jobs.has_job_for(design)
+    prove every screen in rack.screens {
+      if prints(screen, placing) { listed.has(screen) }
+    }
+
+    prove every screen in rack.screens { is_left(screen, placings) == not taken.has(screen.id) }
+    prove every screen in rack.screens {
+      is_spare(screen, line.mesh) == (spare.has(screen) and screen.mesh == line.mesh)
+    }
+
+    prove is_well_placed(placing, placings, rack.screens)
     if placing.screen is some(chosen) { taken.add(chosen.id) }
     placings.push(placing)
   }
@@ -32,6 +65,34 @@ pub fn placings_of(rack: Rack) -> List<Placing> {
 }
 
 fn placed(design: Str, line: Line, listed: [Screen], spare: [Screen], taken: Set<Int>) -> Placing {
+  proved require every screen in listed { screen.is_sound() }
+  proved require every screen in spare { screen.is_sound() }
+  claim result.design == design and result.line == line
+  claim result.is_to_burn
+    == not any screen in listed { not taken.has(screen.id) and prints(screen, result) }
+  claim match result.screen {
+    some(chosen) => not taken.has(chosen.id)
+      and chosen.mesh == line.mesh
+      and if result.is_to_burn {
+        spare.has(chosen)
+      } else {
+        listed.has(chosen) and prints(chosen, result)
+      }
+    none => result.is_to_burn
+  }
+
+  claim every screen in listed {
+    if not taken.has(screen.id) and prints(screen, result) {
+      result.screen is some(chosen) and not is_better(screen, chosen)
+    }
+  }
+
+  claim every screen in spare {
+    if result.is_to_burn and not taken.has(screen.id) and screen.mesh == line.mesh {
+      result.screen is some(chosen) and not is_better(screen, chosen)
+    }
+  }
+
   own = listed.filter(it => {
     it.mesh == line.mesh
       and not taken.has(it.id)
@@ -52,6 +113,13 @@ fn lines_of(jobs: [Job]) -> List<(Text, Line)> {
 }
 
 fn best_of(screens: [Screen]) -> Screen? {
+  claim (result is none) == screens.is_empty()
+  claim if result is some(best) {
+    screens.has(best) and every other in screens {
+      other.condition == :torn or best.condition == :torn or not is_better(other, best)
+    }
+  }
+
   screens.min_by(screen => (screen.condition != :good, screen.slot.position()))
 }
 
@@ -80,8 +148,8 @@ spec fn suits(screen: Screen, it: Placing) -> Bool {
 spec fn prints(screen: Screen, it: Placing) -> Bool {
   screen.condition != :torn
     and screen.mesh == it.line.mesh
-    and is_same_name(screen.design, it.design)
-    and is_same_name(screen.ink, it.line.ink)
+    and names_match(screen.design, it.design)
+    and names_match(screen.ink, it.line.ink)
 }
 
 spec fn is_spare(screen: Screen, mesh: Mesh) -> Bool {

@@ -47,13 +47,13 @@ pub fn plan_for(rack: Rack, needs: Needs) -> Plan {
 // How many screens of a mesh `mark_all` would mark.
 pub spec fn marks_taken(rack: Rack, marks: [Int], mesh: Mesh) -> Int {
   rack.screens.count(
-    screen => screen.mesh == mesh and rack.can_mark(screen) and marks.has(screen.id)
+    screen => screen.mesh == mesh and rack.is_markable(screen) and marks.has(screen.id)
   )
 }
 
 spec fn are_markable(rack: Rack, screens: [Screen]) -> Bool {
   screens.all_distinct(screen => screen.id)
-    and every screen in screens { rack.screens.has(screen) and rack.can_mark(screen) }
+    and every screen in screens { rack.screens.has(screen) and rack.is_markable(screen) }
 }
 
 spec fn are_complete(rack: Rack, sets: [ScreenSet]) -> Bool {

@@ -65,13 +65,16 @@ pub Rack is Json
 
 pub fn Rack.new() -> Rack { Rack {} }
 
-pub fn can_wash(screen: Screen, holds: Map<Text, Text>, jobs: JobList) -> Bool {
-  claim result == match screen.design {
-    some(design) => screen.condition != :torn
-      and holds.get(design) is none
-      and every job in jobs.all { not is_same_name(job.design, design) }
+pub spec fn is_washable(screen: Screen, holds: Map<Text, Text>, jobs: JobList) -> Bool {
+  match screen.design {
+    some(design) =>
+      screen.condition != :torn and holds.get(design) is none and not jobs.has_job_for(design)
     none => false
   }
+}
+
+fn can_wash(screen: Screen, holds: Map<Text, Text>, jobs: JobList) -> Bool {
+  claim result == is_washable(screen, holds, jobs)
 
   screen.is_sound()
     and screen.design is some(design)
@@ -79,7 +82,13 @@ pub fn can_wash(screen: Screen, holds: Map<Text, Text>, jobs: JobList) -> Bool {
     and not jobs.lists(design)
 }
 
+pub spec fn Rack.is_markable(self, screen: Screen) -> Bool {
+  not screen.is_marked and is_washable(screen, @holds, @jobs)
+}
+
 pub fn Rack.can_mark(self, screen: Screen) -> Bool {
+  claim result == @is_markable(screen)
+
   not screen.is_marked and can_wash(screen, @holds, @jobs)
 }
 
@@ -230,7 +239,7 @@ pub fn Rack.update(edit self, screens: [Screen]) {
     every i, was in old @screens {
       keeps_mark = was.is_marked
         and is_same_name(was.design, screens[i].design)
-        and can_wash(screens[i], @holds, @jobs)
+        and is_washable(screens[i], @holds, @jobs)
       @screens[i] == Screen { ..screens[i], is_marked: keeps_mark }
     }
   }
@@ -431,7 +440,7 @@ spec fn remembers_the_same(before: Rack, after: Rack) -> Bool {
 
 pub fn Rack.set_mark(edit self, id: Int, is_marked: Bool) {
   claim succeeds == any screen in old @screens {
-    screen.id == id and (not is_marked or can_wash(screen, @holds, @jobs))
+    screen.id == id and (not is_marked or is_washable(screen, @holds, @jobs))
   }
 
   claim if fails { identical(self, old self) }
@@ -459,7 +468,8 @@ pub fn Rack.set_mark(edit self, id: Int, is_marked: Bool) {
 pub fn Rack.mark_all(edit self, ids: [Int]) {
   claim differs_only_in_marks(old self, self)
   claim every i, was in old @screens {
-    @screens[i].is_marked == (was.is_marked or (ids.has(was.id) and can_wash(was, @holds, @jobs)))
+    @screens[i].is_marked
+      == (was.is_marked or (ids.has(was.id) and is_washable(was, @holds, @jobs)))
   }
 
   claim keeps_promises(old self, self)
@@ -511,7 +521,7 @@ pub fn Rack.release(edit self, design: Str) {
 pub fn Rack.set_jobs(edit self, jobs: JobList) {
   claim identical(@jobs, jobs) and differs_only_in_marks(old self, self)
   claim every i, was in old @screens {
-    @screens[i].is_marked == (was.is_marked and not jobs.lists(was.design))
+    @screens[i].is_marked == (was.is_marked and not jobs.has_job_for(was.design))
   }
 
   claim keeps_promises(old self, self)
@@ -553,7 +563,7 @@ pub fn Rack.reclaim(edit self) -> List<Screen> {
 
   // No screen loses a design that's to be printed tomorrow.
   claim every i, was in old @screens {
-    if any job in old @jobs.all { is_same_name(job.design, was.design) } { @screens[i] == was }
+    if @jobs.has_job_for(was.design) { @screens[i] == was }
   }
 
   claim keeps_promises(old self, self)

@@ -3,7 +3,7 @@ import fields
 import time { Date }
 import ./entry { is_blank_name, is_same_name, is_spelling_of, tidied }
 import ./rack {
-  Rack, are_same_screens, can_wash, keeps_entered_sizes, keeps_promises, remembers_edits,
+  Rack, are_same_screens, is_washable, keeps_entered_sizes, keeps_promises, remembers_edits,
 }
 import ./screen { Condition, Mesh, Screen, in_rack_order }
 import ./sets { Standing, sets_of, standing_in, standing_of }
@@ -78,7 +78,7 @@ pub fn write_back(edit rack: Rack, edits: [RowEdit], today: Date) {
     now.is_marked
       == (was.is_marked
         and is_same_name(was.design, now.design)
-        and can_wash(now, rack.holds, rack.jobs))
+        and is_washable(now, rack.holds, rack.jobs))
   }
 
   // No set is left lacking a screen that it never had.

@@ -27,7 +27,7 @@ pub spec fn can_print(rack: Rack, design: Str) -> Bool {
 
 pub spec fn state_in(rack: Rack, design: Str) -> SetState {
   if rack.holds.has(design) { return :held }
-  if rack.jobs.lists(design) { return :listed }
+  if rack.jobs.has_job_for(design) { return :listed }
   if not can_print(rack, design) { return :broken }
   if has_mark(rack, design) { :spoiled } else { :complete }
 }
@@ -63,12 +63,19 @@ proof fn washing_takes_sound_screens(screens: [Screen], design: Str) {
   }
 }
 
+// What `set_of` gives, in a form that a proof can use without knowing that it returns.
+pub spec fn is_set_in(rack: Rack, set: ScreenSet) -> Bool {
+  set.screens == rack.screens.filter(screen => screen.design == set.design)
+    and set.size == max(size_with(set.screens, rack.succession), rack.remembered_size(set.design))
+    and set.hold == rack.holds.get(set.design)
+    and set.is_listed == rack.jobs.has_job_for(set.design)
+    and if rack.has_design(set.design) {
+      set.is_complete() == can_print(rack, set.design) and set.state() == state_in(rack, set.design)
+    }
+}
+
 pub fn set_of(rack: Rack, design: Str) -> ScreenSet {
-  claim result.design == design and result.hold == rack.holds.get(design)
-  claim result.screens == rack.screens.filter(screen => screen.design == design)
-  claim result.size == max(size_with(result.screens, rack.succession), rack.remembered_size(design))
-  claim if rack.has_design(design) { result.is_complete() == can_print(rack, design) }
-  claim if rack.has_design(design) { result.state() == state_in(rack, design) }
+  claim result.design == design and is_set_in(rack, result)
 
   spec own = rack.members(design)
   prove has_mark(rack, design) == (own.count(screen => screen.is_marked) > 0)
@@ -85,7 +92,7 @@ pub fn set_of(rack: Rack, design: Str) -> ScreenSet {
 // Every set in the rack, by its design.
 pub fn sets_of(rack: Rack) -> Map<Text, ScreenSet> {
   claim every design: Text { result.has(design) == rack.has_design(design) }
-  claim every design, set in result { set == set_of(rack, design) }
+  claim every design, set in result { set.design == design and is_set_in(rack, set) }
   claim every screen in rack.screens { standing_of(screen, result) == standing_in(rack, screen) }
 
   var sets = Map<Text, ScreenSet>()
@@ -93,6 +100,10 @@ pub fn sets_of(rack: Rack) -> Map<Text, ScreenSet> {
   for done, screen in screens {
     invariant every seen in screens[..done] {
       if seen.design is some(name) { sets.has(name) }
+    }
+
+    invariant every name, set in sets {
+      rack.has_design(name) and set.design == name and is_set_in(rack, set)
     }
 
     design = screen.design else continue
@@ -161,7 +172,7 @@ pub fn standing_of(screen: Screen, sets: Map<Text, ScreenSet>) -> Standing {
 }
 
 pub fn sets_that_are(rack: Rack, state: SetState) -> List<ScreenSet> {
-  claim every set in result { set == set_of(rack, set.design) }
+  claim every set in result { is_set_in(rack, set) }
   claim result.all_distinct(set => set.design)
   claim every design: Text {
     is_listed = any set in result { set.design == design }

@@ -1,6 +1,6 @@
 // Compares what tomorrow needs with what the whole rack can give.
 import ./placing { count_to_burn, placings_of }
-import ./rack { Rack, can_wash }
+import ./rack { Rack, is_washable }
 import ./screen { Mesh }
 
 pub type Need = Int where 0 <= it <= 999, "Enter a whole number from 0 to 999."
@@ -40,7 +40,7 @@ pub fn tally_of(rack: Rack, mesh: Mesh, typed: Need, to_burn: Size) -> Tally {
 
   claim result.mesh == mesh and result.typed == typed and result.to_burn == to_burn
   claim result.washable == rack.screens.count(screen => {
-    screen.mesh == mesh and not screen.is_marked and can_wash(screen, rack.holds, rack.jobs)
+    screen.mesh == mesh and not screen.is_marked and is_washable(screen, rack.holds, rack.jobs)
   })
 
   Tally {
@@ -71,13 +71,26 @@ pub fn tallies_of(rack: Rack, needs: Needs) -> List<Tally> {
   claim result.all_distinct(tally => tally.mesh)
 
   placings = placings_of(rack)
-  meshes = Set.of(
-    needs.filter((_, need) => need > 0).keys()
-      + placings.filter(it => it.is_to_burn).map(it => it.line.mesh)
-      + rack.screens.map(screen => screen.mesh)
-  )
-
-  meshes.keys().sorted().map(mesh => {
+  var meshes = needs.filter((_, need) => need > 0).keys()
+  add_meshes(edit meshes, placings.filter(it => it.is_to_burn).map(it => it.line.mesh))
+  add_meshes(edit meshes, rack.screens.map(screen => screen.mesh))
+  meshes.sorted().map(mesh => {
     tally_of(rack, mesh, needs.get(mesh) else 0, count_to_burn(placings, mesh))
   })
+}
+
+fn add_meshes(edit meshes: List<Mesh>, more: [Mesh]) {
+  claim if (old meshes).all_distinct(mesh => mesh) { meshes.all_distinct(mesh => mesh) }
+  claim every mesh: Mesh {
+    meshes.has(mesh) == ((old meshes).has(mesh) or more.has(mesh))
+  }
+
+  for done, next in more {
+    invariant if (old meshes).all_distinct(mesh => mesh) { meshes.all_distinct(mesh => mesh) }
+    invariant every mesh: Mesh {
+      meshes.has(mesh) == ((old meshes).has(mesh) or more[..done].has(mesh))
+    }
+
+    if not meshes.has(next) { meshes.push(next) }
+  }
 }

@@ -1,6 +1,6 @@
 // Burning a job's screens, and printing it.
 import time { Date }
-import ./entry { is_spelling_of }
+import ./entry { is_spelling_of, names_match }
 import ./placing { Placing, placings_of }
 import ./rack { Rack, Refusal, keeps_entered_sizes, keeps_promises }
 import ./rows { Row, RowEdit, row_of, write_back }
@@ -32,19 +32,46 @@ pub fn burn(edit rack: Rack, design: Str, today: Date) {
 
   to_burn = placings_of(rack).filter(it => it.design == design and it.is_to_burn)
   if to_burn.is_empty() { fail Refusal.nothing_to_burn(design) }
-  write_back(edit rack, edits_for(to_burn), today)
+  edits = edits_for(to_burn)
+  prove every it in to_burn {
+    it.screen is some(own)
+      and rack.screens.has(own)
+      and own.is_ready()
+      and own.mesh == it.line.mesh
+      and is_spelling_of(it.design, it.design)
+      and is_spelling_of(it.line.ink, it.line.ink)
+  }
+
+  prove to_burn.all_distinct(it => it.screen?.id)
+  prove edits.all_distinct(change => change.row.id)
+  prove every change in edits {
+    any it in to_burn { types_in(change, it) }
+  }
+
+  prove every it in to_burn {
+    any change in edits { types_in(change, it) }
+  }
+
+  write_back(edit rack, edits, today)
 }
 
 spec fn is_burned(now: Screen, was: Screen, it: Placing, today: Date) -> Bool {
   now == Screen { ..was, design: now.design, ink: now.ink, last_used: today }
-    and is_spelling_of(now.design, it.design)
-    and is_spelling_of(now.ink, it.line.ink)
+    and names_match(now.design, it.design)
+    and names_match(now.ink, it.line.ink)
 }
 
 // What the printer would have typed.
 fn edits_for(to_burn: [Placing]) -> List<RowEdit> {
+  claim succeeds == every it in to_burn { it.screen is some(own) and not own.is_marked }
+  claim if succeeds {
+    result.size == to_burn.size and every at, it in to_burn { types_in(result[at], it) }
+  }
+
   var edits = List<RowEdit>()
-  for it in to_burn {
+  for done, it in to_burn {
+    invariant edits.size == done and every at, made in edits { types_in(made, to_burn[at]) }
+
     screen = it.screen else fail Refusal.line_lacks_screen(it.design, it.line)
     if screen.is_marked { fail Refusal.unwashed(screen.slot) }
     row = Row { ..row_of(screen, :clean), design: it.design, ink: it.line.ink }
@@ -52,6 +79,16 @@ fn edits_for(to_burn: [Placing]) -> List<RowEdit> {
   }
 
   edits
+}
+
+spec fn types_in(change: RowEdit, it: Placing) -> Bool {
+  it.screen is some(screen)
+    and not screen.is_marked
+    and (change.row.id, change.row.design, change.row.ink)
+      == (screen.id, some(it.design), it.line.ink)
+    and every field: Text {
+      change.fields.has(field) == (field == "design" or field == "ink")
+    }
 }
 
 // Dates the screens of the job's lines, and takes it off the list.

@@ -57,7 +57,7 @@ proof fn each_pick_is_taken(rack: Rack, picks: [Screen], mesh: Mesh) {
 
   marks = picks.map(screen => screen.id)
   taken = rack.screens.filter(
-    screen => screen.mesh == mesh and rack.can_mark(screen) and marks.has(screen.id)
+    screen => screen.mesh == mesh and rack.is_markable(screen) and marks.has(screen.id)
   )
   meant = picks.filter(screen => screen.mesh == mesh)
   pigeonhole(taken, screen => screen.id, meant.map(screen => screen.id))
