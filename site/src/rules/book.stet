@@ -1,7 +1,7 @@
 // Everything that Undo covers. It's one value, so no undo can take back only part of a reclaim.
 import json { Json }
 import time { Date }
-import ./placing { Placing, placings_of }
+import ./placing { Placing, are_placings_of, keeps_slots, placings_of, washing_keeps_slots }
 import ./rack { Rack, differs_only_in_marks, keeps_promises, remembers }
 import ./screen { Screen, is_in_rack_order }
 import ./sets { can_print, has_mark, spoiled_sets, washing_breaks_just_marked_sets }
@@ -81,6 +81,11 @@ pub fn Book.reclaimed(self, day: Date) -> Book {
     }
   }
 
+  // Each line keeps the slot that it showed.
+  claim every shown: List<Placing> {
+    if are_placings_of(result.rack, shown) { keeps_slots(placings_of(@rack), shown, none) }
+  }
+
   // A set that was broken already keeps its gaps.
   claim every design: Text {
     remembers(@rack, result.rack, design, has_mark(@rack, design))
@@ -98,12 +103,19 @@ pub fn Book.reclaimed(self, day: Date) -> Book {
   var rack = @rack
   number = (@sheets.first()?.number else 0) + 1
   broken = spoiled_sets(rack).map(set => set.design)
-  purposes = placings_of(rack).filter_map(purpose_of)
+  placings = placings_of(rack)
+  purposes = placings.filter_map(purpose_of)
   sheet = PullSheet { number, day, screens: rack.reclaim(), broken, purposes }
   prove every design: Text {
     can_print(rack, design) == (can_print(@rack, design) and not has_mark(@rack, design))
   } by {
     washing_breaks_just_marked_sets(@rack, rack, design)
+  }
+
+  prove every shown: List<Placing> {
+    if are_placings_of(rack, shown) { keeps_slots(placings, shown, none) }
+  } by {
+    washing_keeps_slots(@rack, rack, placings, shown)
   }
 
   kept = min(@sheets.size, sheets_kept - 1)

@@ -4,30 +4,22 @@ import ./jobs { Job, Line }
 import ./rack { Rack }
 import ./screen { Mesh, Screen }
 
+part proofs/placing
+
 // A line that's on the rack always has a screen. One that's to burn has none if its mesh is short.
 pub data Placing { design: Text, line: Line, is_to_burn: Bool, screen: Screen? }
 
 // A placing for each line of each job, in list order.
 pub fn placings_of(rack: Rack) -> List<Placing> {
-  spec lines = lines_of(rack.jobs.all)
-  claim result.size == lines.size
-  claim every at, it in result { (it.design, it.line) == lines[at] }
-  claim every at, it in result { is_well_placed(it, result[..at], rack.screens) }
+  spec lines = all_lines(rack.jobs.all)
+  claim are_placings_of(rack, result)
 
+  // A line only goes without a screen if its mesh is short.
   claim every it in result {
-    any job in rack.jobs.all { job.design == it.design and job.lines.has(it.line) }
-  }
-
-  claim every it in result {
-    match it.screen {
-      some(screen) => rack.screens.has(screen) and suits(screen, it)
-      none => it.is_to_burn
+    if it.screen is none {
+      rack.screens.count(screen => is_spare(screen, it.line.mesh))
+        < result.count(other => other.is_to_burn and other.line.mesh == it.line.mesh)
     }
-  }
-
-  // A screen serves one line at most.
-  claim every i, a in result, j, b in result {
-    if a.screen is some(one) and b.screen is some(other) { i == j or one.id != other.id }
   }
 
   listed = rack.screens.filter(it => it.is_sound() and rack.jobs.lists(it.design))
@@ -38,7 +30,7 @@ pub fn placings_of(rack: Rack) -> List<Placing> {
 
   var placings = List<Placing>(), taken = Set<Int>()
   for done, (design, line) in lines_of(rack.jobs.all) {
-    invariant placings.size == done
+    invariant placings.size == done and done <= lines.size
     invariant every at, it in placings { (it.design, it.line) == lines[at] }
     invariant every at, it in placings { is_well_placed(it, placings[..at], rack.screens) }
     invariant every id: Int {
@@ -59,6 +51,29 @@ pub fn placings_of(rack: Rack) -> List<Placing> {
     prove is_well_placed(placing, placings, rack.screens)
     if placing.screen is some(chosen) { taken.add(chosen.id) }
     placings.push(placing)
+  }
+
+  prove placings.size == lines.size
+  prove every it in placings {
+    any job in rack.jobs.all { job.design == it.design and job.lines.has(it.line) }
+  }
+
+  prove every it in placings {
+    if it.screen is some(screen) { suits(screen, it) } else { it.is_to_burn }
+  }
+
+  prove every at, it in placings, i in 0..at {
+    it.screen is none or placings[i].screen?.id != it.screen?.id
+  }
+
+  prove are_placings_of(rack, placings)
+  prove every at, it in placings {
+    if it.screen is none {
+      rack.screens.count(screen => is_spare(screen, it.line.mesh))
+        < placings.count(other => other.is_to_burn and other.line.mesh == it.line.mesh)
+    }
+  } by {
+    if it.screen is none { only_a_short_mesh_runs_out(rack, placings, at) }
   }
 
   placings
@@ -109,6 +124,8 @@ fn placed(design: Str, line: Line, listed: [Screen], spare: [Screen], taken: Set
 }
 
 fn lines_of(jobs: [Job]) -> List<(Text, Line)> {
+  claim result == all_lines(jobs)
+
   jobs.flat_map(job => job.lines.map(line => (job.design, line)))
 }
 
@@ -121,6 +138,41 @@ fn best_of(screens: [Screen]) -> Screen? {
   }
 
   screens.min_by(screen => (screen.condition != :good, screen.slot.position()))
+}
+
+spec fn all_lines(jobs: [Job]) -> [(Text, Line)] {
+  jobs.flat_map(job => job.lines.map(line => (job.design, line)))
+}
+
+pub spec fn are_placings_of(rack: Rack, placings: [Placing]) -> Bool {
+  lines = all_lines(rack.jobs.all)
+  placings.size == lines.size and every at, it in placings {
+    (it.design, it.line) == lines[at]
+      and (any job in rack.jobs.all { job.design == it.design and job.lines.has(it.line) })
+      and is_well_placed(it, placings[..at], rack.screens)
+      and (if it.screen is some(screen) { suits(screen, it) } else { it.is_to_burn })
+      // A screen serves one line at most.
+      and every i, other in placings {
+        i == at or it.screen is none or other.screen?.id != it.screen?.id
+      }
+  }
+}
+
+// The lines of the `burned` job are on the rack, and every other line shows the slot that it did.
+pub spec fn keeps_slots(before: [Placing], after: [Placing], burned: Text?) -> Bool {
+  after.size == before.size and every at, was in before { keeps_slot(was, after[at], burned) }
+}
+
+spec fn keeps_slot(was: Placing, now: Placing, burned: Text?) -> Bool {
+  if was.design == burned { return not now.is_to_burn }
+  now.is_to_burn == was.is_to_burn and now.screen?.slot == was.screen?.slot
+}
+
+// A screen has been given a line's design and ink, and is otherwise as it was, but for its date.
+pub spec fn carries_line(now: Screen, was: Screen, it: Placing) -> Bool {
+  now == Screen { ..was, design: now.design, ink: now.ink, last_used: now.last_used }
+    and names_match(now.design, it.design)
+    and names_match(now.ink, it.line.ink)
 }
 
 // A line takes the best screen that suits it, of those that the earlier lines have left.

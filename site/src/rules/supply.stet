@@ -70,13 +70,31 @@ pub fn tallies_of(rack: Rack, needs: Needs) -> List<Tally> {
 
   claim result.all_distinct(tally => tally.mesh)
 
+  // When nothing is short, every line has a screen.
+  claim if every tally in result { tally.shortfall() == 0 } {
+    every it in lines { it.screen is not none }
+  }
+
   placings = placings_of(rack)
   var meshes = needs.filter((_, need) => need > 0).keys()
   add_meshes(edit meshes, placings.filter(it => it.is_to_burn).map(it => it.line.mesh))
   add_meshes(edit meshes, rack.screens.map(screen => screen.mesh))
-  meshes.sorted().map(mesh => {
+  prove every it in placings { not it.is_to_burn or meshes.has(it.line.mesh) }
+  tallies = meshes.sorted().map(mesh => {
     tally_of(rack, mesh, needs.get(mesh) else 0, count_to_burn(placings, mesh))
   })
+
+  prove every it in placings {
+    if it.screen is none {
+      any tally in tallies { tally.mesh == it.line.mesh }
+    }
+  }
+
+  prove every it in placings, tally in tallies {
+    if it.screen is none and tally.mesh == it.line.mesh { tally.shortfall() > 0 }
+  }
+
+  tallies
 }
 
 fn add_meshes(edit meshes: List<Mesh>, more: [Mesh]) {

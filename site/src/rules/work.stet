@@ -1,7 +1,9 @@
 // Burning a job's screens, and printing it.
 import time { Date }
 import ./entry { is_spelling_of, names_match }
-import ./placing { Placing, placings_of }
+import ./placing {
+  Placing, are_placings_of, burning_keeps_slots, carries_line, keeps_slots, placings_of,
+}
 import ./rack { Rack, Refusal, keeps_entered_sizes, keeps_promises }
 import ./rows { Row, RowEdit, row_of, write_back }
 import ./screen { Screen }
@@ -15,7 +17,9 @@ pub fn burn(edit rack: Rack, design: Str, today: Date) {
   claim rack.screens.size == (old rack).screens.size
   claim if succeeds {
     every it in lines, i, was in (old rack).screens {
-      if it.screen == was { is_burned(rack.screens[i], was, it, today) }
+      if it.screen == was {
+        carries_line(rack.screens[i], was, it) and rack.screens[i].last_used == today
+      }
     }
   }
 
@@ -27,10 +31,18 @@ pub fn burn(edit rack: Rack, design: Str, today: Date) {
         and any it in lines { it.screen == was and it.line.mesh == was.mesh })
   }
 
+  // The job is then all on the rack, and the others can still be burned where they were shown.
+  claim every shown: List<Placing> {
+    if succeeds and are_placings_of(rack, shown) {
+      keeps_slots(placings_of(old rack), shown, design)
+    }
+  }
+
   claim identical(rack.holds, (old rack).holds) and identical(rack.jobs, (old rack).jobs)
   claim keeps_promises(old rack, rack) and keeps_entered_sizes(old rack, rack)
 
-  to_burn = placings_of(rack).filter(it => it.design == design and it.is_to_burn)
+  placings = placings_of(rack)
+  to_burn = placings.filter(it => it.design == design and it.is_to_burn)
   if to_burn.is_empty() { fail Refusal.nothing_to_burn(design) }
   edits = edits_for(to_burn)
   prove every it in to_burn {
@@ -53,12 +65,35 @@ pub fn burn(edit rack: Rack, design: Str, today: Date) {
   }
 
   write_back(edit rack, edits, today)
-}
+  prove every it in to_burn, i, was in (old rack).screens {
+    if it.screen == was { is_spelling_of(rack.screens[i].design, it.design) }
+  }
 
-spec fn is_burned(now: Screen, was: Screen, it: Placing, today: Date) -> Bool {
-  now == Screen { ..was, design: now.design, ink: now.ink, last_used: today }
-    and names_match(now.design, it.design)
-    and names_match(now.ink, it.line.ink)
+  prove every it in to_burn, i, was in (old rack).screens {
+    if it.screen == was { is_spelling_of(rack.screens[i].ink, it.line.ink) }
+  }
+
+  prove every it in to_burn, i, was in (old rack).screens {
+    if it.screen == was {
+      names_match(rack.screens[i].design, it.design)
+        and names_match(rack.screens[i].ink, it.line.ink)
+    }
+  }
+
+  prove every it in to_burn, i, was in (old rack).screens {
+    if it.screen == was { carries_line(rack.screens[i], was, it) }
+  }
+
+  prove every i, was in (old rack).screens {
+    rack.screens[i] == was or any it in to_burn { it.screen == was }
+  }
+
+  prove every it in placings { it.design != design or it.screen is not none }
+  prove every shown: List<Placing> {
+    if are_placings_of(rack, shown) { keeps_slots(placings, shown, design) }
+  } by {
+    burning_keeps_slots(old rack, rack, placings, shown, design)
+  }
 }
 
 // What the printer would have typed.
