@@ -531,6 +531,11 @@ pub fn Rack.set_jobs(edit self, jobs: JobList) {
   })
 
   @jobs = jobs
+  prove every now in @screens {
+    any was in old @screens { was.id == now.id and was.design == now.design }
+  }
+
+  prove every was in old @screens { not is_lost(was, old self, self) }
 }
 
 // The marked screens, in the order that they'll be pulled.

@@ -103,12 +103,7 @@ fn add_meshes(edit meshes: List<Mesh>, more: [Mesh]) {
     meshes.has(mesh) == ((old meshes).has(mesh) or more.has(mesh))
   }
 
-  for done, next in more {
-    invariant if (old meshes).all_distinct(mesh => mesh) { meshes.all_distinct(mesh => mesh) }
-    invariant every mesh: Mesh {
-      meshes.has(mesh) == ((old meshes).has(mesh) or more[..done].has(mesh))
-    }
-
+  for next in more {
     if not meshes.has(next) { meshes.push(next) }
   }
 }

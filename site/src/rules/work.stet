@@ -104,9 +104,7 @@ fn edits_for(to_burn: [Placing]) -> List<RowEdit> {
   }
 
   var edits = List<RowEdit>()
-  for done, it in to_burn {
-    invariant edits.size == done and every at, made in edits { types_in(made, to_burn[at]) }
-
+  for it in to_burn {
     screen = it.screen else fail Refusal.line_lacks_screen(it.design, it.line)
     if screen.is_marked { fail Refusal.unwashed(screen.slot) }
     row = Row { ..row_of(screen, :clean), design: it.design, ink: it.line.ink }

@@ -13,9 +13,7 @@ proof fn only_a_short_mesh_runs_out(rack: Rack, placings: [Placing], at: Int) {
 
   spares = rack.screens.filter(screen => is_spare(screen, mesh))
   takers = placings[..at].filter(it => it.is_to_burn and it.line.mesh == mesh)
-  jobs_share_no_screen(rack, placings)
   prove is_well_placed(placings[at], placings[..at], rack.screens)
-  prove every screen in spares { not is_left(screen, placings[..at]) }
   prove every screen in spares, it in placings[..at] {
     if it.screen?.id == screen.id {
       it.screen == screen and it.is_to_burn and it.line.mesh == mesh
@@ -27,8 +25,6 @@ proof fn only_a_short_mesh_runs_out(rack: Rack, placings: [Placing], at: Int) {
   }
 
   pigeonhole(spares, screen => some(screen.id), takers.map(it => it.screen?.id))
-  prove placings[..at].count(it => it.is_to_burn and it.line.mesh == mesh)
-    < placings.count(it => it.is_to_burn and it.line.mesh == mesh)
 }
 
 // A screen that prints a line isn't spare, and prints no other job's.
@@ -67,6 +63,7 @@ spec fn is_step(before: Rack, after: Rack, was: [Placing], now: [Placing], burne
     and every it in was { it.design != burned or it.screen is not none }
 }
 
+// By induction down the list, since a line only depends on what the earlier ones took.
 proof fn slots_stay(
   before: Rack,
   after: Rack,
@@ -164,7 +161,6 @@ proof fn burned_line_is_on_rack(
     }
 
     prove every other in owners { was.has(other) and other.screen is not none }
-    prove owners.all_distinct(other => other.screen?.id)
     pigeonhole(owners, other => other.screen?.id, ids)
     too_few_takers(was, now, at, it, owners, ids)
   }
@@ -237,8 +233,9 @@ pub proof fn washing_keeps_slots(before: Rack, after: Rack, was: [Placing], now:
     == before.screens.map(screen => if screen.is_marked { screen.washed() } else { screen })
   claim keeps_slots(was, now, none)
 
-  jobs_share_no_screen(before, was)
+  // A marked screen was spare already, and printed no line.
   prove only_serves(before.screens, after.screens, was, none)
+
   slots_stay(before, after, was, now, none, was.size)
 }
 
@@ -266,8 +263,8 @@ pub proof fn burning_keeps_slots(
 
   claim keeps_slots(was, now, design)
 
-  jobs_share_no_screen(before, was)
-  prove every a in was, b in was { a.design == b.design or not names_match(a.design, b.design) }
+  // The burned screens stop being spare, but no other job's line had chosen them.
   prove only_serves(before.screens, after.screens, was, design)
+
   slots_stay(before, after, was, now, design, was.size)
 }
