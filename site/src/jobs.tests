@@ -48,6 +48,8 @@ test "a job that's refused says why, and changes nothing" {
     begin_job(tab, design, lines)
     tab.click("Save the job")
     expect tab.texts(css(".job-form [role=alert]")) == [reason]
+    tab.click("Add line")
+    expect tab.count(css(".job-form [role=alert]")) == 0
     tab.click("Cancel")
   }
 

@@ -29,11 +29,16 @@ pub view JobForm(job: Job?, on.close) {
     [LineEntry {}]
   }
 
+  task forget_problem {
+    restart on @design, @lines
+
+    @problem = none
+  }
+
   // A new job's lines follow its name until they're changed.
   fn name(typed: Text) {
     is_untouched = job is none and @lines == @offered
     @design = typed
-    @problem = none
     if is_untouched { @lines = @offered }
   }
 
@@ -50,7 +55,7 @@ pub view JobForm(job: Job?, on.close) {
     <h2>
       if job is none { "Add a job" } else { "Edit the job" }
     </h2>
-    <form on.submit={save()} on.input={@problem = none}>
+    <form on.submit={save()}>
       <label>
         "Design to print"
         <combobox.Combobox
