@@ -1,5 +1,5 @@
 import test_tabs { css, open_tab }
-import ./steps { row_text, slots_shown }
+import ./steps { add_job, add_reprint, row_text, slots_shown }
 
 with test_tabs
 
@@ -26,4 +26,14 @@ test "the page stands up to random use" {
   tab = open_tab("/")
   tab.click("Mark for me")
   tab.run_random_steps(60)
+}
+
+test "and so does one that has jobs" {
+  set_time_limit(4m)
+  tab = open_tab("/")
+  add_reprint(tab, "Pedal Pushers")
+  add_job(tab, "Fox Run", ["White|110", "|355"])
+  tab.click("Mark for me")
+  tab.click("Edit Fox Run")
+  tab.run_random_steps(40)
 }

@@ -1,5 +1,8 @@
 import time { Date }
-import ./helpers { Design, Sketch, job_of, list_of, rack_from, rack_of, screen_at, used_rack }
+import ./helpers {
+  Design, Sketch, busy_rack, job_of, list_of, rack_from, rack_of, screen_at, used_rack,
+}
+import ./placing { placings_of }
 import ./sets { spoiled_sets }
 
 fn need_of(count: u8) -> Needs { Map.of_pairs([(156, Int(count))]) }
@@ -93,7 +96,11 @@ fn outcome_of(start: Rack, needs: Needs, ids: [Int]) -> Outcome {
   after = sets_of(rack)
   Outcome {
     lacking: needs.map((mesh, need) => {
-      max(0, need - rack.screens.count(screen => screen.mesh == mesh and screen.is_ready()))
+      to_burn = placings_of(rack).count(it => it.is_to_burn and it.line.mesh == mesh)
+      max(
+        0,
+        need + to_burn - rack.screens.count(screen => screen.mesh == mesh and screen.is_ready()),
+      )
     }),
     broken: sets_of(start)
       .filter(
@@ -112,11 +119,12 @@ fn last_printed(rack: Rack, designs: [Text]) -> List<Text> {
   days.sorted().reversed()
 }
 
-test "on a rack with a past, no plan covers more, breaks fewer sets or spares newer ones" (
+test "on a rack with a past, with or without jobs, no plan covers more, breaks fewer sets or spares newer ones" (
   seed: u64,
   counts: [Few; 3],
 ) {
-  start = used_rack(seed, 6, 16)
+  set_time_limit(2m)
+  start = if each(false, true) { busy_rack(seed) } else { used_rack(seed, 6, 16) }
   needs = needs_of(counts.map(count => Int(count)))
   plan = plan_for(start, needs)
   planned = outcome_of(start, needs, plan.marks)
