@@ -43,9 +43,9 @@ that only its torn ones have. The form says how many lines the job lacks of the 
 
 A line is **on the rack** if a sound screen has its design, ink and mesh. Any other is **to burn**: it
 adds one to its mesh's need, on top of the number that you typed, and is given a sound screen of that
-mesh that's clean or marked, if there's one left. A screen serves one line at most. Lines choose in
-list order, taking Good before Worn and then rack order. A pull sheet keeps which job and ink each of
-its screens was for.
+mesh that's clean or marked, if there's one left. Drops beside the slot mean that it's still only
+marked. A screen serves one line at most. Lines choose in list order, taking Good before Worn and then
+rack order. A pull sheet keeps which job and ink each of its screens was for.
 
 A listed design's screens lose their marks and can't be marked, even if its set is broken. You can still
 edit or remove them, unless they're held. Listing and holding are separate.
@@ -102,9 +102,9 @@ answer and never panics is only tested.
 |-|-|-|
 | A held set can't lose a screen | No mark, reclaim, edit or removal takes a screen from it, and a held screen is never marked. A screen that isn't held can be removed. A refused edit to a block of cells changes none of them. | Holding and releasing a set from its card. |
 | A hold ends only when you release that set, use Undo or Redo, or switch racks | No other change that the page saves ends a hold. Only a set's card can ask for a release, and releasing one set releases no other. | That the card asks only when you press Release, and for its own set. That Undo and Redo are only used when you ask. |
-| A torn screen never counts | A mesh's shortfall is its need less the screens that aren't torn and are clean or marked, or else 0. Each mesh that's needed or in the rack is listed once. | The total, and the order of the meshes. |
+| A torn screen never counts | A mesh's shortfall is its typed need and its lines to burn, less the screens that aren't torn and are clean or marked, or else 0. Each mesh that's needed or in the rack is listed once. | The total, and the order of the meshes. |
 | Sets and shortfalls are judged on the whole rack | Both count every screen in the rack. | Filters change neither. |
-| A set is complete, broken or spoiled | It can be printed if each torn screen has a sound one with the same ink, or has no ink and one that's recorded as later, and it has at least as many sound screens as its remembered size, and as it needed before each such later one came. Unless it's held, it's broken if it can't be printed, and spoiled if it can but has a mark. Each row's standing, the strays and the spoiled sets follow from that. | Recording which screens came later, and just what size is shown while a torn screen hasn't been replaced. Both are compared with a model that tries every way to match the screens. That a new screen makes up for one loss at most where the remembered size doesn't already see to it, and that clearing a replaced screen leaves no gap. That a name in another case, or with other spaces, joins the same set. |
+| A set is complete, broken or spoiled | It can be printed if each torn screen has a sound one with the same ink, or has no ink and one that's recorded as later, and it has at least as many sound screens as its remembered size, and as it needed before each such later one came. Unless it's held or listed, it's broken if it can't be printed, and spoiled if it can but has a mark. Each row's standing, the strays and the spoiled sets follow from that. | Recording which screens came later, and just what size is shown while a torn screen hasn't been replaced. Both are compared with a model that tries every way to match the screens. That a new screen makes up for one loss at most where the remembered size doesn't already see to it, and that clearing a replaced screen leaves no gap. That a name in another case, or with other spaces, joins the same set. |
 | A set remembers its size | When a screen is washed, removed or torn, or loses its design other than by a slip, its set remembers the size that it had, until its last screen goes. An entered size takes that one's place. No other set's changes. No edit or paste makes a set remember more than the size that it had. | The size when one paste both corrects a slip and takes a screen from the same set. That a loss never makes a set larger, that the order of a paste's rows doesn't matter, and that sizes outlast a reload. |
 | You're warned of what you'll break | The spoiled sets, which the pull sheet names, are just those that can be printed before the reclaim and not after it. | The wording. |
 | A corrected slip leaves no gap | Which edits count as slips. One never raises a remembered size. No edit or paste lowers an entered size, unless slips were for a while the set's only screens. | That it lowers any other size by just enough. A rack that had slips is compared with one that never did, over generated work that includes pastes, removals and sets that run out, and with slips that had inks or were on torn screens. |
@@ -116,6 +116,12 @@ answer and never panics is only tested.
 | One undo reverses an entire reclaim | What Undo uses after a reload gives back exactly the rack and the pull sheets from before the reclaim. Any later change drops it. | Undo and Redo themselves, saving and reloading, and two tabs at once. |
 | The suggested marks cover the shortfall | Each mesh gets just as many marks as it's short, or else all that can be washed. | That there always is a plan. That the sets have enough screens to search is checked on every call. |
 | The suggested marks break the fewest sets | Given what's short and what each set offers, a search that isn't cut short finds the fewest sets that cover it. | Working out those figures, using the free screens first, the count of broken sets, and sparing the newest. Plans are compared with every combination, on small generated racks that have gaps, entered sizes, repeated inks and dates. Even a search that runs out never takes a set where one older set would do. |
+| No reclaim washes a listed design | A listed design's screen is never marked, and a reclaim leaves it as it was. Changing the list takes off just those marks, and changes no hold. No mark, edit, hold, release or reclaim changes the list, and a switch keeps it. | Which names count as the same. That a backup leaves the jobs out, and that each change to the list is one step of Undo. |
+| The list has each design once | A job is refused just if its design is blank or listed, it has no lines, or a mesh can't be read as 10 to 600. A new one goes last, and an edited one keeps its place. | That the form passes on what was typed, the names' spelling, and the reasons. The lines that are offered, and how many are missing. That no ink is all spaces is checked on every call. |
+| Each line has its slot | A line is on the rack just if the earlier lines have left a sound screen with its design, ink and mesh. It takes the best screen that's left for it, and no screen serves two lines. A new pull sheet has the job and ink of just the lines that had a marked screen. | What the list and the sheet show. |
+| Burn writes only on sound, clean screens of the right mesh | It gives each of the job's lines to burn its own screen, with that design and ink and today's date, and changes no other screen. It's refused, and changes nothing, just if there's no such line, or one has no screen or a marked one. | That the sets are then judged as if you'd typed them. |
+| Printed dates a job's screens | It dates just its lines' screens and takes just that job off. It's refused, and changes nothing, just if a line is to burn or the job has gone. | Which day is today. |
+| Every job can be burned, in any order, where it was shown | When nothing is short, every line has a screen. A reclaim leaves each line its slot. A burn puts all of its job on the rack, and leaves the other jobs' lines their slots. | Those steps run together, in random orders and with Printed between them. |
 | A slot has one screen | No two screens ever share a slot. | Reading a slot's name. That a paste is only refused for a slot if it would leave two screens there. |
 
 The claims in app.stet cover every handler, and rest on Stet's experimental model of a page. They give
@@ -123,7 +129,8 @@ the rule on when a hold ends, and two more. A new step for Undo is only written 
 for changing the rack, by a reclaim or by a switch of racks. And a switch only follows a yes.
 
 A saved rack or a backup is checked as it's read. It's refused if two screens share a slot, or if a
-screen that's held, torn or clean has a mark. Its names are taken as they're spelled.
+screen that's held, listed, torn or clean has a mark, or if a job couldn't have been added. Its names
+are taken as they're spelled.
 
 ## What the brief left open
 
@@ -144,6 +151,12 @@ screen that's held, torn or clean has a mark. Its names are taken as they're spe
   reach that limit. If it hasn't ruled out breaking fewer sets, it says "the best plan found". If it
   only ran out while choosing among equally few, it gives no warning, though changing several sets at
   once might spare a newer one.
+- A torn screen with no ink is offered as a line with a blank ink, unless a sound one has no ink either,
+  or a later screen has replaced it. Torn screens with one ink give the mesh of the first in the rack.
+- A new job's lines follow its name until you change them. After that, and in a job that's being edited,
+  **Use the rack's lines** brings them in.
+- A listed design whose set is broken is still struck through. Two lines of one job that have the same
+  ink and mesh may swap slots once it's burned, since they choose again.
 - Undo goes back 200 steps, and doesn't cover the needs. After a reload, or a change in another tab,
   it can only take back a reclaim that was the last change.
 - Slots run from A01 to Z99, meshes from 10 to 600, and needs up to 999.
@@ -152,8 +165,10 @@ screen that's held, torn or clean has a mark. Its names are taken as they're spe
 
 - A set can't be renamed. A new name starts a new set, which has none of the old one's history. Only a
   complete set of one that isn't held can change its case.
-- A backup and a switch cover only the rack, so an emptied rack still has the old pull sheets and needs.
-- A mesh that the rack lacks gets no field for a need.
+- A backup and a switch cover only the rack, so an emptied rack still has the old pull sheets, needs
+  and jobs.
+- A mesh that the rack lacks only gets a field for a need while it's needed.
+- An older version of the page drops the jobs, and what each pulled screen was for, when it saves.
 - A browser that crashes may lose the last minute of saves.
 
 ## Stet's parts
