@@ -19,8 +19,9 @@ in Stet, whose pages are experimental, and has only been tried in Chromium.
 4. Press **Burn** on a job when its new screens are made, and **Printed** when it's done.
 
 Double-click a cell or start typing to edit it. The arrows, copy and paste work as in a spreadsheet,
-and Ctrl+Z undoes. A row's menu holds its set for a reorder, or removes the screen. The page starts
-with a made-up rack, and the menu at the top right empties it, backs it up or restores it.
+and Ctrl+Z undoes. A row's menu holds its set for a reorder, renames the set, or removes the screen.
+The page starts with a made-up rack, and the menu at the top right empties it, backs it up or restores
+it.
 
 | Standing | Meaning |
 |-|-|
@@ -76,6 +77,20 @@ a gap. So does one that's washed, removed or torn, with or without an ink, until
 To put right a slip on a screen that has an ink, use Undo, or clear its ink before its design. If a
 set already shows a gap that isn't real, choose **Hold or release its set…** in the menu of one of
 its rows, and correct **Screens in a full set**.
+
+### Renaming a set
+
+**Rename its set…** in a row's menu gives every screen of the set a new name, including torn ones and
+any that a filter hides. Extra spaces are dropped, and the case is as you typed it. Typing in a Design
+cell still changes just that screen.
+
+It's still the same set. It keeps its size, its gaps and its hold, and a torn screen that was replaced
+stays replaced. If it's on tomorrow's list, its job takes the new name too. Its screens lose their
+marks, unless only the case changed. The old name is then free, and old pull sheets keep it. All of
+this is one step of Undo.
+
+A name is refused if it's blank, or if another set has it, whatever its case and extra spaces. A
+refusal changes nothing, and nor does cancelling, or saving the name as it is.
 
 ### Replacing a torn screen
 
@@ -157,14 +172,17 @@ are taken as they're spelled.
   **Use the rack's lines** brings them in.
 - A listed design whose set is broken is still struck through. Two lines of one job that have the same
   ink and mesh may swap slots once it's burned, since they choose again.
+- A held or listed set can be renamed, and its hold and its job go with it, so that it still can't be
+  washed. A set can take the name of a job that has no screens yet, and is then that job's. That's
+  refused if the set has a job already, since a design is listed once.
 - Undo goes back 200 steps, and doesn't cover the needs. After a reload, or a change in another tab,
   it can only take back a reclaim that was the last change.
 - Slots run from A01 to Z99, meshes from 10 to 600, and needs up to 999.
 
 ## Limits
 
-- A set can't be renamed. A new name starts a new set, which has none of the old one's history. Only a
-  complete set of one that isn't held can change its case.
+- A name that's typed in a Design cell starts a new set, which has none of the old one's history. There,
+  only a complete set of one that isn't held can change its case. A rename can't merge two sets.
 - A backup and a switch cover only the rack, so an emptied rack still has the old pull sheets, needs
   and jobs.
 - A mesh that the rack lacks only gets a field for a need while it's needed.
