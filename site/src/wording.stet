@@ -14,6 +14,9 @@ pub fn reason(refusal: Refusal) -> Text {
     :already_clean => "That screen is clean already."
     :slot_taken(slot) => "There's already a screen in {slot}."
     :no_such_screen => "That screen is no longer in the rack."
+    :no_such_set => "That set is no longer in the rack."
+    :no_name => "A set needs a name."
+    :name_taken(design) => "There's already a set called {design}."
     :no_design => "A job needs a design."
     :no_lines => "A job needs at least one line."
     :bad_mesh(line_number) => "The mesh of line {line_number} must be from 10 to 600."

@@ -1,6 +1,6 @@
 // The whole rack, and the only code that can change it.
 import json { Json }
-import ./entry { is_same_name }
+import ./entry { is_same_name, without_extra_spaces }
 import ./jobs { JobList, Line }
 import ./lineup { Succession, lineups_of, size_with, succession_after }
 import ./peak {
@@ -17,6 +17,9 @@ pub type Refusal =
   | already_clean
   | slot_taken(Slot)
   | no_such_screen
+  | no_such_set
+  | no_name
+  | name_taken(design: Text)
   | no_design
   | no_lines
   | bad_mesh(line_number: Int)
@@ -52,8 +55,9 @@ pub type Rack {
   claim every screen in @screens {
     if screen.is_marked { can_wash(screen, @holds, @jobs) }
   }
-  // No change takes a screen from a held set, even one that's added later.
-  claim every method except [release] { keeps_promises(old self, self) }
+  // No change takes a screen from a held set, even one that's added later. This goes by the set's
+  // name, so `rename` claims it for itself.
+  claim every method except [release, rename] { keeps_promises(old self, self) }
   // No change passes a mark on to another design, so a reclaim only washes what was marked.
   claim every method { passes_on_no_mark(old self, self) }
   // No slip lowers an entered size, unless slips were for a while the set's only screens.
@@ -515,6 +519,27 @@ pub fn Rack.release(edit self, design: Str) {
   claim remembers_the_same(old self, self)
 
   @holds.swap_remove(design)
+}
+
+// It's still the same set, so all that's kept under its name goes with it.
+pub fn Rack.rename(edit self, design: Str, typed: Str) {
+  if not @has_design(design) { fail Refusal.no_such_set }
+  name = without_extra_spaces(typed) else fail Refusal.no_name
+  if typed == design or name == design { return }
+  namesake = @screens.first_where(it => not it.carries(design) and is_same_name(it.design, name))
+  if namesake?.design is some(other) { fail Refusal.name_taken(other) }
+
+  @sizes.swap_remove(name)
+  @peaks.swap_remove(name)
+  if @sizes.swap_remove(design) is some(size) { @sizes[name] = size }
+  if @peaks.swap_remove(design) is some(peaks) { @peaks[name] = peaks }
+  if @holds.swap_remove(design) is some(note) { @holds[name] = note }
+
+  keeps_marks = is_same_name(design, name) and not @holds.has(name)
+  @screens = @screens.map(screen => {
+    if not screen.carries(design) { return screen }
+    Screen { ..screen, design: name, is_marked: screen.is_marked and keeps_marks }
+  })
 }
 
 // Listing a design takes the marks off its screens.
