@@ -1,7 +1,7 @@
 // The whole rack, and the only code that can change it.
 import json { Json }
 import ./entry { is_same_name, without_extra_spaces }
-import ./jobs { JobList, Line }
+import ./jobs { Job, JobList, Line }
 import ./lineup { Succession, lineups_of, size_with, succession_after }
 import ./peak {
   Peak, entered_peak, height_of, is_keeper, keepers_outlast_loss, peaks_after_loss,
@@ -62,8 +62,8 @@ pub type Rack {
   claim every method { passes_on_no_mark(old self, self) }
   // No slip lowers an entered size, unless slips were for a while the set's only screens.
   claim every pub method except [set_full_size] { keeps_entered_sizes(old self, self) }
-  // No work on the screens or the holds changes the list.
-  claim every method except [set_jobs] { identical(@jobs, old @jobs) }
+  // No work on the screens or the holds changes the list, but a job follows its set's name.
+  claim every method except [set_jobs, rename] { identical(@jobs, old @jobs) }
 
 pub Rack is Json
 
@@ -529,6 +529,11 @@ pub fn Rack.rename(edit self, design: Str, typed: Str) {
   namesake = @screens.first_where(it => not it.carries(design) and is_same_name(it.design, name))
   if namesake?.design is some(other) { fail Refusal.name_taken(other) }
 
+  // This comes first, since it's refused if another job has the name.
+  if @jobs.all.first_where(it => @is_job_of(it, design)) is some(job) {
+    @jobs = @jobs.replacing(job.design, Job { ..job, design: name })
+  }
+
   @sizes.swap_remove(name)
   @peaks.swap_remove(name)
   if @sizes.swap_remove(design) is some(size) { @sizes[name] = size }
@@ -540,6 +545,12 @@ pub fn Rack.rename(edit self, design: Str, typed: Str) {
     if not screen.carries(design) { return screen }
     Screen { ..screen, design: name, is_marked: screen.is_marked and keeps_marks }
   })
+}
+
+// An old rack may have two sets that differ only in spelling. A job that's spelled as one of them
+// isn't the other's.
+fn Rack.is_job_of(self, job: Job, design: Str) -> Bool {
+  job.design == design or (is_same_name(job.design, design) and not @has_design(job.design))
 }
 
 // Listing a design takes the marks off its screens.

@@ -1,6 +1,7 @@
 // Giving a whole set another name.
 import json
-import ./helpers { rack_of, screen_at, screen_in, update, used_rack }
+import ./helpers { busy_rack, job_of, list_of, rack_of, screen_at, screen_in, update, used_rack }
+import ./placing { placings_of }
 import ./rack { Rack, Refusal }
 import ./screen { Screen }
 import ./sets { set_of }
@@ -72,4 +73,49 @@ test "a renamed rack is the one that had that name all along" (seed: u64) {
   model = json.decode<Rack>(json.encode(rack).replace(design, name))
   rack.rename(design, name)
   expect rack == model
+}
+
+fn jobs_of(rack: Rack) -> List<Text> { rack.jobs.all.map(job => job.design) }
+
+fn list(edit rack: Rack, designs: [Str]) {
+  rack.set_jobs(list_of(designs.map(design => job_of(design, [("Red", 156)]))))
+}
+
+test "a listed set's job takes the name and keeps its place, so the set still can't be washed" {
+  var rack = small_rack()
+  list(edit rack, ["Cod", "fox", "Barn Owl"])
+  name = each("Elk", "FOX")
+  rack.rename("Fox", name)
+  expect jobs_of(rack) == ["Cod", name, "Barn Owl"]
+  expect rack.set_mark(1, true) fails Refusal.listed(_)
+}
+
+test "a set can take the name of a job that has no screens, unless it has a job already" {
+  var rack = small_rack()
+  list(edit rack, ["Cod", "Fox"])
+  rack.mark_all([3])
+  before = copy rack
+  expect rack.rename("Fox", "COD") fails Refusal.listed_twice("Cod")
+  expect rack == before
+  rack.rename("Barn Owl", "COD")
+  expect jobs_of(rack) == ["Cod", "Fox"] and rack.marked().is_empty()
+  expect set_of(rack, "COD").state() == :listed
+}
+
+test "of two sets that differ only in spelling, a job goes with the one that it's spelled as" {
+  var rack = rack_of([screen_at("A1", "Fox"), screen_at("A2", "fox")])
+  list(edit rack, ["Fox"])
+  (design, job) = each(("Fox", "Elk"), ("fox", "Fox"))
+  rack.rename(design, "Elk")
+  expect jobs_of(rack) == [job]
+}
+
+test "a rename leaves each line its screen" (seed: u64) {
+  var rack = busy_rack(seed)
+  rack.clear_marks()
+  shown = placings_of(rack).map(it => (it.line, it.is_to_burn, it.screen?.id))
+  for design in Set.of(rack.screens.filter_map(screen => screen.design)) {
+    rack.rename(design, "New {design}")
+    expect placings_of(rack).map(it => (it.line, it.is_to_burn, it.screen?.id)) == shown
+  }
 }
