@@ -63,7 +63,7 @@ pub fn usual_spelling(typed: Text?, known: [Text]) -> Text? {
 // A name that an older version of the page saved may still have odd spaces in it.
 pub fn key_of(name: Str) -> Text { unicode.name_key(unicode.words(name).join(" ")) }
 
-pub fn without_extra_spaces(typed: Text?) -> Text? {
+fn without_extra_spaces(typed: Text?) -> Text? {
   name = unicode.words(try typed).join(" ")
   if name.is_empty() { none } else { name }
 }

@@ -1,6 +1,6 @@
 // The whole rack, and the only code that can change it.
 import json { Json }
-import ./entry { is_same_name, without_extra_spaces }
+import ./entry { is_same_name, usual_spelling }
 import ./jobs { Job, JobList, Line }
 import ./lineup { Succession, lineups_of, size_with, succession_after }
 import ./peak {
@@ -524,7 +524,7 @@ pub fn Rack.release(edit self, design: Str) {
 // It's still the same set, so all that's kept under its name goes with it.
 pub fn Rack.rename(edit self, design: Str, typed: Str) {
   if not @has_design(design) { fail Refusal.no_such_set }
-  name = without_extra_spaces(typed) else fail Refusal.no_name
+  name = usual_spelling(typed, []) else fail Refusal.no_name
   if typed == design or name == design { return }
   namesake = @screens.first_where(it => not it.carries(design) and is_same_name(it.design, name))
   if namesake?.design is some(other) { fail Refusal.name_taken(other) }
