@@ -2,7 +2,7 @@
 import storage
 import widgets/toasts
 import ./journal
-import ./rules/entry { tidied }
+import ./rules/entry { is_same_name, tidied }
 import ./rules/jobs { JobEntry, JobList }
 import ./rules/placing { placings_of }
 import ./rules/plan { plan_for }
@@ -29,7 +29,9 @@ pub live tallies = tallies_of(@rack, @needs)
 pub live shortfall = @tallies.sum(tally => tally.shortfall())
 pub live marked = @rack.marked()
 pub live strays = strays_of(@rack)
-pub live spoiled = spoiled_sets(@rack).sorted_by(set => set.design != @newest_spoiled)
+
+pub live spoiled =
+  spoiled_sets(@rack).sorted_by(set => not is_same_name(set.design, @newest_spoiled))
 
 // The best plan starts from no marks, so marking a screen doesn't set off another search.
 live unmarked_rack = without_marks(@rack)
@@ -92,6 +94,13 @@ pub fn release(design: Str) {
 
 pub fn set_full_size(design: Str, size: SetSize) {
   change("the change to {design}", it => it.set_full_size(design, size))
+}
+
+// The form shows a refusal itself.
+pub fn rename(design: Str, typed: Str) {
+  var renamed = copy @rack
+  renamed.rename(design, typed)
+  change("renaming {design}", it => it = copy renamed)
 }
 
 // `listed` is the design of the job that's being edited, if any. The form shows a refusal itself.

@@ -7,7 +7,7 @@ import ../shop
 import ./ink { Ink }
 import ../wording
 
-pub view Cell(row: Row, field: Str, on.open_set) {
+pub view Cell(row: Row, field: Str, on.open_set, on.rename_set) {
   match field {
     "wash" => <WashCell row={row}/>
     "slot" => "{row.slot}"
@@ -17,7 +17,7 @@ pub view Cell(row: Row, field: Str, on.open_set) {
     "condition" => <span class="condition-{row.condition.name}">{row.condition.label}</span>
     "last_used" => if row.last_used is some(day) { "{locale.date(day)}" }
     "standing" => <StandingCell row={row}/>
-    else => <RowMenu row={row} on.open_set={on.open_set()}/>
+    else => <RowMenu row={row} on.open_set={on.open_set()} on.rename_set={on.rename_set()}/>
   }
 }
 
@@ -63,7 +63,7 @@ view StandingCell(row: Row) {
   </span>
 }
 
-view RowMenu(row: Row, on.open_set) {
+view RowMenu(row: Row, on.open_set, on.rename_set) {
   <menus.Menu
     id="menu-{row.id}"
     class="row-menu ghost icon small"
@@ -74,6 +74,11 @@ view RowMenu(row: Row, on.open_set) {
     <menus.MenuItem disabled={row.design is none} on.click={on.open_set()}>
       <Icon name={icons.layers}/> "Hold or release its set…"
     </menus.MenuItem>
+    if row.design is not none {
+      <menus.MenuItem on.click={on.rename_set()}>
+        <Icon name={icons.pencil}/> "Rename its set…"
+      </menus.MenuItem>
+    }
     <menus.MenuItem on.click={shop.remove(row)}>
       <Icon name={icons.trash_2}/> "Remove from the rack"
     </menus.MenuItem>

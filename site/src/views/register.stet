@@ -7,6 +7,7 @@ import ../rules/screen { Condition }
 import ../rules/sets { Standing }
 import ../shop
 import ./cells { Cell, DesignSummary, MeshSummary }
+import ./rename_form { RenameForm }
 import ./set_card { SetCard }
 
 table Grouping | label: Str | field: Str {
@@ -38,6 +39,7 @@ pub view Register() {
   var grouping = Grouping.ungrouped
   var changed_nothing = false
   var open_design: Text? = none
+  var design_to_rename: Text? = none
   var can_paste_design = false
   var inkless_rows = Set<Int>()
   var is_pasting_again = false
@@ -147,7 +149,7 @@ pub view Register() {
       on.paste={paste_again(event)}
     >
       view cell(row, field) {
-        <Cell row={row} field={field} on.open_set={@open_design = row.design}/>
+        <Cell row={row} field={field} on.open_set={@open_design = row.design} on.rename_set={@design_to_rename = row.design}/>
       }
       view subtotal(group, field) {
         if field == "standing" {
@@ -162,5 +164,8 @@ pub view Register() {
   </section>
   if @open_design is some(design) and shop.sets.get(design) is some(set) {
     <SetCard set={set} on.close={@open_design = none}/>
+  }
+  if @design_to_rename is some(design) {
+    <RenameForm key={design} design={design} on.close={@design_to_rename = none}/>
   }
 }
