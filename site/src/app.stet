@@ -20,10 +20,14 @@ import ./views/washout { Washout }
 claim never uses journal.write except [shop.change, shop.reclaim, rack_menu.switch_to]
 
 // Short of a switch, no step ends a set's hold unless it releases that set, which only a set's card
-// can ask for.
+// can ask for. A set that's renamed is held under its new name.
 claim before journal.write(next) {
   Book.switched returned _ or every design, _ in journal.book.rack.holds {
-    next.rack.holds.has(design) or any Rack.release(_, released) returned _ { released == design }
+    next.rack.holds.has(design)
+      or (any Rack.release(_, released) returned _ { released == design })
+      or any Rack.rename(_, renamed, _) returned name {
+        renamed == design and next.rack.holds.has(name)
+      }
   }
 }
 

@@ -99,8 +99,8 @@ pub fn set_full_size(design: Str, size: SetSize) {
 // The form shows a refusal itself.
 pub fn rename(design: Str, typed: Str) {
   var renamed = copy @rack
-  renamed.rename(design, typed)
-  change("renaming {design}", it => it = copy renamed)
+  name = renamed.rename(design, typed)
+  change("renaming {design} to {name}", it => it = copy renamed)
 }
 
 // `listed` is the design of the job that's being edited, if any. The form shows a refusal itself.

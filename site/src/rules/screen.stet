@@ -42,6 +42,10 @@ pub fn Screen.washed(self) -> Screen {
   Screen { ..self, design: none, ink: none, is_marked: false }
 }
 
+pub fn Screen.renamed(self, design: Str, keeps_mark: Bool) -> Screen {
+  Screen { ..self, design, is_marked: @is_marked and keeps_mark }
+}
+
 // One screen, before and after a change.
 pub data Edit { was: Screen, now: Screen }
 

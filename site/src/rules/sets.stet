@@ -1,6 +1,6 @@
 // A design's screens are only useful together. This judges each set, always on the whole rack.
 import time { Date }
-import ./lineup { is_mended, size_with }
+import ./lineup { is_mended, renaming_keeps_size, size_with }
 import ./rack { Rack, remembers }
 import ./screen { Screen, in_rack_order }
 
@@ -60,6 +60,64 @@ proof fn washing_takes_sound_screens(screens: [Screen], design: Str) {
 
   if screens.size > 0 {
     washing_takes_sound_screens(screens[..screens.size - 1], design)
+  }
+}
+
+// The set that was called `was` is called `now`, and is as large and as printable as it was.
+pub spec fn is_judged_alike(before: Rack, was: Str, after: Rack, now: Str) -> Bool {
+  after.full_size(now) == before.full_size(was) and can_print(after, now) == can_print(before, was)
+}
+
+pub proof fn renaming_keeps_sets(
+  before: Rack,
+  after: Rack,
+  design: Str,
+  name: Str,
+  keeps_marks: Bool,
+  other: Str,
+) {
+  spec now = if other == design { name } else { other }
+
+  require after.screens
+    == before.screens.map(it => if it.carries(design) { it.renamed(name, keeps_marks) } else { it })
+  require not before.has_design(name) and other != name
+  require identical(after.succession, before.succession)
+  require after.remembered_size(now) == before.remembered_size(other)
+
+  claim is_judged_alike(before, other, after, now)
+
+  renaming_keeps_members(before.screens, design, name, keeps_marks, other)
+  if other == design {
+    renaming_keeps_size(
+      before.members(design),
+      after.members(name),
+      after.succession,
+      name,
+      keeps_marks,
+    )
+  }
+}
+
+proof fn renaming_keeps_members(
+  screens: [Screen],
+  design: Str,
+  name: Str,
+  keeps_marks: Bool,
+  other: Str,
+) {
+  spec next = screens.map(it => if it.carries(design) { it.renamed(name, keeps_marks) } else { it })
+  spec own = screens.filter(it => it.design == other)
+
+  require other != name and every it in screens { it.design != name }
+
+  claim if other == design {
+    next.filter(it => it.design == name) == own.map(it => it.renamed(name, keeps_marks))
+  } else {
+    next.filter(it => it.design == other) == own
+  }
+
+  if screens.size > 0 {
+    renaming_keeps_members(screens[..screens.size - 1], design, name, keeps_marks, other)
   }
 }
 

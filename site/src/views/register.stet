@@ -149,7 +149,12 @@ pub view Register() {
       on.paste={paste_again(event)}
     >
       view cell(row, field) {
-        <Cell row={row} field={field} on.open_set={@open_design = row.design} on.rename_set={@design_to_rename = row.design}/>
+        <Cell
+          row={row}
+          field={field}
+          on.open_set={@open_design = row.design}
+          on.rename_set={@design_to_rename = row.design}
+        />
       }
       view subtotal(group, field) {
         if field == "standing" {

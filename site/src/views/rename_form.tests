@@ -44,7 +44,7 @@ test "a whole set is renamed in one step of Undo, which outlasts a reload" {
 
   tab.click("Undo")
   expect rows_shown(tab) == before and tab.is_disabled("Undo")
-  expect tab.is_visible("Undid renaming Moth & Lantern Tour.")
+  expect tab.is_visible("Undid renaming Moth & Lantern Tour to Lantern Tour.")
   tab.click("Redo")
   tab.reload()
   expect rows_shown(tab) == after

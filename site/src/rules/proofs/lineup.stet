@@ -45,3 +45,75 @@ proof fn present_lineup_shows_each_gap(member: Screen, members: [Screen], succes
   prove lineup.count(screen => screen.condition != :torn) == sound
   prove lineup.has(member)
 }
+
+// A set's size goes by its screens' ids, inks and conditions, which a rename leaves alone.
+pub proof fn renaming_keeps_size(
+  before: [Screen],
+  after: [Screen],
+  succession: Succession,
+  name: Str,
+  keeps_marks: Bool,
+) {
+  require after == before.map(it => it.renamed(name, keeps_marks))
+  claim size_with(after, succession) == size_with(before, succession)
+  claim is_mended(after, succession) == is_mended(before, succession)
+
+  prove every i, was in before {
+    size_of(lineup_with(after[i], after, succession))
+      == size_of(lineup_with(was, before, succession))
+  } by {
+    renaming_keeps_lineup(was, before, after, succession, name, keeps_marks)
+    renaming_keeps_count(
+      lineup_with(was, before, succession),
+      lineup_with(after[i], after, succession),
+      name,
+      keeps_marks,
+    )
+  }
+
+  prove after.count(it => it.condition != :torn) == before.count(it => it.condition != :torn)
+  prove every i, was in before {
+    is_replaced(after[i], after, succession) == is_replaced(was, before, succession)
+  }
+
+  size_is_of_largest_lineup(before, succession)
+  size_is_of_largest_lineup(after, succession)
+}
+
+proof fn size_is_of_largest_lineup(members: [Screen], succession: Succession) {
+  spec size = size_with(members, succession)
+  claim every member in members { size_of(lineup_with(member, members, succession)) <= size }
+  claim size == 0
+    or any member in members { size_of(lineup_with(member, members, succession)) == size }
+}
+
+proof fn renaming_keeps_lineup(
+  member: Screen,
+  before: [Screen],
+  after: [Screen],
+  succession: Succession,
+  name: Str,
+  keeps_marks: Bool,
+) {
+  require after == before.map(it => it.renamed(name, keeps_marks))
+  claim lineup_with(member.renamed(name, keeps_marks), after, succession)
+    == lineup_with(member, before, succession).map(it => it.renamed(name, keeps_marks))
+
+  prove every it in before {
+    is_in_lineup(
+      it.renamed(name, keeps_marks),
+      member.renamed(name, keeps_marks),
+      after,
+      succession,
+    ) == is_in_lineup(it, member, before, succession)
+  }
+}
+
+proof fn renaming_keeps_count(before: [Screen], after: [Screen], name: Str, keeps_marks: Bool) {
+  require after == before.map(it => it.renamed(name, keeps_marks))
+  claim size_of(after) == size_of(before)
+
+  prove every i, was in before {
+    after.any(other => other.replaces(after[i])) == before.any(other => other.replaces(was))
+  }
+}
