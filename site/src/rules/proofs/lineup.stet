@@ -58,6 +58,7 @@ pub proof fn renaming_keeps_size(
   claim size_with(after, succession) == size_with(before, succession)
   claim is_mended(after, succession) == is_mended(before, succession)
 
+  // Each lineup has the same screens as before, and so is as large.
   prove every i, was in before {
     size_of(lineup_with(after[i], after, succession))
       == size_of(lineup_with(was, before, succession))
@@ -69,11 +70,6 @@ pub proof fn renaming_keeps_size(
       name,
       keeps_marks,
     )
-  }
-
-  prove after.count(it => it.condition != :torn) == before.count(it => it.condition != :torn)
-  prove every i, was in before {
-    is_replaced(after[i], after, succession) == is_replaced(was, before, succession)
   }
 
   size_is_of_largest_lineup(before, succession)
@@ -112,8 +108,4 @@ proof fn renaming_keeps_lineup(
 proof fn renaming_keeps_count(before: [Screen], after: [Screen], name: Str, keeps_marks: Bool) {
   require after == before.map(it => it.renamed(name, keeps_marks))
   claim size_of(after) == size_of(before)
-
-  prove every i, was in before {
-    after.any(other => other.replaces(after[i])) == before.any(other => other.replaces(was))
-  }
 }
