@@ -89,8 +89,9 @@ stays replaced. If it's on tomorrow's list, its job takes the new name too. Its 
 marks, unless only the case changed. The old name is then free, and old pull sheets keep it. All of
 this is one step of Undo.
 
-A name is refused if it's blank, or if another set has it, whatever its case and extra spaces. A
-refusal changes nothing, and nor does cancelling, or saving the name as it is.
+A name is refused if it's blank, or if another set has it, whatever its case and extra spaces. A listed
+set can't take another job's name either. A refusal changes nothing, and nor does cancelling, or saving
+the name as it is.
 
 ### Replacing a torn screen
 
@@ -115,8 +116,8 @@ answer and never panics is only tested.
 
 | Rule | Proved | Only tested |
 |-|-|-|
-| A held set can't lose a screen | No mark, reclaim, edit or removal takes a screen from it, and a held screen is never marked. A screen that isn't held can be removed. A refused edit to a block of cells changes none of them. | Holding and releasing a set from its card. |
-| A hold ends only when you release that set, use Undo or Redo, or switch racks | No other change that the page saves ends a hold. Only a set's card can ask for a release, and releasing one set releases no other. | That the card asks only when you press Release, and for its own set. That Undo and Redo are only used when you ask. |
+| A held set can't lose a screen | No mark, reclaim, edit, rename or removal takes a screen from it, and a held screen is never marked. A screen that isn't held can be removed. A refused edit to a block of cells changes none of them. | Holding and releasing a set from its card. |
+| A hold ends only when you release that set, use Undo or Redo, or switch racks | No other change that the page saves ends a hold. A renamed set is held under its new name. Only a set's card can ask for a release, and releasing one set releases no other. | That the card asks only when you press Release, and for its own set. That Undo and Redo are only used when you ask. |
 | A torn screen never counts | A mesh's shortfall is its typed need and its lines to burn, less the screens that aren't torn and are clean or marked, or else 0. Each mesh that's needed or in the rack is listed once. | The total, and the order of the meshes. |
 | Sets and shortfalls are judged on the whole rack | Both count every screen in the rack. | Filters change neither. |
 | A set is complete, broken or spoiled | It can be printed if each torn screen has a sound one with the same ink, or has no ink and one that's recorded as later, and it has at least as many sound screens as its remembered size, and as it needed before each such later one came. Unless it's held or listed, it's broken if it can't be printed, and spoiled if it can but has a mark. Each row's standing, the strays and the spoiled sets follow from that. | Recording which screens came later, and just what size is shown while a torn screen hasn't been replaced. Both are compared with a model that tries every way to match the screens. That a new screen makes up for one loss at most where the remembered size doesn't already see to it, and that clearing a replaced screen leaves no gap. That a name in another case, or with other spaces, joins the same set. |
@@ -137,6 +138,8 @@ answer and never panics is only tested.
 | Burn writes only on sound, clean screens of the right mesh | It gives each of the job's lines to burn its own screen, with that design and ink and today's date, and changes no other screen. It's refused, and changes nothing, just if there's no such line, or one has no screen or a marked one. | That the sets are then judged as if you'd typed them. |
 | Printed dates a job's screens | It dates just its lines' screens and takes just that job off. It's refused, and changes nothing, just if a line is to burn or the job has gone. | Which day is today. |
 | Every job can be burned, in any order, where it was shown | When nothing is short, every line has a screen. A reclaim leaves each line its slot. A burn puts all of its job on the rack, and leaves the other jobs' lines their slots. | Those steps run together, in random orders and with Printed between them. |
+| A rename takes the whole set, and no other screen | Each of the set's screens gets the name, and changes in nothing else but its mark, which comes off if it's another design. No other screen changes. It's refused, and changes nothing, just if the set has gone, the name is blank, or it's a new name that another set has, or that another job has while the set is listed. The name that it has changes nothing. | Dropping extra spaces, and which names count as the same. That the form passes on what was typed, and the reasons. Undo, reloading, and that pull sheets keep their names. |
+| A renamed set is the same set | No set changes its size, or whether it can be printed. The set keeps its hold's note, and all that's recorded of its losses and its torn screens. Nothing is left under the old name: no screen, size or hold. Its job takes the name, and the list is otherwise as it was. A listed screen stays listed, unless an old rack has two sets of that name. | Which of two such sets the job goes with. That each line that was on the rack keeps its screen. |
 | A slot has one screen | No two screens ever share a slot. | Reading a slot's name. That a paste is only refused for a slot if it would leave two screens there. |
 
 The claims in app.stet cover every handler, and rest on Stet's experimental model of a page. They give
@@ -174,7 +177,8 @@ are taken as they're spelled.
   ink and mesh may swap slots once it's burned, since they choose again.
 - A held or listed set can be renamed, and its hold and its job go with it, so that it still can't be
   washed. A set can take the name of a job that has no screens yet, and is then that job's. That's
-  refused if the set has a job already, since a design is listed once.
+  refused if the set has a job already, since a design is listed once. If an old rack has two sets whose
+  names differ only in case or spaces, a job that's spelled as one of them goes only with that one.
 - Undo goes back 200 steps, and doesn't cover the needs. After a reload, or a change in another tab,
   it can only take back a reclaim that was the last change.
 - Slots run from A01 to Z99, meshes from 10 to 600, and needs up to 999.
