@@ -110,41 +110,46 @@ and correct the set's size.
 ## The rules, and how they're checked
 
 The rules are in site/src/rules, with their longer proofs in its proofs/ folder. The state is in
-shop.stet and journal.stet, and the views are in site/src/views. The proofs are about the rules, and
-about calls that return. But for the claims in app.stet, that the page calls the right rule, draws its
-answer and never panics is only tested.
+shop.stet and journal.stet, and the views are in site/src/views.
+
+The proofs say what each rule answers, if it finishes. These things are only tested, for every rule:
+
+- That the page passes on what you typed, calls the right rule, shows its answer or its reason for
+  refusing, and never panics. The exceptions are the proofs on when a hold ends and on switching racks,
+  which cover every handler. They're in app.stet, and rest on Stet's experimental model of a page.
+- Which names count as the same, and how a name is spelled once it's saved: its case, and dropping its
+  extra spaces.
+- Undo and Redo, saving and reloading, and two tabs at once.
+- Which day is today.
 
 | Rule | Proved | Only tested |
 |-|-|-|
-| A held set can't lose a screen | No mark, reclaim, edit, rename or removal takes a screen from it, and a held screen is never marked. A screen that isn't held can be removed. A refused edit to a block of cells changes none of them. | Holding and releasing a set from its card. |
-| A hold ends only when you release that set, use Undo or Redo, or switch racks | No other change that the page saves ends a hold. A renamed set is held under its new name. Only a set's card can ask for a release, and releasing one set releases no other. | That the card asks only when you press Release, and for its own set. That Undo and Redo are only used when you ask. |
-| A torn screen never counts | A mesh's shortfall is its typed need and its lines to burn, less the screens that aren't torn and are clean or marked, or else 0. Each mesh that's needed or in the rack is listed once. | The total, and the order of the meshes. |
-| Sets and shortfalls are judged on the whole rack | Both count every screen in the rack. | Filters change neither. |
-| A set is complete, broken or spoiled | It can be printed if each torn screen has a sound one with the same ink, or has no ink and one that's recorded as later, and it has at least as many sound screens as its remembered size, and as it needed before each such later one came. Unless it's held or listed, it's broken if it can't be printed, and spoiled if it can but has a mark. Each row's standing, the strays and the spoiled sets follow from that. | Recording which screens came later, and just what size is shown while a torn screen hasn't been replaced. Both are compared with a model that tries every way to match the screens. That a new screen makes up for one loss at most where the remembered size doesn't already see to it, and that clearing a replaced screen leaves no gap. That a name in another case, or with other spaces, joins the same set. |
-| A set remembers its size | When a screen is washed, removed or torn, or loses its design other than by a slip, its set remembers the size that it had, until its last screen goes. An entered size takes that one's place. No other set's changes. No edit or paste makes a set remember more than the size that it had. | The size when one paste both corrects a slip and takes a screen from the same set. That a loss never makes a set larger, that the order of a paste's rows doesn't matter, and that sizes outlast a reload. |
-| You're warned of what you'll break | The spoiled sets, which the pull sheet names, are just those that can be printed before the reclaim and not after it. | The wording. |
-| A corrected slip leaves no gap | Which edits count as slips. One never raises a remembered size. No edit or paste lowers an entered size, unless slips were for a while the set's only screens. | That it lowers any other size by just enough. A rack that had slips is compared with one that never did, over generated work that includes pastes, removals and sets that run out, and with slips that had inks or were on torn screens. |
-| A change does nothing else | Adding, editing or removing a screen changes no other screen, and no hold. Marking changes only marks. An edited row takes the cells that were typed, and keeps the others, but for a name's case and spaces and the next two rules. It keeps its mark just if it keeps its design and can still be washed. | Dropping a name's extra spaces, and which spelling it takes. That the grid sends each row's edit once. |
-| A reclaim washes only what was marked | No change to the rack leaves a mark on a screen whose design it has changed, but for the name's case and extra spaces. | Which names count as the same. That one Undo brings back the design and the mark. |
-| A new job never inherits the old design's date | Editing a design onto a clean screen dates it today, unless that edit gives a new date. Any other edit leaves the date that was entered, or else the one that was there. | Which day is today, and that one Undo brings the old dates back. |
-| A pasted job keeps its inks | An edited screen has the ink that it was given, or none if it's left with no design. | That the grid passes on every mix of design and ink, and its count of changed cells. |
+| A held set can't lose a screen | No mark, reclaim, edit, rename or removal takes a screen out of it, and a held screen is never marked. It can still be recorded as torn. A screen that isn't held can be removed. A refused edit to a block of cells changes none of them. | Holding and releasing a set from its card. |
+| A hold ends only when you release that set, use Undo or Redo, or switch racks | No step that's recorded for Undo ends a hold, other than a switch or that set's release. A renamed set is held under its new name. Only a set's card can ask for a release. | That the card asks only when you press Release, and for its own set. That nothing but Undo and Redo saves the rack without recording a step, and that they only run when you ask. |
+| Switching racks asks first | A switch only follows a yes. | What the question says. |
+| A torn screen never counts | A mesh's shortfall is its typed need plus its lines to burn, less its sound screens that are clean or marked, and never below 0. Each mesh that's needed or in the rack is listed once. | The total, and the order of the meshes. |
+| Sets and shortfalls are judged on the whole rack | Both count every screen in the rack. | That filters change neither. |
+| A set is complete, broken or spoiled | It can be printed just if each torn screen has been replaced, and it has as many sound screens as its size. Unless it's held or listed, it's broken if it can't be printed, and spoiled if it can but has a mark. Each row's standing, the strays and the spoiled sets follow from that. | Recording which screens joined after a tear, and working out the size of a set that has torn screens. Both are compared with a model that tries every way to match the screens. That one new screen makes up for one loss at most, and that clearing a replaced screen leaves no gap. |
+| A set remembers its size | When a screen is washed, removed or torn, or loses its design other than by a slip, its set remembers the size that it had, until its last screen goes. A size that you enter replaces the remembered one, but can't make a set smaller than the screens that it has. Neither changes another set's size. No edit or paste makes a set remember more than the size that it had. | The size when one paste both corrects a slip and takes a screen from the same set. That a loss never makes a set larger, and that the order of a paste's rows doesn't matter. |
+| You're warned of what you'll break | The spoiled sets, which the pull sheet names, are just those that can be printed before the reclaim and not after it. | |
+| A corrected slip leaves no gap | Correcting a slip never raises a remembered size. No edit or paste lowers an entered size, unless slips were for a while the set's only screens. | The rule itself: that the slip leaves no gap, and closes no real one. A rack that had slips is compared with one that never did, over generated work. |
+| A change does nothing else | Adding, editing or removing a screen changes no other screen, and no hold. Marking changes only marks. An edited row takes the cells that were typed and keeps the others, apart from the rules below on dates and inks. It keeps its mark just if it keeps its design and can still be washed. | That the grid sends each row's edit once, which the proofs on edited cells rely on. |
+| A reclaim washes only what was marked | No change to the rack leaves a mark on a screen that it has given another design. | |
+| A design that's written on a clean screen is dated today | Typing or pasting it dates the screen today, unless that edit gives a new date. Any other edit leaves the date that was entered, or else the one that was there. So a design that's typed over another keeps the old date. | |
+| A pasted job keeps its inks | An edited screen has the ink that it was given, or none if it's left with no design. | The grid's count of changed cells. |
 | The pull sheet is in rack order | A new sheet has exactly the marked screens, by bay and then number. Those become clean, and no other screen changes. It has the next number, and the nine before it are kept. | Its sums, and its printing. |
-| One undo reverses an entire reclaim | What Undo uses after a reload gives back exactly the rack and the pull sheets from before the reclaim. Any later change drops it. | Undo and Redo themselves, saving and reloading, and two tabs at once. |
+| One undo reverses an entire reclaim | The copy that's kept for Undo after a reload is exactly the rack and the pull sheets from before the reclaim. Any later change drops it. | The undo itself. |
 | The suggested marks cover the shortfall | Each mesh gets just as many marks as it's short, or else all that can be washed. | That there always is a plan. That the sets have enough screens to search is checked on every call. |
-| The suggested marks break the fewest sets | Given what's short and what each set offers, a search that isn't cut short finds the fewest sets that cover it. | Working out those figures, using the free screens first, the count of broken sets, and sparing the newest. Plans are compared with every combination, on small generated racks that have gaps, entered sizes, repeated inks and dates. Even a search that runs out never takes a set where one older set would do. |
-| No reclaim washes a listed design | A listed design's screen is never marked, and a reclaim leaves it as it was. Changing the list takes off just those marks, and changes no hold. No mark, edit, hold, release or reclaim changes the list, and a switch keeps it. | Which names count as the same. That a backup leaves the jobs out, and that each change to the list is one step of Undo. |
-| The list has each design once | A job is refused just if its design is blank or listed, it has no lines, or a mesh can't be read as 10 to 600. A new one goes last, and an edited one keeps its place. | That the form passes on what was typed, the names' spelling, and the reasons. The lines that are offered, and how many are missing. That no ink is all spaces is checked on every call. |
-| Each line has its slot | A line is on the rack just if the earlier lines have left a sound screen with its design, ink and mesh. It takes the best screen that's left for it, and no screen serves two lines. A new pull sheet has the job and ink of just the lines that had a marked screen. | What the list and the sheet show. |
+| The suggested marks break the fewest sets | Only the search: given what's short and what each set offers, it finds the fewest sets that cover it, unless it reports that it was cut short. | Working out those figures, using the free screens first, the count of broken sets, saying when the search was cut short, and sparing the newest sets. Plans are compared with every combination, on small generated racks. Even a search that's cut short never takes a set where one older set would do. |
+| No reclaim washes a listed design | A listed design's screen is never marked, and a reclaim leaves it as it was. Changing the list takes off just those marks, and changes no hold. No mark, edit, hold, release or reclaim changes the list, and a switch keeps it. | That a backup leaves the jobs out. |
+| The list has each design once | A job is refused just if its design is blank or already listed, it has no lines, or a mesh can't be read. A new one goes last, and an edited one keeps its place. | Reading a mesh, and that the job has the design and inks that you typed. The lines that are offered, and how many are missing. That no ink is all spaces is checked on every call. |
+| Each line has its slot | A line is on the rack just if the earlier lines have left a sound screen with its design, ink and mesh. It takes the best screen that's left for it, and no screen serves two lines. A new pull sheet has the job and ink of just the lines that had a marked screen. | |
 | Burn writes only on sound, clean screens of the right mesh | It gives each of the job's lines to burn its own screen, with that design and ink and today's date, and changes no other screen. It's refused, and changes nothing, just if there's no such line, or one has no screen or a marked one. | That the sets are then judged as if you'd typed them. |
-| Printed dates a job's screens | It dates just its lines' screens and takes just that job off. It's refused, and changes nothing, just if a line is to burn or the job has gone. | Which day is today. |
+| Printed dates a job's screens | It dates just its lines' screens and takes just that job off. It's refused, and changes nothing, just if a line is to burn or the job has gone. | |
 | Every job can be burned, in any order, where it was shown | When nothing is short, every line has a screen. A reclaim leaves each line its slot. A burn puts all of its job on the rack, and leaves the other jobs' lines their slots. | Those steps run together, in random orders and with Printed between them. |
-| A rename takes the whole set, and no other screen | Each of the set's screens gets the name, and changes in nothing else but its mark, which comes off if it's another design. No other screen changes. It's refused, and changes nothing, just if the set has gone, the name is blank, or it's a new name that another set has, or that another job has while the set is listed. The name that it has changes nothing. | Dropping extra spaces, and which names count as the same. That the form passes on what was typed, and the reasons. Undo, reloading, and that pull sheets keep their names. |
-| A renamed set is the same set | No set changes its size, or whether it can be printed. The set keeps its hold's note, and all that's recorded of its losses and its torn screens. Nothing is left under the old name: no screen, size or hold. Its job takes the name, and the list is otherwise as it was. A listed screen stays listed, unless an old rack has two sets of that name. | Which of two such sets the job goes with. That each line that was on the rack keeps its screen. |
+| A rename takes the whole set, and no other screen | All of the set's screens get one name, and lose their marks if it's another design. Nothing else changes on any screen. It's refused just if the set has gone, or the new name is blank or another set's, or the set is listed and the name is another job's. A refusal changes nothing, and nor does saving the name as it is. | That pull sheets keep their names. |
+| A renamed set is the same set | No set changes its size, or whether it can be printed. The set keeps its hold and its note, and the record of its losses and its torn screens. No screen, size or hold is left under the old name. Its job takes the name, and the list is otherwise as it was. A listed screen stays listed, unless an old rack has two sets whose names differ only in case or spaces. | Which of two such sets the job goes with. That each line that was on the rack keeps its screen. |
 | A slot has one screen | No two screens ever share a slot. | Reading a slot's name. That a paste is only refused for a slot if it would leave two screens there. |
-
-The claims in app.stet cover every handler, and rest on Stet's experimental model of a page. They give
-the rule on when a hold ends, and two more. A new step for Undo is only written by the shop's function
-for changing the rack, by a reclaim or by a switch of racks. And a switch only follows a yes.
 
 A saved rack or a backup is checked as it's read. It's refused if two screens share a slot, or if a
 screen that's held, listed, torn or clean has a mark, or if a job couldn't have been added. Its names
