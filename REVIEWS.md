@@ -50,3 +50,62 @@ and each starts from the sample rack.
 7. **Should the page say why it won't take a smaller size?** Enter 3 as Moth & Lantern Tour's Screens
    in a full set. The field goes back to 4 with no message, since the set has four screens. That still
    counts as a step of Undo.
+
+## 2027-01-08, second review, of c74dc54
+
+**One bug found.**
+
+### Bug: on a laptop, a few more meshes and bays leave the register with no rows
+
+- **Input.** Open the sample rack in a window whose page is 1366 by 650, as on a small laptop, with no
+  jobs listed. With Add screen, add four clean screens: E01 of mesh 86, F01 of 125, G01 of 180 and H01
+  of 280. That makes 74 screens, of nine meshes, in eight bays.
+- **Right answer.** The register's rows can be seen, or scrolled to. SPEC.md has the printer sort,
+  filter, edit and mark in it, and this rack is well within README.md's limits. A row's menu is also
+  the only way to hold, rename or remove.
+- **What it did.** The register shrinks from six rows to its headings, with not one row readable, and
+  the page doesn't scroll. A search for "Dot" says "Showing 2 of 74", and the headings go too. A reload
+  doesn't help.
+- **At other sizes.** At 1280 by 600, the same steps leave the register 2 pixels high, and adding only
+  the first two screens leaves one row. At 1024 by 700, those two leave none. A taller window is fine.
+  Listing a job lets you scroll to the rows, but they go again once the last job is Printed.
+
+### What else I tried
+
+All of it was on the built page, in Chromium, and found no other bug.
+
+- Working by keyboard: typing along a row and down a column while sorted, grouped or filtered, Space,
+  Ctrl+Z with the focus in various places, and Tab, Enter and Escape in the suggestions.
+- Sorting by each column, searches, folded groups, and designs such as 007, None and Café as groups.
+- Ragged pastes, blank lines and unmatched quotes. Control and invisible characters in names. Dates in
+  seven languages, odd years in Add screen, and a page that's left open past midnight.
+- Racks that three older builds saved, then undone and renamed in this one. An old build left open in
+  another tab, which says that it can't save, and leaves the jobs alone. Storage that's blocked.
+- 700 random steps. After each, the page was compared with a freshly loaded one, and each run was then
+  undone and redone a step at a time.
+- A pull sheet of 55 screens, printed to a PDF of three pages from dark mode. A day's work by touch, in
+  an emulated phone held both ways.
+- 2,574 sets of one with 2,000 screens needed, 1,200 screens of twelve meshes, and one set of 600. No
+  step took over 6 s.
+
+### For the owner to decide
+
+README.md doesn't rule these out, but each could hurt. The worst are first, and each starts from the
+sample rack.
+
+1. **Should a row stay in view while you're editing it?** Search for Moth, and type Fox over A03's
+   design. Press Tab and →, type Lime, and press Enter. A03 left the list as soon as its design changed,
+   so Lime goes on A11, whose Gold is overwritten, and A03 stays White. Nothing says so.
+2. **Should correcting a job's name take its burned screens with it?** Add the job "Fox Rnu", with Red
+   110. Reclaim A12 and press Burn. Edit the job, and correct it to Fox Run. The line is to burn again,
+   and A12 stays Fox Rnu and can be marked. It's then offered for its own job, as "to burn on A12".
+   Rename its set… does what was meant, but the job's form doesn't say so.
+3. **Should Space erase a design?** It ticks a screen in the Wash column. On A04's Design cell, Space
+   and then Enter, or a click elsewhere, erases the design and its ink with no message. A04 then counts
+   as clean toward tomorrow's need. Undo brings it back.
+4. **Should Last use take a date in the future?** Enter 2052-12-16 for A03, in place of 2025. Mark for
+   me then spares Moth & Lantern Tour as the newest set, and breaks Saltmarsh Folk Fest, which is seven
+   months newer. A date with no year can do it too: in January, "3/4" is read as the coming March.
+5. **Should a pull sheet break a long name that has no spaces?** With a design of 78 characters and a
+   job of 60, both spelled like file names, the whole sheet prints smaller, and the job's name is cut
+   off at the paper's edge.
