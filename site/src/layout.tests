@@ -1,0 +1,70 @@
+// The register's rows can be reached, whatever stands above them.
+import test_tabs { BrowserTab, css, open_tab, wait }
+import ./steps { add_job, row_text, slots_shown }
+
+with test_tabs
+
+// How many whole rows are in the window, and aren't cut off or under the totals.
+fn rows_in_view(tab: BrowserTab, window_height: Int) -> Int {
+  (work, ledger) = (tab.bounding_box(css(".work")), tab.bounding_box(css(".ledger")))
+  totals = tab.bounding_box(css(".totals"))
+  top = max(0.0, work.y)
+  bottom = min(F64(window_height), min(work.y + work.height, ledger.y + ledger.height))
+  tab.bounding_boxes(css(".ledger tbody tr")).count(row => {
+    top <= row.y and row.y + row.height <= bottom and not row.overlaps(totals)
+  })
+}
+
+// Turns the wheel until the register's headings are at the top, or it will go no further.
+fn scroll_to_rows(tab: BrowserTab) {
+  tab.hover("Search")
+  top = max(0.0, tab.bounding_box(css(".work")).y)
+  tab.scroll_by("Search", 0.0, tab.bounding_box(css(".ledger")).y - top)
+}
+
+// It waits for the toast to go, since a pile of them would cover the form.
+fn add_clean_screen(tab: BrowserTab, slot: Str, mesh: Int) {
+  tab.click("Add screen")
+  tab.type("Rack slot", slot)
+  tab.type("Mesh count", "{mesh}")
+  tab.click("Add to the rack")
+  wait(10s)
+}
+
+test "the sample rack shows six rows on a small laptop, without scrolling" {
+  tab = open_tab("/")
+  tab.resize(1366, 650)
+  expect rows_in_view(tab, 650) == 6
+}
+
+test "four more bays and meshes leave a laptop five rows, with a job or without" {
+  set_time_limit(4m)
+  (width, height) = each((1366, 650), (1280, 600), (1024, 700))
+  tab = open_tab("/")
+  tab.resize(width, height)
+  for (slot, mesh) in [("E01", 86), ("F01", 125), ("G01", 180), ("H01", 280)] {
+    add_clean_screen(tab, slot, mesh)
+  }
+
+  scroll_to_rows(tab)
+  expect rows_in_view(tab, height) >= 5
+  add_job(tab, "Fox Run", ["White|110"])
+  scroll_to_rows(tab)
+  expect rows_in_view(tab, height) >= 5
+  tab.click("Remove Fox Run")
+  scroll_to_rows(tab)
+  expect rows_in_view(tab, height) >= 5
+
+  tab.scroll_by(css(".ledger"), 0.0, 5000.0)
+  tab.click("More for H01")
+  expect tab.is_visible("Remove from the rack")
+  tab.press("escape")
+
+  tab.type("Search", "Dot")
+  scroll_to_rows(tab)
+  expect slots_shown(tab) == ["A04", "C03"] and rows_in_view(tab, height) == 2
+  steps.reclaim(tab, ["A04"])
+  tab.click("Close")
+  tab.click("Show all")
+  expect row_text(tab, "A04").ends_with("Clean")
+}
