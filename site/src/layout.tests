@@ -1,5 +1,8 @@
 // The register's rows can be reached, whatever stands above them.
-import test_tabs { BrowserTab, css, open_tab, wait }
+import json
+import test_tabs { BrowserTab, css, open_blank_tab, open_tab, wait }
+import ./rules/book { Book }
+import ./rules/helpers { job_of, list_of, rack_of, screen_at }
 import ./steps { add_job, row_text, slots_shown }
 
 with test_tabs
@@ -67,4 +70,36 @@ test "four more bays and meshes leave a laptop five rows, with a job or without"
   tab.click("Close")
   tab.click("Show all")
   expect row_text(tab, "A04").ends_with("Clean")
+}
+
+// Each bay has six screens and a mesh of its own, and the first screen is marked.
+fn saved_book(bays: Int, jobs: Int) -> Text {
+  var rack = rack_of(List.filled_by(6 * bays, at => {
+    screen_at("{Char(u8(65 + at / 6))}{1 + at % 6}", "Fox", mesh: 100 + at / 6)
+  }))
+
+  rack.set_mark(1, true)
+  rack.set_jobs(list_of(List.filled_by(jobs, at => job_of("Job {at}", [("Red", 300 + at)]))))
+  json.encode(Book { rack })
+}
+
+// The windows are on each side of the sizes where the layout changes, and the phones are held both
+// ways. A search adds a line above the rows.
+test "five rows and Confirm reclaim can be reached, whatever the window and the rack" {
+  set_time_limit(5m)
+  is_touched = each(false, true)
+  (bays, jobs) = each((1, 0), (26, 0), (26, 12))
+  tab = open_blank_tab()
+  if is_touched { tab.add_touch_screen() }
+  tab.store(:local, "book", saved_book(bays, jobs))
+  tab.visit("/")
+  tab.type("Search", "fox")
+  for (width, height) in [
+    (1366, 650), (1024, 544), (1024, 543), (1023, 544), (320, 480), (844, 352), (568, 240),
+  ] {
+    tab.resize(width, height)
+    scroll_to_rows(tab)
+    expect rows_in_view(tab, height) >= 5
+    tab.hover("Confirm reclaim")
+  }
 }
