@@ -23,6 +23,8 @@ and Ctrl+Z undoes. A row's menu holds its set for a reorder, renames the set, or
 The page starts with a made-up rack, and the menu at the top right empties it, backs it up or restores
 it.
 
+The register always has room for five rows. If the jobs and the needs leave too little, scroll down to it.
+
 | Standing | Meaning |
 |-|-|
 | Complete set | Washing it would break a set that can be printed today. |

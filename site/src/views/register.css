@@ -1,13 +1,15 @@
-.register { display: flex; flex-direction: column; gap: 0.5rem; min-width: 0; min-height: 0 }
+.register { display: flex; flex-direction: column; gap: 0.5rem; min-width: 0 }
 .tools { display: flex; flex-wrap: wrap; align-items: center; gap: 0.4rem }
 .tools :global(input[type="search"]) { width: 10rem }
 .grouping { display: flex; align-items: center; gap: 0.5rem; margin-inline-start: auto; white-space: nowrap }
 .filtered { display: flex; flex-wrap: wrap; gap: 0 0.5rem; color: var(--muted-foreground) }
 
+/* It takes the room that's left, but always has enough for its headings, five rows and a scroll bar. */
 .ledger {
   --border: var(--rule);
   --background: var(--paper);
-  min-height: 0;
+  flex: 1 1 0px;
+  min-height: 14.5rem;
   margin: 0;
   padding: 0;
   border: 1px solid var(--rule);
@@ -26,6 +28,16 @@
 .ledger :global(tr:has(.is-marked)) { --row-background: var(--marked-wash) }
 .ledger :global(tr:has(.is-companion)) { --row-background: var(--companion-wash) }
 .hides-news :global([role="status"]) { visibility: hidden }
+
+/* The headings are taller on a touch screen. */
+@media (pointer: coarse) {
+  .ledger { min-height: 15.25rem }
+}
+
+/* On paper, there's no window to fill. */
+@media print {
+  .ledger { flex: none }
+}
 
 @media (width < 40rem) {
   .tools { flex: none; flex-wrap: nowrap; overflow-x: auto; padding: 2px }

@@ -50,3 +50,8 @@ footer { display: grid; gap: 0.6rem; padding: 0.75rem 0.9rem; border-top: 1px so
   .totals { position: sticky; bottom: 0; z-index: 5; border-top: 1px solid var(--rule) }
   .totals dd { font-size: 1.4rem }
 }
+
+/* In a window as low as a phone's on its side, they would cover the register's rows. */
+@media (height < 22rem) {
+  .totals { position: static }
+}
