@@ -1,5 +1,5 @@
 import test_tabs { css, open_tab }
-import ../steps { paste_at, row_text, slots_shown }
+import ../steps { cell, paste_at, row_text, slots_shown, totals }
 
 with test_tabs
 
@@ -97,4 +97,25 @@ test "a paste that's refused names the row by its slot" {
   tab = open_tab("/")
   paste_at(tab, "A04", :mesh, ["110", "1560"])
   expect tab.has_text(css(".register [role=status]"), "Nothing was changed. In A05, Mesh")
+}
+
+test "Space and then a click elsewhere erases nothing" {
+  tab = open_tab("/")
+  for column in [steps.Column.design, :ink, :last_use] {
+    tab.click(cell("A04", column))
+    tab.press("space")
+    tab.click(cell("A05", :design))
+    expect row_text(tab, "A04") == "A04 Dot's Diner 110 Red Worn Nov 24, 2026 Complete set of 2"
+    expect totals(tab) == ["0", "17", "0"] and tab.is_disabled("Undo")
+  }
+}
+
+test "Space is still typed inside an edit, and Delete still clears a cell" {
+  tab = open_tab("/")
+  tab.click(cell("A12", :design))
+  for key in ["F", "o", "x", "space", "R", "u", "n", "enter"] { tab.press(key) }
+  expect row_text(tab, "A12").starts_with("A12 Fox Run 110")
+  tab.click(cell("A04", :design))
+  tab.press("delete")
+  expect row_text(tab, "A04") == "A04 110 Worn Nov 24, 2026 Clean"
 }
