@@ -119,3 +119,18 @@ test "Space is still typed inside an edit, and Delete still clears a cell" {
   tab.press("delete")
   expect row_text(tab, "A04") == "A04 110 Worn Nov 24, 2026 Clean"
 }
+
+// Option and Space types a no-break space on a Mac.
+test "no kind of space begins an edit, in any column" {
+  set_time_limit(3m)
+  tab = open_tab("/")
+  for column in steps.Column.all[1..] {
+    for key in ["space", "shift+space", "\u{a0}", "\u{3000}"] {
+      tab.click(cell("A04", column))
+      tab.press(key)
+      expect tab.count(steps.cell_editor()) == 0 and tab.is_focused(css("[role=grid]"))
+    }
+  }
+
+  expect tab.is_disabled("Undo")
+}
