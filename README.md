@@ -19,7 +19,8 @@ in Stet, whose pages are experimental, and has only been tried in Chromium.
 4. Press **Burn** on a job when its new screens are made, and **Printed** when it's done.
 
 Double-click a cell or start typing to edit it. The arrows, copy and paste work as in a spreadsheet,
-and Ctrl+Z undoes. A row's menu holds its set for a reorder, renames the set, or removes the screen.
+and Ctrl+Z undoes. Space ticks a screen in the Wash column, and never starts an edit. Delete clears a
+cell. A row's menu holds its set for a reorder, renames the set, or removes the screen.
 The page starts with a made-up rack, and the menu at the top right empties it, backs it up or restores
 it.
 

@@ -1,7 +1,9 @@
 // The ruled table, with a row for each screen.
+import browser
 import extra/data_table { FilterOption, column }
 import extra/data_table/grid
 import widgets/menus
+import ../rules/entry { is_blank_name }
 import ../rules/rows { Row, RowEdit }
 import ../rules/screen { Condition }
 import ../rules/sets { Standing }
@@ -107,7 +109,6 @@ pub view Register() {
     }
   }
 
-  // In the other columns, Space is typing like any other, and begins an edit.
   fn mark_current_row(key: KeyEvent) {
     cell = @cursor.cell else return
     if cell.column != wash_column { return }
@@ -116,7 +117,23 @@ pub view Register() {
     if not key.repeat { shop.toggle_mark(@table.records[position].id) }
   }
 
-  <section class="register" class.hides-news={@is_news_wrong} aria-label="Register">
+  // The grid takes a space for typing that replaces the cell, and passes on no key that it takes.
+  // So this has to hear the key first.
+  fn ignore_space(key: KeyboardEvent) {
+    cell = @cursor.cell else return
+    if cell.column == wash_column or @cursor.lines[cell.line] is :heading(_) { return }
+    if is_blank_name(key.key) and key.target?.as<Element>()?.role == "grid" {
+      key.prevent_default()
+      key.stop_propagation()
+    }
+  }
+
+  <section
+    class="register"
+    class.hides-news={@is_news_wrong}
+    aria-label="Register"
+    on.mount={element.on_keydown(key => ignore_space(key), capture: true)}
+  >
     <div class="tools">
       <data_table.Search table={@table}/>
       for field in ["mesh", "ink", "condition", "standing"] {
