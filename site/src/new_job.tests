@@ -1,6 +1,6 @@
 // Writing new jobs onto the screens that a reclaim has left clean.
 import test_tabs { BrowserTab, css, open_tab }
-import ./steps { cell, cell_editor, edit_cell, enter_need, paste_at, row_text, totals }
+import ./steps { cell, cell_editor, edit_cell, enter_need, news, paste_at, row_text, totals }
 
 with test_tabs
 
@@ -104,9 +104,6 @@ test "a pasted job is dated today if its date is blank, or is the washed design'
   expect row_text(tab, "A03") == "A03 New Job 156 Good Mar 1, 2027 Complete set of 2"
   expect row_text(tab, "A04") == "A04 New Job 110 Worn Mar 1, 2027 Complete set of 2"
 }
-
-// What the grid says that it has just done.
-fn news(tab: BrowserTab) -> Text { tab.texts(css(".register [role=status]")).join("") }
 
 const two_screen_job: List<Str> = ["New Job|156|Red", "New Job|110|Black"]
 

@@ -45,6 +45,9 @@ pub fn paste_at(tab: BrowserTab, slot: Str, column: Column, rows: [Str]) {
   tab.paste(css("[role=grid]"), rows.join("\n").replace("|", "\t"))
 }
 
+// What the grid says that it has just done.
+pub fn news(tab: BrowserTab) -> Text { tab.texts(css(".register [role=status]")).join("") }
+
 // Fills in the form for a design that isn't in the rack. A bar separates each ink from its mesh.
 pub fn begin_job(tab: BrowserTab, design: Str, lines: [Str]) {
   tab.click("Add job")

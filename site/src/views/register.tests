@@ -1,5 +1,5 @@
-import test_tabs { css, open_tab }
-import ../steps { cell, paste_at, row_text, slots_shown, totals }
+import test_tabs { BrowserTab, css, open_tab }
+import ../steps { cell, news, paste_at, row_text, slots_shown, totals }
 
 with test_tabs
 
@@ -133,4 +133,20 @@ test "no kind of space begins an edit, in any column" {
   }
 
   expect tab.is_disabled("Undo")
+}
+
+test "an undone paste isn't reported, until it's pasted again" {
+  tab = open_tab("/")
+  paste_at(tab, "A03", :ink, ["Red", "Blue"])
+  expect news(tab) == "Changed 2 cells"
+  tab.click("Undo")
+  expect inks(tab) == ["White", "Red"] and news(tab) == ""
+  paste_at(tab, "A03", :ink, ["Red", "Blue"])
+  expect inks(tab) == ["Red", "Blue"] and news(tab) == "Changed 2 cells"
+  tab.press("control+z")
+  expect inks(tab) == ["White", "Red"] and news(tab) == ""
+}
+
+fn inks(tab: BrowserTab) -> List<Text> {
+  tab.texts(cell("A03", :ink)) + tab.texts(cell("A04", :ink))
 }
