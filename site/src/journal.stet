@@ -14,6 +14,9 @@ live saved =
 
 var history = undoing.History<Book>.new(max_steps: 200)
 
+// It lets a view drop what it said of a change, once that may have been taken back.
+pub var undo_count = 0
+
 pub live book = @saved.value
 pub live is_unreadable = @saved.is_unreadable
 pub live is_unsaved = @saved.has_failed
@@ -42,6 +45,7 @@ pub fn undo() {
   toasts.show("Undid {earlier.last_change}.")
   @history.undo(edit earlier)
   @saved.set(earlier)
+  @undo_count += 1
 }
 
 pub fn redo() {

@@ -3,6 +3,7 @@ import browser
 import extra/data_table { FilterOption, column }
 import extra/data_table/grid
 import widgets/menus
+import ../journal
 import ../rules/entry { is_blank_name }
 import ../rules/rows { Row, RowEdit }
 import ../rules/screen { Condition }
@@ -39,7 +40,7 @@ fn columns() -> List<data_table.Column> {
 
 pub view Register() {
   var grouping = Grouping.ungrouped
-  var changed_nothing = false
+  var is_change_void = false
   var open_design: Text? = none
   var design_to_rename: Text? = none
   var can_paste_design = false
@@ -56,8 +57,17 @@ pub view Register() {
     on.open: open(value),
   )
 
-  // The grid says "Changed 2 cells" without knowing whether the rack took the change.
-  live is_news_wrong = @changed_nothing and @cursor.news.starts_with("Changed")
+  // The grid says "Changed 2 cells" without knowing whether the rack took the change, or still has
+  // it. It says "Changed 0 cells" without calling `save`, and that's always true.
+  live is_news_wrong = @is_change_void
+    and @cursor.news.starts_with("Changed")
+    and not @cursor.news.starts_with("Changed 0 ")
+
+  task void_change {
+    restart on journal.undo_count
+
+    @is_change_void = true
+  }
 
   // A paste goes in from the block's left edge. This can't be a live value, since the cursor reads
   // it.
@@ -87,7 +97,7 @@ pub view Register() {
   fn save(changes: [grid.Edit<Row>]) {
     edits = changes.map(change => RowEdit { row: change.after, fields: change.fields })
     @inkless_rows = Set.of(edits.filter(it => it.inks_blank_screen()).map(it => it.row.id))
-    @changed_nothing = not (@inkless_rows.is_empty() and shop.save_rows(edits))
+    @is_change_void = not (@inkless_rows.is_empty() and shop.save_rows(edits))
   }
 
   // `can_edit` only sees a row as it was before a paste. So `save` refuses a paste that has inks
