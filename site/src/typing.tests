@@ -1,5 +1,8 @@
 // What's typed goes to the screen that the cursor was put on, however the list changes.
-import test_tabs { BrowserTab, css, open_tab }
+import json
+import test_tabs { BrowserTab, css, open_blank_tab, open_tab }
+import ./rules/book { Book }
+import ./rules/helpers { rack_of, screen_at }
 import ./steps { cell, reclaim, row_text, slots_shown }
 
 with test_tabs
@@ -67,4 +70,87 @@ test "a clean screen takes its design and its ink while only clean ones are show
   expect slots_shown(tab) == ["A12"] and row_text(tab, "A12") == "A12 110 Worn Sep 7, 2025 Clean"
   tab.click("Show all")
   expect row_text(tab, "A10").starts_with("A10 Fox 156 Lime")
+}
+
+type Listing = searched | filtered | sorted | searched_and_sorted | folded
+
+// A set of five, and then a set of one that comes after it in any order.
+fn open_small_rack(listing: Listing) -> BrowserTab {
+  screens = List.filled_by(5, at => screen_at("A{at + 1}", "Moth")) + [screen_at("B1", "Yak")]
+  tab = open_blank_tab()
+  tab.store(:local, "book", json.encode(Book { rack: rack_of(screens) }))
+  tab.visit("/")
+  if listing is :searched | :searched_and_sorted { tab.type("Search", "moth") }
+  if listing is :sorted | :searched_and_sorted { tab.click("Design") }
+  if listing == :filtered { filter(tab, "Standing", "Complete set") }
+  if listing == :folded { tab.type("Group by", "Design") }
+  tab
+}
+
+type Way =
+  | tab
+  | enter
+  | paste
+  | delete
+  | click
+  | double_click
+  | tab_and_click
+  | tab_and_double_click
+
+// A hand seldom holds the mouse quite still.
+fn click_unsteadily(tab: BrowserTab, target: Str) {
+  (box, page) = (tab.bounding_box(target), tab.bounding_box(css("main")))
+  tab.point_at(target, 10.0, 10.0)
+  tab.pointer_down()
+  tab.point_at(css("main"), box.x - page.x + 11.0, box.y - page.y + 10.0)
+  tab.pointer_up()
+}
+
+// Takes A02 out of its set, and ends on a Mesh cell. Returns the slot that the cursor was put on.
+fn change_design(tab: BrowserTab, way: Way, other: Str) -> Text {
+  tab.click(cell("A02", :design))
+  match way {
+    :paste => tab.paste(css("[role=grid]"), "Yak")
+    :delete => tab.press("delete")
+    else => type_word(tab, "Yak")
+  }
+
+  if way is :tab | :tab_and_click | :tab_and_double_click { tab.press("tab") }
+  if way == :enter { tab.press("enter") }
+  match way {
+    :tab => {}
+    :enter | :paste | :delete => tab.press("right")
+    :click | :tab_and_click => click_unsteadily(tab, cell(other, :mesh))
+    :double_click | :tab_and_double_click => tab.double_click(cell(other, :mesh))
+  }
+
+  match way {
+    :tab | :paste | :delete => "A02"
+    :enter => "A03"
+    else => other
+  }
+}
+
+fn slots_of_mesh(tab: BrowserTab, mesh: Int) -> List<Text> {
+  book = json.decode<Book>(tab.stored(:local, "book") else panic("nothing was saved"))
+  book.rack.screens.filter(screen => screen.mesh == mesh).map(screen => "{screen.slot}")
+}
+
+// The change moves A02 or hides it, and in the filtered list it hides the rest of its set too.
+test "typing goes only to the screen that the cursor was put on, however the list then changes" {
+  set_time_limit(5m)
+  listing = each(Listing.all)
+  tab = open_small_rack(listing)
+  for way in Way.all {
+    if listing == :folded and slots_shown(tab).has("B01") {
+      tab.click(css(".ledger tbody button", showing: "Yak"))
+    }
+
+    // When the filter has hidden the set, only B01 is left to click.
+    has_set_gone = listing == :filtered and way is :tab_and_click | :tab_and_double_click
+    meant = change_design(tab, way, if has_set_gone { "B01" } else { "A05" })
+    press_keys(tab, ["2", "0", "0", "enter"])
+    expect (way, slots_of_mesh(tab, 200)) == (way, [meant])
+    for _ in 0..2 { tab.press("control+z") }
+  }
 }
