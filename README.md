@@ -24,6 +24,11 @@ cell. A row's menu holds its set for a reorder, renames the set, or removes the 
 The page starts with a made-up rack, and the menu at the top right empties it, backs it up or restores
 it.
 
+A row that you type or paste in stays in the list, with the cursor on it, even if the search or a
+filter no longer finds it. It goes once you move to another row, or change the search or a filter.
+Enter moves to the row that was next, which stays in the same way if your edit has hidden it. If an
+edit takes its row into a folded group, the group opens. Marking a row doesn't keep it.
+
 The register always has room for five rows. If the jobs and the needs leave too little, scroll down to it.
 
 | Standing | Meaning |

@@ -3,7 +3,7 @@ import json
 import test_tabs { BrowserTab, css, open_blank_tab, open_tab }
 import ./rules/book { Book }
 import ./rules/helpers { rack_of, screen_at }
-import ./steps { cell, reclaim, row_text, slots_shown }
+import ./steps { cell, cell_editor, paste_at, reclaim, row_text, slots_shown }
 
 with test_tabs
 
@@ -70,6 +70,53 @@ test "a clean screen takes its design and its ink while only clean ones are show
   expect slots_shown(tab) == ["A12"] and row_text(tab, "A12") == "A12 110 Worn Sep 7, 2025 Clean"
   tab.click("Show all")
   expect row_text(tab, "A10").starts_with("A10 Fox 156 Lime")
+}
+
+test "a row stays after a paste, until the cursor leaves it or the search or a filter changes" {
+  set_time_limit(3m)
+  tab = open_tab("/")
+  tab.type("Search", "Moth")
+  paste_at(tab, "A03", :design, ["Fox", "Fox"])
+  expect slots_shown(tab) == ["A03", "B04", "D02"] and cursor_slot(tab) == "A03"
+  tab.click("Last use")
+  expect slots_shown(tab) == ["A03", "B04", "D02"]
+  tab.type("Search", "Moth Tour")
+  expect slots_shown(tab) == ["B04", "D02"]
+
+  type_fox(tab, "B04")
+  filter(tab, "Condition", "Good")
+  expect slots_shown(tab) == ["D02"]
+  tab.press("control+z")
+  type_fox(tab, "B04")
+  press_keys(tab, ["down", "up"])
+  expect slots_shown(tab) == ["D02"] and cursor_slot(tab) == "D02"
+}
+
+test "a click on another row's box marks it, though the row above it then goes" {
+  tab = open_tab("/")
+  tab.type("Search", "Moth")
+  type_fox(tab, "A03")
+  tab.click("Reclaim A11")
+  expect slots_shown(tab) == ["A11", "B04", "D02"] and tab.is_checked("Reclaim A11")
+}
+
+test "a row that's only marked leaves a filtered list at once" {
+  tab = open_tab("/")
+  filter(tab, "Standing", "Stray")
+  steps.edit_cell(tab, "A10", :mesh, "200")
+  press_keys(tab, ["home", "space"])
+  expect slots_shown(tab)[..2] == ["A10", "B07"]
+}
+
+test "a row stays while it's edited, whatever another tab does to it" {
+  (first, second) = (open_tab("/"), open_tab("/"))
+  first.type("Search", "Moth")
+  first.click(cell("A03", :ink))
+  type_word(first, "Li")
+  steps.edit_cell(second, "A03", :design, "Fox")
+  press_keys(first, ["m", "e", "enter"])
+  expect row_text(second, "A03").starts_with("A03 Fox 156 Lime")
+  expect slots_shown(first) == ["A11", "B04", "D02"] and cursor_slot(first) == "A11"
 }
 
 type Listing = searched | filtered | sorted | searched_and_sorted | folded
@@ -149,7 +196,13 @@ test "typing goes only to the screen that the cursor was put on, however the lis
     // When the filter has hidden the set, only B01 is left to click.
     has_set_gone = listing == :filtered and way is :tab_and_click | :tab_and_double_click
     meant = change_design(tab, way, if has_set_gone { "B01" } else { "A05" })
-    press_keys(tab, ["2", "0", "0", "enter"])
+    if way is :double_click | :tab_and_double_click {
+      tab.type(cell_editor(), "200")
+    } else {
+      type_word(tab, "200")
+    }
+
+    tab.press("enter")
     expect (way, slots_of_mesh(tab, 200)) == (way, [meant])
     for _ in 0..2 { tab.press("control+z") }
   }

@@ -10,8 +10,10 @@ import ../rules/screen { Condition }
 import ../rules/sets { Standing }
 import ../shop
 import ./cells { Cell, DesignSummary, MeshSummary }
+import ./listing { listing }
 import ./rename_form { RenameForm }
 import ./set_card { SetCard }
+import ./steady_cursor { steady_cursor }
 
 table Grouping | label: Str | field: Str {
   ungrouped    | "None"     | ""
@@ -47,10 +49,9 @@ pub view Register() {
   var inkless_rows = Set<Int>()
   var is_pasting_again = false
 
-  live table =
-    data_table.table(shop.rows, row => "{row.id}", columns(), default_sort: "slot", is_paged: false)
-  live cursor = grid.cursor(
-    @table,
+  live list = listing(columns())
+  live steady = steady_cursor(
+    @list,
     can_edit: (row, field) => can_edit(row, field),
     group_by: @grouping.field,
     on.edit: save(value),
@@ -60,8 +61,8 @@ pub view Register() {
   // The grid says "Changed 2 cells" without knowing whether the rack took the change, or still has
   // it. It says "Changed 0 cells" without calling `save`, and that's always true.
   live is_news_wrong = @is_change_void
-    and @cursor.news.starts_with("Changed")
-    and not @cursor.news.starts_with("Changed 0 ")
+    and @steady.cursor.news.starts_with("Changed")
+    and not @steady.cursor.news.starts_with("Changed 0 ")
 
   task void_change {
     restart on journal.undo_count
@@ -72,9 +73,9 @@ pub view Register() {
   // A paste goes in from the block's left edge. This can't be a live value, since the cursor reads
   // it.
   task follow_block {
-    restart on @cursor.block
+    restart on @steady.cursor.block
 
-    @can_paste_design = @cursor.block is some(block) and block.left <= design_column
+    @can_paste_design = @steady.cursor.block is some(block) and block.left <= design_column
   }
 
   // Another tab can take away the set whose card is open.
@@ -106,13 +107,13 @@ pub view Register() {
   fn paste_again(clipboard: TextEvent) {
     if @inkless_rows.is_empty() or clipboard.in_text_field { return }
     @is_pasting_again = true
-    @cursor.paste(clipboard)
+    @steady.cursor.paste(clipboard)
     @is_pasting_again = false
   }
 
   fn open(row: Row) {
-    cell = @cursor.cell else return
-    match @table.visible_columns[cell.column].field {
+    cell = @steady.cursor.cell else return
+    match @list.table.visible_columns[cell.column].field {
       "wash" => shop.toggle_mark(row.id)
       "actions" => menus.open_menu("menu-{row.id}")
       else => @open_design = row.design
@@ -120,18 +121,18 @@ pub view Register() {
   }
 
   fn mark_current_row(key: KeyEvent) {
-    cell = @cursor.cell else return
+    cell = @steady.cursor.cell else return
     if cell.column != wash_column { return }
-    position = @cursor.lines[cell.line].position() else return
+    position = @steady.cursor.lines[cell.line].position() else return
     key.prevent_default()
-    if not key.repeat { shop.toggle_mark(@table.records[position].id) }
+    if not key.repeat { shop.toggle_mark(@list.table.records[position].id) }
   }
 
   // The grid takes a space for typing that replaces the cell, and passes on no key that it takes.
   // So this has to hear the key first.
   fn ignore_space(key: KeyboardEvent) {
-    cell = @cursor.cell else return
-    if cell.column == wash_column or @cursor.lines[cell.line] is :heading(_) { return }
+    cell = @steady.cursor.cell else return
+    if cell.column == wash_column or @steady.cursor.lines[cell.line] is :heading(_) { return }
     if is_blank_name(key.key) and key.target?.as<Element>()?.role == "grid" {
       key.prevent_default()
       key.stop_propagation()
@@ -145,9 +146,10 @@ pub view Register() {
     on.mount={element.on_keydown(key => ignore_space(key), capture: true)}
   >
     <div class="tools">
-      <data_table.Search table={@table}/>
+      // The grid's Clear filters button gives the focus to this id, and a label passes it on.
+      <label id="table-search-{@list.table.id}"><data_table.Search table={@list.finder}/></label>
       for field in ["mesh", "ink", "condition", "standing"] {
-        <data_table.Filter table={@table} field={field}/>
+        <data_table.Filter table={@list.finder} field={field}/>
       }
       <label class="grouping">
         "Group by"
@@ -156,23 +158,24 @@ pub view Register() {
         </select>
       </label>
     </div>
-    if @table.shown_query.is_filtered() {
+    if @list.is_filtered {
       <p class="filtered">
         <span>
-          "Showing {@table.total else 0} of {shop.rows.size}. Sets and shortfalls still count the whole rack."
+          "Showing {@list.table.total else 0} of {shop.rows.size}. Sets and shortfalls still count the whole rack."
         </span>
-        <button class="link" on.click={@table.show(@table.shown_query.unfiltered())}>
-          "Show all"
-        </button>
+        <button class="link" on.click={@list.show_all()}>"Show all"</button>
       </p>
     }
     <grid.Grid
-      table={@table}
-      cursor={@cursor}
+      table={@list.table}
+      cursor={@steady.cursor}
       label="Screens"
       empty="The rack is empty."
       class="ledger pin-first"
       on.keydown.space={mark_current_row(event)}
+      on.pointerdown={@steady.press()}
+      on.mousedown={@steady.after_press(event)}
+      on.dblclick={@steady.after_double_click()}
       on.paste={paste_again(event)}
     >
       view cell(row, field) {

@@ -172,3 +172,16 @@ test "the line only counts changes that still stand, whatever follows the Undo" 
   paste_at(tab, "A03", :mesh, ["1560"])
   expect news(tab).starts_with("Nothing was changed.")
 }
+
+test "a search starts from the top, and one that finds nothing says so and can be cleared" {
+  tab = open_tab("/")
+  tab.scroll_by(css(".ledger"), 0.0, 200.0)
+  expect not tab.bounding_box(cell("A01", :slot)).overlaps(tab.bounding_box(css(".ledger")))
+  tab.type("Search", " o")
+  expect tab.bounding_box(cell("A01", :slot)).overlaps(tab.bounding_box(css(".ledger")))
+  expect tab.value("Search") == " o"
+  tab.type("Search", "zebra")
+  expect tab.is_visible("No results")
+  tab.click("Clear filters")
+  expect slots_shown(tab)[0] == "A01" and tab.value("Search") == "" and tab.is_focused("Search")
+}

@@ -1,0 +1,102 @@
+// Keeps the cursor on the screen that it was put on, when an edit would move its row or hide it.
+import extra/data_table/cells { Cell }
+import extra/data_table/grid
+import ../rules/rows { Row }
+import ./listing { listing }
+
+data Place { id: Int, column: Size }
+
+pub helper steady_cursor(
+  list: listing,
+  can_edit: fn(Row, Text) -> Bool,
+  group_by: Str,
+  on.edit: List<grid.Edit<Row>>,
+  on.open: Row,
+) {
+  // The row that was last typed in, until the cursor leaves it.
+  var typed_id: Int? = none
+  var have_rows_moved = false
+
+  // Where a double click began, if rows may have moved or gone since.
+  var first_press: Place? = none
+
+  pub live cursor = grid.cursor(
+    list.table,
+    can_edit: (row, field) => can_edit(row, field),
+    group_by: group_by,
+    on.edit: save(value),
+    on.open: on.open(value),
+  )
+
+  live place: Place? = place_of(@cursor.cell)
+
+  // A row that went during a press would bring another under the pointer, so none goes until it
+  // ends.
+  task let_rows_go {
+    run while not press.running
+    restart on @place?.id, list.kept, @cursor.editing is none
+
+    if @place?.id != @typed_id { @typed_id = none }
+    list.keep(if @place is some(at) and has_to_stay(at.id) { Set.of([at.id]) } else { Set() })
+  }
+
+  // An edit can also hide the row that it ends on, by changing that row's standing.
+  fn has_to_stay(id: Int) -> Bool {
+    @cursor.editing?.record.id == id
+      or (list.kept.has(id) and (id == @typed_id or not list.found.has(id)))
+  }
+
+  // No row goes at once, since the grid may be about to move the cursor to it.
+  fn save(changes: List<grid.Edit<Row>>) {
+    (before, old_order) = (copy @place, order())
+    @typed_id = before?.id
+    list.keep(Set.of(list.table.records.map(row => row.id)))
+    on.edit(changes)
+    if before is some(at) { return_to(at) }
+    @have_rows_moved = order() != old_order
+  }
+
+  pub action press() {
+    restart if running
+
+    @have_rows_moved = false
+    await Window.wait_for(["mouseup", "pointercancel", "contextmenu", "keydown"])
+  }
+
+  // The grid has heard this press already. If the rows have moved under the pointer, it takes a
+  // slight drag, or the second half of a double click, to be for another row.
+  pub fn after_press(mouse: PointerEvent) {
+    if @have_rows_moved { @cursor.end_drag() }
+    if mouse.click_count < 2 {
+      @first_press = if list.kept.keys().any(id => id != @place?.id) { copy @place } else { none }
+    } else if @first_press is some(at) and @cursor.editing is none {
+      mouse.prevent_default()
+      @cursor.end_drag()
+      return_to(at)
+    }
+  }
+
+  // If the list has got shorter, there may be no cell to hear it.
+  pub fn after_double_click() {
+    if @first_press is not none and @cursor.editing is none { _ = @cursor.begin() }
+  }
+
+  fn order() -> List<Text> { @cursor.lines.map(line => @cursor.key_of(line)) }
+
+  fn return_to(target: Place) {
+    if @place?.id == target.id { return }
+    position = list.table.records.find_where(row => row.id == target.id) else return
+    if @cursor.groups.first_where(it => it.is_folded and it.positions.has(position))
+        is some(group) {
+      @cursor.set_folded(group, false)
+    }
+
+    line = @cursor.lines.find_where(it => it.position() == position) else return
+    @cursor.go_to(Cell { line, column: target.column })
+  }
+
+  fn place_of(cell: Cell?) -> Place? {
+    at = try cell
+    Place { id: list.table.records[try @cursor.lines[at.line].position()].id, column: at.column }
+  }
+}
