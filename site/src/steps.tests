@@ -45,6 +45,17 @@ pub fn paste_at(tab: BrowserTab, slot: Str, column: Column, rows: [Str]) {
   tab.paste(css("[role=grid]"), rows.join("\n").replace("|", "\t"))
 }
 
+pub fn begin_rename(tab: BrowserTab, slot: Str) {
+  tab.click("More for {slot}")
+  tab.click("Rename its set…")
+}
+
+pub fn rename(tab: BrowserTab, slot: Str, typed: Str) {
+  begin_rename(tab, slot)
+  tab.type("New name", typed)
+  tab.click("Save the name")
+}
+
 // What the grid says that it has just done.
 pub fn news(tab: BrowserTab) -> Text { tab.texts(css(".register [role=status]")).join("") }
 

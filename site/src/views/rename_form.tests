@@ -1,21 +1,10 @@
 import test_tabs { BrowserTab, css, open_blank_tab, open_tab }
 import ../steps {
-  add_job, add_reprint, cell, edit_cell, jobs_shown, lines_shown, reclaim, row_text, shortfalls,
-  slots_shown, totals,
+  add_job, add_reprint, begin_rename, cell, edit_cell, jobs_shown, lines_shown, reclaim, rename,
+  row_text, shortfalls, slots_shown, totals,
 }
 
 with test_tabs
-
-fn begin_rename(tab: BrowserTab, slot: Str) {
-  tab.click("More for {slot}")
-  tab.click("Rename its set…")
-}
-
-fn rename(tab: BrowserTab, slot: Str, typed: Str) {
-  begin_rename(tab, slot)
-  tab.type("New name", typed)
-  tab.click("Save the name")
-}
 
 fn rows_shown(tab: BrowserTab) -> List<Text> { tab.texts(css(".ledger tbody tr")) }
 
