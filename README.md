@@ -43,10 +43,22 @@ The register always has room for five rows. If the jobs and the needs leave too 
 
 A design is struck through in red if its set is broken, or your marks break it, unless it's held.
 
+### Names
+
+Designs and inks match whatever their case and extra spaces. ‘ ’ and ' are the same, and so are “ ” and
+". Wherever this file speaks of a name's case, that takes in its quotes too.
+
+An older version of the page told those quotes apart. When its rack is opened:
+
+- Two sets that differ only so stay two. A job for either lists both.
+- Two jobs that differ only so become the first of them, with the lines of both.
+- An ink that's spelled in two ways takes one spelling.
+- A screen that now counts as listed loses its mark.
+
 ### Tomorrow's jobs
 
-A job has a design and one or more lines, each an ink and a mesh. An ink may be blank or repeated, and
-names match whatever their case and extra spaces. A design is listed once, and jobs stay in the order
+A job has a design and one or more lines, each an ink and a mesh. An ink may be blank or repeated.
+A design is listed once, and jobs stay in the order
 added. Naming a design that's in the rack offers a line for each of its sound screens, and for each ink
 that only its torn ones have. The form says how many lines the job lacks of the set's size.
 
@@ -160,8 +172,8 @@ The proofs say what each rule answers, if it finishes. These things are only tes
 | A slot has one screen | No two screens ever share a slot. | Reading a slot's name. That a paste is only refused for a slot if it would leave two screens there. |
 
 A saved rack or a backup is checked as it's read. It's refused if two screens share a slot, or if a
-screen that's held, listed, torn or clean has a mark, or if a job couldn't have been added. Its names
-are taken as they're spelled.
+screen that's held, torn or clean has a mark, or if a job couldn't have been added. A listed screen just
+loses its mark. Its designs are taken as they're spelled.
 
 ## What the brief left open
 

@@ -20,7 +20,25 @@ pub fn tidied(typed: Screen, screens: [Screen], settled: [Text] = []) -> Screen 
   Screen { ..typed, design, ink: if design is none { none } else { ink } }
 }
 
-// Whether a name is what was typed, but for its case and extra spaces.
+// A torn screen is replaced by one whose ink is spelled just as its own is, so each ink takes the
+// first spelling that it has.
+pub fn with_usual_inks(screens: [Screen]) -> List<Screen> {
+  claim result.size == screens.size
+  claim every i, was in screens {
+    result[i] == Screen { ..was, ink: result[i].ink } and names_match(result[i].ink, was.ink)
+  }
+
+  var spellings = Map<Text, Text>(), respelled = List<Screen>()
+  for screen in screens {
+    var ink = copy screen.ink
+    if screen.ink is some(name) { ink = spellings.get_or_insert(key_of(name), name) }
+    respelled.push(Screen { ..screen, ink })
+  }
+
+  respelled
+}
+
+// Whether a name is what was typed, but for its case, its extra spaces and the curl of its quotes.
 pub spec fn is_spelling_of(name: Text?, typed: Text?) -> Bool {
   match (name, without_extra_spaces(typed)) {
     (some(saved), some(meant)) => key_of(saved) == key_of(meant)
@@ -29,7 +47,7 @@ pub spec fn is_spelling_of(name: Text?, typed: Text?) -> Bool {
   }
 }
 
-// Whether two names differ at most in their case and extra spaces.
+// Whether two names differ at most in their case, their extra spaces and the curl of their quotes.
 pub fn is_same_name(one: Text?, other: Text?) -> Bool {
   claim result == names_match(one, other)
 
@@ -60,8 +78,14 @@ pub fn usual_spelling(typed: Text?, known: [Text]) -> Text? {
   known.first_where(other => key_of(other) == wanted) else name
 }
 
-// A name that an older version of the page saved may still have odd spaces in it.
-pub fn key_of(name: Str) -> Text { unicode.name_key(unicode.words(name).join(" ")) }
+// Phones and word processors curl the quotes that are typed.
+pub fn key_of(name: Str) -> Text {
+  older_key_of(name).replace("‘", "'").replace("’", "'").replace("“", "\"").replace("”", "\"")
+}
+
+// The key that older versions of the page went by. A name that one of them saved may still have odd
+// spaces in it.
+pub fn older_key_of(name: Str) -> Text { unicode.name_key(unicode.words(name).join(" ")) }
 
 fn without_extra_spaces(typed: Text?) -> Text? {
   name = unicode.words(try typed).join(" ")

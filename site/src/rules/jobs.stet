@@ -1,6 +1,7 @@
 // The list of tomorrow's jobs.
 import ./entry {
-  is_blank_name, is_proper_name, is_same_name, is_spelling_of, key_of, names_match, usual_spelling,
+  is_blank_name, is_proper_name, is_same_name, is_spelling_of, key_of, names_match, older_key_of,
+  usual_spelling,
 }
 import ./rack { Refusal }
 import ./screen { Mesh, Screen }
@@ -46,10 +47,39 @@ pub JobList is StandIn {
   fn from_stand_in(take jobs: List<Job>) -> JobList? {
     var seen = Set<Text>()
     for job in jobs {
-      if not job.is_proper() or not seen.add(key_of(job.design)) { return none }
+      if not job.is_proper() or not seen.add(older_key_of(job.design)) { return none }
     }
 
-    listing(jobs)
+    listing(merged(jobs))
+  }
+}
+
+// An older version of the page could list a design twice, with different quotes. The first job
+// takes the lines of the others.
+fn merged(jobs: [Job]) -> List<Job> {
+  proved require every job in jobs { is_whole(job) }
+  claim are_fit(result)
+  claim if are_fit(jobs) { result == jobs }
+  claim result.sum(job => job.lines.size) == jobs.sum(job => job.lines.size)
+  claim every job in jobs { has_lines_of(result, job) }
+
+  var kept = List<Job>(), keys = List<Text>()
+  for job in jobs {
+    key = key_of(job.design)
+    if keys.find(key) is some(at) {
+      kept[at].lines.extend(job.lines)
+    } else {
+      kept.push(job)
+      keys.push(key)
+    }
+  }
+
+  kept
+}
+
+spec fn has_lines_of(jobs: [Job], job: Job) -> Bool {
+  any kept in jobs {
+    names_match(kept.design, job.design) and every line in job.lines { kept.lines.has(line) }
   }
 }
 

@@ -1,10 +1,12 @@
 // One name, typed in different ways.
-import ./helpers { rack_of, screen_at }
+import json
+import ./helpers { busy_rack, job_of, list_of, rack_of, screen_at }
 import ./entry { is_same_name, tidied }
 import ./jobs { JobEntry, JobList, LineEntry }
 import ./placing { placings_of }
-import ./rack { Refusal }
+import ./rack { Rack, Refusal }
 import ./screen { Screen }
+import ./sets { set_of }
 
 table Piece  | spellings: List<Text> {
   letter     | ["a", "A", "a"]
@@ -54,4 +56,48 @@ test "no spelling starts a second set or a second ink" (typed: List<Typed>) {
   screen = tidied(screen_at("A3", retyped, ink: retyped), rack.screens)
   expect screen.design == name and screen.ink == name
   expect rack.rename("Owl", retyped) fails Refusal.name_taken(_)
+}
+
+// The rack as an older page would have saved it, if each ^ had been typed as ’.
+fn reopened(rack: Rack) -> Rack { json.decode<Rack>(json.encode(rack).replace("^", "’")) }
+
+test "a rack reads back as it was saved" (seed: u64) {
+  expect reopened(busy_rack(seed)) == busy_rack(seed)
+}
+
+test "an old rack's jobs that differ only in quotes become one, with all their lines" {
+  var rack = Rack()
+  rack.set_jobs(list_of([
+    job_of("Al^s", [("Red", 110)]),
+    job_of("Owl", [(none, 200)]),
+    job_of("AL'S", [("Red", 110), ("Gold", 156)]),
+  ]))
+
+  expect reopened(rack).jobs.all
+    == [job_of("Al’s", [("Red", 110), ("Red", 110), ("Gold", 156)]), job_of("Owl", [(none, 200)])]
+}
+
+test "an old rack's inks that differ only in quotes become one, so one replaces the other" {
+  rack = rack_of([
+    screen_at("A1", "Fox", condition: :torn, ink: "Hunter's Green"),
+    screen_at("A2", "Fox", ink: "Hunter^s Green"),
+  ])
+
+  expect set_of(rack, "Fox").state() == :broken
+  expect set_of(reopened(rack), "Fox").state() == :complete
+}
+
+test "a saved rack is refused for a shared id or slot, or a mark on a held, torn or clean screen" {
+  saved = `{"screens":[{"id":1,"slot":"A01","mesh":156,"design":"Fox","is_marked":true},`
+    + `{"id":2,"slot":"A02","mesh":156}],"holds":{"Owl":""}}`
+  expect json.try_decode<Rack>(saved) is not none
+  (sound, spoiled) = each(
+    (`"id":2`, `"id":1`),
+    ("A02", "A01"),
+    ("Owl", "Fox"),
+    (`"design":"Fox"`, `"design":"Fox","condition":"torn"`),
+    (`"design":"Fox",`, ""),
+  )
+
+  expect json.try_decode<Rack>(saved.replace(sound, spoiled)) is none
 }
