@@ -50,7 +50,8 @@ Designs and inks match whatever their case and extra spaces. ‘ ’ and ' are t
 
 An older version of the page told those quotes apart. When its rack is opened:
 
-- Two sets that differ only so stay two. A job for either lists both.
+- Two sets that differ only so stay two, and a job for either lists both. A name that you type on
+  another screen joins the set that's spelled just so, or else the first. To tell them apart, rename one.
 - Two jobs that differ only so become the first of them, with the lines of both.
 - An ink that's spelled in two ways takes one spelling.
 - A screen that now counts as listed loses its mark.

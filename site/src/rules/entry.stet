@@ -15,7 +15,18 @@ pub fn tidied(typed: Screen, screens: [Screen], settled: [Text] = []) -> Screen 
   }
 
   others = screens.filter(other => other.id != typed.id)
-  design = usual_spelling(typed.design, settled + others.filter_map(other => other.design))
+
+  // An old rack may have two sets with one name, and an edit mustn't move a screen between them.
+  own = screens.first_where(it => it.id == typed.id)?.design
+  known: List<Text> = if own is some(name)
+      and is_same_name(name, typed.design)
+      and (name == typed.design or settled.has(name)) {
+    [name]
+  } else {
+    settled + others.filter_map(other => other.design)
+  }
+
+  design = usual_spelling(typed.design, known)
   ink = usual_spelling(typed.ink, others.filter_map(other => other.ink))
   Screen { ..typed, design, ink: if design is none { none } else { ink } }
 }
@@ -72,8 +83,10 @@ pub fn is_proper_name(name: Text?) -> Bool {
 
 pub fn is_blank_name(typed: Text?) -> Bool { without_extra_spaces(typed) is none }
 
+// If an old rack has several spellings of the name, the one that was typed comes first.
 pub fn usual_spelling(typed: Text?, known: [Text]) -> Text? {
   name = try without_extra_spaces(typed)
+  if known.has(name) { return name }
   wanted = key_of(name)
   known.first_where(other => key_of(other) == wanted) else name
 }

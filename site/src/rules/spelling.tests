@@ -1,10 +1,13 @@
 // One name, typed in different ways.
 import json
+import time { Date }
 import ./helpers { busy_rack, job_of, list_of, rack_of, screen_at }
 import ./entry { is_same_name, tidied }
 import ./jobs { JobEntry, JobList, LineEntry }
 import ./placing { placings_of }
 import ./rack { Rack, Refusal }
+import ./reprint { reprint_of }
+import ./rows { Row, RowEdit, rows_of, write_back }
 import ./screen { Screen }
 import ./sets { set_of }
 
@@ -100,4 +103,46 @@ test "a saved rack is refused for a shared id or slot, or a mark on a held, torn
   )
 
   expect json.try_decode<Rack>(saved.replace(sound, spoiled)) is none
+}
+
+const today = Date.of(2027, 3, 1) else panic("not a date")
+
+// An old rack, whose curly set has one screen or two.
+fn two_sets(curly_size: Int) -> Rack {
+  rack_of(
+    [screen_at("A1", "Al's"), screen_at("A2", "Al's"), screen_at("A3", none)]
+      + List.filled_by(curly_size, at => screen_at("B{at + 1}", "Al’s", mesh: 110))
+  )
+}
+
+fn designs_of(rack: Rack) -> List<Text?> { rack.screens.map(screen => screen.design) }
+
+test "two sets that differ only in quotes stay two, whichever rows and cells are edited" {
+  var rack = two_sets(each(1, 2))
+  if each(false, true) { rack.hold("Al’s", "") }
+  before = designs_of(rack)
+  (first, fields) = (each(0, 3), each<List<Text>>(["mesh"], ["design", "mesh"]))
+  edits = rows_of(rack)[first..].map(row => RowEdit { row: Row { ..row, mesh: 200 }, fields })
+  write_back(edit rack, edits, today)
+  expect designs_of(rack) == before
+}
+
+test "of two such sets, a name goes to the one that's spelled as it's typed" {
+  var rack = two_sets(1)
+  (name, size) = each(("Al's", 2), ("Al’s", 1))
+  expect reprint_of(rack, name)?.size == size
+  row = Row { ..rows_of(rack)[2], design: name }
+  write_back(edit rack, [RowEdit { row, fields: ["design"] }], today)
+  expect rack.members(name).size == size + 1
+}
+
+test "retyping a screen's own name with the other quotes doesn't break its set" {
+  var rack = two_sets(2)
+  edits = rows_of(rack)[1..4].map(row => RowEdit {
+    row: Row { ..row, design: row.design.map(it => if it == "Al's" { "Al’s" } else { "Al's" }) },
+    fields: ["design"],
+  })
+
+  write_back(edit rack, edits, today)
+  expect designs_of(rack) == designs_of(two_sets(2))
 }
