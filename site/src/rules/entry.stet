@@ -39,8 +39,21 @@ pub fn with_usual_inks(screens: [Screen]) -> List<Screen> {
     result[i] == Screen { ..was, ink: result[i].ink } and names_match(result[i].ink, was.ink)
   }
 
+  claim every a in result, b in result {
+    if names_match(a.ink, b.ink) { a.ink == b.ink }
+  }
+
   var spellings = Map<Text, Text>(), respelled = List<Screen>()
-  for screen in screens {
+  for done, screen in screens {
+    invariant every key, name in spellings { key_of(name) == key }
+    invariant respelled.size == done and every i, now in respelled {
+      now == Screen { ..screens[i], ink: now.ink } and names_match(now.ink, screens[i].ink)
+    }
+
+    invariant every now in respelled {
+      if now.ink is some(name) { spellings.get(key_of(name)) == name }
+    }
+
     var ink = copy screen.ink
     if screen.ink is some(name) { ink = spellings.get_or_insert(key_of(name), name) }
     respelled.push(Screen { ..screen, ink })

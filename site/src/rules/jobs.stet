@@ -45,8 +45,19 @@ pub JobList is StandIn {
   fn stand_in(self) -> List<Job> { copy @all }
 
   fn from_stand_in(take jobs: List<Job>) -> JobList? {
+    claim (result is not none)
+      == (jobs.all_distinct(job => older_key_of(job.design))
+        and every job in jobs { is_whole(job) })
+    claim if result is some(list) {
+      every job in jobs { has_lines_of(list.all, job) }
+    }
+
     var seen = Set<Text>()
-    for job in jobs {
+    for done, job in jobs {
+      invariant every key in seen {
+        any earlier in jobs[..done] { older_key_of(earlier.design) == key }
+      }
+
       if not job.is_proper() or not seen.add(older_key_of(job.design)) { return none }
     }
 
@@ -64,7 +75,11 @@ fn merged(jobs: [Job]) -> List<Job> {
   claim every job in jobs { has_lines_of(result, job) }
 
   var kept = List<Job>(), keys = List<Text>()
-  for job in jobs {
+  for done, job in jobs {
+    invariant keys == kept.map(it => key_of(it.design)) and are_fit(kept)
+    invariant if are_fit(jobs) { kept == jobs[..done] }
+    invariant every earlier in jobs[..done] { has_lines_of(kept, earlier) }
+
     key = key_of(job.design)
     if keys.find(key) is some(at) {
       kept[at].lines.extend(job.lines)
