@@ -33,6 +33,11 @@ pub fn cell(slot: Str, column: Column) -> Text {
 
 pub fn cell_editor() -> Text { css(".ledger :is(input:not([type=checkbox]), select)") }
 
+pub fn cursor_slot(tab: BrowserTab) -> Text {
+  id = tab.attribute(css("[role=grid]"), "aria-activedescendant") else ""
+  tab.texts(css("tr:has([id='{id}']) .slot")).join("")
+}
+
 pub fn edit_cell(tab: BrowserTab, slot: Str, column: Column, typed: Str) {
   tab.double_click(cell(slot, column))
   tab.type(cell_editor(), typed)

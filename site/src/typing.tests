@@ -3,7 +3,7 @@ import json
 import test_tabs { BrowserTab, css, open_blank_tab, open_tab }
 import ./rules/book { Book }
 import ./rules/helpers { rack_of, screen_at }
-import ./steps { cell, cell_editor, paste_at, reclaim, row_text, slots_shown }
+import ./steps { cell, cell_editor, cursor_slot, paste_at, reclaim, row_text, slots_shown }
 
 with test_tabs
 
@@ -13,11 +13,6 @@ fn press_keys(tab: BrowserTab, keys: [Str]) {
 
 fn type_word(tab: BrowserTab, word: Str) {
   for letter in word.chars { tab.press("{letter}") }
-}
-
-fn cursor_slot(tab: BrowserTab) -> Text {
-  id = tab.attribute(css("[role=grid]"), "aria-activedescendant") else ""
-  tab.texts(css("tr:has([id='{id}']) .slot")).join("")
 }
 
 fn filter(tab: BrowserTab, column: Str, choice: Str) {

@@ -28,15 +28,18 @@ pub helper listing(columns: [Column]) {
     shop.rows
   }
 
-  // It's told that its rows are filtered, so that it doesn't take no results for an empty rack.
+  // The table has these as a filter of its own. Then it doesn't take no results for an empty rack,
+  // and its cursor starts again when they change.
+  live sought: Text = if @is_filtered { "({@query.search}) ({@query.filter})" } else { "" }
+
   pub live table = data_table.table(
     @rows,
     row => "{row.id}",
     columns,
-    Query { sort: @sort }.with_filter_value("found", if @is_filtered { "yes" } else { "" }),
+    Query { sort: @sort }.with_filter_value("sought", @sought),
     default_sort: "slot",
     is_paged: false,
-    own_filters: ["found"],
+    own_filters: ["sought"],
     on.query: arrange(value),
   )
 

@@ -185,3 +185,12 @@ test "a search starts from the top, and one that finds nothing says so and can b
   tab.click("Clear filters")
   expect slots_shown(tab)[0] == "A01" and tab.value("Search") == "" and tab.is_focused("Search")
 }
+
+test "each new search puts the cursor back on the first row" {
+  tab = open_tab("/")
+  for (search, first) in [("o", "A01"), ("ot", "A03")] {
+    tab.click(cell("A06", :ink))
+    tab.type("Search", search)
+    expect steps.cursor_slot(tab) == first
+  }
+}
