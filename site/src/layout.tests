@@ -3,7 +3,7 @@ import json
 import test_tabs { BrowserTab, css, open_blank_tab, open_tab, wait }
 import ./rules/book { Book }
 import ./rules/helpers { job_of, list_of, rack_of, screen_at }
-import ./steps { add_job, row_text, slots_shown }
+import ./steps { add_job, cell, cursor_slot, row_text, slots_shown }
 
 with test_tabs
 
@@ -101,5 +101,27 @@ test "five rows and Confirm reclaim can be reached, whatever the window and the 
     scroll_to_rows(tab)
     expect rows_in_view(tab, height) >= 5
     tab.hover("Confirm reclaim")
+  }
+}
+
+test "a click stays on its row while the register is only partly in view" {
+  set_time_limit(3m)
+  (width, height) = each((1366, 650), (800, 600))
+  tab = open_blank_tab()
+  tab.resize(width, height)
+  tab.store(:local, "book", saved_book(26, 0))
+  tab.visit("/")
+  for way in ["tick", "double click", "tick in an edit"] {
+    tab.click("Search")
+    if way == "tick in an edit" { tab.double_click(cell("A01", :ink)) }
+    row = tab.bounding_box(cell("A02", :slot))
+    tab.scroll_by("Search", 0.0, row.y - F64(height - 130))
+    if way == "double click" {
+      tab.double_click(cell("A02", :ink))
+    } else {
+      tab.click("Reclaim A02")
+    }
+
+    expect cursor_slot(tab) == "A02" and tab.is_checked("Reclaim A02") == (way != "tick in an edit")
   }
 }
