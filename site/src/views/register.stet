@@ -40,6 +40,18 @@ fn columns() -> List<data_table.Column> {
   ]
 }
 
+// When the grid takes the focus itself, it scrolls into view, and another row comes under the
+// pointer.
+fn focus_in_place(mouse: MouseEvent) {
+  target = mouse.target?.as<Element>() else return
+  if target.closest("tbody") is none or target.closest("[popover], tbody :focus") is not none {
+    return
+  }
+
+  whole = target.closest("[role=grid]")?.as<HTMLElement>() else return
+  whole.focus(prevent_scroll: true)
+}
+
 pub view Register() {
   var grouping = Grouping.ungrouped
   var is_change_void = false
@@ -128,8 +140,13 @@ pub view Register() {
     if not key.repeat { shop.toggle_mark(@list.table.records[position].id) }
   }
 
-  // The grid takes a space for typing that replaces the cell, and passes on no key that it takes.
-  // So this has to hear the key first.
+  // These have to hear their events before the grid does.
+  fn listen_first(element: HTMLElement) {
+    element.on_keydown(key => ignore_space(key), capture: true)
+    element.on_mousedown(mouse => focus_in_place(mouse), capture: true)
+  }
+
+  // The grid takes a space for typing that replaces the cell.
   fn ignore_space(key: KeyboardEvent) {
     cell = @steady.cursor.cell else return
     if cell.column == wash_column or @steady.cursor.lines[cell.line] is :heading(_) { return }
@@ -143,7 +160,7 @@ pub view Register() {
     class="register"
     class.hides-news={@is_news_wrong}
     aria-label="Register"
-    on.mount={element.on_keydown(key => ignore_space(key), capture: true)}
+    on.mount={listen_first(element)}
   >
     <div class="tools">
       // The grid's Clear filters button gives the focus to this id, and a label passes it on.
