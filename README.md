@@ -20,16 +20,15 @@ in Stet, whose pages are experimental, and has only been tried in Chromium.
 
 Double-click a cell or start typing to edit it. The arrows, copy and paste work as in a spreadsheet,
 and Ctrl+Z undoes. Space ticks a screen in the Wash column, and never starts an edit. Delete clears a
-cell. A row's menu holds its set for a reorder, renames the set, or removes the screen.
-The page starts with a made-up rack, and the menu at the top right empties it, backs it up or restores
-it.
+cell. A row's menu holds its set for a reorder, renames the set, or removes the screen. The page starts
+with a made-up rack, and the menu at the top right empties it, backs it up or restores it.
 
 A row that you type or paste in stays in the list, with the cursor on it, even if the search or a
 filter no longer finds it. It goes once you move to another row, or change the search or a filter.
 Enter moves to the row that was next, which stays in the same way if your edit has hidden it. If an
 edit takes its row into a folded group, the group opens. Marking a row doesn't keep it.
 
-The register always has room for five rows. If the jobs and the needs leave too little, scroll down to it.
+The register always has room for five rows. If the jobs and the needs push it down, scroll to it.
 
 | Standing | Meaning |
 |-|-|
@@ -45,8 +44,8 @@ A design is struck through in red if its set is broken, or your marks break it, 
 
 ### Names
 
-Designs and inks match whatever their case and extra spaces. ‘ ’ and ' are the same, and so are “ ” and
-". Wherever this file speaks of a name's case, that takes in its quotes too.
+Designs and inks match whatever their case and extra spaces. ‘ ’ and ' are the same, and so are
+“ ” and ". Wherever this file speaks of a name's case, that takes in its quotes too.
 
 An older version of the page told those quotes apart. When its rack is opened:
 
@@ -138,8 +137,10 @@ The proofs say what each rule answers, if it finishes. These things are only tes
 - That the page passes on what you typed, calls the right rule, shows its answer or its reason for
   refusing, and never panics. The exceptions are the proofs on when a hold ends and on switching racks,
   which cover every handler. They're in app.stet, and rest on Stet's experimental model of a page.
-- Which names count as the same, and how a name is spelled once it's saved: its case, and dropping its
-  extra spaces.
+- Which names count as the same, and how a name is spelled once it's saved: its case, its quotes, and
+  dropping its extra spaces.
+- That the register's rows can be reached, that what you type goes to the cursor's screen, and what the
+  line under the register says.
 - Undo and Redo, saving and reloading, and two tabs at once.
 - Which day is today.
 
@@ -170,6 +171,7 @@ The proofs say what each rule answers, if it finishes. These things are only tes
 | Every job can be burned, in any order, where it was shown | When nothing is short, every line has a screen. A reclaim leaves each line its slot. A burn puts all of its job on the rack, and leaves the other jobs' lines their slots. | Those steps run together, in random orders and with Printed between them. |
 | A rename takes the whole set, and no other screen | All of the set's screens get one name, and lose their marks if it's another design. Nothing else changes on any screen. It's refused just if the set has gone, or the new name is blank or another set's, or the set is listed and the name is another job's. A refusal changes nothing, and nor does saving the name as it is. | That pull sheets keep their names. |
 | A renamed set is the same set | No set changes its size, or whether it can be printed. The set keeps its hold and its note, and the record of its losses and its torn screens. No screen, size or hold is left under the old name. Its job takes the name, and the list is otherwise as it was. A listed screen stays listed, unless an old rack has two sets whose names differ only in case or spaces. | Which of two such sets the job goes with. That each line that was on the rack keeps its screen. |
+| An old rack opens whole | Once its fields are read, a rack opens just if it has one screen to each id and slot, and no mark on a held, torn or clean one. It keeps its holds, its sizes and its screens, but for a listed one's mark and an ink's spelling. Its jobs open if they did when quotes were told apart, and each line is under a job of its design. | Reading the fields. The order of the lines when two jobs become one. That editing their rows keeps two sets of one name apart. |
 | A slot has one screen | No two screens ever share a slot. | Reading a slot's name. That a paste is only refused for a slot if it would leave two screens there. |
 
 A saved rack or a backup is checked as it's read. It's refused if two screens share a slot, or if a
@@ -211,6 +213,19 @@ loses its mark. Its designs are taken as they're spelled.
 
 ## Limits
 
+- A replacement that's entered before its tear, or whose ink is then changed, leaves a gap. Enter the
+  tear first, or else remove the torn screen and correct **Screens in a full set**.
+- A screen with no ink that's cleared and retyped can pass for a replacement. Use Undo to bring its
+  design back, or give the torn screen its ink.
+- A design that's typed over another keeps the old date, and Last use can be in the future. Either can
+  mislead Mark for me, so correct the date in its cell.
+- Editing a job's name doesn't rename its screens. **Rename its set…** renames both. A job's form also
+  overwrites another tab's edit, so edit a job in one tab at a time.
+- Too small a size is put back without a message. A set can't be smaller than the screens that it has,
+  so remove the spare ones first.
+- A very long name with no spaces can overrun a pull sheet. Put spaces in it before the reclaim.
+- If an old rack's two jobs have become one, renaming one of its two sets leaves just one of them
+  listed. Add a job for the other.
 - A name that's typed in a Design cell starts a new set, which has none of the old one's history. There,
   only a complete set of one that isn't held can change its case. A rename can't merge two sets.
 - A backup and a switch cover only the rack, so an emptied rack still has the old pull sheets, needs
