@@ -1,22 +1,16 @@
 // Burn and Printed. Each test begins by clearing the typed needs.
 import test_tabs { BrowserTab, css, open_tab }
 import ./steps {
-  add_job, add_reprint, enter_need, jobs_shown, lines_shown, reclaim, row_text, shortfalls, totals,
+  add_job, add_reprint, clear_needs, jobs_shown, lines_shown, reclaim, row_found, row_text,
+  shortfalls, totals,
 }
 
 with test_tabs
 
 fn open_with_no_needs() -> BrowserTab {
   tab = open_tab("/")
-  for mesh in [110, 156, 200, 230, 305] { enter_need(tab, mesh, "") }
+  clear_needs(tab)
   tab
-}
-
-fn row_found(tab: BrowserTab, slot: Str) -> Text {
-  tab.type("Search", slot)
-  text = row_text(tab, slot)
-  tab.click("Show all")
-  text
 }
 
 test "a broken set is mended by a wash and a burn, and Printed dates it" {

@@ -1,7 +1,8 @@
 // Listing a design that's in the rack.
 import test_tabs { BrowserTab, css, open_tab }
 import ./steps {
-  add_reprint, cell, edit_cell, jobs_shown, lines_shown, row_text, shortfalls, slots_shown, totals,
+  add_reprint, cell, choose, edit_cell, filter_by, jobs_shown, lines_shown, open_backup, row_text,
+  shortfalls, slots_shown, totals,
 }
 
 with test_tabs
@@ -16,9 +17,7 @@ test "a reprint loses its marks, one Undo brings them back, and the plan goes ro
     == ["White 156 on A03", "Gold 230 on A11", "Purple 230 on B04", "Black 305 on D02"]
   expect totals(tab) == ["13", "4", "2"] and tab.count(css(".edge.listed")) == 4
 
-  tab.click("Filter by Standing")
-  tab.click(css("[role=menuitemcheckbox], label", showing: "Tomorrow"))
-  tab.press("escape")
+  filter_by(tab, "Standing", "Tomorrow")
   expect slots_shown(tab) == ["A03", "A11", "B04", "D02"]
   expect slots_shown(tab).all(slot => row_text(tab, slot).ends_with("Tomorrow"))
 
@@ -57,20 +56,13 @@ test "a held set can be listed too, and ending one doesn't end the other" {
   expect not tab.is_visible("Reclaim A01") and tab.texts(css(".struck")).has("Harbor Half Marathon")
 }
 
-fn choose(tab: BrowserTab, item: Str) {
-  tab.click("More")
-  tab.click(item)
-}
-
 test "the jobs aren't in a backup, and are judged on whatever rack there is" {
   set_time_limit(3m)
   tab = open_tab("/")
   tab.click("Reclaim A04")
   choose(tab, "Download a backup")
   add_reprint(tab, "Dot's Diner")
-  tab.add_file("rack.json", "application/json", tab.downloads()[0].body)
-  choose(tab, "Restore a backup…")
-  tab.drop_files(css(".drop-zone"), ["rack.json"])
+  open_backup(tab, tab.downloads()[0].body)
   tab.click("Switch")
   expect jobs_shown(tab) == ["Dot's Diner"]
   expect row_text(tab, "A04").ends_with("Tomorrow") and totals(tab)[0] == "0"

@@ -3,7 +3,7 @@ import json
 import test_tabs { BrowserTab, css, open_blank_tab, open_tab, wait }
 import ./rules/book { Book }
 import ./rules/helpers { job_of, list_of, rack_of, screen_at }
-import ./steps { add_job, cell, cursor_slot, row_text, slots_shown }
+import ./steps { add_job, add_screen, cell, cursor_slot, row_text, slots_shown }
 
 with test_tabs
 
@@ -25,15 +25,6 @@ fn scroll_to_rows(tab: BrowserTab) {
   tab.scroll_by("Search", 0.0, tab.bounding_box(css(".ledger")).y - top)
 }
 
-// It waits for the toast to go, since a pile of them would cover the form.
-fn add_clean_screen(tab: BrowserTab, slot: Str, mesh: Int) {
-  tab.click("Add screen")
-  tab.type("Rack slot", slot)
-  tab.type("Mesh count", "{mesh}")
-  tab.click("Add to the rack")
-  wait(10s)
-}
-
 test "the sample rack shows six rows on a small laptop, without scrolling" {
   tab = open_tab("/")
   tab.resize(1366, 650)
@@ -46,7 +37,8 @@ test "four more bays and meshes leave a laptop five rows, with a job or without"
   tab = open_tab("/")
   tab.resize(width, height)
   for (slot, mesh) in [("E01", 86), ("F01", 125), ("G01", 180), ("H01", 280)] {
-    add_clean_screen(tab, slot, mesh)
+    add_screen(tab, slot, mesh)
+    wait(10s)  // A pile of toasts would cover the form.
   }
 
   scroll_to_rows(tab)

@@ -1,6 +1,8 @@
 // Writing new jobs onto the screens that a reclaim has left clean.
 import test_tabs { BrowserTab, css, open_tab }
-import ./steps { cell, cell_editor, edit_cell, enter_need, news, paste_at, row_text, totals }
+import ./steps {
+  cell, cell_editor, edit_cell, enter_need, news, paste_at, row_found, row_text, totals,
+}
 
 with test_tabs
 
@@ -11,19 +13,15 @@ fn after_reclaiming(slots: [Str]) -> BrowserTab {
   tab
 }
 
-// The grid only draws the rows that are in view, so this searches for them.
-fn is_lucky_cat_complete(tab: BrowserTab) -> Bool {
-  tab.type("Search", "lucky cat")
-  ["A07", "B01", "B02", "D11"].all(slot => row_text(tab, slot).ends_with("Complete set of 4"))
-}
+const lucky_cat_slots = ["A07", "B01", "B02", "D11"]
 
 test "a design that's typed by mistake and cleared leaves its set complete" {
   tab = after_reclaiming(["A03"])
   edit_cell(tab, "A03", :design, "Lucky Cat Ramen")
   edit_cell(tab, "A03", :design, "")
-  expect is_lucky_cat_complete(tab)
+  expect lucky_cat_slots.all(slot => row_found(tab, slot).ends_with("Complete set of 4"))
   tab.reload()
-  expect is_lucky_cat_complete(tab)
+  expect lucky_cat_slots.all(slot => row_found(tab, slot).ends_with("Complete set of 4"))
   tab.click("Reclaim A07")
   expect row_text(tab, "A07").ends_with("breaks a set of 4")
 }
@@ -32,7 +30,7 @@ test "a design that's typed by mistake and typed over leaves its set complete" {
   tab = after_reclaiming(["A03"])
   edit_cell(tab, "A03", :design, "Lucky Cat Ramen")
   edit_cell(tab, "A03", :design, "Lucky Cat Back")
-  expect is_lucky_cat_complete(tab)
+  expect lucky_cat_slots.all(slot => row_found(tab, slot).ends_with("Complete set of 4"))
   expect row_text(tab, "A03").ends_with("Complete set of 1")
 }
 
@@ -69,8 +67,7 @@ test "typing over a screen that has an ink leaves a gap, and keeps its date" {
   tab = open_tab("/")
   edit_cell(tab, "A04", :design, "Elk Lodge")
   expect row_text(tab, "A04") == "A04 Elk Lodge 110 Red Worn Nov 24, 2026 Complete set of 1"
-  tab.type("Search", "diner")
-  expect row_text(tab, "C03").ends_with("Stray set has 1 of 2")
+  expect row_found(tab, "C03").ends_with("Stray set has 1 of 2")
 }
 
 test "a new job is dated today, so the plan spares it" {

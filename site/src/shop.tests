@@ -1,5 +1,5 @@
 import test_tabs { BrowserTab, css, open_tab }
-import ./steps { cell, edit_cell, paste_at, row_text, shortfalls, slots_shown, totals }
+import ./steps { add_screen, cell, edit_cell, paste_at, row_text, shortfalls, slots_shown, totals }
 
 with test_tabs
 
@@ -135,14 +135,7 @@ test "no other work ends a hold, even work on the held set" {
   paste_at(tab, "A07", :design, ["Westside Wolves", "WESTSIDE WOLVES"])
   expect holds_kept(tab)
 
-  tab.click("Add screen")
-  for (label, typed) in [
-    ("Rack slot", "A17"), ("Mesh count", "110"), ("Design on it", "Night Owl Coffee"),
-  ] {
-    tab.type(label, typed)
-  }
-
-  tab.click("Add to the rack")
+  add_screen(tab, "A17", 110, design: "Night Owl Coffee")
   expect holds_kept(tab) and row_text(tab, "A17").ends_with("Held Monthly tote order")
 
   edit_cell(tab, "A12", :design, "Fox Run")

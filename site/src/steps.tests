@@ -7,6 +7,20 @@ pub fn row_text(tab: BrowserTab, slot: Str) -> Text {
   tab.texts(css(".ledger tbody tr")).first_where(text => text.starts_with(slot)) else ""
 }
 
+// The grid only draws the rows that are in view, so this searches for the slot, and then shows all.
+pub fn row_found(tab: BrowserTab, slot: Str) -> Text {
+  tab.type("Search", slot)
+  text = row_text(tab, slot)
+  tab.click("Show all")
+  text
+}
+
+pub fn filter_by(tab: BrowserTab, column: Str, choice: Str) {
+  tab.click("Filter by {column}")
+  tab.click(css("[role=menuitemcheckbox], label", showing: choice))
+  tab.press("escape")
+}
+
 // These are for 110, 156, 200, 230 and 305 mesh.
 pub fn shortfalls(tab: BrowserTab) -> List<Text> { tab.texts(css(".need output")) }
 
@@ -23,6 +37,34 @@ pub fn reclaim(tab: BrowserTab, slots: [Str]) {
 pub fn enter_need(tab: BrowserTab, mesh: Int, typed: Str) {
   tab.type("{mesh} mesh", typed)
   tab.press("tab")
+}
+
+pub fn clear_needs(tab: BrowserTab) {
+  for mesh in [110, 156, 200, 230, 305] { enter_need(tab, mesh, "") }
+}
+
+// Chooses from the menu at the top right.
+pub fn choose(tab: BrowserTab, item: Str) {
+  tab.click("More")
+  tab.click(item)
+}
+
+pub fn open_backup(tab: BrowserTab, contents: [u8]) {
+  tab.add_file("rack.json", "application/json", contents)
+  choose(tab, "Restore a backup…")
+  tab.drop_files(css(".drop-zone"), ["rack.json"])
+}
+
+pub fn begin_screen(tab: BrowserTab, slot: Str, mesh: Str) {
+  tab.click("Add screen")
+  tab.type("Rack slot", slot)
+  tab.type("Mesh count", mesh)
+}
+
+pub fn add_screen(tab: BrowserTab, slot: Str, mesh: Int, design: Text? = none) {
+  begin_screen(tab, slot, "{mesh}")
+  if design is some(name) { tab.type("Design on it", name) }
+  tab.click("Add to the rack")
 }
 
 pub type Column = wash | slot | design | mesh | ink | condition | last_use | standing

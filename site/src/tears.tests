@@ -1,6 +1,6 @@
 // Replacing a torn screen that has no ink.
 import test_tabs { BrowserTab, css, open_tab }
-import ./steps { edit_cell, row_text }
+import ./steps { edit_cell, row_found }
 
 with test_tabs
 
@@ -8,11 +8,6 @@ with test_tabs
 fn edit_at(tab: BrowserTab, slot: Str, column: steps.Column, typed: Str) {
   tab.type("Search", slot)
   edit_cell(tab, slot, column, typed)
-}
-
-fn reads(tab: BrowserTab, slot: Str, standing: Str) -> Bool {
-  tab.type("Search", slot)
-  row_text(tab, slot).ends_with(standing)
 }
 
 fn with_fox_run_on(slots: [Str]) -> BrowserTab {
@@ -28,15 +23,15 @@ test "a new screen replaces a torn one with no ink, which can then be removed" {
   set_time_limit(3m)
   tab = with_fox_run_on(["A03", "A11"])
   edit_at(tab, "A11", :condition, "Torn")
-  expect reads(tab, "A03", "Stray set has 1 of 2")
+  expect row_found(tab, "A03").ends_with("Stray set has 1 of 2")
   tab.reload()
   edit_at(tab, "B04", :design, "Fox Run")
-  expect ["A03", "B04"].all(slot => reads(tab, slot, "Complete set of 2"))
+  expect ["A03", "B04"].all(slot => row_found(tab, slot).ends_with("Complete set of 2"))
   tab.type("Search", "fox run")
   tab.click("More for A11")
   tab.click("Remove from the rack")
   expect steps.slots_shown(tab) == ["A03", "B04"]
-  expect ["A03", "B04"].all(slot => reads(tab, slot, "Complete set of 2"))
+  expect ["A03", "B04"].all(slot => row_found(tab, slot).ends_with("Complete set of 2"))
 }
 
 test "one new screen replaces only one of two torn ones" {
@@ -44,7 +39,7 @@ test "one new screen replaces only one of two torn ones" {
   tab = with_fox_run_on(["A03", "A11", "B04"])
   for slot in ["A11", "B04"] { edit_at(tab, slot, :condition, "Torn") }
   edit_at(tab, "D02", :design, "Fox Run")
-  expect ["A03", "D02"].all(slot => reads(tab, slot, "Stray set has 2 of 3"))
+  expect ["A03", "D02"].all(slot => row_found(tab, slot).ends_with("Stray set has 2 of 3"))
 }
 
 test "clearing a replaced torn screen's ink, and then its design, leaves no gap" {
@@ -55,9 +50,9 @@ test "clearing a replaced torn screen's ink, and then its design, leaves no gap"
   edit_at(tab, "A04", :condition, "Torn")
   edit_at(tab, "A12", :design, "Dot's Diner")
   edit_at(tab, "A12", :ink, "Red")
-  expect reads(tab, "C03", "Complete set of 2")
+  expect row_found(tab, "C03").ends_with("Complete set of 2")
   edit_at(tab, "A04", :ink, "")
-  expect reads(tab, "C03", "Complete set of 2")
+  expect row_found(tab, "C03").ends_with("Complete set of 2")
   edit_at(tab, "A04", :design, "")
-  expect reads(tab, "C03", "Complete set of 2")
+  expect row_found(tab, "C03").ends_with("Complete set of 2")
 }

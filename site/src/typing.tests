@@ -3,7 +3,9 @@ import json
 import test_tabs { BrowserTab, css, open_blank_tab, open_tab }
 import ./rules/book { Book }
 import ./rules/helpers { rack_of, screen_at }
-import ./steps { cell, cell_editor, cursor_slot, paste_at, reclaim, row_text, slots_shown }
+import ./steps {
+  cell, cell_editor, cursor_slot, filter_by, paste_at, reclaim, row_text, slots_shown,
+}
 
 with test_tabs
 
@@ -13,12 +15,6 @@ fn press_keys(tab: BrowserTab, keys: [Str]) {
 
 fn type_word(tab: BrowserTab, word: Str) {
   for letter in word.chars { tab.press("{letter}") }
-}
-
-fn filter(tab: BrowserTab, column: Str, choice: Str) {
-  tab.click("Filter by {column}")
-  tab.click(css("[role=menuitemcheckbox], label", showing: choice))
-  tab.press("escape")
 }
 
 // This leaves the cursor on the row's mesh.
@@ -59,7 +55,7 @@ test "a clean screen takes its design and its ink while only clean ones are show
   tab = open_tab("/")
   reclaim(tab, ["A10", "A12"])
   tab.click("Close")
-  filter(tab, "Standing", "Clean")
+  filter_by(tab, "Standing", "Clean")
   type_fox(tab, "A10")
   type_lime(tab)
   expect slots_shown(tab) == ["A12"] and row_text(tab, "A12") == "A12 110 Worn Sep 7, 2025 Clean"
@@ -79,7 +75,7 @@ test "a row stays after a paste, until the cursor leaves it or the search or a f
   expect slots_shown(tab) == ["B04", "D02"]
 
   type_fox(tab, "B04")
-  filter(tab, "Condition", "Good")
+  filter_by(tab, "Condition", "Good")
   expect slots_shown(tab) == ["D02"]
   tab.press("control+z")
   type_fox(tab, "B04")
@@ -97,7 +93,7 @@ test "a click on another row's box marks it, though the row above it then goes" 
 
 test "a row that's only marked leaves a filtered list at once" {
   tab = open_tab("/")
-  filter(tab, "Standing", "Stray")
+  filter_by(tab, "Standing", "Stray")
   steps.edit_cell(tab, "A10", :mesh, "200")
   press_keys(tab, ["home", "space"])
   expect slots_shown(tab)[..2] == ["A10", "B07"]
@@ -124,7 +120,7 @@ fn open_small_rack(listing: Listing) -> BrowserTab {
   tab.visit("/")
   if listing is :searched | :searched_and_sorted { tab.type("Search", "moth") }
   if listing is :sorted | :searched_and_sorted { tab.click("Design") }
-  if listing == :filtered { filter(tab, "Standing", "Complete set") }
+  if listing == :filtered { filter_by(tab, "Standing", "Complete set") }
   if listing == :folded { tab.type("Group by", "Design") }
   tab
 }

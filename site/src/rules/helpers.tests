@@ -5,6 +5,8 @@ import ./rack { Rack }
 import ./screen { Condition, Mesh, Screen }
 import ./slot { Slot }
 
+pub const today = Date.of(2027, 3, 1) else panic("not a date")
+
 pub fn slot_at(name: Str) -> Slot { Slot.read(name) else panic("not a slot") }
 
 // Unless it's given one, each screen has an ink of its own.

@@ -1,4 +1,4 @@
-import ./helpers { job_of, list_of, rack_of, screen_at, slot_at, used_rack, screen_in, update }
+import ./helpers { job_of, list_of, rack_of, screen_at, screen_in, slot_at, update, used_rack }
 
 fn small_rack() -> Rack {
   rack_of([

@@ -1,6 +1,4 @@
-import ./helpers { rack_of, screen_at, slot_at, used_rack }
-
-const today = Date.of(2027, 3, 1) else panic("not a date")
+import ./helpers { rack_of, screen_at, slot_at, today, used_rack }
 
 type Job = Int where 0 <= it <= 3
 type Color = red | blue

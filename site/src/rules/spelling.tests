@@ -1,14 +1,12 @@
 // One name, typed in different ways.
 import json
-import time { Date }
-import ./helpers { busy_rack, job_of, list_of, rack_of, screen_at }
+import ./helpers { busy_rack, job_of, list_of, rack_of, screen_at, today }
 import ./entry { is_same_name, tidied }
 import ./jobs { JobEntry, JobList, LineEntry }
 import ./placing { placings_of }
 import ./rack { Rack, Refusal }
 import ./reprint { reprint_of }
 import ./rows { Row, RowEdit, rows_of, write_back }
-import ./screen { Screen }
 import ./sets { set_of }
 
 table Piece  | spellings: List<Text> {
@@ -104,8 +102,6 @@ test "a saved rack is refused for a shared id or slot, or a mark on a held, torn
 
   expect json.try_decode<Rack>(saved.replace(sound, spoiled)) is none
 }
-
-const today = Date.of(2027, 3, 1) else panic("not a date")
 
 // An old rack, whose curly set has one screen or two.
 fn two_sets(curly_size: Int) -> Rack {

@@ -1,10 +1,8 @@
 import random
-import ./helpers { busy_rack, job_of, list_of, rack_of, screen_at, screen_in, update }
+import ./helpers { busy_rack, job_of, list_of, rack_of, screen_at, screen_in, today, update }
 import ./plan { plan_for }
 import ./sets { set_of }
 import ./supply { Needs, tallies_of }
-
-const today = Date.of(2027, 3, 1) else panic("not a date")
 
 test "Burn does all or none, and writes the names as the rack spells them" {
   var rack = rack_of([

@@ -1,24 +1,17 @@
 import test_tabs { BrowserTab, css, open_tab }
-import ../steps { row_text, shortfalls, totals }
+import ../steps { add_screen, begin_screen, row_text, shortfalls, totals }
 
 with test_tabs
 
-fn begin_adding(tab: BrowserTab, slot: Str, mesh: Str) {
-  tab.click("Add screen")
-  tab.type("Rack slot", slot)
-  tab.type("Mesh count", mesh)
-}
-
 test "a new clean screen cuts the shortfall" {
   tab = open_tab("/")
-  begin_adding(tab, "a17", "305")
-  tab.click("Add to the rack")
+  add_screen(tab, "a17", 305)
   expect row_text(tab, "A17") == "A17 305 Good Clean" and shortfalls(tab)[4] == "Covered"
 }
 
 test "a new screen with a torn one's ink mends its set" {
   tab = open_tab("/")
-  begin_adding(tab, "A17", "230")
+  begin_screen(tab, "A17", "230")
   tab.type("Design on it", "pedal")
   for key in ["down", "enter"] { tab.press(key) }
   tab.type("Ink color", "black")
@@ -32,7 +25,7 @@ test "a new screen with a torn one's ink mends its set" {
 
 test "a form with a taken slot, or with no mesh, adds nothing" {
   tab = open_tab("/")
-  begin_adding(tab, "A3", "")
+  begin_screen(tab, "A3", "")
   expect tab.is_visible("There's already a screen in A03.") and tab.is_disabled("Add to the rack")
   tab.type("Rack slot", "A17")
   tab.click("Add to the rack")

@@ -1,18 +1,7 @@
 import test_tabs { BrowserTab, css, open_tab }
-import ../steps { row_text, totals }
+import ../steps { choose, open_backup, row_text, totals }
 
 with test_tabs
-
-fn choose(tab: BrowserTab, item: Str) {
-  tab.click("More")
-  tab.click(item)
-}
-
-fn open_backup(tab: BrowserTab, contents: [u8]) {
-  tab.add_file("rack.json", "application/json", contents)
-  choose(tab, "Restore a backup…")
-  tab.drop_files(css(".drop-zone"), ["rack.json"])
-}
 
 test "a backup brings back an emptied rack, with its holds and marks" {
   tab = open_tab("/")

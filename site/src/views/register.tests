@@ -1,5 +1,5 @@
 import test_tabs { BrowserTab, css, open_tab }
-import ../steps { cell, news, paste_at, row_text, slots_shown, totals }
+import ../steps { cell, filter_by, news, paste_at, row_text, slots_shown, totals }
 
 with test_tabs
 
@@ -21,9 +21,7 @@ test "a set is still broken when the search hides its torn screen" {
 
 test "a filter's rows can be grouped by mesh or by design" {
   tab = open_tab("/")
-  tab.click("Filter by Condition")
-  tab.click(css("[role=menuitemcheckbox], label", showing: "Torn"))
-  tab.press("escape")
+  filter_by(tab, "Condition", "Torn")
   expect slots_shown(tab) == ["B11", "C02", "C13", "D07"]
   tab.type("Group by", "Mesh")
   expect slots_shown(tab) == ["B11", "C13", "D07", "C02"]
