@@ -1,5 +1,7 @@
 import test_tabs { css, open_tab }
-import ./steps { add_job, add_reprint, row_text, slots_shown }
+import ./steps {
+  add_job, add_reprint, add_screen, choose, clear_needs, row_text, slots_shown, totals,
+}
 
 with test_tabs
 
@@ -36,4 +38,31 @@ test "and so does one that has jobs" {
   tab.click("Mark for me")
   tab.click("Edit Fox Run")
   tab.run_random_steps(40)
+}
+
+test "README.md's example runs as shown" {
+  tab = open_tab("/")
+  expect totals(tab) == ["0", "17", "0"]
+  tab.click("Mark for me")
+  expect totals(tab) == ["17", "0", "3"] and tab.is_visible("No plan breaks fewer sets than this.")
+  tab.click("Confirm reclaim")
+  expect tab.texts(css(".lines tbody .slot")).join(" ")
+    == "A03 A05 A06 A10 A11 A15 B04 B07 B10 B15 B17 B18 C01 C15 C16 D02 D16"
+  expect tab.texts(css(".sums p")).last()
+    == "Sets broken: Moth & Lantern Tour, Otter Creek Camp, Rollergirls"
+}
+
+test "an empty rack asks for a screen, and then counts and advises on a rack of one" {
+  set_time_limit(3m)
+  tab = open_tab("/")
+  clear_needs(tab)
+  choose(tab, "Start an empty rack…")
+  tab.click("Switch")
+  expect tab.is_visible("Add a screen, and its mesh will show here.")
+  add_screen(tab, "A01", 110, design: "Fox Run")
+  tab.click("Reclaim A01")
+  expect tab.is_visible("1 screen, 1 design")
+  expect tab.texts(css(".spoiled :is(h3, p)"))
+    == ["Fox Run", "1 of 1 marked. No record of its last use."]
+  expect tab.texts(css(".advice p")) == ["The best plan breaks no set."]
 }

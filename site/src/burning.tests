@@ -1,4 +1,4 @@
-// Burn and Printed. Each test begins by clearing the typed needs.
+// Burn and Printed.
 import test_tabs { BrowserTab, css, open_tab }
 import ./steps {
   add_job, add_reprint, clear_needs, jobs_shown, lines_shown, reclaim, row_found, row_text,
@@ -126,4 +126,17 @@ test "the form says how many lines a set lacks, and burning them completes it" {
   tab.click("Burn Moth & Lantern Tour")
   tab.click("Printed Moth & Lantern Tour")
   expect row_text(tab, "A03").ends_with("Complete set of 4")
+}
+
+test "a job that's all on the rack has nothing to burn, and Printed can be undone and redone" {
+  set_time_limit(3m)
+  tab = open_tab("/")
+  add_reprint(tab, "Ace Plumbing")
+  tab.click("Burn Ace Plumbing")
+  expect tab.is_visible("Ace Plumbing has no line to burn.")
+  tab.click("Printed Ace Plumbing")
+  expect tab.is_visible("Ace Plumbing is off the list, and its screens are dated today.")
+  for target in ["Undo", "Redo"] { tab.click(target) }
+  expect tab.is_visible("Redid printing Ace Plumbing.")
+  expect row_found(tab, "A18") == "A18 Ace Plumbing 110 Navy Good Mar 1, 2027 Complete set of 1"
 }

@@ -2,7 +2,7 @@
 import test_tabs { BrowserTab, css, open_tab }
 import ./steps {
   add_job, add_reprint, edit_cell, enter_need, jobs_shown, lines_shown, reclaim, rename, row_text,
-  totals,
+  slots_shown, totals,
 }
 
 with test_tabs
@@ -40,6 +40,29 @@ test "a curly apostrophe joins a set and can't start another, but a rename can r
   rename(tab, "C03", "Dot’s Diner")
   expect ["A04", "C03"].all(slot => row_text(tab, slot).starts_with("{slot} Dot’s Diner"))
   expect tab.is_checked("Reclaim C03")
+}
+
+test "a search with a curly apostrophe finds the set that has a straight one" {
+  tab = open_tab("/")
+  tab.type("Search", "Dot’s")
+  expect slots_shown(tab) == ["A04", "C03"]
+}
+
+fn designs_offered(tab: BrowserTab, field: Str, typed: Str) -> List<Text> {
+  tab.type(field, typed)
+  tab.texts(css("[role=option]"))
+}
+
+test "both forms offer a design for part of its name, but only Add screen does for all of it" {
+  set_time_limit(3m)
+  tab = open_tab("/")
+  tab.click("Add job")
+  expect designs_offered(tab, "Design to print", "dot’s") == ["Dot's Diner"]
+  expect designs_offered(tab, "Design to print", "dot’s diner").is_empty()
+  tab.click("Cancel")
+  tab.click("Add screen")
+  expect designs_offered(tab, "Design on it", "dot’s") == ["Dot's Diner"]
+  expect designs_offered(tab, "Design on it", "dot’s diner") == ["Dot's Diner"]
 }
 
 // The older page took these names for new ones, as this one does once their apostrophes are gone.

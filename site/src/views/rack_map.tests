@@ -1,5 +1,5 @@
 import test_tabs { css, open_tab }
-import ../steps { totals }
+import ../steps { reclaim, totals }
 
 with test_tabs
 
@@ -17,4 +17,21 @@ test "the picture has each screen in its slot, and a click there marks it" {
     == "D18: Static Bloom, 230 mesh. Companion."
   expect ["held", "torn", "stray", "costly"].map(name => tab.count(css(".edge.{name}")))
     == [10, 4, 7, 47]
+}
+
+test "pointing at a screen picks out just its set" {
+  tab = open_tab("/")
+  tab.hover(css(".edge[aria-label='Slot A04']"))
+  expect tab.count(css(".edge.related")) == 2
+  expect ["A04", "C03"].all(slot => tab.count(css(".related[aria-label='Slot {slot}']")) == 1)
+}
+
+test "a click on a torn or a clean screen says why it isn't marked" {
+  tab = open_tab("/")
+  reclaim(tab, ["A12"])
+  tab.click("Close")
+  tab.click(css(".edge[aria-label='Slot D07']"))
+  expect tab.is_visible("That screen is torn, so washing it won't help.")
+  tab.click(css(".edge[aria-label='Slot A12']"))
+  expect tab.is_visible("That screen is clean already.") and totals(tab) == ["0", "16", "0"]
 }

@@ -1,5 +1,7 @@
 import test_tabs { BrowserTab, css, open_tab }
-import ../steps { choose, open_backup, row_text, totals }
+import ../steps {
+  add_reprint, choose, enter_need, open_backup, reclaim, row_found, row_text, totals,
+}
 
 with test_tabs
 
@@ -24,4 +26,23 @@ test "declining, or opening some other file, leaves the rack alone" {
   open_backup(tab, `{"name": "not a rack"}`)
   expect tab.is_visible("There's no rack in that file.")
   expect tab.is_visible("70 screens, 25 designs") and tab.is_disabled("Undo")
+}
+
+test "bringing back the sample rack keeps the jobs, the needs and the sheets, and can be undone" {
+  set_time_limit(3m)
+  tab = open_tab("/")
+  add_reprint(tab, "Dot's Diner")
+  reclaim(tab, ["A12"])
+  tab.click("Close")
+  enter_need(tab, 110, "7")
+  choose(tab, "Bring back the sample rack…")
+  expect tab.is_visible("Switch to the sample rack?")
+  tab.click("Switch")
+  expect row_found(tab, "A12").starts_with("A12 Kowalski Reunion")
+  expect row_text(tab, "A04").ends_with("Tomorrow") and totals(tab) == ["0", "20", "0"]
+  tab.click("Pull sheets")
+  expect tab.texts(css(".lines tbody .slot")) == ["A12"]
+  tab.click("Close")
+  tab.click("Undo")
+  expect row_found(tab, "A12").ends_with("Clean") and totals(tab) == ["0", "19", "0"]
 }

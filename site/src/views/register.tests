@@ -1,5 +1,5 @@
 import test_tabs { BrowserTab, css, open_tab }
-import ../steps { cell, filter_by, news, paste_at, row_text, slots_shown, totals }
+import ../steps { add_reprint, cell, filter_by, news, paste_at, row_text, slots_shown, totals }
 
 with test_tabs
 
@@ -7,6 +7,16 @@ test "a click on a heading sorts by that column" {
   tab = open_tab("/")
   tab.click("Last use")
   expect slots_shown(tab)[..3] == ["B10", "B11", "A12"]
+}
+
+test "a sort holds through a search, and after Show all" {
+  tab = open_tab("/")
+  for _ in 0..2 { tab.click("Mesh") }
+  expect slots_shown(tab)[..4] == ["B08", "B13", "B14", "C02"]
+  tab.type("Search", "Moth")
+  expect slots_shown(tab) == ["D02", "A11", "B04", "A03"]
+  tab.click("Show all")
+  expect slots_shown(tab)[..4] == ["B08", "B13", "B14", "C02"]
 }
 
 test "a set is still broken when the search hides its torn screen" {
@@ -67,6 +77,17 @@ test "a group's heading judges the whole set or mesh, whatever the search hides"
   expect tab.texts(css(".summary")) == ["Broken, with 1 of 2"]
   tab.type("Group by", "Mesh")
   expect tab.texts(css(".summary")) == ["6 needed, 5 short"]
+}
+
+test "a design's heading says if it's listed or held, and whether it's complete" {
+  set_time_limit(3m)
+  tab = open_tab("/")
+  add_reprint(tab, "Pedal Pushers")
+  tab.type("Group by", "Design")
+  tab.type("Search", "Pedal Pushers")
+  expect tab.texts(css(".summary")) == ["Tomorrow. Broken, with 1 of 2"]
+  tab.type("Search", "Harbor Half Marathon")
+  expect tab.texts(css(".summary")) == ["Held. Complete set of 4"]
 }
 
 test "Enter marks a row in the first column, and opens its menu in the last" {
