@@ -2,11 +2,13 @@
 import storage
 import widgets/toasts
 import ./journal
-import ./rules/entry { is_same_name, tidied }
+import ./rules/entry { tidied }
 import ./rules/jobs { JobEntry, JobList }
+import ./rules/names { is_same_name }
 import ./rules/placing { placings_of }
 import ./rules/plan { plan_for }
-import ./rules/rack { Rack, Refusal, SetSize }
+import ./rules/rack { Rack, SetSize }
+import ./rules/refusal { Refusal }
 import ./rules/rows { Row, RowEdit, rows_of, write_back }
 import ./rules/sample
 import ./rules/screen { Mesh, Screen }

@@ -2,7 +2,7 @@
 import locale
 import ./rules/jobs { Line }
 import ./rules/placing { Placing }
-import ./rules/rack { Refusal }
+import ./rules/refusal { Refusal }
 import ./rules/sets { ScreenSet, Standing }
 import ./rules/supply { Tally }
 

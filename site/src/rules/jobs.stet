@@ -1,9 +1,9 @@
 // The list of tomorrow's jobs.
-import ./entry {
+import ./names {
   is_blank_name, is_proper_name, is_same_name, is_spelling_of, key_of, names_match, older_key_of,
   usual_spelling,
 }
-import ./rack { Refusal }
+import ./refusal { Refusal }
 import ./screen { Mesh, Screen }
 
 pub data Line { ink: Text?, mesh: Mesh }

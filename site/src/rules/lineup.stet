@@ -1,6 +1,6 @@
 // Which screens take the place of a torn one that has no ink. The page can't know what that one
 // printed, so any sound screen that joins its set later will do.
-import ./entry { is_same_name }
+import ./names { is_same_name }
 import ./peak { largest_of, size_of }
 import ./screen { Edit, Screen }
 

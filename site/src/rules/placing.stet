@@ -1,6 +1,6 @@
 // Which screen serves each line of tomorrow's jobs. It's worked out afresh, and never saved.
-import ./entry { is_same_name, names_match }
 import ./jobs { Job, Line }
+import ./names { is_same_name, names_match }
 import ./rack { Rack }
 import ./screen { Mesh, Screen }
 

@@ -1,35 +1,17 @@
 // The whole rack, and the only code that can change it.
 import json { Json }
-import ./entry { is_blank_name, is_same_name, names_match, usual_spelling, with_usual_inks }
-import ./jobs { Job, JobList, Line }
+import ./entry { with_usual_inks }
+import ./jobs { Job, JobList }
 import ./lineup { Succession, lineups_of, size_with, succession_after }
+import ./names { is_blank_name, is_same_name, names_match, usual_spelling }
 import ./peak {
   Peak, entered_peak, height_of, is_keeper, keepers_outlast_loss, peaks_after_loss,
   peaks_after_slip,
 }
+import ./refusal { Refusal }
 import ./screen { Edit, Screen, in_rack_order, is_in_rack_order }
 import ./sets { is_judged_alike, renaming_keeps_sets }
 import ./slot { Slot }
-
-pub type Refusal =
-  | held(design: Text)
-  | listed(design: Text)
-  | torn
-  | already_clean
-  | slot_taken(Slot)
-  | no_such_screen
-  | no_such_set
-  | no_name
-  | name_taken(design: Text)
-  | no_design
-  | no_lines
-  | bad_mesh(line_number: Int)
-  | listed_twice(design: Text)
-  | no_such_job
-  | nothing_to_burn(design: Text)
-  | line_lacks_screen(design: Text, line: Line)
-  | unwashed(Slot)
-  | still_to_burn(design: Text)
 
 pub type SetSize = Int where 1 <= it <= 99, "Enter a whole number from 1 to 99."
 

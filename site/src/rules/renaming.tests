@@ -2,7 +2,8 @@
 import json
 import ./helpers { busy_rack, job_of, list_of, rack_of, screen_at, screen_in, update, used_rack }
 import ./placing { placings_of }
-import ./rack { Rack, Refusal }
+import ./rack { Rack }
+import ./refusal { Refusal }
 import ./screen { Screen }
 import ./sets { set_of }
 

@@ -1,7 +1,7 @@
 // The lines that are offered for a design that's already in the rack.
-import ./entry { is_same_name, usual_spelling }
 import ./jobs { Line }
 import ./lineup { successors_of }
+import ./names { is_same_name, usual_spelling }
 import ./rack { Rack }
 import ./screen { Screen, in_rack_order }
 

@@ -1,7 +1,8 @@
 // The register's rows. Each is a screen, with what washing it would cost.
 import fields
 import time { Date }
-import ./entry { is_blank_name, is_same_name, is_spelling_of, tidied }
+import ./entry { tidied }
+import ./names { is_blank_name, is_same_name, is_spelling_of }
 import ./rack {
   Rack, are_same_screens, is_washable, keeps_entered_sizes, keeps_promises, remembers_edits,
 }

@@ -1,10 +1,12 @@
 // One name, typed in different ways.
 import json
+import ./entry { tidied }
 import ./helpers { busy_rack, job_of, list_of, rack_of, screen_at, today }
-import ./entry { is_same_name, tidied }
 import ./jobs { JobEntry, JobList, LineEntry }
+import ./names { is_same_name }
 import ./placing { placings_of }
-import ./rack { Rack, Refusal }
+import ./rack { Rack }
+import ./refusal { Refusal }
 import ./reprint { reprint_of }
 import ./rows { Row, RowEdit, rows_of, write_back }
 import ./sets { set_of }

@@ -1,10 +1,11 @@
 // Burning a job's screens, and printing it.
 import time { Date }
-import ./entry { is_spelling_of, names_match }
+import ./names { is_spelling_of, names_match }
 import ./placing {
   Placing, are_placings_of, burning_keeps_slots, carries_line, keeps_slots, placings_of,
 }
-import ./rack { Rack, Refusal, keeps_entered_sizes, keeps_promises }
+import ./rack { Rack, keeps_entered_sizes, keeps_promises }
+import ./refusal { Refusal }
 import ./rows { Row, RowEdit, row_of, write_back }
 import ./screen { Screen }
 

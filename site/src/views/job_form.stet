@@ -3,8 +3,8 @@ import icons { Icon }
 import text_search
 import widgets/combobox
 import widgets/dialog
-import ../rules/entry { is_same_name }
 import ../rules/jobs { Job, JobEntry, LineEntry, entries_for }
+import ../rules/names { is_same_name }
 import ../rules/reprint { reprint_of }
 import ../shop
 import ../wording

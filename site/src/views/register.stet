@@ -4,7 +4,7 @@ import extra/data_table { FilterOption, column }
 import extra/data_table/grid
 import widgets/menus
 import ../journal
-import ../rules/entry { is_blank_name }
+import ../rules/names { is_blank_name }
 import ../rules/rows { Row, RowEdit }
 import ../rules/screen { Condition }
 import ../rules/sets { Standing }
