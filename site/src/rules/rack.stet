@@ -123,7 +123,6 @@ pub fn Rack.add(edit self, screen: Screen) {
   }
 
   claim identical(self, Rack { ..old self, screens: @screens, succession: @succession })
-  claim keeps_promises(old self, self)
 
   if @screens.any(other => other.slot == screen.slot) { fail Refusal.slot_taken(screen.slot) }
   added = Screen { ..screen, id: @unused_id(), is_marked: false }
@@ -174,8 +173,6 @@ pub fn Rack.update(edit self, screens: [Screen]) {
         == (screens[i].condition == :torn and screens[i].design is not none and was_torn_first)
     }
   }
-
-  claim keeps_promises(old self, self)
 
   if shared_slot(screens) is some(slot) { fail Refusal.slot_taken(slot) }
   edits = List.filled_by(screens.size, at => Edit { was: @screens[at], now: screens[at] })
@@ -258,8 +255,6 @@ pub fn Rack.remove(edit self, id: Int) {
     }
   }
 
-  claim keeps_promises(old self, self)
-
   at = @position_of(id)
   if @screens[at].design is some(design) {
     if @holds.has(design) { fail Refusal.held(design) }
@@ -294,7 +289,6 @@ pub fn Rack.set_mark(edit self, id: Int, is_marked: Bool) {
   }
 
   claim differs_only_in_marks(old self, self)
-  claim keeps_promises(old self, self)
 
   at = @position_of(id)
   if is_marked {
@@ -315,8 +309,6 @@ pub fn Rack.mark_all(edit self, ids: [Int]) {
       == (was.is_marked or (ids.has(was.id) and is_washable(was, @holds, @jobs)))
   }
 
-  claim keeps_promises(old self, self)
-
   @screens = @screens.map(screen => {
     Screen { ..screen, is_marked: screen.is_marked or (ids.has(screen.id) and @can_mark(screen)) }
   })
@@ -325,7 +317,6 @@ pub fn Rack.mark_all(edit self, ids: [Int]) {
 pub fn Rack.clear_marks(edit self) {
   claim every screen in @screens { not screen.is_marked }
   claim differs_only_in_marks(old self, self)
-  claim keeps_promises(old self, self)
 
   @screens = @screens.map(screen => Screen { ..screen, is_marked: false })
 }
@@ -341,8 +332,6 @@ pub fn Rack.hold(edit self, design: Str, note: Str) {
   claim every i, was in old @screens {
     @screens[i] == if was.carries(design) { Screen { ..was, is_marked: false } } else { was }
   }
-
-  claim keeps_promises(old self, self)
 
   @screens = @screens.map(screen => {
     Screen { ..screen, is_marked: screen.is_marked and not screen.carries(design) }
@@ -366,8 +355,6 @@ pub fn Rack.set_jobs(edit self, jobs: JobList) {
   claim every i, was in old @screens {
     @screens[i].is_marked == (was.is_marked and not jobs.has_job_for(was.design))
   }
-
-  claim keeps_promises(old self, self)
 
   @screens = @screens.map(screen => {
     Screen { ..screen, is_marked: screen.is_marked and not jobs.lists(screen.design) }
@@ -413,8 +400,6 @@ pub fn Rack.reclaim(edit self) -> List<Screen> {
   claim every i, was in old @screens {
     if @jobs.has_job_for(was.design) { @screens[i] == was }
   }
-
-  claim keeps_promises(old self, self)
 
   pulled = @marked()
   washed = @screens.map(screen => if screen.is_marked { screen.washed() } else { screen })

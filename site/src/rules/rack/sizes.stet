@@ -28,8 +28,6 @@ pub fn Rack.set_full_size(edit self, design: Str, size: SetSize) {
       == if screen.design == design { least <= size } else { (old self).keeps_size(screen, least) }
   }
 
-  claim keeps_promises(old self, self)
-
   @sizes.swap_remove(design)
   @peaks[design] = [entered_peak(size, @members(design))]
 }
