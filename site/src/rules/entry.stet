@@ -1,10 +1,10 @@
 // Tidies what the printer types before it goes into the rack.
-import ./names { is_same_name, is_spelling_of, key_of, names_match, usual_spelling }
+import ./names { is_spelling_of, usual_spelling }
+import ./old_saves
 import ./screen { Screen }
 
 // Sets are told apart by name, so "fox " has to join "Fox" and not start a set beside it. A screen
-// with no design has no ink either. A `settled` design keeps its spelling even if no other screen
-// has it.
+// with no design has no ink either.
 pub fn tidied(typed: Screen, screens: [Screen], settled: [Text] = []) -> Screen {
   claim result == Screen { ..typed, design: result.design, ink: result.ink }
   claim is_spelling_of(result.design, typed.design)
@@ -14,50 +14,18 @@ pub fn tidied(typed: Screen, screens: [Screen], settled: [Text] = []) -> Screen 
     is_spelling_of(result.ink, typed.ink)
   }
 
-  others = screens.filter(other => other.id != typed.id)
-
-  // An old rack may have two sets with one name, and an edit mustn't move a screen between them.
-  own = screens.first_where(it => it.id == typed.id)?.design
-  known: List<Text> = if own is some(name)
-      and is_same_name(name, typed.design)
-      and (name == typed.design or settled.has(name)) {
-    [name]
-  } else {
-    settled + others.filter_map(other => other.design)
-  }
-
-  design = usual_spelling(typed.design, known)
-  ink = usual_spelling(typed.ink, others.filter_map(other => other.ink))
+  design = usual_spelling(typed.design, known_designs(typed, screens, settled))
+  ink = usual_spelling(typed.ink, known_inks(typed, screens))
   Screen { ..typed, design, ink: if design is none { none } else { ink } }
 }
 
-// A torn screen is replaced by one whose ink is spelled just as its own is, so each ink takes the
-// first spelling that it has.
-pub fn with_usual_inks(screens: [Screen]) -> List<Screen> {
-  claim result.size == screens.size
-  claim every i, was in screens {
-    result[i] == Screen { ..was, ink: result[i].ink } and names_match(result[i].ink, was.ink)
-  }
+// A screen's own design isn't among them, so that a set of one can be respelled. A `settled` design
+// is, even if no other screen has it.
+fn known_designs(typed: Screen, screens: [Screen], settled: [Text]) -> List<Text> {
+  if old_saves.own_spelling(typed, screens, settled) is some(own) { return [own] }
+  settled + screens.filter_map(other => if other.id == typed.id { none } else { other.design })
+}
 
-  claim every a in result, b in result {
-    if names_match(a.ink, b.ink) { a.ink == b.ink }
-  }
-
-  var spellings = Map<Text, Text>(), respelled = List<Screen>()
-  for done, screen in screens {
-    invariant every key, name in spellings { key_of(name) == key }
-    invariant respelled.size == done and every i, now in respelled {
-      now == Screen { ..screens[i], ink: now.ink } and names_match(now.ink, screens[i].ink)
-    }
-
-    invariant every now in respelled {
-      if now.ink is some(name) { spellings.get(key_of(name)) == name }
-    }
-
-    var ink = copy screen.ink
-    if screen.ink is some(name) { ink = spellings.get_or_insert(key_of(name), name) }
-    respelled.push(Screen { ..screen, ink })
-  }
-
-  respelled
+fn known_inks(typed: Screen, screens: [Screen]) -> List<Text> {
+  screens.filter_map(other => if other.id == typed.id { none } else { other.ink })
 }

@@ -1,10 +1,12 @@
 // The list of tomorrow's jobs.
 import ./names {
-  is_blank_name, is_proper_name, is_same_name, is_spelling_of, key_of, names_match, older_key_of,
-  usual_spelling,
+  is_blank_name, is_proper_name, is_same_name, is_spelling_of, key_keeping_quotes, key_of,
+  names_match, usual_spelling,
 }
 import ./refusal { Refusal }
 import ./screen { Mesh, Screen }
+
+part old_saves/merging
 
 pub data Line { ink: Text?, mesh: Mesh }
 pub data Job { key design: Text, lines: List<Line> }
@@ -46,55 +48,23 @@ pub JobList is StandIn {
 
   fn from_stand_in(take jobs: List<Job>) -> JobList? {
     claim (result is not none)
-      == (jobs.all_distinct(job => older_key_of(job.design))
+      == (jobs.all_distinct(job => key_keeping_quotes(job.design))
         and every job in jobs { is_whole(job) })
     claim if result is some(list) {
       every job in jobs { has_lines_of(list.all, job) }
     }
 
+    // Old saves, curly quotes: two designs that differ only in quotes are merged, and not refused.
     var seen = Set<Text>()
     for done, job in jobs {
       invariant every key in seen {
-        any earlier in jobs[..done] { older_key_of(earlier.design) == key }
+        any earlier in jobs[..done] { key_keeping_quotes(earlier.design) == key }
       }
 
-      if not job.is_proper() or not seen.add(older_key_of(job.design)) { return none }
+      if not job.is_proper() or not seen.add(key_keeping_quotes(job.design)) { return none }
     }
 
-    listing(merged(jobs))
-  }
-}
-
-// An older version of the page could list a design twice, with different quotes. The first job
-// takes the lines of the others.
-fn merged(jobs: [Job]) -> List<Job> {
-  proved require every job in jobs { is_whole(job) }
-  claim are_fit(result)
-  claim if are_fit(jobs) { result == jobs }
-  claim result.sum(job => job.lines.size) == jobs.sum(job => job.lines.size)
-  claim every job in jobs { has_lines_of(result, job) }
-
-  var kept = List<Job>(), keys = List<Text>()
-  for done, job in jobs {
-    invariant keys == kept.map(it => key_of(it.design)) and are_fit(kept)
-    invariant if are_fit(jobs) { kept == jobs[..done] }
-    invariant every earlier in jobs[..done] { has_lines_of(kept, earlier) }
-
-    key = key_of(job.design)
-    if keys.find(key) is some(at) {
-      kept[at].lines.extend(job.lines)
-    } else {
-      kept.push(job)
-      keys.push(key)
-    }
-  }
-
-  kept
-}
-
-spec fn has_lines_of(jobs: [Job], job: Job) -> Bool {
-  any kept in jobs {
-    names_match(kept.design, job.design) and every line in job.lines { kept.lines.has(line) }
+    listing(with_old_repeats_merged(jobs))
   }
 }
 

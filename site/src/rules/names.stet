@@ -4,12 +4,10 @@ import unicode
 // Two names are the same if they have the same key. Phones and word processors curl the quotes that
 // are typed, so it makes those straight.
 pub fn key_of(name: Str) -> Text {
-  older_key_of(name).replace("‘", "'").replace("’", "'").replace("“", "\"").replace("”", "\"")
+  key_keeping_quotes(name).replace("‘", "'").replace("’", "'").replace("“", "\"").replace("”", "\"")
 }
 
-// The key that older versions of the page went by. A name that one of them saved may still have odd
-// spaces in it.
-pub fn older_key_of(name: Str) -> Text { unicode.name_key(unicode.words(name).join(" ")) }
+pub fn key_keeping_quotes(name: Str) -> Text { unicode.name_key(unicode.words(name).join(" ")) }
 
 // Whether two names differ at most in their case, their extra spaces and the curl of their quotes.
 pub fn is_same_name(one: Text?, other: Text?) -> Bool {
@@ -45,9 +43,11 @@ pub fn is_proper_name(name: Text?) -> Bool {
 
 pub fn is_blank_name(typed: Text?) -> Bool { without_extra_spaces(typed) is none }
 
-// If an old rack has several spellings of the name, the one that was typed comes first.
+// How the first of the `known` names that matches is spelled, or else the name as it was typed.
 pub fn usual_spelling(typed: Text?, known: [Text]) -> Text? {
   name = try without_extra_spaces(typed)
+
+  // Old saves, namesakes: the one that's spelled just as it was typed comes first.
   if known.has(name) { return name }
   wanted = key_of(name)
   known.first_where(other => key_of(other) == wanted) else name

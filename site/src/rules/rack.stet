@@ -1,10 +1,10 @@
 // The whole rack, with its screens, marks and holds. Other modules can't write its fields, so the
 // only code that can change a rack is in this file and in its parts, which are in rack/.
 import json { Json }
-import ./entry { with_usual_inks }
 import ./jobs { Job, JobList }
 import ./lineup { Succession, lineups_of, size_with, succession_after }
 import ./names { is_blank_name, is_same_name, names_match, usual_spelling }
+import ./old_saves
 import ./peak {
   Peak, entered_peak, height_of, is_keeper, keepers_outlast_loss, peaks_after_loss,
   peaks_after_slip,
@@ -16,18 +16,19 @@ import ./slot { Slot }
 
 part rack/renaming, rack/saved, rack/sizes, rack/slips
 
-// `holds` has a note of the promise for each design that's held. A set is at least as large as each
-// of its `peaks`, and as its entry in `sizes`, which only an older version of the page wrote.
-// `torn_when_blank` has the ids of the screens that were already torn when they got a design.
-// `succession` says which screens can take the place of each torn one. `jobs` are tomorrow's, and
-// are here because they decide, as the holds do, what may be washed.
 pub type Rack {
   pub readonly screens: List<Screen> = [],
+  // A note of the promise, for each design that's held.
   pub readonly holds: Map<Text, Text> = Map(),
+  // Old saves, bare sizes: a set is at least this large.
   sizes: Map<Text, Int> = Map(),
+  // How large each set has been.
   peaks: Map<Text, List<Peak>> = Map(),
+  // The ids of the screens that were already torn when they got a design.
   torn_when_blank: List<Int> = [],
+  // Which screens can take the place of each torn one.
   pub readonly succession: Succession = Map(),
+  // Tomorrow's jobs are here because they decide, as the holds do, what may be washed.
   pub readonly jobs: JobList = JobList(),
 }
   // No two screens share an id or a slot.

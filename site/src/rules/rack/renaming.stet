@@ -67,7 +67,7 @@ pub fn Rack.rename(edit self, design: Str, typed: Str) -> ignorable Text {
     })
   }
 
-  // No screen that's needed tomorrow is freed to be washed.
+  // No screen that's needed tomorrow is freed to be washed, unless it's an old save's namesake.
   claim every i, was in old @screens {
     has_namesake = any it in old @screens {
       it.design != was.design and names_match(it.design, was.design)
@@ -80,16 +80,22 @@ pub fn Rack.rename(edit self, design: Str, typed: Str) -> ignorable Text {
 
   if not @has_design(design) { fail Refusal.no_such_set }
   name = usual_spelling(typed, []) else fail Refusal.no_name
-  if typed == design or name == design { return design }
-  namesake = @screens.first_where(it => not it.carries(design) and is_same_name(it.design, name))
-  if namesake?.design is some(other) { fail Refusal.name_taken(other) }
+  if name == design { return design }
+
+  // Old saves, odd spaces: saving the name as it is doesn't respell it.
+  if typed == design { return design }
+
+  owner = @screens.first_where(it => not it.carries(design) and is_same_name(it.design, name))
+  if owner?.design is some(other) { fail Refusal.name_taken(other) }
 
   @jobs = @jobs_after_rename(design, name)
-  @sizes.swap_remove(name)
   @peaks.swap_remove(name)
-  if @sizes.swap_remove(design) is some(size) { @sizes[name] = size }
   if @peaks.swap_remove(design) is some(peaks) { @peaks[name] = peaks }
   if @holds.swap_remove(design) is some(note) { @holds[name] = note }
+
+  // Old saves, bare sizes.
+  @sizes.swap_remove(name)
+  if @sizes.swap_remove(design) is some(size) { @sizes[name] = size }
 
   keeps_marks = is_same_name(design, name) and not @holds.has(name)
   @screens = @screens.map(screen => {
@@ -128,8 +134,6 @@ spec fn Rack.jobs_clash(self, design: Str, name: Text?) -> Bool {
   }
 }
 
-// An old rack may have two sets that differ only in spelling. A job that's spelled as one of them
-// isn't the other's.
 fn Rack.is_job_of(self, job: Job, design: Str) -> Bool {
-  job.design == design or (is_same_name(job.design, design) and not @has_design(job.design))
+  is_same_name(job.design, design) and not old_saves.is_job_of_namesake(job, design, @screens)
 }

@@ -1,8 +1,9 @@
 // How a rack is written to the browser's storage or a backup, and checked as it's read.
+// `stet check` compares this code with the copy in saved/, to be sure that every save still opens.
 part of rack
 
-// An older version of the page told ’ from ', so it could mark a screen that now counts as listed,
-// or spell one ink in two ways. `Rack` would refuse the first, so a rack is read as this.
+// A rack's fields with none of its claims, so that an old save can be put right before it has to
+// meet them.
 pub data SavedRack {
   screens: List<Screen> = [],
   holds: Map<Text, Text> = Map(),
@@ -60,11 +61,15 @@ fn SavedRack.opened(self) -> Rack? {
   var ids = Set<Int>()
   for screen in @screens {
     if not ids.add(screen.id) { return none }
+
+    // Old saves, curly quotes: a listed screen's mark is dropped below, and isn't refused.
     if screen.is_marked and not can_wash(screen, @holds, JobList()) { return none }
   }
 
   if shared_slot(@screens) is not none { return none }
-  screens = with_usual_inks(@screens).map(screen => {
+
+  // Old saves, curly quotes: a marked screen may now count as listed.
+  screens = old_saves.with_usual_inks(@screens).map(screen => {
     Screen { ..screen, is_marked: screen.is_marked and not @jobs.lists(screen.design) }
   })
 

@@ -10,7 +10,8 @@ pub fn Rack.full_size(self, design: Str) -> Int {
 
 // How large a set is known to be, whatever screens it has now.
 pub fn Rack.remembered_size(self, design: Str) -> Int {
-  max(@sizes.get(design) else 0, height_of(@peaks.get(design) else []))
+  bare = @sizes.get(design) else 0  // Old saves, bare sizes.
+  max(bare, height_of(@peaks.get(design) else []))
 }
 
 spec fn Rack.peaks_of(self, design: Str) -> [Peak] { @peaks.get(design) else [] }
@@ -28,7 +29,7 @@ pub fn Rack.set_full_size(edit self, design: Str, size: SetSize) {
       == if screen.design == design { least <= size } else { (old self).keeps_size(screen, least) }
   }
 
-  @sizes.swap_remove(design)
+  @sizes.swap_remove(design)  // Old saves, bare sizes.
   @peaks[design] = [entered_peak(size, @members(design))]
 }
 
@@ -70,7 +71,7 @@ pub spec fn remembers(before: Rack, after: Rack, design: Str, had_loss: Bool) ->
 }
 
 // A set has a loss if one of its screens tears or leaves, unless that only corrects a slip. A slip
-// adds nothing to the size that's remembered, and takes nothing from one in `sizes`.
+// adds nothing to the size that's remembered, and takes nothing from an old save's bare size.
 pub spec fn remembers_edits(before: Rack, after: Rack, design: Str) -> Bool {
   had_loss = has_loss(before, after.screens, design)
   if has_slip(before, after.screens, design) and after.has_design(design) {
@@ -181,6 +182,8 @@ fn Rack.forget_empty_sets(edit self) {
     if @has_design(design) { @peaks_of(design) == (old self).peaks_of(design) }
   }
 
-  @sizes = @sizes.filter((design, _) => @screens.any(screen => screen.carries(design)))
   @peaks.retain((design, _) => @screens.any(screen => screen.carries(design)))
+
+  // Old saves, bare sizes.
+  @sizes = @sizes.filter((design, _) => @screens.any(screen => screen.carries(design)))
 }
