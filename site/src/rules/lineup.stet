@@ -1,13 +1,13 @@
-// Which screens take the place of a torn one that has no ink. The page can't know what that one
-// printed, so any sound screen that joins its set later will do.
+// How large a set is, going by the screens that it has now. rack/sizes.stet says how that goes into
+// its full size.
 import ./names { is_same_name }
-import ./peak { largest_of, size_of }
 import ./screen { Edit, Screen }
 
 part proofs/lineup
 
-// The ids of the screens that can take a torn one's place. One that came torn itself is `waiting`
-// until it's mended. An id counts for nothing once its screen has left the set.
+// The ids of the screens that can take the place of a torn one that has no ink. The page can't know
+// what that one printed, so any sound screen that joins its set later will do. One that came torn
+// itself is `waiting` until it's mended. An id counts for nothing once its screen has left the set.
 pub data Successors { ready: List<Int> = [], waiting: List<Int> = [] }
 
 // By the torn screen's id. One that has an ink is here too, since that may yet be cleared.
@@ -39,6 +39,43 @@ spec fn is_in_lineup(
   }
 }
 
+// A torn screen counts as one of a lineup, unless another with the same ink has taken its place.
+pub fn lineup_size(members: [Screen]) -> Size {
+  spec sound = members.count(screen => screen.condition != :torn)
+  claim sound <= result <= members.size
+  claim (result == sound) == has_no_open_tear(members)
+
+  // Of the screens with one ink, the last is replaced by none but a sound one.
+  prove every screen in members {
+    any last in members {
+      last.ink == screen.ink
+        and every other in members { other.ink != screen.ink or other.id <= last.id }
+    }
+  } by {
+    prove members.filter(other => other.ink == screen.ink).max_by(other => other.id) is some(last)
+      and members.has(last)
+  }
+
+  members.count(screen => screen.is_sound() or not members.any(other => other.replaces(screen)))
+}
+
+// Each torn screen has an ink, and a sound screen has the same one.
+pub spec fn has_no_open_tear(members: [Screen]) -> Bool {
+  every screen in members {
+    if screen.condition == :torn {
+      screen.ink is not none
+        and any other in members { other.condition != :torn and other.ink == screen.ink }
+    }
+  }
+}
+
+pub fn largest_lineup_size(lineups: [List<Screen>]) -> Size {
+  claim every lineup in lineups { lineup_size(lineup) <= result }
+  claim result == 0 or any lineup in lineups { lineup_size(lineup) == result }
+
+  lineups.map(lineup => lineup_size(lineup)).max() else 0
+}
+
 // A set is as large as its largest lineup, which is why one new screen can't make up for two
 // losses.
 pub fn lineups_of(members: [Screen], succession: Succession) -> List<List<Screen>> {
@@ -67,7 +104,7 @@ pub spec fn is_mended(members: [Screen], succession: Succession) -> Bool {
   sound = members.count(screen => screen.condition != :torn)
   every member in members {
     (member.condition != :torn or is_replaced(member, members, succession))
-      and size_of(lineup_with(member, members, succession)) <= sound
+      and lineup_size(lineup_with(member, members, succession)) <= sound
   }
 }
 
@@ -78,17 +115,17 @@ spec fn is_replaced(torn: Screen, members: [Screen], succession: Succession) -> 
   }
 }
 
-// How many screens it takes to print a design, going by those that it has.
-pub fn size_with(members: [Screen], succession: Succession) -> Size {
+// How many screens it takes to print a design, going only by those that it has now.
+pub fn present_size(members: [Screen], succession: Succession) -> Size {
   spec sound = members.count(screen => screen.condition != :torn)
   claim sound <= result <= members.size
   claim (result == sound) == is_mended(members, succession)
   claim if members.all(screen => screen.condition != :torn or screen.ink is not none) {
-    result == size_of(members)
+    result == lineup_size(members)
   }
 
   proof lineups_are_like_the_set(members, succession)
-  largest_of(lineups_of(members, succession))
+  largest_lineup_size(lineups_of(members, succession))
 }
 
 fn lineup_before(later: [Int], members: [Screen], succession: Succession) -> List<Screen> {

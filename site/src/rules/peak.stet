@@ -1,4 +1,6 @@
-// How large a set has been, since the screens that are left can't tell.
+// How large a set has been, since the screens that are left can't tell. rack/sizes.stet says how
+// that goes into its full size.
+import ./lineup { largest_lineup_size, lineup_size }
 import ./screen { Screen }
 
 // A set's size just before it lost a screen. Any screen that's still in the set may yet turn out to
@@ -31,44 +33,7 @@ fn TornInk.after_slip(self, id: Int) -> TornInk {
 
 fn TornInk.may_have_slip(self) -> Bool { (@sound + @torn).any(id => id is not none) }
 
-// A torn screen counts as one of a lineup, unless another with the same ink has taken its place.
-pub fn size_of(members: [Screen]) -> Size {
-  spec sound = members.count(screen => screen.condition != :torn)
-  claim sound <= result <= members.size
-  claim (result == sound) == has_no_open_tear(members)
-
-  // Of the screens with one ink, the last is replaced by none but a sound one.
-  prove every screen in members {
-    any last in members {
-      last.ink == screen.ink
-        and every other in members { other.ink != screen.ink or other.id <= last.id }
-    }
-  } by {
-    prove members.filter(other => other.ink == screen.ink).max_by(other => other.id) is some(last)
-      and members.has(last)
-  }
-
-  members.count(screen => screen.is_sound() or not members.any(other => other.replaces(screen)))
-}
-
-// Each torn screen has an ink, and a sound screen has the same one.
-pub spec fn has_no_open_tear(members: [Screen]) -> Bool {
-  every screen in members {
-    if screen.condition == :torn {
-      screen.ink is not none
-        and any other in members { other.condition != :torn and other.ink == screen.ink }
-    }
-  }
-}
-
-pub fn largest_of(lineups: [List<Screen>]) -> Size {
-  claim every lineup in lineups { size_of(lineup) <= result }
-  claim result == 0 or any lineup in lineups { size_of(lineup) == result }
-
-  lineups.map(lineup => size_of(lineup)).max() else 0
-}
-
-pub fn height_of(peaks: [Peak]) -> Size {
+pub fn highest_peak_size(peaks: [Peak]) -> Size {
   claim every peak in peaks { peak.size <= result }
   claim result == 0 or any peak in peaks { peak.size == result }
 
@@ -87,7 +52,7 @@ fn peak_of(members: [Screen]) -> Peak {
     }
   }
 
-  Peak { size: size_of(members), counted, torn_inks: torn_inks.values() }
+  Peak { size: lineup_size(members), counted, torn_inks: torn_inks.values() }
 }
 
 // A size that the printer gives wasn't counted from the screens, so a slip takes nothing off it.
@@ -97,7 +62,7 @@ pub fn entered_peak(size: Size, members: [Screen]) -> Peak {
 
 // Whether a screen is the keeper of a size that no slip can count against, as an entered one is.
 pub spec fn is_keeper(id: Int, size: Int, peaks: [Peak]) -> Bool {
-  claim if result { height_of(peaks) >= size }
+  claim if result { highest_peak_size(peaks) >= size }
 
   any peak in peaks {
     peak.counted.is_empty()
@@ -127,17 +92,17 @@ pub fn peaks_after_loss(
   gone: [Int],
   left: [Int],
 ) -> List<Peak> {
-  claim height_of(result) == max(height_of(peaks), largest_of(lineups))
+  claim highest_peak_size(result) == max(highest_peak_size(peaks), largest_lineup_size(lineups))
   claim keepers_outlast_loss(peaks, result, gone, left)
 
   var all = peaks.map(peak => peak.after_loss(gone, left))
   for lineup in lineups { all.push(peak_of(lineup).after_loss(gone, left)) }
-  highest(all)
+  without_hidden(all)
 }
 
 // A set's peaks as they would be if this screen had never joined it.
 pub fn peaks_after_slip(peaks: [Peak], id: Int) -> List<Peak> {
-  claim height_of(result) <= height_of(peaks)
+  claim highest_peak_size(result) <= highest_peak_size(peaks)
 
   claim every other: Int, size: Int {
     if other != id and is_keeper(other, size, peaks) { is_keeper(other, size, result) }
@@ -146,10 +111,11 @@ pub fn peaks_after_slip(peaks: [Peak], id: Int) -> List<Peak> {
   // A slip takes no other screen's gap with it, unless the set had really run out.
   claim every peak in peaks {
     may_have_counted = peak.counted.has(id) or not peak.torn_inks.is_empty()
-    peak.keepers == [id] or height_of(result) >= peak.size - (if may_have_counted { 1 } else { 0 })
+    peak.keepers == [id]
+      or highest_peak_size(result) >= peak.size - (if may_have_counted { 1 } else { 0 })
   }
 
-  highest(peaks.filter(peak => peak.keepers != [id]).map(peak => peak.after_slip(id)))
+  without_hidden(peaks.filter(peak => peak.keepers != [id]).map(peak => peak.after_slip(id)))
 }
 
 // A keeper that's lost was no slip, so the set has lasted until now, and rests on what's left.
@@ -174,8 +140,8 @@ fn Peak.after_slip(self, id: Int) -> Peak {
 }
 
 // Of the peaks that depend on the same screens, only the highest can ever matter.
-fn highest(peaks: [Peak]) -> List<Peak> {
-  claim height_of(result) == height_of(peaks)
+fn without_hidden(peaks: [Peak]) -> List<Peak> {
+  claim highest_peak_size(result) == highest_peak_size(peaks)
   claim every peak in peaks {
     any other in result { other.hides(peak) }
   }

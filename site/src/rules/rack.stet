@@ -2,11 +2,11 @@
 // only code that can change a rack is in this file and in its parts, which are in rack/.
 import json { Json }
 import ./jobs { Job, JobList }
-import ./lineup { Succession, lineups_of, size_with, succession_after }
+import ./lineup { Succession, lineups_of, present_size, succession_after }
 import ./names { is_blank_name, is_same_name, names_match, usual_spelling }
 import ./old_saves
 import ./peak {
-  Peak, entered_peak, height_of, is_keeper, keepers_outlast_loss, peaks_after_loss,
+  Peak, entered_peak, highest_peak_size, is_keeper, keepers_outlast_loss, peaks_after_loss,
   peaks_after_slip,
 }
 import ./refusal { Refusal }

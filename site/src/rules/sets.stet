@@ -1,6 +1,6 @@
 // A design's screens are only useful together. This judges each set, always on the whole rack.
 import time { Date }
-import ./lineup { is_mended, renaming_keeps_size, size_with }
+import ./lineup { is_mended, present_size, renaming_keeps_size }
 import ./rack { Rack, remembers }
 import ./screen { Screen, in_rack_order }
 
@@ -124,7 +124,8 @@ proof fn renaming_keeps_members(
 // What `set_of` gives, in a form that a proof can use without knowing that it returns.
 pub spec fn is_set_in(rack: Rack, set: ScreenSet) -> Bool {
   set.screens == rack.screens.filter(screen => screen.design == set.design)
-    and set.size == max(size_with(set.screens, rack.succession), rack.remembered_size(set.design))
+    and set.size
+      == max(present_size(set.screens, rack.succession), rack.remembered_size(set.design))
     and set.hold == rack.holds.get(set.design)
     and set.is_listed == rack.jobs.has_job_for(set.design)
     and if rack.has_design(set.design) {

@@ -3,7 +3,7 @@ part of lineup
 proof fn lineups_are_like_the_set(members: [Screen], succession: Succession) {
   spec sound = members.count(screen => screen.condition != :torn)
   claim every member in members {
-    size = size_of(lineup_with(member, members, succession))
+    size = lineup_size(lineup_with(member, members, succession))
     if member.condition != :torn {
       size >= sound
     } else {
@@ -16,7 +16,7 @@ proof fn lineups_are_like_the_set(members: [Screen], succession: Succession) {
   }
 
   prove every member in members {
-    size = size_of(lineup_with(member, members, succession))
+    size = lineup_size(lineup_with(member, members, succession))
     if member.condition != :torn {
       size >= sound
     } else {
@@ -37,9 +37,9 @@ proof fn present_lineup_shows_each_gap(member: Screen, members: [Screen], succes
   require members.has(member)
   require every other in members { not can_succeed(other, member, succession) }
 
-  claim size_of(lineup) >= sound
+  claim lineup_size(lineup) >= sound
   claim if member.condition == :torn {
-    size_of(lineup) > sound or is_replaced(member, members, succession)
+    lineup_size(lineup) > sound or is_replaced(member, members, succession)
   }
 
   prove lineup.count(screen => screen.condition != :torn) == sound
@@ -55,13 +55,13 @@ pub proof fn renaming_keeps_size(
   keeps_marks: Bool,
 ) {
   require after == before.map(it => it.renamed(name, keeps_marks))
-  claim size_with(after, succession) == size_with(before, succession)
+  claim present_size(after, succession) == present_size(before, succession)
   claim is_mended(after, succession) == is_mended(before, succession)
 
   // Each lineup has the same screens as before, and so is as large.
   prove every i, was in before {
-    size_of(lineup_with(after[i], after, succession))
-      == size_of(lineup_with(was, before, succession))
+    lineup_size(lineup_with(after[i], after, succession))
+      == lineup_size(lineup_with(was, before, succession))
   } by {
     renaming_keeps_lineup(was, before, after, succession, name, keeps_marks)
     renaming_keeps_count(
@@ -77,10 +77,14 @@ pub proof fn renaming_keeps_size(
 }
 
 proof fn size_is_of_largest_lineup(members: [Screen], succession: Succession) {
-  spec size = size_with(members, succession)
-  claim every member in members { size_of(lineup_with(member, members, succession)) <= size }
-  claim size == 0
-    or any member in members { size_of(lineup_with(member, members, succession)) == size }
+  spec size = present_size(members, succession)
+  claim every member in members {
+    lineup_size(lineup_with(member, members, succession)) <= size
+  }
+
+  claim size == 0 or any member in members {
+    lineup_size(lineup_with(member, members, succession)) == size
+  }
 }
 
 proof fn renaming_keeps_lineup(
@@ -107,5 +111,5 @@ proof fn renaming_keeps_lineup(
 
 proof fn renaming_keeps_count(before: [Screen], after: [Screen], name: Str, keeps_marks: Bool) {
   require after == before.map(it => it.renamed(name, keeps_marks))
-  claim size_of(after) == size_of(before)
+  claim lineup_size(after) == lineup_size(before)
 }

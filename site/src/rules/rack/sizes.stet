@@ -1,17 +1,37 @@
-// How large each set is, and what the rack remembers of that.
+// How large each set is. A set is complete if it has as many sound screens as its `full_size`,
+// which is the larger of these two:
+//
+// - Its `present_size` goes by the screens that it has now (lineup.stet). A torn screen and its
+//   replacement mustn't both count. If the torn one has an ink, a screen with that ink replaces it.
+//   If not, its successors can, which are the sound screens that joined the set later. So the
+//   screens are taken in lineups, each of which made up the set at one time, and the present size
+//   is the largest `lineup_size`.
+// - Its `remembered_size` goes by what it has lost (peak.stet). At each loss, the size of each
+//   lineup is kept as a peak. A size that the printer enters is a peak too, and replaces the
+//   others. The remembered size is the `highest_peak_size`. Correcting a slip takes that screen
+//   back out of the peaks (slips.stet).
+//
+// Here is a set whose screens have no inks. sizes.tests runs this example.
+//
+//                          Lineups       Present   Remembered   Full   Sound
+//   A and B are added      A B           2         0            2      2
+//   B tears                A B           2         2            2      1
+//   C joins, to succeed B  A C and A B   2         2            2      2
+//   B is removed           A C           2         2            2      2
+//   A is washed            C             1         2            2      1
 part of rack
 
 pub type SetSize = Int where 1 <= it <= 99, "Enter a whole number from 1 to 99."
 
 // How many screens it takes to print a design.
 pub fn Rack.full_size(self, design: Str) -> Int {
-  max(size_with(@members(design), @succession), @remembered_size(design))
+  max(present_size(@members(design), @succession), @remembered_size(design))
 }
 
 // How large a set is known to be, whatever screens it has now.
 pub fn Rack.remembered_size(self, design: Str) -> Int {
   bare = @sizes.get(design) else 0  // Old saves, bare sizes.
-  max(bare, height_of(@peaks.get(design) else []))
+  max(bare, highest_peak_size(@peaks.get(design) else []))
 }
 
 spec fn Rack.peaks_of(self, design: Str) -> [Peak] { @peaks.get(design) else [] }
