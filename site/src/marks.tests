@@ -4,7 +4,7 @@ import ./steps { edit_cell, paste_at, row_text, totals }
 
 with test_tabs
 
-test "a new job doesn't inherit the old design's mark, and one Undo brings both back" {
+test "a new design doesn't inherit the old one's mark, and one Undo brings both back" {
   tab = open_tab("/")
   for slot in ["A10", "A12"] { tab.click("Reclaim {slot}") }
   edit_cell(tab, "A12", :design, "Fox Run")

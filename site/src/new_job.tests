@@ -1,4 +1,4 @@
-// Writing new jobs onto the screens that a reclaim has left clean.
+// Writing new designs onto the screens that a reclaim has left clean.
 import test_tabs { BrowserTab, css, open_tab }
 import ./steps {
   cell, cell_editor, edit_cell, enter_need, news, paste_at, row_found, row_text, totals,
@@ -70,7 +70,7 @@ test "typing over a screen that has an ink leaves a gap, and keeps its date" {
   expect row_found(tab, "C03").ends_with("Stray set has 1 of 2")
 }
 
-test "a new job is dated today, so the plan spares it" {
+test "a new design is dated today, so the plan spares it" {
   set_time_limit(2m)
   tab = after_reclaiming(["A15"])
   tab.type("Search", "110")
@@ -87,7 +87,7 @@ test "a new job is dated today, so the plan spares it" {
   expect tab.is_checked("Reclaim A12") and totals(tab) == ["1", "0", "1"]
 }
 
-test "a new job's date can be edited, and outlasts a design that's typed over it" {
+test "a new design's date can be edited, and outlasts a design that's typed over it" {
   tab = after_reclaiming(["A03"])
   edit_cell(tab, "A03", :design, "Elk Lodge")
   edit_cell(tab, "A03", :last_use, "2027-01-05")
@@ -95,35 +95,35 @@ test "a new job's date can be edited, and outlasts a design that's typed over it
   expect row_text(tab, "A03") == "A03 Spring Fair 156 Good Jan 5, 2027 Complete set of 1"
 }
 
-test "a pasted job is dated today if its date is blank, or is the washed design's" {
+test "a pasted design is dated today if its date is blank, or is the washed design's" {
   tab = after_reclaiming(["A03", "A04"])
-  paste_at(tab, "A03", :design, ["New Job|156||Good|2026-02-06", "New Job|110||Worn|"])
-  expect row_text(tab, "A03") == "A03 New Job 156 Good Mar 1, 2027 Complete set of 2"
-  expect row_text(tab, "A04") == "A04 New Job 110 Worn Mar 1, 2027 Complete set of 2"
+  paste_at(tab, "A03", :design, ["New Tee|156||Good|2026-02-06", "New Tee|110||Worn|"])
+  expect row_text(tab, "A03") == "A03 New Tee 156 Good Mar 1, 2027 Complete set of 2"
+  expect row_text(tab, "A04") == "A04 New Tee 110 Worn Mar 1, 2027 Complete set of 2"
 }
 
-const two_screen_job: List<Str> = ["New Job|156|Red", "New Job|110|Black"]
+const two_screen_set: List<Str> = ["New Tee|156|Red", "New Tee|110|Black"]
 
-test "a pasted job keeps its inks, and one Undo takes it all back" {
+test "a pasted design keeps its inks, and one Undo takes it all back" {
   tab = after_reclaiming(["A03", "A04"])
-  paste_at(tab, "A03", :design, two_screen_job)
-  expect row_text(tab, "A03") == "A03 New Job 156 Red Good Mar 1, 2027 Complete set of 2"
-  expect row_text(tab, "A04") == "A04 New Job 110 Black Worn Mar 1, 2027 Complete set of 2"
+  paste_at(tab, "A03", :design, two_screen_set)
+  expect row_text(tab, "A03") == "A03 New Tee 156 Red Good Mar 1, 2027 Complete set of 2"
+  expect row_text(tab, "A04") == "A04 New Tee 110 Black Worn Mar 1, 2027 Complete set of 2"
   expect news(tab) == "Changed 4 cells"
   tab.click("Undo")
   expect row_text(tab, "A03") == "A03 156 Good Feb 6, 2026 Clean"
   expect row_text(tab, "A04") == "A04 110 Worn Nov 24, 2026 Clean"
 }
 
-test "a pasted job keeps its own date" {
+test "a pasted design keeps its own date" {
   tab = after_reclaiming(["A03"])
-  paste_at(tab, "A03", :design, ["New Job|156|Red|Good|2027-01-05"])
-  expect row_text(tab, "A03") == "A03 New Job 156 Red Good Jan 5, 2027 Complete set of 1"
+  paste_at(tab, "A03", :design, ["New Tee|156|Red|Good|2027-01-05"])
+  expect row_text(tab, "A03") == "A03 New Tee 156 Red Good Jan 5, 2027 Complete set of 1"
 }
 
-test "a pasted job that runs onto a held screen is refused whole" {
+test "a pasted design that runs onto a held screen is refused whole" {
   tab = after_reclaiming(["A07"])
-  paste_at(tab, "A07", :design, two_screen_job)
+  paste_at(tab, "A07", :design, two_screen_set)
   expect tab.is_visible("Westside Wolves is held for a reorder, so it can't lose a screen.")
   expect row_text(tab, "A07") == "A07 156 Good Dec 28, 2026 Clean"
   expect row_text(tab, "A08").starts_with("A08 Westside Wolves 110 White") and news(tab) == ""
@@ -148,8 +148,8 @@ test "a clean screen takes no ink, whether it's pasted or typed" {
 
 test "a paste doesn't count the inks of the screens that it leaves with no design" {
   tab = after_reclaiming(["A03", "A04"])
-  paste_at(tab, "A03", :design, ["New Job|156|Red", "\u{a0}|110|Black", "|110|Blue", "|156|"])
-  expect row_text(tab, "A03") == "A03 New Job 156 Red Good Mar 1, 2027 Complete set of 1"
+  paste_at(tab, "A03", :design, ["New Tee|156|Red", "\u{a0}|110|Black", "|110|Blue", "|156|"])
+  expect row_text(tab, "A03") == "A03 New Tee 156 Red Good Mar 1, 2027 Complete set of 1"
   expect row_text(tab, "A04") == "A04 110 Worn Nov 24, 2026 Clean"
   expect row_text(tab, "A05") == "A05 110 Good Aug 8, 2026 Clean"
   expect row_text(tab, "A06") == "A06 156 Good Aug 8, 2026 Clean"
@@ -161,13 +161,13 @@ test "a paste doesn't count the inks of the screens that it leaves with no desig
   expect row_text(tab, "A05").ends_with("White Good Aug 8, 2026 Complete set of 3")
 }
 
-test "a clean screen takes no typed ink in a block with its design, and then takes a whole job" {
+test "a clean screen takes no typed ink in a block with its design, and then takes a pasted design and ink" {
   tab = after_reclaiming(["A03"])
   tab.click(cell("A03", :design))
   for key in ["shift+right", "shift+right", "r", "enter"] { tab.press(key) }
   expect row_text(tab, "A03") == "A03 156 Good Feb 6, 2026 Clean" and news(tab) == ""
-  paste_at(tab, "A03", :design, ["New Job|156|Red"])
-  expect row_text(tab, "A03") == "A03 New Job 156 Red Good Mar 1, 2027 Complete set of 1"
+  paste_at(tab, "A03", :design, ["New Tee|156|Red"])
+  expect row_text(tab, "A03") == "A03 New Tee 156 Red Good Mar 1, 2027 Complete set of 1"
 }
 
 test "an ink that's being typed when another tab washes its screen isn't reported as changed" {
@@ -199,12 +199,12 @@ test "whatever a screen had, it takes a pasted ink just if it's left with a desi
   }
 }
 
-test "a job is pasted onto the clean rows that a search shows, though they then move" {
+test "a set is pasted onto the clean rows that a search shows, though they then move" {
   tab = after_reclaiming(["A03", "A07"])
   tab.type("Group by", "Mesh")
   tab.type("Search", "clean")
-  paste_at(tab, "A03", :design, two_screen_job)
-  tab.type("Search", "new job")
-  expect row_text(tab, "A03") == "A03 New Job 156 Red Good Mar 1, 2027 Complete set of 2"
-  expect row_text(tab, "A07") == "A07 New Job 110 Black Good Mar 1, 2027 Complete set of 2"
+  paste_at(tab, "A03", :design, two_screen_set)
+  tab.type("Search", "new tee")
+  expect row_text(tab, "A03") == "A03 New Tee 156 Red Good Mar 1, 2027 Complete set of 2"
+  expect row_text(tab, "A07") == "A07 New Tee 110 Black Good Mar 1, 2027 Complete set of 2"
 }

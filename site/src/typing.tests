@@ -110,18 +110,18 @@ test "a row stays while it's edited, whatever another tab does to it" {
   expect slots_shown(first) == ["A11", "B04", "D02"] and cursor_slot(first) == "A11"
 }
 
-type Listing = searched | filtered | sorted | searched_and_sorted | folded
+type Arrangement = searched | filtered | sorted | searched_and_sorted | folded
 
 // A set of five, and then a set of one that comes after it in any order.
-fn open_small_rack(listing: Listing) -> BrowserTab {
+fn open_small_rack(arrangement: Arrangement) -> BrowserTab {
   screens = List.filled_by(5, at => screen_at("A{at + 1}", "Moth")) + [screen_at("B1", "Yak")]
   tab = open_blank_tab()
   tab.store(:local, "book", json.encode(Book { rack: rack_of(screens) }))
   tab.visit("/")
-  if listing is :searched | :searched_and_sorted { tab.type("Search", "moth") }
-  if listing is :sorted | :searched_and_sorted { tab.click("Design") }
-  if listing == :filtered { filter_by(tab, "Standing", "Complete set") }
-  if listing == :folded { tab.type("Group by", "Design") }
+  if arrangement is :searched | :searched_and_sorted { tab.type("Search", "moth") }
+  if arrangement is :sorted | :searched_and_sorted { tab.click("Design") }
+  if arrangement == :filtered { filter_by(tab, "Standing", "Complete set") }
+  if arrangement == :folded { tab.type("Group by", "Design") }
   tab
 }
 
@@ -177,15 +177,15 @@ fn slots_of_mesh(tab: BrowserTab, mesh: Int) -> List<Text> {
 // The change moves A02 or hides it, and in the filtered list it hides the rest of its set too.
 test "typing goes only to the screen that the cursor was put on, however the list then changes" {
   set_time_limit(5m)
-  listing = each(Listing.all)
-  tab = open_small_rack(listing)
+  arrangement = each(Arrangement.all)
+  tab = open_small_rack(arrangement)
   for way in Way.all {
-    if listing == :folded and slots_shown(tab).has("B01") {
+    if arrangement == :folded and slots_shown(tab).has("B01") {
       tab.click(css(".ledger tbody button", showing: "Yak"))
     }
 
     // When the filter has hidden the set, only B01 is left to click.
-    has_set_gone = listing == :filtered and way is :tab_and_click | :tab_and_double_click
+    has_set_gone = arrangement == :filtered and way is :tab_and_click | :tab_and_double_click
     meant = change_design(tab, way, if has_set_gone { "B01" } else { "A05" })
     if way is :double_click | :tab_and_double_click {
       tab.type(cell_editor(), "200")

@@ -87,7 +87,7 @@ pub fn used_rack(seed: u64, designs: Int, screens: Int) -> Rack {
   inks: List<Text?> = [none, "Red", "Blue"]
   var rng = random.new(seed), rack = Rack()
   for i in 0..screens {
-    design = "Job {rng.below(designs)}"
+    design = "Design {rng.below(designs)}"
     rack.add(Screen {
       ..screen_at(
         "{Char(u8(90 - i % 26))}{i / 26 + 1}",
@@ -135,7 +135,7 @@ pub fn busy_rack(seed: u64) -> Rack {
       mesh: Weave.all[rng.below(3)].mesh,
     })
 
-    jobs.push(Job { design: "JOB {number}", lines })
+    jobs.push(Job { design: "DESIGN {number}", lines })
   }
 
   rack.set_jobs(list_of(jobs))

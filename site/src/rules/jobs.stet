@@ -64,13 +64,13 @@ pub JobList is StandIn {
       if not job.is_proper() or not seen.add(key_keeping_quotes(job.design)) { return none }
     }
 
-    listing(with_old_repeats_merged(jobs))
+    job_list_of(with_old_repeats_merged(jobs))
   }
 }
 
 pub fn JobList.new() -> JobList { JobList { all: [], keys: [] } }
 
-fn listing(take jobs: List<Job>) -> JobList {
+fn job_list_of(take jobs: List<Job>) -> JobList {
   proved require are_fit(jobs)
   claim result.all == jobs
 
@@ -93,7 +93,7 @@ pub fn JobList.adding(self, job: Job) -> JobList {
   claim if succeeds { result.all == @all + [job] }
 
   check_fit(job, @all)
-  listing(@all + [job])
+  job_list_of(@all + [job])
 }
 
 // Puts `job` in the place of the one that has `design`.
@@ -109,13 +109,13 @@ pub fn JobList.replacing(self, design: Str, job: Job) -> JobList {
 
   if not @all.any(it => it.design == design) { fail Refusal.no_such_job }
   check_fit(job, @without(design).all)
-  listing(@all.map(it => if it.design == design { job } else { it }))
+  job_list_of(@all.map(it => if it.design == design { job } else { it }))
 }
 
 pub fn JobList.without(self, design: Str) -> JobList {
   claim result.all == @all.filter(job => job.design != design)
 
-  listing(@all.filter(job => job.design != design))
+  job_list_of(@all.filter(job => job.design != design))
 }
 
 fn check_fit(job: Job, others: [Job]) {

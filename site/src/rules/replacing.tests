@@ -229,7 +229,7 @@ test "a replacement that was a slip opens the gap again, even if the torn screen
   expect judged(rack) == (2, 3)
 }
 
-test "one paste can tear a screen and replace it, but a new job's own screens replace none of it" {
+test "one paste can tear a screen and replace it, but a new set's own screens replace none of it" {
   var rack = rack_after([])
   design = each("fox", "owl")
   rack.update(rack.screens.map(screen => match screen.id {

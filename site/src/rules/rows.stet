@@ -136,12 +136,13 @@ spec fn is_harmless(change: RowEdit, rack: Rack) -> Bool {
     and any screen in rack.screens { screen.id == change.row.id and not rack.is_held(screen) }
 }
 
-// Each cell has what was typed in it, or else what it had, except that a new job is dated today.
+// Each cell has what was typed in it, or else what it had, except that a design that's written on a
+// clean screen is dated today.
 spec fn has_cells_of(now: Screen, change: RowEdit, was: Screen, today: Date) -> Bool {
   (row, typed) = (change.row, change.fields)
   ink = if typed.has("ink") { row.ink } else { was.ink }
   date = if typed.has("last_used") { row.last_used } else { was.last_used }
-  is_new_job = was.design is none and now.design is not none
+  is_newly_written = was.design is none and now.design is not none
   now.id == was.id
     and now.slot == (if typed.has("slot") { row.slot } else { was.slot })
     and now.mesh == (if typed.has("mesh") { row.mesh } else { was.mesh })
@@ -149,10 +150,14 @@ spec fn has_cells_of(now: Screen, change: RowEdit, was: Screen, today: Date) -> 
     and is_spelling_of(now.design, if typed.has("design") { row.design } else { was.design })
     and (if now.design is none { now.ink is none } else { is_spelling_of(now.ink, ink) })
     and now.last_used
-      == if is_new_job and (date is none or date == was.last_used) { some(today) } else { date }
+      == if is_newly_written and (date is none or date == was.last_used) {
+        some(today)
+      } else {
+        date
+      }
 }
 
-// A clean screen still has the date of the design that was washed off, so a new job needs its own.
+// A clean screen still has the date of the design that was washed off, so a new one needs its own.
 fn edited(
   before: Screen,
   change: RowEdit,
@@ -160,13 +165,13 @@ fn edited(
   settled: [Text],
   today: Date,
 ) -> Screen {
-  spec is_new_job = before.design is none and result.design is not none
+  spec is_newly_written = before.design is none and result.design is not none
   spec given = if change.fields.has("last_used") { change.row.last_used } else { before.last_used }
   spec is_new_date = given is not none and given != before.last_used
-  claim result.last_used == if is_new_job and not is_new_date { some(today) } else { given }
+  claim result.last_used == if is_newly_written and not is_new_date { some(today) } else { given }
 
-  // A new job never looks as old as the design that was washed off, or as if it was never printed.
-  claim if is_new_job {
+  // A new design never looks as old as the one that was washed off, or as if it was never printed.
+  claim if is_newly_written {
     result.last_used is some(day) and (day == today or day != before.last_used)
   }
 

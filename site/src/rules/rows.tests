@@ -1,19 +1,19 @@
 import ./helpers { rack_of, screen_at, slot_at, today, used_rack }
 
-type Job = Int where 0 <= it <= 3
+type DesignNumber = Int where 0 <= it <= 3
 type Color = red | blue
 
-data Pasted { job: Job?, is_in_capitals: Bool, color: Color?, condition: Condition }
+data Pasted { number: DesignNumber?, is_in_capitals: Bool, color: Color?, condition: Condition }
 
 fn paste_over(rack: Rack, pasted: [Pasted]) -> List<RowEdit> {
   rows = rows_of(rack)
   List.filled_by(min(rows.size, pasted.size), i => RowEdit {
     row: Row {
       ..rows[i],
-      design: pasted[i].job.map(job => if pasted[i].is_in_capitals {
-        "JOB {job}"
+      design: pasted[i].number.map(number => if pasted[i].is_in_capitals {
+        "DESIGN {number}"
       } else {
-        "Job {job}"
+        "Design {number}"
       }),
       ink: pasted[i].color.map(color => "{color.name}"),
       condition: pasted[i].condition,
@@ -40,7 +40,9 @@ test "a paste has the same result whatever the case of its names" (seed: u64, pa
   expect judged_after(rack, paste_over(rack, pasted)) == judged_after(rack, paste_over(rack, plain))
 }
 
-test "slots are refused just if two screens would be left in one" (seed: u64, moves: [Job; 3]) {
+type Move = Int where 0 <= it <= 3
+
+test "slots are refused just if two screens would be left in one" (seed: u64, moves: [Move; 3]) {
   rack = used_rack(seed, 3, 8)
   rows = rows_of(rack)
   slots = rows.map(row => row.slot) + [slot_at("A1")]
@@ -56,36 +58,37 @@ test "slots are refused just if two screens would be left in one" (seed: u64, mo
 type Spelling = plain | capitals | spaced
 type Place = Int where 0 <= it <= 2
 
-type Doing = mark(Place) | paste([(Job?, Spelling)?; 3]) | reclaim
+type Doing = mark(Place) | paste([(DesignNumber?, Spelling)?; 3]) | reclaim
 
-fn Spelling.of_job(self, job: Job) -> Text {
+fn Spelling.of_design(self, number: DesignNumber) -> Text {
   match self {
-    :plain => "Job {job}"
-    :capitals => "JOB {job}"
-    :spaced => " job \u{a0}{job} "
+    :plain => "Design {number}"
+    :capitals => "DESIGN {number}"
+    :spaced => " design \u{a0}{number} "
   }
 }
 
-// The test keeps its own note of each screen's job, and of the job that each mark was meant for.
-test "a reclaim washes just the jobs that were marked and have stayed on their screens" (
+// The test keeps its own note of each screen's design, and of the one that each mark was meant for.
+test "a reclaim washes just the designs that were marked and have stayed on their screens" (
   doings: List<Doing>,
 ) {
-  var rack = rack_of([screen_at("A1", "Job 0"), screen_at("A2", "Job 0"), screen_at("A3", "Job 1")])
-  var jobs: List<Job?> = [0, 0, 1], meant: List<Job?> = [none, none, none]
+  var rack =
+    rack_of([screen_at("A1", "Design 0"), screen_at("A2", "Design 0"), screen_at("A3", "Design 1")])
+  var numbers: List<DesignNumber?> = [0, 0, 1], meant: List<DesignNumber?> = [none, none, none]
   for doing in doings + [:reclaim] {
     match doing {
       :mark(at) => {
         rack.mark_all([at + 1])
-        meant[at] = jobs[at]
+        meant[at] = numbers[at]
       }
       :paste(cells) => {
         var edits = List<RowEdit>()
         for at, row in rows_of(rack) {
-          (job, spelling) = cells[at] else continue
-          design = job.map(it => spelling.of_job(it))
+          (number, spelling) = cells[at] else continue
+          design = number.map(it => spelling.of_design(it))
           edits.push(RowEdit { row: Row { ..row, design }, fields: ["design"] })
-          jobs[at] = job
-          if meant[at] != job { meant[at] = none }
+          numbers[at] = number
+          if meant[at] != number { meant[at] = none }
         }
 
         write_back(edit rack, edits, today)
@@ -93,7 +96,7 @@ test "a reclaim washes just the jobs that were marked and have stayed on their s
       :reclaim => {
         washed = rack.reclaim().map(screen => screen.id - 1)
         expect washed == [0, 1, 2].filter(at => meant[at] is not none)
-        for at in washed { jobs[at] = none }
+        for at in washed { numbers[at] = none }
         meant.fill(none)
       }
     }

@@ -5,8 +5,8 @@ import ./screen { Condition, Mesh, Screen }
 import ./slot { Slot }
 import ./supply { Needs }
 
-// Each job has its design, the days since it was printed, and its screens' slots, meshes and inks.
-const jobs: List<(Text, Int, Text)> = [
+// Each has its name, the days since it was printed, and its screens' slots, meshes and inks.
+const designs: List<(Text, Int, Text)> = [
   ("Harbor Half Marathon", 41, "A01 110 White, A02 156 Navy, B09 156 Orange, C14 230 Sky Blue"),
   ("Moth & Lantern Tour", 388, "A03 156 White, A11 230 Gold, B04 230 Purple, D02 305 Black"),
   ("Dot's Diner", 97, "A04 110 Red, C03 156 Cream"),
@@ -51,7 +51,7 @@ pub const needs: Needs = Map.of_pairs([(110, 4), (156, 6), (200, 2), (230, 4), (
 
 pub fn crowded_rack(today: Date) -> Rack {
   var rack = Rack()
-  for (design, days_ago, screens) in jobs {
+  for (design, days_ago, screens) in designs {
     for text in screens.split(',') {
       screen = read_screen(text.trim()) else panic("a sample screen is misspelled")
       rack.add(Screen { ..screen, design, last_used: today.plus_days(-days_ago) }) catch _ {

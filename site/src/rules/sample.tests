@@ -12,7 +12,7 @@ test "the search is never cut short on the sample rack" (counts: [Count; 5]) {
 
 test "whatever ink a screen is given, each set needs all the screens that it began with" {
   rack = crowded_rack(Date { year: 2027, month: 1, day: 8 })
-  for (design, _, _) in jobs {
+  for (design, _, _) in designs {
     members = rack.members(design)
     for screen in members {
       for other in members {

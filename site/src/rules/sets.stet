@@ -234,8 +234,8 @@ pub fn sets_that_are(rack: Rack, state: SetState) -> List<ScreenSet> {
   claim every set in result { is_set_in(rack, set) }
   claim result.all_distinct(set => set.design)
   claim every design: Text {
-    is_listed = any set in result { set.design == design }
-    is_listed == (rack.has_design(design) and state_in(rack, design) == state)
+    is_in_result = any set in result { set.design == design }
+    is_in_result == (rack.has_design(design) and state_in(rack, design) == state)
   }
 
   sets_of(rack).values().filter(set => set.state() == state)

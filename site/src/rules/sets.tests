@@ -77,24 +77,24 @@ fn wash(edit rack: Rack, id: Int) {
 
 // Of ten slots, 1 to 5 are worked on, and 6 to 8 get the slips. 9 and 10 keep the sets going until
 // they're made to run out.
-type Job = fox | owl
+type Design = fox | owl
 type Color = red | blue
 type WorkedOn = Int where 1 <= it <= 5
 type SlippedOn = Int where 6 <= it <= 8
 
 type Work =
-  | design(WorkedOn, Job?)
+  | design(WorkedOn, Design?)
   | ink(WorkedOn, Color?)
   | condition(WorkedOn, Condition)
   | wash(WorkedOn)
   | remove(WorkedOn)
-  | resize(Job, WorkedOn)
+  | resize(Design, WorkedOn)
 
 type Step =
   | work(Work)
-  | slip(SlippedOn, Job?)
-  | paste([Job?; 8])
-  | run_out(Job, Loss, burns_again: Bool)
+  | slip(SlippedOn, Design?)
+  | paste([Design?; 8])
+  | run_out(Design, Loss, burns_again: Bool)
 
 type Loss = cleared_with_ink | washed | removed | torn | torn_and_cleared
 
@@ -102,8 +102,8 @@ fn id_in(rack: Rack, slot: Int) -> Int {
   rack.screens.first_where(screen => screen.slot.number == slot)?.id else panic("an empty slot")
 }
 
-fn real_screens(rack: Rack, job: Job) -> List<Screen> {
-  rack.members(job.name).filter(screen => screen.slot.number is not 6..=8)
+fn real_screens(rack: Rack, design: Design) -> List<Screen> {
+  rack.members(design.name).filter(screen => screen.slot.number is not 6..=8)
 }
 
 // A clean screen takes the slot of one that's removed, and sometimes its id too.
@@ -124,15 +124,16 @@ fn lose(edit rack: Rack, id: Int, loss: Loss) {
 
 fn Work.do_to(self, edit rack: Rack) {
   match self {
-    :design(slot, job) => write_design(edit rack, id_in(rack, slot), job.map(it => "{it.name}"))
+    :design(slot, design) =>
+      write_design(edit rack, id_in(rack, slot), design.map(it => "{it.name}"))
     :ink(slot, color) => write_ink(edit rack, id_in(rack, slot), color.map(it => "{it.name}"))
     :condition(slot, condition) => write_condition(edit rack, id_in(rack, slot), condition)
     :wash(slot) => lose(edit rack, id_in(rack, slot), :washed)
     :remove(slot) => lose(edit rack, id_in(rack, slot), :removed)
 
     // The page has nowhere to enter the size of a set that has no screens.
-    :resize(job, size) => if not real_screens(rack, job).is_empty() {
-      rack.set_full_size(job.name, size)
+    :resize(design, size) => if not real_screens(rack, design).is_empty() {
+      rack.set_full_size(design.name, size)
     }
   }
 }
@@ -140,13 +141,15 @@ fn Work.do_to(self, edit rack: Rack) {
 fn Step.do_to(self, edit rack: Rack, makes_slips: Bool) {
   match self {
     :work(work) => work.do_to(edit rack)
-    :slip(id, job) => if makes_slips { write_design(edit rack, id, job.map(it => "{it.name}")) }
-    :paste(jobs) => rack.update(rack.screens.map(screen => {
+    :slip(id, design) => if makes_slips {
+      write_design(edit rack, id, design.map(it => "{it.name}"))
+    }
+    :paste(designs) => rack.update(rack.screens.map(screen => {
       if screen.slot.number > (if makes_slips { 8 } else { 5 }) { return screen }
-      job = jobs[screen.slot.number - 1] else return screen.washed()
-      Screen { ..screen, design: job.name }
+      design = designs[screen.slot.number - 1] else return screen.washed()
+      Screen { ..screen, design: design.name }
     }))
-    :run_out(job, loss, _) => for screen in real_screens(rack, job) {
+    :run_out(design, loss, _) => for screen in real_screens(rack, design) {
       lose(edit rack, screen.id, loss)
     }
   }
@@ -154,7 +157,7 @@ fn Step.do_to(self, edit rack: Rack, makes_slips: Bool) {
 
 // Left to chance, a design would seldom come back while its slip was still there.
 fn Step.spelled_out(self) -> List<Step> {
-  if self is :run_out(job, _, true) { [self, :work(:design(5, job))] } else { [self] }
+  if self is :run_out(design, _, true) { [self, :work(:design(5, design))] } else { [self] }
 }
 
 fn working_rack() -> Rack {
@@ -218,13 +221,13 @@ test "slips that had inks, or were on torn screens, leave no trace in a loss tha
 
 test "a design that's written on any blank screen and cleared at once changes no set" (
   history: List<Work>,
-  job: Job,
+  design: Design,
 ) {
   var rack = working_rack()
   for work in history { work.do_to(edit rack) }
   before = judged(rack)
   for screen in rack.screens.filter(it => it.design is none) {
-    write_design(edit rack, screen.id, job.name)
+    write_design(edit rack, screen.id, design.name)
     write_design(edit rack, screen.id, none)
     expect judged(rack) == before
   }

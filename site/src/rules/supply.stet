@@ -62,10 +62,10 @@ pub fn tallies_of(rack: Rack, needs: Needs) -> List<Tally> {
   }
 
   claim every mesh: Mesh {
-    is_listed = any tally in result { tally.mesh == mesh }
+    is_in_result = any tally in result { tally.mesh == mesh }
     is_needed = (needs.get(mesh) else 0) > 0
       or any it in lines { it.is_to_burn and it.line.mesh == mesh }
-    is_listed == (is_needed or any screen in rack.screens { screen.mesh == mesh })
+    is_in_result == (is_needed or any screen in rack.screens { screen.mesh == mesh })
   }
 
   claim result.all_distinct(tally => tally.mesh)

@@ -10,10 +10,10 @@ import ../rules/screen { Condition }
 import ../rules/sets { Standing }
 import ../shop
 import ./cells { Cell, DesignSummary, MeshSummary }
-import ./listing { listing }
+import ./register/shown_rows { shown_rows }
 import ./rename_form { RenameForm }
 import ./set_card { SetCard }
-import ./steady_cursor { steady_cursor }
+import ./register/steady_cursor { steady_cursor }
 
 table Grouping | label: Str | field: Str {
   ungrouped    | "None"     | ""
@@ -61,9 +61,9 @@ pub view Register() {
   var inkless_rows = Set<Int>()
   var is_pasting_again = false
 
-  live list = listing(columns())
+  live shown = shown_rows(columns())
   live steady = steady_cursor(
-    @list,
+    @shown,
     can_edit: (row, field) => can_edit(row, field),
     group_by: @grouping.field,
     on.edit: save(value),
@@ -125,7 +125,7 @@ pub view Register() {
 
   fn open(row: Row) {
     cell = @steady.cursor.cell else return
-    match @list.table.visible_columns[cell.column].field {
+    match @shown.table.visible_columns[cell.column].field {
       "wash" => shop.toggle_mark(row.id)
       "actions" => menus.open_menu("menu-{row.id}")
       else => @open_design = row.design
@@ -137,7 +137,7 @@ pub view Register() {
     if cell.column != wash_column { return }
     position = @steady.cursor.lines[cell.line].position() else return
     key.prevent_default()
-    if not key.repeat { shop.toggle_mark(@list.table.records[position].id) }
+    if not key.repeat { shop.toggle_mark(@shown.table.records[position].id) }
   }
 
   // These have to hear their events before the grid does.
@@ -164,9 +164,9 @@ pub view Register() {
   >
     <div class="tools">
       // The grid's Clear filters button gives the focus to this id, and a label passes it on.
-      <label id="table-search-{@list.table.id}"><data_table.Search table={@list.finder}/></label>
+      <label id="table-search-{@shown.table.id}"><data_table.Search table={@shown.finder}/></label>
       for field in ["mesh", "ink", "condition", "standing"] {
-        <data_table.Filter table={@list.finder} field={field}/>
+        <data_table.Filter table={@shown.finder} field={field}/>
       }
       <label class="grouping">
         "Group by"
@@ -175,16 +175,16 @@ pub view Register() {
         </select>
       </label>
     </div>
-    if @list.is_filtered {
+    if @shown.is_filtered {
       <p class="filtered">
         <span>
-          "Showing {@list.table.total else 0} of {shop.rows.size}. Sets and shortfalls still count the whole rack."
+          "Showing {@shown.table.total else 0} of {shop.rows.size}. Sets and shortfalls still count the whole rack."
         </span>
-        <button class="link" on.click={@list.show_all()}>"Show all"</button>
+        <button class="link" on.click={@shown.show_all()}>"Show all"</button>
       </p>
     }
     <grid.Grid
-      table={@list.table}
+      table={@shown.table}
       cursor={@steady.cursor}
       label="Screens"
       empty="The rack is empty."

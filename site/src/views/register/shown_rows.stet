@@ -1,11 +1,11 @@
-// Which rows the register lists.
+// Which rows the register shows.
 import extra/data_table { Column, Query }
-import ../rules/rows { Row }
-import ../shop
+import ../../rules/rows { Row }
+import ../../shop
 
 // A table can't show a row that its query leaves out, so there are two. `finder` has the search and
 // the filters, and `table` has the order, with the rows that are found or `kept`.
-pub helper listing(columns: [Column]) {
+pub helper shown_rows(columns: [Column]) {
   var query = Query {}
   var sort = ""
   pub var kept = Set<Int>()

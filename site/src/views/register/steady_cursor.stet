@@ -1,13 +1,13 @@
 // Keeps the cursor on the screen that it was put on, when an edit would move its row or hide it.
 import extra/data_table/cells { Cell }
 import extra/data_table/grid
-import ../rules/rows { Row }
-import ./listing { listing }
+import ../../rules/rows { Row }
+import ./shown_rows { shown_rows }
 
 data Place { id: Int, column: Size }
 
 pub helper steady_cursor(
-  list: listing,
+  shown: shown_rows,
   can_edit: fn(Row, Text) -> Bool,
   group_by: Str,
   on.edit: List<grid.Edit<Row>>,
@@ -21,7 +21,7 @@ pub helper steady_cursor(
   var first_press: Place? = none
 
   pub live cursor = grid.cursor(
-    list.table,
+    shown.table,
     can_edit: (row, field) => can_edit(row, field),
     group_by: group_by,
     on.edit: save(value),
@@ -34,23 +34,23 @@ pub helper steady_cursor(
   // ends.
   task let_rows_go {
     run while not press.running
-    restart on @place?.id, list.kept, @cursor.editing is none
+    restart on @place?.id, shown.kept, @cursor.editing is none
 
     if @place?.id != @typed_id { @typed_id = none }
-    list.keep(if @place is some(at) and has_to_stay(at.id) { Set.of([at.id]) } else { Set() })
+    shown.keep(if @place is some(at) and has_to_stay(at.id) { Set.of([at.id]) } else { Set() })
   }
 
   // An edit can also hide the row that it ends on, by changing that row's standing.
   fn has_to_stay(id: Int) -> Bool {
     @cursor.editing?.record.id == id
-      or (list.kept.has(id) and (id == @typed_id or not list.found.has(id)))
+      or (shown.kept.has(id) and (id == @typed_id or not shown.found.has(id)))
   }
 
   // No row goes at once, since the grid may be about to move the cursor to it.
   fn save(changes: List<grid.Edit<Row>>) {
     (before, old_order) = (copy @place, order())
     @typed_id = before?.id
-    list.keep(Set.of(list.table.records.map(row => row.id)))
+    shown.keep(Set.of(shown.table.records.map(row => row.id)))
     on.edit(changes)
     if before is some(at) { return_to(at) }
     @have_rows_moved = order() != old_order
@@ -68,7 +68,7 @@ pub helper steady_cursor(
   pub fn after_press(mouse: PointerEvent) {
     if @have_rows_moved { @cursor.end_drag() }
     if mouse.click_count < 2 {
-      @first_press = if list.kept.keys().any(id => id != @place?.id) { copy @place } else { none }
+      @first_press = if shown.kept.keys().any(id => id != @place?.id) { copy @place } else { none }
     } else if @first_press is some(at) and @cursor.editing is none {
       mouse.prevent_default()
       @cursor.end_drag()
@@ -85,7 +85,7 @@ pub helper steady_cursor(
 
   fn return_to(target: Place) {
     if @place?.id == target.id { return }
-    position = list.table.records.find_where(row => row.id == target.id) else return
+    position = shown.table.records.find_where(row => row.id == target.id) else return
     if @cursor.groups.first_where(it => it.is_folded and it.positions.has(position))
         is some(group) {
       @cursor.set_folded(group, false)
@@ -97,6 +97,6 @@ pub helper steady_cursor(
 
   fn place_of(cell: Cell?) -> Place? {
     at = try cell
-    Place { id: list.table.records[try @cursor.lines[at.line].position()].id, column: at.column }
+    Place { id: shown.table.records[try @cursor.lines[at.line].position()].id, column: at.column }
   }
 }
