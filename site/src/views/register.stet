@@ -4,13 +4,13 @@ import extra/data_table { FilterOption, column }
 import extra/data_table/grid
 import widgets/menus
 import ../journal
-import ../rules/names { is_blank_name }
 import ../rules/rows { Row, RowEdit }
 import ../rules/screen { Condition }
 import ../rules/sets { Standing }
 import ../shop
 import ./cells { Cell, DesignSummary, MeshSummary }
 import ./register/shown_rows { shown_rows }
+import ./register/space_key { space_key }
 import ./rename_form { RenameForm }
 import ./set_card { SetCard }
 import ./register/steady_cursor { steady_cursor }
@@ -21,7 +21,6 @@ table Grouping | label: Str | field: Str {
   by_design    | "Design"   | "design"
 }
 
-const wash_column = 0
 const design_column = 2
 
 fn columns() -> List<data_table.Column> {
@@ -38,18 +37,6 @@ fn columns() -> List<data_table.Column> {
     column("standing", "Standing", options: standings, width: 188),
     data_table.actions_column("More", width: 48),
   ]
-}
-
-// When the grid takes the focus itself, it scrolls into view, and another row comes under the
-// pointer.
-fn focus_in_place(mouse: MouseEvent) {
-  target = mouse.target?.as<Element>() else return
-  if target.closest("tbody") is none or target.closest("[popover], tbody :focus") is not none {
-    return
-  }
-
-  whole = target.closest("[role=grid]")?.as<HTMLElement>() else return
-  whole.focus(prevent_scroll: true)
 }
 
 pub view Register() {
@@ -69,6 +56,8 @@ pub view Register() {
     on.edit: save(value),
     on.open: open(value),
   )
+
+  live space = space_key(@shown, @steady.cursor)
 
   // The grid says "Changed 2 cells" without knowing whether the rack took the change, or still has
   // it. It says "Changed 0 cells" without calling `save`, and that's always true.
@@ -125,42 +114,23 @@ pub view Register() {
 
   fn open(row: Row) {
     cell = @steady.cursor.cell else return
-    match @shown.table.visible_columns[cell.column].field {
+    match @shown.field_at(cell.column) {
       "wash" => shop.toggle_mark(row.id)
       "actions" => menus.open_menu("menu-{row.id}")
       else => @open_design = row.design
     }
   }
 
-  fn mark_current_row(key: KeyEvent) {
-    cell = @steady.cursor.cell else return
-    if cell.column != wash_column { return }
-    position = @steady.cursor.lines[cell.line].position() else return
-    key.prevent_default()
-    if not key.repeat { shop.toggle_mark(@shown.table.records[position].id) }
-  }
-
-  // These have to hear their events before the grid does.
-  fn listen_first(element: HTMLElement) {
-    element.on_keydown(key => ignore_space(key), capture: true)
-    element.on_mousedown(mouse => focus_in_place(mouse), capture: true)
-  }
-
-  // The grid takes a space for typing that replaces the cell.
-  fn ignore_space(key: KeyboardEvent) {
-    cell = @steady.cursor.cell else return
-    if cell.column == wash_column or @steady.cursor.lines[cell.line] is :heading(_) { return }
-    if is_blank_name(key.key) and key.target?.as<Element>()?.role == "grid" {
-      key.prevent_default()
-      key.stop_propagation()
-    }
+  fn listen_before_grid(element: HTMLElement) {
+    @space.listen(element)
+    @steady.listen(element)
   }
 
   <section
     class="register"
     class.hides-news={@is_news_wrong}
     aria-label="Register"
-    on.mount={listen_first(element)}
+    on.mount={listen_before_grid(element)}
   >
     <div class="tools">
       // The grid's Clear filters button gives the focus to this id, and a label passes it on.
@@ -189,7 +159,7 @@ pub view Register() {
       label="Screens"
       empty="The rack is empty."
       class="ledger pin-first"
-      on.keydown.space={mark_current_row(event)}
+      on.keydown.space={@space.mark(event)}
       on.pointerdown={@steady.press()}
       on.mousedown={@steady.after_press(event)}
       on.dblclick={@steady.after_double_click()}

@@ -54,6 +54,8 @@ pub helper shown_rows(columns: [Column]) {
     if @is_filtered and not next.is_filtered() { show_all() }
   }
 
+  pub fn field_at(column: Size) -> Text { @table.visible_columns[column].field }
+
   pub fn show_all() { find(Query {}) }
 
   pub fn keep(ids: Set<Int>) { @kept = ids }

@@ -1,4 +1,6 @@
-// Keeps the cursor on the screen that it was put on, when an edit would move its row or hide it.
+// Keeps the cursor on the screen that it was put on, when an edit would move its row or hide it, or
+// a mouse press would scroll it.
+import browser
 import extra/data_table/cells { Cell }
 import extra/data_table/grid
 import ../../rules/rows { Row }
@@ -56,6 +58,11 @@ pub helper steady_cursor(
     @have_rows_moved = order() != old_order
   }
 
+  // `around` has the grid in it, and so can hear a press first.
+  pub fn listen(around: HTMLElement) {
+    around.on_mousedown(mouse => focus_in_place(mouse), capture: true)
+  }
+
   pub action press() {
     restart if running
 
@@ -76,7 +83,7 @@ pub helper steady_cursor(
     }
   }
 
-  // If the list has got shorter, there may be no cell to hear it.
+  // If there are now fewer rows, there may be no cell to hear it.
   pub fn after_double_click() {
     if @first_press is not none and @cursor.editing is none { _ = @cursor.begin() }
   }
@@ -99,4 +106,16 @@ pub helper steady_cursor(
     at = try cell
     Place { id: shown.table.records[try @cursor.lines[at.line].position()].id, column: at.column }
   }
+}
+
+// When the grid takes the focus itself, it scrolls into view, and another row comes under the
+// pointer.
+fn focus_in_place(mouse: MouseEvent) {
+  target = mouse.target?.as<Element>() else return
+  if target.closest("tbody") is none or target.closest("[popover], tbody :focus") is not none {
+    return
+  }
+
+  whole = target.closest("[role=grid]")?.as<HTMLElement>() else return
+  whole.focus(prevent_scroll: true)
 }

@@ -1,9 +1,9 @@
 // What's typed goes to the screen that the cursor was put on, however the list changes.
 import json
 import test_tabs { BrowserTab, css, open_blank_tab, open_tab }
-import ./rules/book { Book }
-import ./rules/helpers { rack_of, screen_at }
-import ./steps {
+import ../../rules/book { Book }
+import ../../rules/helpers { rack_of, screen_at }
+import ../../steps {
   cell, cell_editor, cursor_slot, filter_by, paste_at, reclaim, row_text, slots_shown,
 }
 
