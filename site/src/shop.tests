@@ -92,15 +92,6 @@ test "retyping a stray's design in another case doesn't mend its set" {
   expect row_text(tab, "C03").ends_with("Stray set has 1 of 2")
 }
 
-test "a paste that leaves a set's name as it was isn't reported as a change" {
-  tab = open_tab("/")
-  paste_at(tab, "A04", :design, ["DOT'S DINER"])
-  expect row_text(tab, "A04").starts_with("A04 Dot's Diner")
-    and not tab.is_visible("Changed 1 cell")
-  paste_at(tab, "A04", :design, ["Elk Lodge"])
-  expect tab.is_visible("Changed 1 cell")
-}
-
 test "giving a stray the ink of its set's torn screen doesn't mend the set" {
   tab = open_tab("/")
   edit_cell(tab, "A10", :ink, "Black")

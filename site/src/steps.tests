@@ -1,5 +1,5 @@
 // What the page tests have in common. They start from the sample rack, on March 1, 2027.
-import test_tabs { BrowserTab, css, in_row }
+import test_tabs { BrowserTab, css, in_row, open_tab }
 
 pub fn slots_shown(tab: BrowserTab) -> List<Text> { tab.texts(css(".ledger tbody .slot")) }
 
@@ -32,6 +32,13 @@ pub fn totals(tab: BrowserTab) -> List<Text> { tab.texts(css(".totals dd")) }
 pub fn reclaim(tab: BrowserTab, slots: [Str]) {
   for slot in slots { tab.click("Reclaim {slot}") }
   tab.click("Confirm reclaim")
+}
+
+pub fn open_after_reclaiming(slots: [Str]) -> BrowserTab {
+  tab = open_tab("/")
+  reclaim(tab, slots)
+  tab.click("Close")
+  tab
 }
 
 pub fn enter_need(tab: BrowserTab, mesh: Int, typed: Str) {

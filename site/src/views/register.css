@@ -27,7 +27,6 @@
 
 .ledger :global(tr:has(.is-marked)) { --row-background: var(--marked-wash) }
 .ledger :global(tr:has(.is-companion)) { --row-background: var(--companion-wash) }
-.hides-news :global([role="status"]) { visibility: hidden }
 
 /* The headings are taller on a touch screen. */
 @media (pointer: coarse) {

@@ -1,14 +1,16 @@
-// The ruled table, with a row for each screen.
+// The ruled table, with a row for each screen. Where Stet's grid doesn't act as the register needs,
+// a helper in register/ makes up the difference.
 import browser
 import extra/data_table { FilterOption, column }
 import extra/data_table/grid
 import widgets/menus
-import ../journal
 import ../rules/rows { Row, RowEdit }
 import ../rules/screen { Condition }
 import ../rules/sets { Standing }
 import ../shop
 import ./cells { Cell, DesignSummary, MeshSummary }
+import ./register/change_count { CountCover, change_count }
+import ./register/ink_paste { ink_paste }
 import ./register/shown_rows { shown_rows }
 import ./register/space_key { space_key }
 import ./rename_form { RenameForm }
@@ -20,8 +22,6 @@ table Grouping | label: Str | field: Str {
   by_mesh      | "Mesh"     | "mesh"
   by_design    | "Design"   | "design"
 }
-
-const design_column = 2
 
 fn columns() -> List<data_table.Column> {
   conditions = Condition.all.map(it => FilterOption { value: it.name, label: it.label })
@@ -41,14 +41,11 @@ fn columns() -> List<data_table.Column> {
 
 pub view Register() {
   var grouping = Grouping.ungrouped
-  var is_change_void = false
   var open_design: Text? = none
   var design_to_rename: Text? = none
-  var can_paste_design = false
-  var inkless_rows = Set<Int>()
-  var is_pasting_again = false
 
   live shown = shown_rows(columns())
+  live inks = ink_paste(@shown)
   live steady = steady_cursor(
     @shown,
     can_edit: (row, field) => can_edit(row, field),
@@ -58,25 +55,13 @@ pub view Register() {
   )
 
   live space = space_key(@shown, @steady.cursor)
+  live count = change_count(@steady.cursor)
 
-  // The grid says "Changed 2 cells" without knowing whether the rack took the change, or still has
-  // it. It says "Changed 0 cells" without calling `save`, and that's always true.
-  live is_news_wrong = @is_change_void
-    and @steady.cursor.news.starts_with("Changed")
-    and not @steady.cursor.news.starts_with("Changed 0 ")
-
-  task void_change {
-    restart on journal.undo_count
-
-    @is_change_void = true
-  }
-
-  // A paste goes in from the block's left edge. This can't be a live value, since the cursor reads
-  // it.
+  // `inks` can't be made from the cursor, since the cursor asks it what can be edited.
   task follow_block {
     restart on @steady.cursor.block
 
-    @can_paste_design = @steady.cursor.block is some(block) and block.left <= design_column
+    @inks.follow(@steady.cursor.block)
   }
 
   // Another tab can take away the set whose card is open.
@@ -90,26 +75,15 @@ pub view Register() {
   fn can_edit(row: Row, field: Str) -> Bool {
     match field {
       "wash" | "standing" | "actions" => false
-      "ink" if @is_pasting_again and @inkless_rows.has(row.id) => false
-      "ink" => row.design is not none or @can_paste_design
+      "ink" => @inks.can_edit(row)
       else => true
     }
   }
 
   fn save(changes: [grid.Edit<Row>]) {
     edits = changes.map(change => RowEdit { row: change.after, fields: change.fields })
-    @inkless_rows = Set.of(edits.filter(it => it.inks_blank_screen()).map(it => it.row.id))
-    @is_change_void = not (@inkless_rows.is_empty() and shop.save_rows(edits))
-  }
-
-  // `can_edit` only sees a row as it was before a paste. So `save` refuses a paste that has inks
-  // for screens that it leaves blank, and this makes it again without them, for the grid to count
-  // right.
-  fn paste_again(clipboard: TextEvent) {
-    if @inkless_rows.is_empty() or clipboard.in_text_field { return }
-    @is_pasting_again = true
-    @steady.cursor.paste(clipboard)
-    @is_pasting_again = false
+    is_saved = @inks.lets_through(edits) and shop.save_rows(edits)
+    @count.follow(is_saved)
   }
 
   fn open(row: Row) {
@@ -126,12 +100,7 @@ pub view Register() {
     @steady.listen(element)
   }
 
-  <section
-    class="register"
-    class.hides-news={@is_news_wrong}
-    aria-label="Register"
-    on.mount={listen_before_grid(element)}
-  >
+  <section class="register" aria-label="Register" on.mount={listen_before_grid(element)}>
     <div class="tools">
       // The grid's Clear filters button gives the focus to this id, and a label passes it on.
       <label id="table-search-{@shown.table.id}"><data_table.Search table={@shown.finder}/></label>
@@ -153,36 +122,38 @@ pub view Register() {
         <button class="link" on.click={@shown.show_all()}>"Show all"</button>
       </p>
     }
-    <grid.Grid
-      table={@shown.table}
-      cursor={@steady.cursor}
-      label="Screens"
-      empty="The rack is empty."
-      class="ledger pin-first"
-      on.keydown.space={@space.mark(event)}
-      on.pointerdown={@steady.press()}
-      on.mousedown={@steady.after_press(event)}
-      on.dblclick={@steady.after_double_click()}
-      on.paste={paste_again(event)}
-    >
-      view cell(row, field) {
-        <Cell
-          row={row}
-          field={field}
-          on.open_set={@open_design = row.design}
-          on.rename_set={@design_to_rename = row.design}
-        />
-      }
-      view subtotal(group, field) {
-        if field == "standing" {
-          if @grouping == :by_mesh {
-            <MeshSummary mesh={group.name}/>
-          } else {
-            <DesignSummary design={group.name}/>
+    <CountCover count={@count}>
+      <grid.Grid
+        table={@shown.table}
+        cursor={@steady.cursor}
+        label="Screens"
+        empty="The rack is empty."
+        class="ledger pin-first"
+        on.keydown.space={@space.mark(event)}
+        on.pointerdown={@steady.press()}
+        on.mousedown={@steady.after_press(event)}
+        on.dblclick={@steady.after_double_click()}
+        on.paste={@inks.after_paste(event, @steady.cursor)}
+      >
+        view cell(row, field) {
+          <Cell
+            row={row}
+            field={field}
+            on.open_set={@open_design = row.design}
+            on.rename_set={@design_to_rename = row.design}
+          />
+        }
+        view subtotal(group, field) {
+          if field == "standing" {
+            if @grouping == :by_mesh {
+              <MeshSummary mesh={group.name}/>
+            } else {
+              <DesignSummary design={group.name}/>
+            }
           }
         }
-      }
-    </grid.Grid>
+      </grid.Grid>
+    </CountCover>
   </section>
   if @open_design is some(design) and shop.sets.get(design) is some(set) {
     <SetCard set={set} on.close={@open_design = none}/>

@@ -1,0 +1,2 @@
+.cover { display: contents }
+.wrong :global([role="status"]) { visibility: hidden }
