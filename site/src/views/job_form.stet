@@ -1,13 +1,12 @@
 // The form that adds a job to the list, or edits one.
 import icons { Icon }
-import text_search
-import widgets/combobox
 import widgets/dialog
 import ../rules/jobs { Job, JobEntry, LineEntry, entries_for }
-import ../rules/names { is_same_name }
 import ../rules/reprint { reprint_of }
 import ../shop
 import ../wording
+import ./design_picker { DesignPicker }
+import ./refusable_form { RefusableForm }
 
 pub view JobForm(job: Job?, on.close) {
   var design = job?.design else ""
@@ -17,22 +16,12 @@ pub view JobForm(job: Job?, on.close) {
     [LineEntry {}]
   }
 
-  var problem: Text? = none
-
-  live designs = shop.sets.keys()
-    .filter(it => text_search.contains(it, @design) and not is_same_name(it, @design))
-    .sorted()
+  live entry = JobEntry { design: @design, lines: @lines }
   live reprint = reprint_of(shop.rack, @design)
   live offered: List<LineEntry> = if @reprint is some(set) {
     entries_for(set.lines)
   } else {
     [LineEntry {}]
-  }
-
-  task forget_problem {
-    restart on @design, @lines
-
-    @problem = none
   }
 
   // A new job's lines follow its name until they're changed.
@@ -42,30 +31,19 @@ pub view JobForm(job: Job?, on.close) {
     if is_untouched { @lines = @offered }
   }
 
-  fn save() {
-    shop.save_job(JobEntry { design: @design, lines: @lines }, job?.design) catch refusal {
-      @problem = wording.reason(refusal)
-      return
-    }
-
-    on.close()
-  }
-
   <dialog.AlertDialog aria-label="Job" class="job-form" on.close={on.close()}>
     <h2>
       if job is none { "Add a job" } else { "Edit the job" }
     </h2>
-    <form on.submit={save()}>
+    <RefusableForm
+      typed={@entry}
+      save={() => shop.save_job(@entry, job?.design)}
+      save_label="Save the job"
+      on.close={on.close()}
+    >
       <label>
         "Design to print"
-        <combobox.Combobox
-          text={@design}
-          options={@designs}
-          on.input={name(value)}
-          on.pick={name(value)}
-        >
-          view row(name) { {name} }
-        </combobox.Combobox>
+        <DesignPicker typed={@design} offers_typed_name={false} on.name={name(value)}/>
       </label>
       <LineFields lines={edit @lines}/>
       if @reprint is some(set) {
@@ -82,12 +60,7 @@ pub view JobForm(job: Job?, on.close) {
           }
         </p>
       }
-      if @problem is some(reason) { <p class="danger" role="alert">{reason}</p> }
-      <footer>
-        <button type="button" on.click={on.close()}>"Cancel"</button>
-        <button class="primary">"Save the job"</button>
-      </footer>
-    </form>
+    </RefusableForm>
   </dialog.AlertDialog>
 }
 

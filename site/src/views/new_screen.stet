@@ -1,13 +1,12 @@
 // The form that adds a screen to the rack.
-import text_search
 import time { Date }
-import widgets/combobox
 import widgets/dialog
 import widgets/toasts
 import ../rules/screen { Mesh, Screen }
 import ../rules/slot { Slot }
 import ../shop
 import ../wording
+import ./design_picker { DesignPicker }
 
 pub view NewScreen(on.close) {
   var slot: Slot? = none
@@ -17,7 +16,6 @@ pub view NewScreen(on.close) {
   var last_used: Date? = none
 
   live is_taken = shop.rack.screens.any(screen => screen.slot == @slot)
-  live designs = shop.sets.keys().filter(name => text_search.contains(name, @design)).sorted()
 
   fn add() {
     (some(place), some(count)) = (@slot, @mesh) else return
@@ -48,15 +46,12 @@ pub view NewScreen(on.close) {
       </label>
       <label>
         "Design on it"
-        <combobox.Combobox
+        <DesignPicker
           placeholder="Leave blank if it's clean"
-          text={@design}
-          options={@designs}
-          on.input={@design = value}
-          on.pick={@design = value}
-        >
-          view row(name) { {name} }
-        </combobox.Combobox>
+          typed={@design}
+          offers_typed_name={true}
+          on.name={@design = value}
+        />
       </label>
       <label>"Ink color" <input disabled={@design.is_blank()} value={edit @ink}/></label>
       <label>"Last printed" <input type="date" value={edit @last_used}/></label>
