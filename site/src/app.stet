@@ -17,7 +17,7 @@ import ./views/set_card
 import ./views/washout { Washout }
 
 // No handler can save a book of its own making.
-claim never uses journal.write except [shop.change, shop.reclaim, rack_menu.switch_to]
+claim never uses journal.write except [shop.record, shop.reclaim, rack_menu.switch_to]
 
 // Short of a switch, no step ends a set's hold unless it releases that set, which only a set's card
 // can ask for. A set that's renamed is held under its new name.

@@ -98,11 +98,11 @@ pub fn set_full_size(design: Str, size: SetSize) {
   change("the change to {design}", it => it.set_full_size(design, size))
 }
 
-// The form shows a refusal itself.
+// It doesn't use `change`, since the form shows a refusal itself.
 pub fn rename(design: Str, typed: Str) {
   var renamed = copy @rack
   name = renamed.rename(design, typed)
-  change("renaming {design} to {name}", it => it = copy renamed)
+  record("renaming {design} to {name}", renamed)
 }
 
 // `listed` is the design of the job that's being edited, if any. The form shows a refusal itself.
@@ -147,6 +147,11 @@ fn change(name: Str, make_change: fn(edit Rack) fails Refusal) -> ignorable Bool
     return false
   }
 
+  record(name, changed)
+}
+
+// Saves a changed rack as one step for Undo. Returns false if it's no different.
+fn record(name: Str, changed: Rack) -> ignorable Bool {
   if changed == @rack { return false }
   journal.write(journal.book.with_rack(changed, name))
   true
