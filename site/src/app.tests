@@ -30,7 +30,7 @@ test "the page stands up to random use" {
   tab.run_random_steps(60)
 }
 
-test "and so does one that has jobs" {
+test "a page that has jobs stands up to random use" {
   set_time_limit(4m)
   tab = open_tab("/")
   add_reprint(tab, "Pedal Pushers")

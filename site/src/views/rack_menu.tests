@@ -1,6 +1,7 @@
 import test_tabs { BrowserTab, css, open_tab }
 import ../steps {
-  add_reprint, choose, enter_need, open_backup, reclaim, row_found, row_text, totals,
+  add_reprint, choose, edit_cell, enter_need, jobs_shown, lines_shown, open_backup, reclaim,
+  row_found, row_text, shortfalls, totals,
 }
 
 with test_tabs
@@ -45,4 +46,28 @@ test "bringing back the sample rack keeps the jobs, the needs and the sheets, an
   tab.click("Close")
   tab.click("Undo")
   expect row_found(tab, "A12").ends_with("Clean") and totals(tab) == ["0", "19", "0"]
+}
+
+test "the jobs aren't in a backup, and are judged on whatever rack there is" {
+  set_time_limit(3m)
+  tab = open_tab("/")
+  tab.click("Reclaim A04")
+  choose(tab, "Download a backup")
+  add_reprint(tab, "Dot's Diner")
+  open_backup(tab, tab.downloads()[0].body)
+  tab.click("Switch")
+  expect jobs_shown(tab) == ["Dot's Diner"]
+  expect row_text(tab, "A04").ends_with("Tomorrow") and totals(tab)[0] == "0"
+
+  edit_cell(tab, "A04", :design, "Fox Run")
+  expect lines_shown(tab, "Dot's Diner") == ["Red 110 to burn, no screen", "Cream 156 on C03"]
+  expect shortfalls(tab)[..2] == ["5 short", "6 short"]
+
+  choose(tab, "Start an empty rack…")
+  tab.click("Switch")
+  expect lines_shown(tab, "Dot's Diner")
+    == ["Red 110 to burn, no screen", "Cream 156 to burn, no screen"]
+  expect shortfalls(tab)[..2] == ["5 short", "7 short"]
+  choose(tab, "Download a backup")
+  expect tab.downloads().map(file => file.body.contains("Dot's Diner")) == [true, false]
 }

@@ -1,8 +1,8 @@
-// Listing a design that's in the rack.
+// A reprint is a job for a design that's already in the rack.
 import test_tabs { BrowserTab, css, open_tab }
 import ./steps {
-  add_reprint, cell, choose, edit_cell, filter_by, jobs_shown, lines_shown, open_backup, row_text,
-  shortfalls, slots_shown, totals,
+  add_reprint, cell, edit_cell, filter_by, jobs_shown, lines_shown, row_text, shortfalls,
+  slots_shown, totals,
 }
 
 with test_tabs
@@ -54,30 +54,6 @@ test "a held set can be listed too, and ending one doesn't end the other" {
   expect tab.is_visible("Harbor Half Marathon is on tomorrow's list, so it can't be washed.")
   expect row_text(tab, "A01").ends_with("Tomorrow") and totals(tab)[0] == "0"
   expect not tab.is_visible("Reclaim A01") and tab.texts(css(".struck")).has("Harbor Half Marathon")
-}
-
-test "the jobs aren't in a backup, and are judged on whatever rack there is" {
-  set_time_limit(3m)
-  tab = open_tab("/")
-  tab.click("Reclaim A04")
-  choose(tab, "Download a backup")
-  add_reprint(tab, "Dot's Diner")
-  open_backup(tab, tab.downloads()[0].body)
-  tab.click("Switch")
-  expect jobs_shown(tab) == ["Dot's Diner"]
-  expect row_text(tab, "A04").ends_with("Tomorrow") and totals(tab)[0] == "0"
-
-  edit_cell(tab, "A04", :design, "Fox Run")
-  expect lines_shown(tab, "Dot's Diner") == ["Red 110 to burn, no screen", "Cream 156 on C03"]
-  expect shortfalls(tab)[..2] == ["5 short", "6 short"]
-
-  choose(tab, "Start an empty rack…")
-  tab.click("Switch")
-  expect lines_shown(tab, "Dot's Diner")
-    == ["Red 110 to burn, no screen", "Cream 156 to burn, no screen"]
-  expect shortfalls(tab)[..2] == ["5 short", "7 short"]
-  choose(tab, "Download a backup")
-  expect tab.downloads().map(file => file.body.contains("Dot's Diner")) == [true, false]
 }
 
 test "the offered lines follow the name, but never replace lines that were typed" {

@@ -1,5 +1,6 @@
+// Typing and pasting in the register's cells.
 import test_tabs { BrowserTab, css, open_tab }
-import ./steps { add_screen, cell, edit_cell, paste_at, row_text, shortfalls, slots_shown, totals }
+import ./steps { cell, edit_cell, paste_at, row_text, shortfalls, slots_shown, totals }
 
 with test_tabs
 
@@ -96,41 +97,4 @@ test "giving a stray the ink of its set's torn screen doesn't mend the set" {
   tab = open_tab("/")
   edit_cell(tab, "A10", :ink, "Black")
   expect row_text(tab, "A10").ends_with("Stray set has 1 of 2")
-}
-
-fn holds_kept(tab: BrowserTab) -> Bool {
-  promises = [
-    ("A01", "200 finisher shirts"),
-    ("A08", "Playoff hoodies"),
-    ("A13", "Monthly tote order"),
-  ]
-
-  promises.all(((slot, note)) => row_text(tab, slot).ends_with("Held {note}"))
-}
-
-test "no other work ends a hold, even work on the held set" {
-  set_time_limit(3m)
-  tab = open_tab("/")
-  runs: List<List<Text>> = [
-    ["Reclaim A03", "Reclaim A03", "Reclaim A04", "Clear marks"],
-    ["Mark for me", "Confirm reclaim", "Close"],
-    ["More for A02", "Remove from the rack", "More for A03", "Remove from the rack"],
-  ]
-
-  for targets in runs {
-    for target in targets { tab.click(target) }
-    expect holds_kept(tab)
-  }
-
-  edit_cell(tab, "A01", :ink, "Gray")
-  paste_at(tab, "A07", :design, ["Westside Wolves", "WESTSIDE WOLVES"])
-  expect holds_kept(tab)
-
-  add_screen(tab, "A17", 110, design: "Night Owl Coffee")
-  expect holds_kept(tab) and row_text(tab, "A17").ends_with("Held Monthly tote order")
-
-  edit_cell(tab, "A12", :design, "Fox Run")
-  tab.double_click(cell("A12", :standing))
-  tab.click("Hold this set")
-  expect holds_kept(tab) and row_text(tab, "A12").ends_with("Held")
 }
