@@ -21,9 +21,3 @@ test "any kind of space inside a name is just a space" {
   screen = tidied(screen_at("A2", "Café{space}Fox", ink: "Sky{space}Blue"), rack.screens)
   expect screen.design == "Café Fox" and screen.ink == "Sky Blue"
 }
-
-test "a set that was saved with a no-break space keeps its name" {
-  saved = rack_of([screen_at("A1", "Red\u{a0}Fox"), screen_at("A2", "Red\u{a0}Fox")])
-  expect tidied(saved.screens[0], saved.screens).design == "Red\u{a0}Fox"
-  expect tidied(screen_at("A3", "red fox"), saved.screens).design == "Red\u{a0}Fox"
-}

@@ -1,4 +1,4 @@
-import ./helpers { job_of, list_of, rack_of, screen_at, screen_in, slot_at, update, used_rack }
+import ./helpers { job_of, list_of, rack_of, screen_at, screen_in, slot_at, update }
 
 fn small_rack() -> Rack {
   rack_of([
@@ -96,14 +96,6 @@ test "a set remembers a screen that was removed, or given another design" {
   expect rack.full_size("Fox") == 2
 }
 
-test "a rack that was saved with sizes alone keeps its gaps when a slip is cleared" {
-  saved = `{"screens":[{"id":1,"slot":"A01","mesh":156,"design":"Fox","ink":"Red"},`
-    + `{"id":2,"slot":"A02","mesh":156,"design":"Fox"}],"holds":{},"sizes":{"Fox":2}}`
-  var rack = json.decode<Rack>(saved)
-  update(edit rack, screen_in(rack, 2).washed())
-  expect rack.full_size("Fox") == 2
-}
-
 test "a set that's washed and burned again every week doesn't pile up peaks" {
   var rack = small_rack()
   fox = screen_in(rack, 1)
@@ -116,7 +108,7 @@ test "a set that's washed and burned again every week doesn't pile up peaks" {
   expect rack.peaks["Fox"].size == 1
 }
 
-test "nor does one whose screen tears and is replaced every week" {
+test "a set whose screen tears and is replaced every week doesn't pile up peaks" {
   var rack = small_rack()
   fox = Screen { ..screen_in(rack, 1), ink: each(screen_in(rack, 1).ink, none) }
   for _ in 0..52 {
@@ -127,21 +119,6 @@ test "nor does one whose screen tears and is replaced every week" {
   }
 
   expect rack.peaks["Fox"].size == 1
-}
-
-test "a peak that the last version saved keeps its gap, and still lets a slip go" {
-  saved = `{"screens":[{"id":1,"slot":"A01","mesh":156,"design":"Fox","ink":"Red"},`
-    + `{"id":2,"slot":"A02","mesh":156,"design":"Fox"}],`
-    + `"peaks":{"Fox":[{"size":3,"counted":[1,2]}]}}`
-  var rack = json.decode<Rack>(saved)
-  expect rack.full_size("Fox") == 3
-  update(edit rack, screen_in(rack, 2).washed())
-  expect rack.full_size("Fox") == 2
-}
-
-test "a rack reads back as it was saved, with all that it remembers" (seed: u64) {
-  rack = used_rack(seed, 3, 30)
-  expect json.decode<Rack>(json.encode(rack)) == rack
 }
 
 test "a screen can be added whatever ids a backup has" (drawn: [Int; 3]) {

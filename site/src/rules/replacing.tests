@@ -261,7 +261,7 @@ test "an edit that changes no screen changes nothing that the rack remembers" (
   expect rack == before
 }
 
-// As the last version saved it, with the first screen torn.
+// As it was saved before successors were recorded, with the first screen torn.
 fn saved_rack(ink: Str) -> Rack {
   json.decode<Rack>(
     `{"screens":[{"id":1,"slot":"A01","mesh":156,"design":"fox","condition":"torn","ink":`

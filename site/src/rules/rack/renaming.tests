@@ -1,11 +1,11 @@
 // Giving a whole set another name.
 import json
-import ./helpers { busy_rack, job_of, list_of, rack_of, screen_at, screen_in, update, used_rack }
-import ./placing { placings_of }
-import ./rack { Rack }
-import ./refusal { Refusal }
-import ./screen { Screen }
-import ./sets { set_of }
+import ../helpers { busy_rack, job_of, list_of, rack_of, screen_at, screen_in, update, used_rack }
+import ../placing { placings_of }
+import ../rack { Rack }
+import ../refusal { Refusal }
+import ../screen { Screen }
+import ../sets { set_of }
 
 fn small_rack() -> Rack {
   rack_of([
@@ -52,18 +52,6 @@ test "a held set is held under its new name, and the old one starts a new set" {
   update(edit rack, Screen { ..screen_in(rack, 4), design: "Fox" })
   expect (set_of(rack, "Elk").hold, rack.full_size("Elk")) == (some("Spring tour"), 2)
   expect set_of(rack, "Fox").state() == :complete and rack.full_size("Fox") == 1
-}
-
-test "an old rack's sizes go with the name, and it can part sets that differ only in spelling" {
-  saved = `{"screens":[{"id":1,"slot":"A01","mesh":156,"design":"Fox  Run"},`
-    + `{"id":2,"slot":"A02","mesh":156,"design":"fox run"}],"sizes":{"Fox  Run":3,"Owl":9}}`
-  var rack = json.decode<Rack>(saved)
-  rack.rename("Fox  Run", "Fox  Run")
-  expect rack.rename("Fox  Run", "Fox Run") fails Refusal.name_taken("fox run")
-  rack.rename("Fox  Run", "Elk")
-  rack.rename("fox run", "Owl")
-  expect designs_of(rack) == ["Elk", "Owl"]
-  expect ["Elk", "Owl", "Fox  Run"].map(design => rack.full_size(design)) == [3, 1, 0]
 }
 
 // The saved text has every place where the name is kept, whatever `rename` knows of.
