@@ -1,5 +1,5 @@
-// Code that's only for what earlier versions of the page saved. There are three kinds of old save,
-// and one rack can be of them all. From the oldest:
+// Code that's only for what earlier versions of the page saved. A field that one lacks just takes
+// its default. Three kinds of old save need more, and one rack can be of them all. From the oldest:
 //
 // - Bare sizes. It has just a number for a set's size, with no peaks. `Rack.sizes` keeps those
 //   numbers, and nothing adds to them.
