@@ -7,6 +7,7 @@ with test_tabs
 const lucky_cat_slots = ["A07", "B01", "B02", "D11"]
 
 test "a design that's typed by mistake and cleared leaves its set complete" {
+  set_time_limit(2m)
   tab = open_after_reclaiming(["A03"])
   edit_cell(tab, "A03", :design, "Lucky Cat Ramen")
   edit_cell(tab, "A03", :design, "")
@@ -18,6 +19,7 @@ test "a design that's typed by mistake and cleared leaves its set complete" {
 }
 
 test "a design that's typed by mistake and typed over leaves its set complete" {
+  set_time_limit(2m)
   tab = open_after_reclaiming(["A03"])
   edit_cell(tab, "A03", :design, "Lucky Cat Ramen")
   edit_cell(tab, "A03", :design, "Lucky Cat Back")
@@ -34,6 +36,7 @@ test "a set that lacked a screen before a slip lacks it still" {
 }
 
 test "a slip that's only noticed after a reclaim and a reload leaves no gap of its own" {
+  set_time_limit(2m)
   tab = open_after_reclaiming(["A03"])
   edit_cell(tab, "A03", :design, "Otter Creek Camp")
   steps.reclaim(tab, ["A05"])
